@@ -1,0 +1,21 @@
+# Notes
+
+## Open questions
+- **Which files does the consultancy's model write, and which does its GIS read?** SPEC.md names
+  neither. The command reads the plain text that README.md describes, and writes GeoJSON.
+- **Which band has a depth that is exactly on a limit?** The deeper one, which is the cautious
+  choice. A depth of 0 or less is dry, even if the first limit is 0.
+- **Is every hole a dry island?** Here a hole is any enclosed ground that isn't in the outline's
+  region, so it may hold another band's water. The areas wouldn't add up otherwise.
+- **May cells of different bands overlap?** Each band is dissolved by itself, so that isn't
+  noticed, and the ground counts in both. Cells that overlap within one band are refused.
+
+## Rules that must always hold
+1. Each band's outlines, less their holes, have exactly the area of its triangles.
+2. No edge between two cells of the same band survives.
+3. Regions that touch only at a corner get separate outlines.
+4. Every island is a hole of the outline that directly surrounds it.
+5. A cell is mapped in the band that its depth falls in. Deeper water is never shown as shallower
+   or dry, and dry ground is never shown as flooded.
+6. The table holds only the unfinished boundary, and a deleted edge leaves nothing behind.
+7. A mesh that can't be mapped correctly is refused, and no map is written.
