@@ -1,0 +1,48 @@
+import ./shapes { boundary_of, ring_text }
+
+// Returns the closed walks that the links form.
+fn walks(rings: [Str]) -> List<Text> {
+  boundary = boundary_of(rings)
+  var seen = Set<u32>(), found = List<Text>()
+  for first in 0..boundary.links.size {
+    var link = u32(first), walk = List<Point>()
+    while not seen.has(link) {
+      seen.add(link)
+      walk.push(boundary.points[boundary.links[link].from])
+      link = boundary.links[link].next
+    }
+
+    if not walk.is_empty() { found.push(ring_text(walk)) }
+  }
+
+  found
+}
+
+test "cells that touch at a corner aren't joined" {
+  expect walks(["0,0 2,1 0,2", "4,0 4,2 2,1"]) == ["0,0 2,1 0,2", "2,1 4,0 4,2"]
+}
+
+test "a corner that touches the middle of an edge cuts it, but isn't joined to it" {
+  expect walks(["0,0 2,1 0,2", "2,0 4,1 2,2"]) == ["0,0 2,1 0,2", "2,0 4,1 2,2 2,1"]
+}
+
+test "an edge cancels against one with other numbers for the same places" {
+  expect walks(["0,0 2,0 2,2", "0,0 2,2 0,2"]) == ["0,0 2,0 2,2 0,2"]
+}
+
+test "a long edge cancels against two short ones" {
+  expect walks(["0,2 2,0 2,4", "2,0 4,2 2,2", "2,2 4,2 2,4"]) == ["0,2 2,0 4,2 2,4"]
+}
+
+test "of two staggered edges, only the shared part cancels" {
+  expect walks(["0,0 4,0 2,2", "2,0 4,-2 6,0"]) == ["0,0 2,0 4,-2 6,0 4,0 2,2"]
+}
+
+test "overlapping cells are refused" {
+  same = "0,0 9,0 0,9"
+  inside = "1,1 2,1 1,2"
+  inside_at_a_corner = "0,0 2,1 1,2"
+  crossing = "-1,4 4,-1 6,6"
+  other = each(same, inside, inside_at_a_corner, crossing)
+  expect walks(["0,0 9,0 0,9", other]) fails Overlap { .. }
+}
