@@ -1,0 +1,89 @@
+// Takes a mesh one corner or cell at a time, and merges its cells into a zone for each depth band.
+// It keeps the corners and each band's unfinished boundary, but no cells.
+import parallel
+import ./bands { Bands, Depth }
+import ./corners { CornerError, CornerNumber, Corners }
+import ./edge_table { Edge, EdgeTable }
+import ./geometry { Point, turn }
+import ./outlines { Outline, trace_outlines }
+import ./sweep { Overlap, join_edges }
+
+// Its corners may run in either direction.
+pub data Cell { corners: [CornerNumber; 3], depth: Depth }
+
+// All the ground in one band.
+pub data Zone {
+  outlines: List<Outline>,
+  twice_area: i128,  // Of its cells.
+  cell_count: Int,
+  peak_edges: Size,  // The most that its table held at once.
+}
+
+pub type Dissolver { bands: Bands, corners: Corners, zones: List<UnfinishedZone> }
+
+pub fn Dissolver.new(bands: Bands) -> Dissolver {
+  Dissolver { bands, corners: Corners(), zones: bands.limits.map(_ => UnfinishedZone {}) }
+}
+
+pub fn Dissolver.add_corner(edit self, number: CornerNumber, point: Point) {
+  @corners.add(number, point)
+}
+
+pub fn Dissolver.add_cell(edit self, cell: Cell) {
+  a = @index_of(cell.corners[0])
+  b = @index_of(cell.corners[1])
+  c = @index_of(cell.corners[2])
+  band = @bands.band_of(cell.depth) else return
+  triangle = counterclockwise(a, b, c, @corners.points) else return
+  @zones[band].add(triangle) catch repeated {
+    fail Overlap { near: @corners.points[repeated.edge.from] }
+  }
+}
+
+fn Dissolver.index_of(self, number: CornerNumber) -> u32 {
+  @corners.index_of(number) else fail CornerError.unknown(number)
+}
+
+// Returns the zones in the order of their bands.
+pub fn Dissolver.finish(self) -> List<Zone> {
+  parallel.map(@zones, zone => zone.finish(@corners.points))
+}
+
+data Triangle { a: u32, b: u32, c: u32, twice_area: i128 }
+
+// Neighbors only run their shared edge in opposite directions if they turn the same way. Returns
+// none for corners that are in line, since such a cell covers no ground.
+fn counterclockwise(a: u32, b: u32, c: u32, points: [Point]) -> Triangle? {
+  require a < points.size, b < points.size, c < points.size
+  claim (result is none) == (turn(points[a], points[b], points[c]) == 0)
+  claim if result is some(turned) {
+    turned.a == a
+      and ((turned.b, turned.c) == (b, c) or (turned.b, turned.c) == (c, b))
+      and turned.twice_area == turn(points[turned.a], points[turned.b], points[turned.c])
+      and turned.twice_area > 0
+  }
+
+  area = turn(points[a], points[b], points[c])
+  if area > 0 { return Triangle { a, b, c, twice_area: area } }
+  if area < 0 { return Triangle { a, b: c, c: b, twice_area: -area } }
+  none
+}
+
+type UnfinishedZone { boundary: EdgeTable = EdgeTable(), twice_area: i128 = 0, cell_count: Int = 0 }
+
+fn UnfinishedZone.add(edit self, triangle: Triangle) {
+  @boundary.add_or_cancel(Edge { from: triangle.a, to: triangle.b })
+  @boundary.add_or_cancel(Edge { from: triangle.b, to: triangle.c })
+  @boundary.add_or_cancel(Edge { from: triangle.c, to: triangle.a })
+  @twice_area += triangle.twice_area
+  @cell_count += 1
+}
+
+fn UnfinishedZone.finish(self, points: [Point]) -> Zone {
+  outlines = trace_outlines(join_edges(@boundary.edges(), points))
+  var twice_area = i128(0)
+  for outline in outlines { twice_area += outline.twice_net_area() }
+  if twice_area != @twice_area { panic("a band's outlines have the area of its cells") }
+
+  Zone { outlines, twice_area, cell_count: @cell_count, peak_edges: @boundary.peak_size }
+}

@@ -1,0 +1,160 @@
+import random { Rng }
+import ./model { Region, Spot }
+import ./outlines { Ring }
+
+// A level is a depth. Level 0 is dry, and levels 1 and 2 are the two bands.
+data Patch { spots: List<Spot>, level: Int }
+
+// With `shared`, a place has one number. With `mixed`, it has two, and each cell picks either.
+type Numbering = shared | mixed
+
+fn dissolve(patches: [Patch], numbering: Numbering, edit rng: Rng) -> List<Zone> {
+  var dissolver = Dissolver(Bands.of([1.0, 2.0]) else panic("the limits rise"))
+  var numbers = Map<(Spot, Int), CornerNumber>()
+  for patch in patches {
+    var cell = Cell { corners: [0; 3], depth: F64(patch.level) }
+    for at, spot in patch.spots {
+      key = (spot, if numbering is :mixed { rng.below(2) } else { 0 })
+      if not numbers.has(key) {
+        dissolver.add_corner(numbers.size, Point { x: spot.0, y: spot.1 })
+        numbers[key] = numbers.size
+      }
+
+      cell.corners[at] = numbers.get(key) else panic("it has a number by now")
+    }
+
+    dissolver.add_cell(cell)
+  }
+
+  dissolver.finish()
+}
+
+// Checks that the ring is simple, and has its stated area and this direction.
+fn checked_steps(ring: Ring, direction: Int) -> List<model.Step> {
+  spots: List<Spot> = ring.points.map(point => (Int(point.x), Int(point.y)))
+  expect ring.twice_area > 0 and ring.twice_area == direction * model.twice_area(spots)
+  steps = model.steps(spots)
+  expect Set.of(steps.map(step => step.0)).size == steps.size
+  steps
+}
+
+fn as_region(outline: Outline) -> Region {
+  steps = checked_steps(outline.shell, 1) + outline.holes.flat_map(hole => checked_steps(hole, -1))
+  Region { boundary: steps.sorted(), twice_area: Int(outline.twice_net_area()) }
+}
+
+fn expect_model(patches: [Patch], zones: [Zone]) {
+  expect zones.size == 2
+  for band, zone in zones {
+    cells = patches.filter(patch => patch.level == band + 1).map(patch => patch.spots)
+    regions = zone.outlines.map(as_region).sorted_by(region => region.boundary[0])
+    expect regions == model.regions(cells)
+    expect zone.twice_area == cells.sum(cell => model.twice_area(cell).abs())
+    expect zone.cell_count == cells.size
+  }
+}
+
+type GridSize = Int where 1 <= it <= 8
+type Shear = Int where -2 <= it <= 2
+
+// Cuts each square of a grid along either diagonal, and shuffles the cells and their corners. Often
+// most cells are at level 1, so that there are islands.
+fn random_grid(size: GridSize, shear: Shear, edit rng: Rng) -> List<Patch> {
+  noise_percent = 10 + rng.below(91)
+  var patches = List<Patch>()
+  for square in 0..size * size {
+    (x, y) = (square % size - 3, square / size - 3)
+    around = [(x, y), (x + 1, y), (x + 1, y + 1), (x, y + 1)].map(((u, v)) => (u + shear * v, v))
+    diagonal = rng.below(2)
+    for first in [diagonal, diagonal + 2] {
+      var spots = List.filled_by(3, at => around[(first + at) % 4])
+      rng.shuffle(edit spots)
+      level = if rng.below(100) < noise_percent { rng.below(3) } else { 1 }
+      patches.push(Patch { spots, level })
+    }
+  }
+
+  rng.shuffle(edit patches)
+  patches
+}
+
+// Returns a small cell somewhere on a small lattice, so that cells often meet along part of an
+// edge.
+fn random_patch(edit rng: Rng) -> Patch {
+  (x, y, reach) = (rng.below(4), rng.below(4), 2 + rng.below(3))
+  loop {
+    spots = List.filled_by(3, _ => (x + rng.below(reach), y + rng.below(reach)))
+    if model.twice_area(spots) != 0 { return Patch { spots, level: 1 } }
+  }
+}
+
+fn overlaps_any(patch: Patch, others: [Patch]) -> Bool {
+  others.any(other => model.overlap(patch.spots, other.spots))
+}
+
+fn random_packing(tries: Int, edit rng: Rng) -> List<Patch> {
+  var patches = List<Patch>()
+  for _ in 0..tries {
+    patch = random_patch(edit rng)
+    if not overlaps_any(patch, patches) { patches.push(patch) }
+  }
+
+  patches
+}
+
+test "a grid's zones match the model" (
+  seed: u64,
+  size: GridSize,
+  shear: Shear,
+  numbering: Numbering,
+) {
+  var rng = random.new(seed)
+  patches = random_grid(size, shear, edit rng)
+  expect_model(patches, dissolve(patches, numbering, edit rng))
+}
+
+test "cells that meet in any way match the model" (seed: u64, numbering: Numbering) {
+  var rng = random.new(seed)
+  patches = random_packing(150, edit rng)
+  expect_model(patches, dissolve(patches, numbering, edit rng))
+}
+
+test "one more cell is refused exactly if it overlaps another" (seed: u64, numbering: Numbering) {
+  var rng = random.new(seed)
+  tries = rng.below(30)
+  packing = random_packing(tries, edit rng)
+  for _ in 0..10 {
+    extra = random_patch(edit rng)
+    patches = packing + [extra]
+    if overlaps_any(extra, packing) {
+      expect dissolve(patches, numbering, edit rng) fails Overlap { .. }
+    } else {
+      expect_model(patches, dissolve(patches, numbering, edit rng))
+    }
+  }
+}
+
+test "the outlines don't depend on the cells' order or numbers" (seed: u64, size: GridSize) {
+  var rng = random.new(seed), patches = random_grid(size, 0, edit rng)
+  before = dissolve(patches, :shared, edit rng).map(zone => zone.outlines)
+  rng.shuffle(edit patches)
+  expect dissolve(patches, :mixed, edit rng).map(zone => zone.outlines) == before
+}
+
+test "a cell with no area doesn't part its neighbors" {
+  var rng = random.new(0)
+  wet: List<Patch> = [
+    Patch { spots: [(0, 0), (4, 0), (2, 2)], level: 1 },
+    Patch { spots: [(0, 0), (2, 0), (2, -2)], level: 1 },
+    Patch { spots: [(2, 0), (4, 0), (2, -2)], level: 1 },
+  ]
+  flat = Patch { spots: [(0, 0), each((2, 0), (0, 0)), (4, 0)], level: each(0..3) }
+  expect_model(wet, dissolve(wet + [flat], :shared, edit rng))
+}
+
+test "even a dry cell needs corners that exist" {
+  var dissolver = Dissolver(Bands.whole_flood())
+  dissolver.add_corner(1, Point { x: 0, y: 0 })
+  cell = Cell { corners: [1, 1, 7], depth: each(0.0, 1.0) }
+  expect dissolver.add_cell(cell) fails CornerError.unknown(7)
+}

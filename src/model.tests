@@ -1,0 +1,67 @@
+// A slow, plain version of the spec, which calls none of the program's code.
+//
+// It cuts every edge into steps between neighboring lattice points. Two cells share an edge if one
+// has a step that the other takes backward, however their corners are numbered.
+
+pub type Spot = (Int, Int)
+pub type Step = (Spot, Spot)
+pub data Region { boundary: List<Step>, twice_area: Int }
+
+pub fn sides(ring: [Spot]) -> List<Step> {
+  List.filled_by(ring.size, at => (ring[at], ring[(at + 1) % ring.size]))
+}
+
+// Adds up the trapezoids under the sides. It's positive for a counterclockwise ring.
+pub fn twice_area(ring: [Spot]) -> Int {
+  sides(ring).sum(((from, to)) => (from.0 - to.0) * (from.1 + to.1))
+}
+
+pub fn steps(ring: [Spot]) -> List<Step> {
+  sides(ring).flat_map((((x, y), to)) => {
+    count = (to.0 - x).abs().gcd((to.1 - y).abs())
+    (dx, dy) = ((to.0 - x) / count, (to.1 - y) / count)
+    List.filled_by(count, i => ((x + i * dx, y + i * dy), (x + (i + 1) * dx, y + (i + 1) * dy)))
+  })
+}
+
+fn turned_left(ring: [Spot]) -> List<Spot> {
+  if twice_area(ring) < 0 { ring.reversed() } else { copy ring }
+}
+
+// Two triangles are apart if and only if a side of one has all of the other outside it.
+pub fn overlap(a: [Spot], b: [Spot]) -> Bool { not shuts_out(a, b) and not shuts_out(b, a) }
+
+fn shuts_out(cell: [Spot], other: [Spot]) -> Bool {
+  sides(turned_left(cell)).any(((from, to)) => {
+    other.all(((x, y)) => (to.0 - from.0) * (y - from.1) <= (to.1 - from.1) * (x - from.0))
+  })
+}
+
+// Floods from cell to cell across shared edges. The regions and their steps come sorted.
+pub fn regions(cells: [List<Spot>]) -> List<Region> {
+  var owner = Map<Step, Int>()
+  for index, cell in cells {
+    for step in steps(turned_left(cell)) { owner[step] = index }
+  }
+
+  var reached = Set<Int>(), found = List<Region>()
+  for start in 0..cells.size {
+    var region = Region { boundary: [], twice_area: 0 }, pending: List<Int> = [start]
+    while pending.pop() is some(index) {
+      if reached.has(index) { continue }
+      reached.add(index)
+      region.twice_area += twice_area(cells[index]).abs()
+      for (from, to) in steps(turned_left(cells[index])) {
+        match owner.get((to, from)) {
+          some(neighbor) => pending.push(neighbor)
+          none => region.boundary.push((from, to))
+        }
+      }
+    }
+
+    region.boundary.sort()
+    if region.twice_area > 0 { found.push(region) }
+  }
+
+  found.sorted_by(region => region.boundary[0])
+}
