@@ -5,8 +5,10 @@ import system
 import ./bands { Bands }
 import ./dissolver { Zone }
 import ./geojson
-import ./mesh_lines { parse_line }
 import ./mesh_reader { InvalidMesh, MeshReader }
+
+const batch_bytes = 1024 * 1024
+const byte_order_mark = "\u{feff}"
 
 // Merges a flood model's triangles into outlines for each depth band, and writes them as GeoJSON.
 //
@@ -63,8 +65,27 @@ fn refuse_to_overwrite(mesh: Path?, out: Path?) {
 
 fn dissolve(take input: io.Reader, bands: Bands) -> List<Zone> {
   var mesh = MeshReader(bands)
-  input.each_line(line => mesh.add_line(parse_line(line)))
+  each_batch(input, batch_bytes, text => mesh.add_batch(text))
   mesh.finish()
+}
+
+// Passes the input on in whole lines, about `size` bytes at a time.
+fn each_batch<E>(take input: io.Reader, size: Size, handle: fn([u8]) fails E) {
+  _ = input.fill(byte_order_mark.size)
+  if input.buffered().starts_with(byte_order_mark) { input.skip(byte_order_mark.size) }
+
+  var wanted: Int = size
+  while input.fill(wanted) >= wanted {
+    if input.buffered().find_last('\n') is some(newline) {
+      handle(input.buffered()[..newline + 1])
+      input.skip(newline + 1)
+      wanted = size
+    } else {
+      wanted *= 2
+    }
+  }
+
+  handle(input.buffered())
 }
 
 fn report_stats(zones: [Zone]) {

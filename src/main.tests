@@ -103,9 +103,6 @@ test "a damaged mesh is mapped or refused, without a crash" (position: u16, new_
   var damaged = copy mesh.bytes
   damaged[Int(position) % mesh.size] = new_byte
   var reader = MeshReader(Bands.whole_flood())
-  for line in damaged.split('\n') {
-    reader.add_line(parse_line(line)) catch _ { return }
-  }
-
+  reader.add_batch(damaged)
   _ = reader.finish() catch _ { return }
 }

@@ -12,26 +12,63 @@ pub table Malformed | message: Str {
   bad_cell          | "expected cell A B C DEPTH, with three corner numbers and a finite depth"
 }
 
-pub fn parse_line(text: [u8]) -> Line {
-  (content, _) = text.cut('#')
-  words = content.words().list()
-  keyword = words.first() else return :blank
-  if keyword == "corner" { return parse_corner(words[1..]) else :malformed(:bad_corner) }
-  if keyword == "cell" { return parse_cell(words[1..]) else :malformed(:bad_cell) }
-  if keyword == "end" and words.size == 1 { :end } else { :malformed(:unknown_word) }
+pub fn parse_lines(text: [u8]) -> List<Line> {
+  var lines = List<Line>(), scanner = Scanner { text }
+  while scanner.at < text.size {
+    lines.push(scanner.line())
+    scanner.skip_rest_of_line()
+  }
+
+  lines
 }
 
-fn parse_corner(fields: [[u8]]) -> Line? {
-  [number, x, y] = fields else return none
-  point = Point { x: try parse_coordinate(x), y: try parse_coordinate(y) }
-  :corner(try parse_number(number), point)
+// Reads the fields where they lie, in one pass. It only passes a newline in `skip_rest_of_line`.
+type Scanner { text: [u8], at: Size = 0 }
+
+const blanks = ascii_set(" \t\r")
+const word_ends = ascii_set(" \t\r\n#")
+
+fn Scanner.line(edit self) -> Line {
+  keyword = @word()
+  if keyword == "cell" { return @cell() else :malformed(:bad_cell) }
+  if keyword == "corner" { return @corner() else :malformed(:bad_corner) }
+  if keyword.is_empty() { return :blank }
+  if keyword == "end" and @is_at_line_end() { :end } else { :malformed(:unknown_word) }
 }
 
-fn parse_cell(fields: [[u8]]) -> Line? {
-  [a, b, c, depth] = fields else return none
-  numbers = [try parse_number(a), try parse_number(b), try parse_number(c)]
-  :cell(Cell { corners: numbers, depth: try parse_depth(depth) })
+inline fn Scanner.corner(edit self) -> Line? {
+  number = try @corner_number()
+  x = try @coordinate()
+  y = try @coordinate()
+  if @is_at_line_end() { :corner(number, Point { x, y }) } else { none }
 }
 
-fn parse_number(word: [u8]) -> CornerNumber? { CornerNumber.of(try word.parse_digits(10)) }
-fn parse_coordinate(word: [u8]) -> Coordinate? { Coordinate.of(try word.to_int()) }
+inline fn Scanner.cell(edit self) -> Line? {
+  a = try @corner_number()
+  b = try @corner_number()
+  c = try @corner_number()
+  depth = try parse_depth(@word())
+  if @is_at_line_end() { :cell(Cell { corners: [a, b, c], depth }) } else { none }
+}
+
+inline fn Scanner.corner_number(edit self) -> CornerNumber? {
+  CornerNumber.of(try @word().parse_digits(10))
+}
+
+inline fn Scanner.coordinate(edit self) -> Coordinate? { Coordinate.of(try @word().to_int()) }
+inline fn Scanner.is_at_line_end(edit self) -> Bool { @word().is_empty() }
+
+// Returns an empty word at a comment or the end of the line.
+inline fn Scanner.word(edit self) -> [u8] {
+  while @at < @text.size and blanks.has(@text[@at]) { @at += 1 }
+  start = @at
+  @at += @text[start..].find_in(word_ends) else (@text.size - start)
+  @text[start..@at]
+}
+
+fn Scanner.skip_rest_of_line(edit self) {
+  while @at < @text.size {
+    @at += 1
+    if @text[@at - 1] == '\n' { return }
+  }
+}

@@ -1,17 +1,56 @@
 // Feeds a mesh file's lines to a Dissolver, and says which line is wrong if one is.
+import parallel
 import ./bands { Bands }
 import ./corners { CornerError }
 import ./dissolver { Dissolver, Zone }
-import ./mesh_lines { Line }
+import ./mesh_lines { Line, parse_lines }
 import ./sweep { Overlap }
 
 pub data InvalidMesh { message: Text }
 
-pub type MeshReader { dissolver: Dissolver, line_number: Int = 0, has_ended: Bool = false }
+const piece_bytes = 32 * 1024
 
-pub fn MeshReader.new(bands: Bands) -> MeshReader { MeshReader { dissolver: Dissolver(bands) } }
+// While one core dissolves a batch of lines, the others parse the next batch, a piece each.
+pub type MeshReader { mesh: Mesh, parsed: List<List<Line>> = [] }
 
-pub fn MeshReader.add_line(edit self, line: Line) {
+pub fn MeshReader.new(bands: Bands) -> MeshReader {
+  MeshReader { mesh: Mesh { dissolver: Dissolver(bands) } }
+}
+
+// The text has to end where a line does. A mistake in it is reported by the next call.
+pub fn MeshReader.add_batch(edit self, text: [u8]) {
+  pieces = cut_into_pieces(text, piece_bytes)
+  (_, parsed) =
+    parallel.both_complete(() => @mesh.add_lines(@parsed), () => parallel.map(pieces, parse_lines))
+  @parsed = parsed
+}
+
+pub fn MeshReader.finish(take self) -> List<Zone> {
+  @mesh.add_lines(@parsed)
+  @mesh.finish()
+}
+
+// Each piece runs to the end of the first line that takes it past this size.
+fn cut_into_pieces(text: [u8], size: Size) -> List<[u8]> {
+  var pieces = List<[u8]>(), rest = text
+  while rest.size > size and rest[size..].find('\n') is some(newline) {
+    pieces.push(rest[..size + newline + 1])
+    rest = rest[size + newline + 1..]
+  }
+
+  pieces.push(rest)
+  pieces
+}
+
+type Mesh { dissolver: Dissolver, line_number: Int = 0, has_ended: Bool = false }
+
+fn Mesh.add_lines(edit self, pieces: [List<Line>]) {
+  for lines in pieces {
+    for line in lines { @add_line(line) }
+  }
+}
+
+fn Mesh.add_line(edit self, line: Line) {
   @line_number += 1
   if @has_ended and line is not :blank { fail @invalid_line("the mesh has already ended") }
 
@@ -32,7 +71,7 @@ pub fn MeshReader.add_line(edit self, line: Line) {
 }
 
 // A file that was cut short would otherwise pass for a smaller flood, so the end line is required.
-pub fn MeshReader.finish(self) -> List<Zone> {
+fn Mesh.finish(self) -> List<Zone> {
   if not @has_ended {
     fail InvalidMesh { message: "the mesh has no end line, so it may have been cut short" }
   }
@@ -40,7 +79,7 @@ pub fn MeshReader.finish(self) -> List<Zone> {
   @dissolver.finish() catch overlap { fail InvalidMesh { message: overlap_message(overlap) } }
 }
 
-fn MeshReader.invalid_line(self, problem: Str) -> InvalidMesh {
+fn Mesh.invalid_line(self, problem: Str) -> InvalidMesh {
   InvalidMesh { message: "line {@line_number}: {problem}" }
 }
 
