@@ -19,3 +19,16 @@
    or dry, and dry ground is never shown as flooded.
 6. The table holds only the unfinished boundary, and a deleted edge leaves nothing behind.
 7. A mesh that can't be mapped correctly is refused, and no map is written.
+
+## Other rules
+- Cells merge wherever they share a length of edge, even if one place has two corner numbers, or a
+  long edge faces several short ones.
+- A cell with no area is accepted, changes no outline, and isn't counted among its band's cells.
+- No ring touches itself. An island that touches the shore or another island at a corner is a hole of
+  its own.
+- Outlines aren't simplified: a corner stays even if the outline runs straight through it.
+- The map doesn't depend on the order of the cells or on the corners' numbers. Outlines are listed by
+  band, and then by their least point, in x and then y. Each ring begins at its least point.
+- A corner number that's given twice is refused, and so is an unknown one, even in a dry cell.
+- Depths are compared as 64-bit floats, so two that agree to 16 digits may count as equal.
+- Only blank lines and comments may follow `end`. CR LF and a byte-order mark are accepted.
