@@ -1,3 +1,22 @@
+import random
+import ./geojson
+import ./meshes { random_mesh_text, three_bands }
+import ./plain { Answer, plain_answer }
+
+fn answer(mesh: [u8], bands: Bands) -> Answer {
+  var reader = MeshReader(bands), out = List<u8>()
+  reader.add_batch(mesh) catch e { return :refused(e.message) }
+  zones = reader.finish() catch e { return :refused(e.message) }
+  geojson.write_map(bands, zones, piece => out.extend(piece))
+  :mapped(out.utf8_lossy(), zones.map(zone => Int(zone.peak_edges)))
+}
+
+test "a mesh gets the plain version's map or message" (seed: u64) {
+  var rng = random.new(seed)
+  mesh = random_mesh_text(9, edit rng)
+  expect answer(mesh, three_bands()) == plain_answer(mesh, three_bands())
+}
+
 test "cutting text into pieces keeps its lines" {
   text = "corner 1 2 3\n\n\n# note\r\ncell 1 2 3 4\nend" + each("", "\n")
   expect cut_into_pieces(text, each(0..45)).flat_map(parse_lines) == parse_lines(text)
