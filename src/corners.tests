@@ -12,7 +12,7 @@ test "corners agree with a plain list" (numbers: List<CornerNumber>) {
   }
 
   for index, number in model {
-    expect corners.index_of(number) == u32(index) and corners.points[index].x == index
+    expect corners.index_of(number) == u32(index) and corners.points.at(u32(index)).x == index
   }
 }
 

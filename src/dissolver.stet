@@ -6,6 +6,7 @@ import ./corners { CornerError, CornerNumber, Corners }
 import ./edge_table { Edge, EdgeTable }
 import ./geometry { Point, turn }
 import ./outlines { Outline, trace_outlines }
+import ./point_list { PointList }
 import ./sweep { Overlap, join_edges }
 
 // Its corners may run in either direction.
@@ -34,9 +35,10 @@ pub fn Dissolver.add_cell(edit self, cell: Cell) {
   b = @index_of(cell.corners[1])
   c = @index_of(cell.corners[2])
   band = @bands.band_of(cell.depth) else return
-  triangle = counterclockwise(a, b, c, @corners.points) else return
+  points = @corners.points
+  triangle = counterclockwise(a, b, c, [points.at(a), points.at(b), points.at(c)]) else return
   @zones[band].add(triangle) catch repeated {
-    fail Overlap { near: @corners.points[repeated.edge.from] }
+    fail Overlap { near: @corners.points.at(repeated.edge.from) }
   }
 }
 
@@ -53,17 +55,15 @@ data Triangle { a: u32, b: u32, c: u32, twice_area: i128 }
 
 // Neighbors only run their shared edge in opposite directions if they turn the same way. Returns
 // none for corners that are in line, since such a cell covers no ground.
-fn counterclockwise(a: u32, b: u32, c: u32, points: [Point]) -> Triangle? {
-  require a < points.size, b < points.size, c < points.size
-  claim (result is none) == (turn(points[a], points[b], points[c]) == 0)
+fn counterclockwise(a: u32, b: u32, c: u32, places: [Point; 3]) -> Triangle? {
+  claim (result is none) == (turn(places[0], places[1], places[2]) == 0)
   claim if result is some(turned) {
-    turned.a == a
-      and ((turned.b, turned.c) == (b, c) or (turned.b, turned.c) == (c, b))
-      and turned.twice_area == turn(points[turned.a], points[turned.b], points[turned.c])
-      and turned.twice_area > 0
+    turned.twice_area > 0
+      and (turned == Triangle { a, b, c, twice_area: turn(places[0], places[1], places[2]) }
+        or turned == Triangle { a, b: c, c: b, twice_area: turn(places[0], places[2], places[1]) })
   }
 
-  area = turn(points[a], points[b], points[c])
+  area = turn(places[0], places[1], places[2])
   if area > 0 { return Triangle { a, b, c, twice_area: area } }
   if area < 0 { return Triangle { a, b: c, c: b, twice_area: -area } }
   none
@@ -79,7 +79,7 @@ fn UnfinishedZone.add(edit self, triangle: Triangle) {
   @cell_count += 1
 }
 
-fn UnfinishedZone.finish(self, points: [Point]) -> Zone {
+fn UnfinishedZone.finish(self, points: PointList) -> Zone {
   outlines = trace_outlines(join_edges(@boundary.edges(), points))
   var twice_area = i128(0)
   for outline in outlines { twice_area += outline.twice_net_area() }

@@ -1,6 +1,7 @@
 // Helpers that let a test write rings as text, such as "0,0 2,0 0,2".
 import ./edge_table { Edge }
 import ./geometry { Point }
+import ./point_list { PointList }
 import ./sweep { Boundary }
 
 pub fn ring_text(ring: [Point]) -> Text { ring.map(point => "{point.x},{point.y}").join(" ") }
@@ -12,15 +13,15 @@ fn read_point(text: Str) -> Point {
 
 // Sweeps the edges of these rings. Every corner of every ring gets a number of its own.
 pub fn boundary_of(rings: [Str]) -> Boundary {
-  var corners = List<Point>(), edges = List<Edge>()
+  var corners = PointList(), edges = List<Edge>()
   for text in rings {
     ring = text.words().map(read_point)
-    first = corners.size
+    first = corners.size()
     for at in 0..ring.size {
       edges.push(Edge { from: u32(first + at), to: u32(first + (at + 1) % ring.size) })
     }
 
-    corners.append(ring)
+    for point in ring { corners.push(point) }
   }
 
   sweep.join_edges(edges, corners)

@@ -9,6 +9,7 @@
 import ./cursor_list { CursorList }
 import ./edge_table { Edge }
 import ./geometry { Point, crosses, turn }
+import ./point_list { PointList }
 
 // Two cells of one band cover the same ground.
 pub data Overlap { near: Point }
@@ -33,7 +34,7 @@ data Active { left: u32, span: Span, link: u32 }
 // One of the links that meet at a point.
 data Spoke { link: u32, is_outgoing: Bool }
 
-pub fn join_edges(edges: [Edge], corners: [Point]) -> Boundary {
+pub fn join_edges(edges: [Edge], corners: PointList) -> Boundary {
   (points, rank_of) = rank_corners(edges, corners)
   var waiting = WaitingSpans(points.size)
   for edge in edges {
@@ -47,13 +48,13 @@ pub fn join_edges(edges: [Edge], corners: [Point]) -> Boundary {
 }
 
 // Returns the boundary's distinct points in the sweep's order, and each corner's place among them.
-fn rank_corners(edges: [Edge], corners: [Point]) -> (List<Point>, List<u32>) {
+fn rank_corners(edges: [Edge], corners: PointList) -> (List<Point>, List<u32>) {
   // The edges form loops, so each one's end is another's start.
-  var starts = edges.map(edge => (corners[edge.from], edge.from))
+  var starts = edges.map(edge => (corners.at(edge.from), edge.from))
   starts.sort_by_int(((point, _)) => point.y)
   starts.sort_by_int(((point, _)) => point.x)
 
-  var points = List<Point>(), rank_of = List.filled(corners.size, u32(0))
+  var points = List<Point>(), rank_of = List.filled(corners.size(), u32(0))
   for (point, corner) in starts {
     if points.last() != point { points.push(point) }
     rank_of[corner] = u32(points.size - 1)
