@@ -7,10 +7,13 @@ import ./edge_table { Edge, EdgeTable }
 import ./geometry { Point, turn }
 import ./outlines { Outline, trace_outlines }
 import ./point_list { PointList }
-import ./sweep { Overlap, join_edges }
+import ./sweep { join_edges }
 
 // Its corners may run in either direction.
 pub data Cell { corners: [CornerNumber; 3], depth: Depth }
+
+// The cell on this line has a side that an earlier one has too, with both of them on its left.
+pub data RepeatedSide { line_number: Int, near: Point }
 
 // All the ground in one band.
 pub data Zone {
@@ -30,15 +33,25 @@ pub fn Dissolver.add_corner(edit self, number: CornerNumber, point: Point) {
   @corners.add(number, point)
 }
 
-pub fn Dissolver.add_cell(edit self, cell: Cell) {
+// The cell's edges wait for `cancel_edges`, which names this line if it refuses them.
+pub fn Dissolver.add_cell(edit self, cell: Cell, line_number: Int) {
   a = @index_of(cell.corners[0])
   b = @index_of(cell.corners[1])
   c = @index_of(cell.corners[2])
   band = @bands.band_of(cell.depth) else return
   points = @corners.points
   triangle = counterclockwise(a, b, c, [points.at(a), points.at(b), points.at(c)]) else return
-  @zones[band].add(triangle) catch repeated {
-    fail Overlap { near: @corners.points.at(repeated.edge.from) }
+  @zones[band].add(triangle, line_number)
+}
+
+// Passes the waiting edges through their tables, which is much faster for many than for three.
+pub fn Dissolver.cancel_edges(edit self) {
+  points = @corners.points
+  edit zones = @zones[..]
+  var refusals = List<RepeatedSide?>.filled(zones.size, none)
+  parallel.each_index(zones.size, band => { refusals[band] = zones[band].cancel_edges(points) })
+  if refusals.filter_map(refusal => refusal).min_by(refusal => refusal.line_number) is some(first) {
+    fail first
   }
 }
 
@@ -46,7 +59,7 @@ fn Dissolver.index_of(self, number: CornerNumber) -> u32 {
   @corners.index_of(number) else fail CornerError.unknown(number)
 }
 
-// Returns the zones in the order of their bands.
+// Returns the zones in the order of their bands. No edges may be waiting.
 pub fn Dissolver.finish(self) -> List<Zone> {
   parallel.map(@zones, zone => zone.finish(@corners.points))
 }
@@ -69,17 +82,36 @@ fn counterclockwise(a: u32, b: u32, c: u32, places: [Point; 3]) -> Triangle? {
   none
 }
 
-type UnfinishedZone { boundary: EdgeTable = EdgeTable(), twice_area: i128 = 0, cell_count: Int = 0 }
+type UnfinishedZone {
+  boundary: EdgeTable = EdgeTable(),
+  waiting: List<Edge> = [],
+  line_numbers: List<Int> = [],  // One for every three waiting edges.
+  twice_area: i128 = 0,
+  cell_count: Int = 0,
+}
 
-fn UnfinishedZone.add(edit self, triangle: Triangle) {
-  @boundary.add_or_cancel(Edge { from: triangle.a, to: triangle.b })
-  @boundary.add_or_cancel(Edge { from: triangle.b, to: triangle.c })
-  @boundary.add_or_cancel(Edge { from: triangle.c, to: triangle.a })
+fn UnfinishedZone.add(edit self, triangle: Triangle, line_number: Int) {
+  Triangle { a, b, c, .. } = triangle
+  for (from, to) in [(a, b), (b, c), (c, a)] { @waiting.push(Edge { from, to }) }
+  @line_numbers.push(line_number)
   @twice_area += triangle.twice_area
   @cell_count += 1
 }
 
+fn UnfinishedZone.cancel_edges(edit self, points: PointList) -> RepeatedSide? {
+  @boundary.add_or_cancel(@waiting) catch repeated {
+    near = points.at(@waiting[repeated.at].from)
+    return RepeatedSide { line_number: @line_numbers[repeated.at / 3], near }
+  }
+
+  @waiting.clear()
+  @line_numbers.clear()
+  none
+}
+
 fn UnfinishedZone.finish(self, points: PointList) -> Zone {
+  require @waiting.is_empty()
+
   outlines = trace_outlines(join_edges(@boundary.edges(), points))
   var twice_area = i128(0)
   for outline in outlines { twice_area += outline.twice_net_area() }

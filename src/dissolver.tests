@@ -1,6 +1,7 @@
 import random { Rng }
 import ./model { Region, Spot }
 import ./outlines { Ring }
+import ./sweep { Overlap }
 
 // A level is a depth. Level 0 is dry, and levels 1 and 2 are the two bands.
 data Patch { spots: List<Spot>, level: Int }
@@ -23,9 +24,10 @@ fn dissolve(patches: [Patch], numbering: Numbering, edit rng: Rng) -> List<Zone>
       cell.corners[at] = numbers.get(key) else panic("it has a number by now")
     }
 
-    dissolver.add_cell(cell)
+    dissolver.add_cell(cell, 1)
   }
 
+  dissolver.cancel_edges() catch repeated { fail Overlap { near: repeated.near } }
   dissolver.finish()
 }
 
@@ -156,5 +158,5 @@ test "even a dry cell needs corners that exist" {
   var dissolver = Dissolver(Bands.whole_flood())
   dissolver.add_corner(1, Point { x: 0, y: 0 })
   cell = Cell { corners: [1, 1, 7], depth: each(0.0, 1.0) }
-  expect dissolver.add_cell(cell) fails CornerError.unknown(7)
+  expect dissolver.add_cell(cell, 1) fails CornerError.unknown(7)
 }

@@ -3,8 +3,8 @@ import parallel
 import ./bands { Bands }
 import ./corners { CornerError }
 import ./dissolver { Dissolver, Zone }
+import ./geometry { Point }
 import ./mesh_lines { Line, parse_lines }
-import ./sweep { Overlap }
 
 pub data InvalidMesh { message: Text }
 
@@ -46,7 +46,20 @@ type Mesh { dissolver: Dissolver, line_number: Int = 0, has_ended: Bool = false 
 
 fn Mesh.add_lines(edit self, pieces: [List<Line>]) {
   for lines in pieces {
-    for line in lines { @add_line(line) }
+    for line in lines {
+      @add_line(line) catch invalid {
+        @cancel_edges()  // An earlier line's mistake comes first.
+        fail invalid
+      }
+    }
+  }
+
+  @cancel_edges()
+}
+
+fn Mesh.cancel_edges(edit self) {
+  @dissolver.cancel_edges() catch repeated {
+    fail InvalidMesh { message: "line {repeated.line_number}: {overlap_message(repeated.near)}" }
   }
 }
 
@@ -58,11 +71,8 @@ fn Mesh.add_line(edit self, line: Line) {
     :corner(number, point) => @dissolver.add_corner(number, point) catch e {
       fail @invalid_line(corner_message(e))
     }
-    :cell(cell) => @dissolver.add_cell(cell) catch e {
-      fail @invalid_line(match e {
-        CornerError(error) => corner_message(error)
-        Overlap(overlap) => overlap_message(overlap)
-      })
+    :cell(cell) => @dissolver.add_cell(cell, @line_number) catch e {
+      fail @invalid_line(corner_message(e))
     }
     :end => @has_ended = true
     :blank => {}
@@ -76,7 +86,7 @@ fn Mesh.finish(self) -> List<Zone> {
     fail InvalidMesh { message: "the mesh has no end line, so it may have been cut short" }
   }
 
-  @dissolver.finish() catch overlap { fail InvalidMesh { message: overlap_message(overlap) } }
+  @dissolver.finish() catch overlap { fail InvalidMesh { message: overlap_message(overlap.near) } }
 }
 
 fn Mesh.invalid_line(self, problem: Str) -> InvalidMesh {
@@ -91,6 +101,6 @@ fn corner_message(error: CornerError) -> Text {
   }
 }
 
-fn overlap_message(overlap: Overlap) -> Text {
-  "two cells of one band overlap, near ({overlap.near.x}, {overlap.near.y})"
+fn overlap_message(near: Point) -> Text {
+  "two cells of one band overlap, near ({near.x}, {near.y})"
 }
