@@ -5,10 +5,10 @@ import system
 import ./bands { Bands }
 import ./dissolver { Zone }
 import ./geojson
+import ./mesh_lines { byte_order_mark }
 import ./mesh_reader { InvalidMesh, MeshReader }
 
 const batch_bytes = 1024 * 1024
-const byte_order_mark = "\u{feff}"
 
 // Merges a flood model's triangles into outlines for each depth band, and writes them as GeoJSON.
 //

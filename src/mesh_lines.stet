@@ -4,6 +4,8 @@ import ./corners { CornerNumber }
 import ./dissolver { Cell }
 import ./geometry { Coordinate, Point }
 
+pub const byte_order_mark = "\u{feff}"
+
 pub type Line = corner(CornerNumber, Point) | cell(Cell) | end | blank | malformed(Malformed)
 
 pub table Malformed | message: Str {
