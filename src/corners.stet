@@ -1,7 +1,7 @@
 // The mesh's corners. The model may number them as it likes, and each gets a dense index here, so
 // that an edge packs into one word.
 import ./geometry { Point }
-import ./point_list { PointList }
+import ./point_list { PointList, block_size }
 
 pub type CornerNumber = Int where it >= 0
 pub type CornerError = repeated(CornerNumber) | unknown(CornerNumber) | too_many
@@ -22,20 +22,43 @@ pub type Corners {
 pub fn Corners.new() -> Corners { Corners {} }
 
 pub fn Corners.add(edit self, number: CornerNumber, point: Point) {
-  if @index_of(number) is not none { fail CornerError.repeated(number) }
-  if @points.size() >= absent { fail CornerError.too_many }
-  if @points.size() == 0 { @first_number = number }
-
-  index = u32(@points.size())
+  @add_number(number, @points.size())
   @points.push(point)
+}
+
+// After a failure, the corners are no longer of any use.
+pub fn Corners.add_batch(edit self, batch: CornerBatch) {
+  var index = @points.size()
+  for run in batch.runs {
+    if 0 < index
+        and index == @counted
+        and run.first - @first_number == index
+        and index + run.size <= absent {
+      @counted += run.size
+    } else {
+      for step in 0..run.size { @add_number(run.first + step, index + step) }
+    }
+
+    index += run.size
+  }
+
+  for point in batch.lead { @points.push(point) }
+  @points.append(batch.rest)
+}
+
+fn Corners.add_number(edit self, number: CornerNumber, index: Size) {
+  if @index_of(number) is not none { fail CornerError.repeated(number) }
+  if index >= absent { fail CornerError.too_many }
+  if index == 0 { @first_number = number }
+
   offset = number - @first_number
   if offset == @counted and index == @counted {
     @counted += 1
-  } else if @counted <= offset < @counted + max_nearby(@points.size()) {
+  } else if @counted <= offset < @counted + max_nearby(index + 1) {
     @nearby.grow_to(offset - @counted + 1, absent)
-    @nearby[offset - @counted] = index
+    @nearby[offset - @counted] = u32(index)
   } else {
-    @scattered[number] = index
+    @scattered[number] = u32(index)
   }
 }
 
@@ -54,4 +77,29 @@ fn Corners.look_up(self, number: CornerNumber) -> u32? {
   }
 
   @scattered.get(number)
+}
+
+// Corners that another core has read and packed. If they count up from the mesh's first number,
+// then `rest` begins where a block will, and can be copied as it is.
+pub type CornerBatch {
+  first_number: CornerNumber,
+  runs: List<NumberRun> = [],
+  lead: List<Point> = [],
+  rest: PointList = PointList(),
+}
+
+// Numbers that count up by one.
+data NumberRun { first: CornerNumber, size: Size }
+
+pub fn CornerBatch.new(first_number: CornerNumber) -> CornerBatch { CornerBatch { first_number } }
+
+pub fn CornerBatch.add(edit self, number: CornerNumber, point: Point) {
+  if edit @runs.last() is some(run) and number - run.first == run.size {
+    run.size += 1
+  } else {
+    @runs.push(NumberRun { first: number, size: 1 })
+  }
+
+  is_lead = @rest.size() == 0 and (number - @first_number) % block_size != 0
+  if is_lead { @lead.push(point) } else { @rest.push(point) }
 }

@@ -4,24 +4,16 @@ import parallel
 import ./bands { Bands, Depth }
 import ./corners { CornerError, CornerNumber, Corners }
 import ./edge_table { Edge, EdgeTable }
-import ./geometry { Point, turn }
-import ./outlines { Outline, trace_outlines }
+import ./geometry { Point }
 import ./point_list { PointList }
-import ./sweep { join_edges }
+import ./triangles { Triangle, counterclockwise }
+import ./zones { DissolvedBand, Totals, Zone, trace_zones }
 
 // Its corners may run in either direction.
 pub data Cell { corners: [CornerNumber; 3], depth: Depth }
 
 // The cell on this line has a side that an earlier one has too, with both of them on its left.
 pub data RepeatedSide { line_number: Int, near: Point }
-
-// All the ground in one band.
-pub data Zone {
-  outlines: List<Outline>,
-  twice_area: i128,  // Of its cells.
-  cell_count: Int,
-  peak_edges: Size,  // The most that its table held at once.
-}
 
 pub type Dissolver { bands: Bands, corners: Corners, zones: List<UnfinishedZone> }
 
@@ -61,41 +53,24 @@ fn Dissolver.index_of(self, number: CornerNumber) -> u32 {
 
 // Returns the zones in the order of their bands. No edges may be waiting.
 pub fn Dissolver.finish(self) -> List<Zone> {
-  parallel.map(@zones, zone => zone.finish(@corners.points))
+  trace_zones(parallel.map(@zones, zone => zone.finish()), @corners.points)
 }
 
-data Triangle { a: u32, b: u32, c: u32, twice_area: i128 }
-
-// Neighbors only run their shared edge in opposite directions if they turn the same way. Returns
-// none for corners that are in line, since such a cell covers no ground.
-fn counterclockwise(a: u32, b: u32, c: u32, places: [Point; 3]) -> Triangle? {
-  claim (result is none) == (turn(places[0], places[1], places[2]) == 0)
-  claim if result is some(turned) {
-    turned.twice_area > 0
-      and (turned == Triangle { a, b, c, twice_area: turn(places[0], places[1], places[2]) }
-        or turned == Triangle { a, b: c, c: b, twice_area: turn(places[0], places[2], places[1]) })
-  }
-
-  area = turn(places[0], places[1], places[2])
-  if area > 0 { return Triangle { a, b, c, twice_area: area } }
-  if area < 0 { return Triangle { a, b: c, c: b, twice_area: -area } }
-  none
-}
+// Returns the most edges that each band's table has held at once.
+pub fn Dissolver.peak_edges(self) -> List<Size> { @zones.map(zone => zone.boundary.peak_size) }
 
 type UnfinishedZone {
   boundary: EdgeTable = EdgeTable(),
   waiting: List<Edge> = [],
   line_numbers: List<Int> = [],  // One for every three waiting edges.
-  twice_area: i128 = 0,
-  cell_count: Int = 0,
+  cells: Totals = Totals {},
 }
 
 fn UnfinishedZone.add(edit self, triangle: Triangle, line_number: Int) {
   Triangle { a, b, c, .. } = triangle
   for (from, to) in [(a, b), (b, c), (c, a)] { @waiting.push(Edge { from, to }) }
   @line_numbers.push(line_number)
-  @twice_area += triangle.twice_area
-  @cell_count += 1
+  @cells.add(Totals { cell_count: 1, twice_area: triangle.twice_area })
 }
 
 fn UnfinishedZone.cancel_edges(edit self, points: PointList) -> RepeatedSide? {
@@ -109,13 +84,8 @@ fn UnfinishedZone.cancel_edges(edit self, points: PointList) -> RepeatedSide? {
   none
 }
 
-fn UnfinishedZone.finish(self, points: PointList) -> Zone {
+fn UnfinishedZone.finish(self) -> DissolvedBand {
   require @waiting.is_empty()
 
-  outlines = trace_outlines(join_edges(@boundary.edges(), points))
-  var twice_area = i128(0)
-  for outline in outlines { twice_area += outline.twice_net_area() }
-  if twice_area != @twice_area { panic("a band's outlines have the area of its cells") }
-
-  Zone { outlines, twice_area, cell_count: @cell_count, peak_edges: @boundary.peak_size }
+  DissolvedBand { edges: [@boundary.edges()], cells: @cells }
 }

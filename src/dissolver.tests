@@ -1,6 +1,6 @@
 import random { Rng }
 import ./model { Region, Spot }
-import ./outlines { Ring }
+import ./outlines { Outline, Ring }
 import ./sweep { Overlap }
 
 // A level is a depth. Level 0 is dry, and levels 1 and 2 are the two bands.
@@ -51,8 +51,8 @@ fn expect_model(patches: [Patch], zones: [Zone]) {
     cells = patches.filter(patch => patch.level == band + 1).map(patch => patch.spots)
     regions = zone.outlines.map(as_region).sorted_by(region => region.boundary[0])
     expect regions == model.regions(cells)
-    expect zone.twice_area == cells.sum(cell => model.twice_area(cell).abs())
-    expect zone.cell_count == cells.size
+    expect zone.cells.twice_area == cells.sum(cell => model.twice_area(cell).abs())
+    expect zone.cells.cell_count == cells.size
   }
 }
 

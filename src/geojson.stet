@@ -1,8 +1,8 @@
 // Writes zones as a GeoJSON FeatureCollection, with a Polygon for each outline on its own line.
 import ./bands { Bands }
-import ./dissolver { Zone }
 import ./geometry { Point }
 import ./outlines { Outline, Ring }
+import ./zones { Zone }
 
 // Passes the text to `add` a piece at a time.
 pub fn write_map<E>(bands: Bands, zones: [Zone], add: fn([u8]) fails E) {
@@ -25,8 +25,8 @@ pub fn write_map<E>(bands: Bands, zones: [Zone], add: fn([u8]) fails E) {
 }
 
 fn zone_total(bands: Bands, band: Size, zone: Zone) -> Text {
-  counts = "\"cells\":{zone.cell_count},\"outlines\":{zone.outlines.size}"
-  "\{{band_members(bands, band)},{counts},\"area\":{area_text(zone.twice_area)}}"
+  counts = "\"cells\":{zone.cells.cell_count},\"outlines\":{zone.outlines.size}"
+  "\{{band_members(bands, band)},{counts},\"area\":{area_text(zone.cells.twice_area)}}"
 }
 
 fn band_members(bands: Bands, band: Size) -> Text {

@@ -1,4 +1,5 @@
 import ./shapes { boundary_of }
+import ./zones { Totals }
 
 fn map_text(bands: Bands, zones: [Zone]) -> Text {
   var out = List<u8>()
@@ -17,8 +18,8 @@ test "a map lists every band, and each outline with its holes" {
   bands = Bands.of([0.1, 2.0]) else panic("the limits rise")
   lake = outlines.trace_outlines(boundary_of(["-1,0 9,0 -1,9", "1,1 1,2 2,1", "3,1 3,3 4,1"]))
   zones = [
-    Zone { outlines: [], twice_area: 0, cell_count: 0, peak_edges: 0 },
-    Zone { outlines: lake, twice_area: 87, cell_count: 11, peak_edges: 9 },
+    Zone { outlines: [], cells: Totals {} },
+    Zone { outlines: lake, cells: Totals { cell_count: 11, twice_area: 87 } },
   ]
   expect map_text(bands, zones).lines() == [
     `{"type":"FeatureCollection","bands":[`,

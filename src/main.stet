@@ -3,10 +3,11 @@ import cli
 import io
 import system
 import ./bands { Bands }
-import ./dissolver { Zone }
+import ./file_reader { dissolve_file }
 import ./geojson
 import ./mesh_lines { byte_order_mark }
 import ./mesh_reader { InvalidMesh, MeshReader }
+import ./zones { Zone }
 
 const batch_bytes = 1024 * 1024
 
@@ -41,7 +42,7 @@ fn run(options: Options) {
 
   (mesh, out) = (options.mesh?.path(), options.out?.path())
   refuse_to_overwrite(mesh, out)
-  zones = dissolve(io.reader_or_stdin(mesh), options.bands) catch e {
+  (zones, peak_edges) = dissolve(mesh, options) catch e {
     fail match e {
       InvalidMesh(invalid) => Failure { exit_code: 1, message: invalid.message }
       io.Error(error) => Failure { exit_code: 2, message: "{error}" }
@@ -52,7 +53,7 @@ fn run(options: Options) {
     fail Failure { exit_code: 3, message: "the map couldn't be written: {e}" }
   }
 
-  if options.stats { report_stats(zones) }
+  if options.stats { report_stats(zones, peak_edges) }
 }
 
 fn refuse_to_overwrite(mesh: Path?, out: Path?) {
@@ -63,7 +64,23 @@ fn refuse_to_overwrite(mesh: Path?, out: Path?) {
   }
 }
 
-fn dissolve(take input: io.Reader, bands: Bands) -> List<Zone> {
+// With --stats, it also returns the most edges that each band's table held. That depends on the
+// cells' order, so they're then read in order.
+fn dissolve(mesh: Path?, options: Options) -> (List<Zone>, List<Size>) {
+  opened = if mesh is some(path) { io.open(path) } else { io.open_stdin() }
+  file = take opened else return dissolve_in_order(io.stdin(), options.bands)
+  stat = file.stat()
+  is_large_file = stat.kind is :file and stat.size > batch_bytes
+  if is_large_file
+      and not options.stats
+      and take dissolve_file(file, options.bands) is some(zones) {
+    return (zones, [])
+  }
+
+  dissolve_in_order(file.into_reader(), options.bands)
+}
+
+fn dissolve_in_order(take input: io.Reader, bands: Bands) -> (List<Zone>, List<Size>) {
   var mesh = MeshReader(bands)
   each_batch(input, batch_bytes, text => mesh.add_batch(text))
   mesh.finish()
@@ -88,8 +105,9 @@ fn each_batch<E>(take input: io.Reader, size: Size, handle: fn([u8]) fails E) {
   handle(input.buffered())
 }
 
-fn report_stats(zones: [Zone]) {
-  for band, zone in zones {
-    io.print_error("band {band + 1}: {zone.cell_count} cells, at most {zone.peak_edges} edges held")
+fn report_stats(zones: [Zone], peak_edges: [Size]) {
+  for band, peak in peak_edges {
+    cell_count = zones[band].cells.cell_count
+    io.print_error("band {band + 1}: {cell_count} cells, at most {peak} edges held")
   }
 }

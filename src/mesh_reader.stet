@@ -2,9 +2,10 @@
 import parallel
 import ./bands { Bands }
 import ./corners { CornerError }
-import ./dissolver { Dissolver, Zone }
+import ./dissolver { Dissolver }
 import ./geometry { Point }
 import ./mesh_lines { Line, parse_lines }
+import ./zones { Zone }
 
 pub data InvalidMesh { message: Text }
 
@@ -25,9 +26,11 @@ pub fn MeshReader.add_batch(edit self, text: [u8]) {
   @parsed = parsed
 }
 
-pub fn MeshReader.finish(take self) -> List<Zone> {
+// Also returns the most edges that each band's table held.
+pub fn MeshReader.finish(take self) -> (List<Zone>, List<Size>) {
   @mesh.add_lines(@parsed)
-  @mesh.finish()
+  peak_edges = @mesh.dissolver.peak_edges()
+  (@mesh.finish(), peak_edges)
 }
 
 // Each piece runs to the end of the first line that takes it past this size.

@@ -6,9 +6,9 @@ import ./plain { Answer, plain_answer }
 fn answer(mesh: [u8], bands: Bands) -> Answer {
   var reader = MeshReader(bands), out = List<u8>()
   reader.add_batch(mesh) catch e { return :refused(e.message) }
-  zones = reader.finish() catch e { return :refused(e.message) }
+  (zones, peak_edges) = reader.finish() catch e { return :refused(e.message) }
   geojson.write_map(bands, zones, piece => out.extend(piece))
-  :mapped(out.utf8_lossy(), zones.map(zone => Int(zone.peak_edges)))
+  :mapped(out.utf8_lossy(), peak_edges.map(peak => Int(peak)))
 }
 
 test "a mesh gets the plain version's map or message" (seed: u64) {

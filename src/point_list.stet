@@ -36,6 +36,28 @@ pub inline fn PointList.at(self, index: u32) -> Point {
   Point { x: anchor.x + offset.x, y: anchor.y + offset.y }
 }
 
+pub inline fn PointList.prefetch(self, index: u32) {
+  @offsets.prefetch(index)
+  @anchors.prefetch(index / block_size)
+}
+
+// It's quick if this list ends where a block does.
+pub fn PointList.append(edit self, more: PointList) {
+  if @size() % block_size != 0 {
+    for index in 0..more.size() { @push(more.at(u32(index))) }
+    return
+  }
+
+  first_block = @anchors.size
+  @anchors.extend(more.anchors)
+  for edit anchor in @anchors[first_block..] {
+    if anchor.x == unpacked_mark { anchor.y += @unpacked.size }
+  }
+
+  @offsets.extend(more.offsets)
+  @unpacked.extend(more.unpacked)
+}
+
 pub fn PointList.push(edit self, point: Point) {
   if @size() % block_size == 0 {
     @anchors.push(Anchor { x: unpacked_mark, y: @unpacked.size })

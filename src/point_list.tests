@@ -38,3 +38,14 @@ test "points that are near each other are packed" {
 
   expect list.unpacked.size == 100 % block_size
 }
+
+test "appending is the same as pushing" (seed: u64, count: u8) {
+  var rng = random.new(seed), list = PointList(), more = PointList()
+  points = random_points(count, edit rng)
+  step = each(1, block_size)
+  cut = rng.below(points.size + 1) / step * step
+  for point in points[..cut] { list.push(point) }
+  for point in points[cut..] { more.push(point) }
+  list.append(more)
+  expect list.list() == points
+}

@@ -1,0 +1,33 @@
+import random
+import system { FakeDisk }
+import ./geojson
+import ./mesh_lines { parse_lines }
+import ./meshes { random_mesh_text, three_bands }
+import ./plain { plain_answer }
+
+with Fs, Disk, FileInfo, FileControl = FakeDisk.new()
+
+fn map_of(mesh: Str, stretch_bytes: Size) -> Text? {
+  io.save("mesh", mesh)
+  zones = try dissolve_file(io.open("mesh"), three_bands(), stretch_bytes)
+  var out = List<u8>()
+  geojson.write_map(three_bands(), zones, piece => out.extend(piece))
+  out.utf8_lossy()
+}
+
+fn has_corners_first(mesh: Str) -> Bool {
+  lines = parse_lines(mesh)
+  first_cell = lines.find_where(line => line is :cell(_)) else lines.size
+  not lines[first_cell..].any(line => line is :corner(_, _))
+}
+
+fn expected_map(mesh: Str) -> Text? {
+  :mapped(map, _) = plain_answer(mesh, three_bands()) else return none
+  if has_corners_first(mesh) { map } else { none }
+}
+
+test "a valid mesh with its corners first gets the plain map, and others are declined" (seed: u64) {
+  var rng = random.new(seed)
+  mesh = random_mesh_text(9, edit rng)
+  expect map_of(mesh, 100 + rng.below(2000)) == expected_map(mesh)
+}
