@@ -8,8 +8,8 @@ import io
 import ./bands { Bands }
 import ./cell_sorter { CellSorter }
 import ./corners { CornerBatch, Corners }
+import ./layouts { LineReader }
 import ./mesh_file { Declined, MeshFile, Stretch }
-import ./mesh_lines { parse_lines }
 import ./stripes { Boundaries, new_stripes, stripe_count }
 import ./zones { DissolvedBand, Totals, Zone, trace_zones }
 
@@ -41,13 +41,13 @@ fn read_corners(mesh: MeshFile, section: Stretch, stretch_bytes: Size) -> Corner
     :in_order,
     Corners(),
     stretch => {
-      var batch = CornerBatch(first_number), buffer = new_buffer(stretch)
+      var batch = CornerBatch(first_number), lines = LineReader(), buffer = new_buffer(stretch)
       mesh.each_batch(stretch, edit buffer, text => {
-        for line in parse_lines(text) {
-          if line is :blank { continue }
-          :corner(number, point) = line else fail Declined {}
-          batch.add(number, point)
-        }
+        lines.each_line(text, line => match line {
+          :corner(number, point) => batch.add(number, point)
+          :blank => {}
+          else => fail Declined {}
+        })
       })
 
       batch
@@ -84,13 +84,13 @@ fn dissolve_stretch(
   bands: Bands,
   corners: Corners,
 ) -> List<Totals> {
-  var sorter = CellSorter(bands, corners), buffer = new_buffer(stretch)
+  var sorter = CellSorter(bands, corners), lines = LineReader(), buffer = new_buffer(stretch)
   mesh.each_batch(stretch, edit buffer, text => {
-    for line in parse_lines(text) {
-      if line is :blank { continue }
-      :cell(cell) = line else fail Declined {}
-      sorter.add(cell)
-    }
+    lines.each_line(text, line => match line {
+      :cell(cell) => sorter.add(cell)
+      :blank => {}
+      else => fail Declined {}
+    })
   })
 
   sorter.finish()

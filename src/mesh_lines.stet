@@ -24,6 +24,14 @@ pub fn parse_lines(text: [u8]) -> List<Line> {
   lines
 }
 
+// Also returns the line's size, with its newline.
+pub fn parse_first_line(text: [u8]) -> (Line, Size) {
+  var scanner = Scanner { text }
+  line = scanner.line()
+  scanner.skip_rest_of_line()
+  (line, scanner.at)
+}
+
 // Reads the fields where they lie, in one pass. It only passes a newline in `skip_rest_of_line`.
 type Scanner { text: [u8], at: Size = 0 }
 

@@ -1,0 +1,179 @@
+// Reads corners and cells quickly, where many lines differ only in their digits.
+//
+// A line that mesh_lines.stet has accepted gives a layout. Any line with the same bytes in the same
+// places, apart from which digits it has, is then valid too, and a few vector instructions check it
+// and convert all of its fields. Lines that get no layout are left to mesh_lines.stet.
+import masks
+import ./bands { Depth }
+import ./corners { CornerNumber }
+import ./dissolver { Cell }
+import ./geometry { Coordinate, Point }
+import ./mesh_lines { Line, parse_first_line }
+
+const width = 64  // The most bytes that a layout covers.
+const field_width = 16
+
+// A number with this many digits is a valid coordinate, and is exact as a float.
+const max_digits = 14
+
+// The digits of each field as a whole number, without its sign or point.
+type Fields = [Int; 4]
+
+data Layout {
+  is_cell: Bool,
+  size: Int where 1 <= it <= width,  // With its newline.
+  // A line fits if each of its bytes, after an xor with the pattern, is no more than the slack.
+  pattern: [u8; width],
+  slack: [u8; width],
+  picks: [u8; width],  // Where each field's digits are, padded with the place of a zero.
+  signs: [Int; 4],
+  depth_divisor: F64,
+}
+
+// The layout of the last line whose shape had this slot, if it got one.
+data Slot { shape: u64 = 0, layout: Layout? = none }
+
+const slot_bits = 7
+const max_run = 256
+
+pub type LineReader {
+  slots: List<Slot> = List.filled(1 << slot_bits, Slot {}),
+  rows: List<Fields> = List.filled(max_run, [0; 4]),
+}
+
+pub fn LineReader.new() -> LineReader { LineReader {} }
+
+// Passes on what `parse_lines` would return.
+pub inline fn LineReader.each_line<E>(edit self, text: [u8], handle: fn(Line) fails E) {
+  var rest = text
+  while not rest.is_empty() {
+    if @slot_for(rest) is some(slot) and @slots[slot].layout is some(layout) {
+      count = read_run(rest, layout, edit @rows)
+      if layout.is_cell {
+        for fields in @rows[..count] { handle(:cell(layout.cell(fields))) }
+      } else {
+        for fields in @rows[..count] { handle(layout.corner(fields)) }
+      }
+
+      rest = rest[count * layout.size..]
+      if count > 0 { continue }
+    }
+
+    (line, size) = parse_first_line(rest)
+    handle(line)
+    rest = rest[size..]
+  }
+}
+
+// Both sides of the division are exact, so it rounds as parsing the depth would.
+inline fn Layout.cell(self, fields: Fields) -> Cell {
+  Cell { corners: [fields[0], fields[1], fields[2]], depth: F64(fields[3]) / @depth_divisor }
+}
+
+inline fn Layout.corner(self, fields: Fields) -> Line {
+  :corner(fields[0], Point { x: fields[1] * @signs[1], y: fields[2] * @signs[2] })
+}
+
+// Returns the slot for the first line's shape, after learning its layout if the shape is new.
+fn LineReader.slot_for(edit self, text: [u8]) -> Int? {
+  shape = try shape_of(try text.slice(0, width))
+  slot = Int((shape *% 0x9e37_79b9_7f4a_7c15) >> (64 - slot_bits))
+  if @slots[slot].shape != shape { @slots[slot] = Slot { shape, layout: layout_of(text) } }
+  slot
+}
+
+// Sums up where the first line has digits and minus signs, and how long it is. Two layouts with the
+// same shape only cost time.
+simd fn shape_of(text: [u8]) -> u64? {
+  require text.size == width
+
+  newlines = masks.bitmask_x64(k => text[k] == '\n')
+  if newlines == 0 { return none }
+  in_line = newlines ^ (newlines - 1)
+  others = masks.bitmask_x64(k => text[k] ^ '0' > 9) & in_line
+  minuses = masks.bitmask_x64(k => text[k] == '-') & in_line
+  others ^ minuses.reverse_bits()
+}
+
+// Returns none unless the first line is a corner or a cell in short, plain numbers.
+fn layout_of(text: [u8]) -> Layout? {
+  (line, size) = parse_first_line(text)
+  if line is not :corner(_, _) | :cell(_) or text[..size].has('#') { return none }
+
+  // The first byte is never a digit, so it's 0 after the xor, and pads the fields.
+  var layout = Layout {
+    is_cell: line is :cell(_),
+    size,
+    pattern: [0; width],
+    slack: [255; width],
+    picks: [0; width],
+    signs: [1; 4],
+    depth_divisor: 1.0,
+  }
+
+  for at, byte in text[..size] {
+    (layout.pattern[at], layout.slack[at]) = if byte.is_digit() { ('0', 9) } else { (byte, 0) }
+  }
+
+  var end = text.skip(text.skip(0, blanks), letters)
+  for field in 0..if layout.is_cell { 4 } else { 3 } {
+    start = text.skip(end, blanks)
+    end = text.skip(start, number_bytes)
+    if text[end].is_letter() { return none }  // It has an exponent.
+    try layout.learn_field(field, text[start..end], start)
+  }
+
+  layout
+}
+
+const blanks = ascii_set(" \t\r")
+const letters = ascii_set_where(byte => byte is 'a'..='z')
+const number_bytes = ascii_set("+-.0123456789")
+
+// Returns none if the field has too many digits.
+fn Layout.learn_field(edit self, field: Int, word: [u8], start: Size) -> ()? {
+  var digit_count = 0
+  if word[0] == '-' { @signs[field] = -1 }
+  for at, byte in reverse word {
+    if byte == '.' { @depth_divisor = F64(Int(10).pow(digit_count)) }
+    if not byte.is_digit() { continue }
+    digit_count += 1
+    if digit_count > max_digits { return none }
+    @picks[(field + 1) * field_width - digit_count] = u8(start + at)
+  }
+
+  if field == 3 { @depth_divisor *= F64(@signs[field]) }
+  ()
+}
+
+// Converts the lines at the start of the text that fit the layout, and returns how many there were.
+simd fn read_run(text: [u8], layout: Layout, edit rows: [Fields]) -> Size {
+  (pattern, slack, picks, size) = (layout.pattern, layout.slack, layout.picks, layout.size)
+  var at: Size = 0
+  for count in 0..rows.size {
+    if at + width > text.size { return count }
+    var line = [u8(0); width], digits = [u8(0); width]
+    for k in 0..width { line[k] = text[at + k] ^ pattern[k] }
+    if masks.bitmask_x64(k => line[k] > slack[k]) != 0 { return count }
+    for k in 0..width { digits[k] = line[Int(picks[k]) % width] }
+
+    var twos = [i16(0); 32], fours = [u32(0); 16], eights = [u64(0); 8], fields = [0; 4]
+    for k in 0..32 { twos[k] = i16(digits[2 * k]) * 10 + i16(digits[2 * k + 1]) }
+    for k in 0..16 {
+      fours[k] = u32.wrap(i32(twos[2 * k]) * 100 + i32(twos[2 * k + 1]))
+    }
+
+    for k in 0..8 {
+      eights[k] = u64(fours[2 * k]) * 10_000 + u64(fours[2 * k + 1])
+    }
+
+    for k in 0..4 {
+      fields[k] = Int(u32.wrap(eights[2 * k])) * 100_000_000 + Int(u32.wrap(eights[2 * k + 1]))
+    }
+
+    rows[count] = fields
+    at += size
+  }
+
+  rows.size
+}
