@@ -34,6 +34,18 @@ pub fn Bands.band_of(self, depth: Depth) -> Size? {
   Size.of(@limits.partition_point(limit => limit <= depth) - 1)
 }
 
+// Gives each depth its level, which is 0 if it's dry, and otherwise one more than its band.
+pub simd fn Bands.find_levels(self, depths: [F64], edit levels: [Size]) {
+  require levels.size == depths.size
+
+  levels.fill(0)
+  for limit in @limits {
+    for at in 0..depths.size {
+      levels[at] += Int((limit <= depths[at]) & (depths[at] > 0.0))
+    }
+  }
+}
+
 pub proof fn deeper_water_is_never_shown_as_shallower(bands: Bands, shallow: Depth, deep: Depth) {
   claim if shallow <= deep and bands.band_of(shallow) is some(shallow_band) {
     bands.band_of(deep) is some(deep_band) and shallow_band <= deep_band

@@ -20,3 +20,13 @@ test "limits have to be rising depths" {
   expect Bands.read(each("", "1,", "1,1", "2,1", "-1,2", "deep", "nan", "1,inf", "1e999")) is none
   expect "{bands_from("0, 0.50,1e1")}" == "0,0.5,10"
 }
+
+test "levels agree with bands" (depths: List<Depth>) {
+  bands = bands_from(each("0", "0,1", "0.1,0.5,2"))
+  tried = (depths + bands.limits + [0.0, -0.0, 0.3]).map(depth => F64(depth))
+  var levels = List<Size>.filled(tried.size, 7)
+  bands.find_levels(tried, edit levels)
+  for at, depth in tried {
+    expect levels[at] == (bands.band_of(depth).map(band => band + 1) else 0)
+  }
+}

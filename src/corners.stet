@@ -11,8 +11,8 @@ const absent = u32.max_value()
 pub type Corners {
   pub readonly points: PointList = PointList(),  // By index.
   // Most meshes count up, and this many corners did so from the first, so they need no lookup.
-  first_number: CornerNumber = 0,
-  counted: Size = 0,
+  pub readonly first_number: CornerNumber = 0,
+  pub readonly counted: Size = 0,
   // The numbers that follow those are looked up in a list. Any that would leave that list mostly
   // empty go in a map.
   nearby: List<u32> = [],

@@ -68,14 +68,14 @@ type UnfinishedZone {
 
 fn UnfinishedZone.add(edit self, triangle: Triangle, line_number: Int) {
   Triangle { a, b, c, .. } = triangle
-  for (from, to) in [(a, b), (b, c), (c, a)] { @waiting.push(Edge { from, to }) }
+  for (from, to) in [(a, b), (b, c), (c, a)] { @waiting.push(Edge(from, to)) }
   @line_numbers.push(line_number)
   @cells.add(Totals { cell_count: 1, twice_area: triangle.twice_area })
 }
 
 fn UnfinishedZone.cancel_edges(edit self, points: PointList) -> RepeatedSide? {
   @boundary.add_or_cancel(@waiting) catch repeated {
-    near = points.at(@waiting[repeated.at].from)
+    near = points.at(@waiting[repeated.at].from())
     return RepeatedSide { line_number: @line_numbers[repeated.at / 3], near }
   }
 

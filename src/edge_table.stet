@@ -10,7 +10,14 @@ import hint
 import masks
 
 // Runs between two corners, with its cell on the left. Its twin runs the other way.
-pub data Edge { from: u32, to: u32 }
+pub type Edge { key: u64 }
+
+pub inline fn Edge.new(from: u32, to: u32) -> Edge { Edge { key: u64(from) | (u64(to) << 32) } }
+pub inline fn Edge.from(self) -> u32 { u32.wrap(@key) }
+pub inline fn Edge.to(self) -> u32 { u32(@key >> 32) }
+
+// Fills a place that has no edge.
+pub inline fn Edge.blank() -> Edge { Edge { key: empty } }
 
 // The edge at this position arrived again in the same direction, so two cells lie on one side of
 // it.
@@ -65,9 +72,9 @@ fn EdgeTable.move_to(edit self, rows: Size) {
 
 // Returns the surviving edges, in no particular order.
 pub fn EdgeTable.edges(self) -> List<Edge> {
-  var edges = List.filled(@size + 1, unpack(empty)), count = 0
+  var edges = List.filled(@size + 1, Edge.blank()), count = 0
   for key in @slots {
-    edges[count] = unpack(key)
+    edges[count] = Edge { key }
     count += Int(key != empty)
   }
 
@@ -75,8 +82,6 @@ pub fn EdgeTable.edges(self) -> List<Edge> {
   edges
 }
 
-fn pack(edge: Edge) -> u64 { u64(edge.from) | (u64(edge.to) << 32) }
-fn unpack(key: u64) -> Edge { Edge { from: u32.wrap(key), to: u32(key >> 32) } }
 fn twin_of(key: u64) -> u64 { key.rotate_left(32) }
 
 // Returns the slot where the search for an edge, or for its twin, begins.
@@ -92,19 +97,19 @@ inline fn home_slot(key: u64, capacity: Size) -> Int {
 simd fn add_or_cancel_all(edit slots: [u64], edges: [Edge]) -> (Int, Int) {
   var homes = [0; lookahead], growth = 0, peak_growth = 0
   for at, edge in edges.first_items(lookahead) {
-    homes[at] = home_slot(pack(edge), slots.size)
+    homes[at] = home_slot(edge.key, slots.size)
     slots.prefetch(homes[at])
   }
 
   for at, edge in edges {
     home = homes[at % lookahead]
     if edges.get(at + lookahead) is some(later) {
-      homes[at % lookahead] = home_slot(pack(later), slots.size)
+      homes[at % lookahead] = home_slot(later.key, slots.size)
       slots.prefetch(homes[at % lookahead])
     }
 
-    growth += add_or_cancel_in_row(edit slots[home..home + row_size], pack(edge))
-      else add_or_cancel_one(edit slots, pack(edge))
+    growth += add_or_cancel_in_row(edit slots[home..home + row_size], edge.key)
+      else add_or_cancel_one(edit slots, edge.key)
       else fail RepeatedEdge { at }
     peak_growth = max(peak_growth, growth)
   }

@@ -1,6 +1,6 @@
 import random
 
-fn edge(from: Int, to: Int) -> Edge { Edge { from: u32(from), to: u32(to) } }
+fn edge(from: Int, to: Int) -> Edge { Edge(u32(from), u32(to)) }
 
 test "an edge is deleted by its twin, and refused if it's repeated" {
   var boundary = EdgeTable()
@@ -65,8 +65,8 @@ const three_rows = 3 * row_size
 // Returns the key of an edge that starts at this corner and has its home in this row.
 fn key_with_home(from: Int, row: Int) -> u64 {
   var to = 100
-  while home_slot(pack(edge(from, to)), three_rows) != row * row_size { to += 1 }
-  pack(edge(from, to))
+  while home_slot(edge(from, to).key, three_rows) != row * row_size { to += 1 }
+  edge(from, to).key
 }
 
 fn slots_holding(keys: [u64]) -> List<u64> {
@@ -83,7 +83,7 @@ test "a deletion leaves the slots as if the edge had never come, even in a run t
   keys = List.filled_by(count, from => key_with_home(from, min(rng.below(5), 2)))
   for at, key in keys {
     var slots = slots_holding(keys)
-    expect add_or_cancel_all(edit slots, [unpack(twin_of(key))]) == (-1, 0)
+    expect add_or_cancel_all(edit slots, [Edge { key: twin_of(key) }]) == (-1, 0)
     expect slots == slots_holding(keys[..at] + keys[at + 1..])
   }
 }

@@ -43,9 +43,10 @@ fn read_corners(mesh: MeshFile, section: Stretch, stretch_bytes: Size) -> Corner
     stretch => {
       var batch = CornerBatch(first_number), lines = LineReader(), buffer = new_buffer(stretch)
       mesh.each_batch(stretch, edit buffer, text => {
-        lines.each_line(text, line => match line {
-          :corner(number, point) => batch.add(number, point)
-          :blank => {}
+        lines.scan(text, piece => match piece {
+          :corners(run) => for row in run.rows { batch.add(row[0], run.point(row)) }
+          :line(:corner(number, point)) => batch.add(number, point)
+          :line(:blank) => {}
           else => fail Declined {}
         })
       })
@@ -86,11 +87,14 @@ fn dissolve_stretch(
 ) -> List<Totals> {
   var sorter = CellSorter(bands, corners), lines = LineReader(), buffer = new_buffer(stretch)
   mesh.each_batch(stretch, edit buffer, text => {
-    lines.each_line(text, line => match line {
-      :cell(cell) => sorter.add(cell)
-      :blank => {}
+    lines.scan(text, piece => match piece {
+      :cells(run) => sorter.add_run(run)
+      :line(:cell(cell)) => sorter.add(cell)
+      :line(:blank) => {}
       else => fail Declined {}
     })
+
+    sorter.dissolve_full_batches()
   })
 
   sorter.finish()

@@ -4,10 +4,8 @@
 // places, apart from which digits it has, is then valid too, and a few vector instructions check it
 // and convert all of its fields. Lines that get no layout are left to mesh_lines.stet.
 import masks
-import ./bands { Depth }
-import ./corners { CornerNumber }
 import ./dissolver { Cell }
-import ./geometry { Coordinate, Point }
+import ./geometry { Point }
 import ./mesh_lines { Line, parse_first_line }
 
 const width = 64  // The most bytes that a layout covers.
@@ -17,7 +15,7 @@ const field_width = 16
 const max_digits = 14
 
 // The digits of each field as a whole number, without its sign or point.
-type Fields = [Int; 4]
+pub type Fields = [Int; 4]
 
 data Layout {
   is_cell: Bool,
@@ -34,7 +32,7 @@ data Layout {
 data Slot { shape: u64 = 0, layout: Layout? = none }
 
 const slot_bits = 7
-const max_run = 256
+pub const max_run = 256
 
 pub type LineReader {
   slots: List<Slot> = List.filled(1 << slot_bits, Slot {}),
@@ -43,35 +41,41 @@ pub type LineReader {
 
 pub fn LineReader.new() -> LineReader { LineReader {} }
 
-// Passes on what `parse_lines` would return.
-pub inline fn LineReader.each_line<E>(edit self, text: [u8], handle: fn(Line) fails E) {
+// Passes on what `parse_lines` would return, as runs of lines where it can, and otherwise singly.
+pub inline fn LineReader.scan<E>(edit self, text: [u8], handle: fn(Piece) fails E) {
   var rest = text
   while not rest.is_empty() {
     if @slot_for(rest) is some(slot) and @slots[slot].layout is some(layout) {
       count = read_run(rest, layout, edit @rows)
-      if layout.is_cell {
-        for fields in @rows[..count] { handle(:cell(layout.cell(fields))) }
-      } else {
-        for fields in @rows[..count] { handle(layout.corner(fields)) }
+      if count > 0 {
+        run = Run { rows: @rows[..count], signs: layout.signs, depth_divisor: layout.depth_divisor }
+        handle(if layout.is_cell { :cells(run) } else { :corners(run) })
+        rest = rest[count * layout.size..]
+        continue
       }
-
-      rest = rest[count * layout.size..]
-      if count > 0 { continue }
     }
 
     (line, size) = parse_first_line(rest)
-    handle(line)
+    handle(:line(line))
     rest = rest[size..]
   }
 }
 
+pub type Piece = corners(Run) | cells(Run) | line(Line)
+
+// Lines that have the same layout.
+pub type Run { pub readonly rows: [Fields], signs: [Int; 4], depth_divisor: F64 }
+
 // Both sides of the division are exact, so it rounds as parsing the depth would.
-inline fn Layout.cell(self, fields: Fields) -> Cell {
-  Cell { corners: [fields[0], fields[1], fields[2]], depth: F64(fields[3]) / @depth_divisor }
+pub inline fn Run.depth(self, row: Fields) -> F64 { F64(row[3]) / @depth_divisor }
+
+pub inline fn Run.cell(self, at: Int) -> Cell {
+  row = @rows[at]
+  Cell { corners: [row[0], row[1], row[2]], depth: @depth(row) }
 }
 
-inline fn Layout.corner(self, fields: Fields) -> Line {
-  :corner(fields[0], Point { x: fields[1] * @signs[1], y: fields[2] * @signs[2] })
+pub inline fn Run.point(self, row: Fields) -> Point {
+  Point { x: row[1] * @signs[1], y: row[2] * @signs[2] }
 }
 
 // Returns the slot for the first line's shape, after learning its layout if the shape is new.

@@ -3,7 +3,12 @@ import ./mesh_lines { parse_lines }
 
 fn read_lines(text: [u8]) -> List<Line> {
   var reader = LineReader(), lines = List<Line>()
-  reader.each_line(text, line => lines.push(line))
+  reader.scan(text, piece => match piece {
+    :corners(run) => for row in run.rows { lines.push(:corner(row[0], run.point(row))) }
+    :cells(run) => for at in 0..run.rows.size { lines.push(:cell(run.cell(at))) }
+    :line(line) => lines.push(line)
+  })
+
   lines
 }
 

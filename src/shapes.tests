@@ -18,7 +18,7 @@ pub fn boundary_of(rings: [Str]) -> Boundary {
     ring = text.words().map(read_point)
     first = corners.size()
     for at in 0..ring.size {
-      edges.push(Edge { from: u32(first + at), to: u32(first + (at + 1) % ring.size) })
+      edges.push(Edge(u32(first + at), u32(first + (at + 1) % ring.size)))
     }
 
     for point in ring { corners.push(point) }

@@ -5,7 +5,7 @@ import ./edge_table { Edge, EdgeTable }
 pub const stripe_count = 32
 
 // An edge and its twin get the same stripe. So do most edges of neighboring cells.
-pub fn stripe_of(edge: Edge) -> Int { Int(min(edge.from, edge.to) >> 12) % stripe_count }
+pub fn stripe_of(edge: Edge) -> Int { Int(min(edge.from(), edge.to()) >> 12) % stripe_count }
 
 pub port Boundaries {
   // Returns false if one of the edges was there already.

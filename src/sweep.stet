@@ -38,7 +38,7 @@ pub fn join_edges(edges: [Edge], corners: PointList) -> Boundary {
   (points, rank_of) = rank_corners(edges, corners)
   var waiting = WaitingSpans(points.size)
   for edge in edges {
-    (from, to) = (rank_of[edge.from], rank_of[edge.to])
+    (from, to) = (rank_of[edge.from()], rank_of[edge.to()])
     waiting.add(min(from, to), Span { right: max(from, to), is_floor: from < to })
   }
 
@@ -50,7 +50,7 @@ pub fn join_edges(edges: [Edge], corners: PointList) -> Boundary {
 // Returns the boundary's distinct points in the sweep's order, and each corner's place among them.
 fn rank_corners(edges: [Edge], corners: PointList) -> (List<Point>, List<u32>) {
   // The edges form loops, so each one's end is another's start.
-  var starts = edges.map(edge => (corners.at(edge.from), edge.from))
+  var starts = edges.map(edge => (corners.at(edge.from()), edge.from()))
   starts.sort_by_int(((point, _)) => point.y)
   starts.sort_by_int(((point, _)) => point.x)
 
