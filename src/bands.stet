@@ -34,16 +34,20 @@ pub fn Bands.band_of(self, depth: Depth) -> Size? {
   Size.of(@limits.partition_point(limit => limit <= depth) - 1)
 }
 
-// Gives each depth its level, which is 0 if it's dry, and otherwise one more than its band.
-pub simd fn Bands.find_levels(self, depths: [F64], edit levels: [Size]) {
-  require levels.size == depths.size
-
-  levels.fill(0)
-  for limit in @limits {
-    for at in 0..depths.size {
-      levels[at] += Int((limit <= depths[at]) & (depths[at] > 0.0))
+// Returns each depth's level, which is 0 if it's dry, and otherwise one more than its band.
+pub inline fn Bands.levels_of(self, depths: [F64; 8]) -> [Int; 8] {
+  var levels = [0; 8]
+  for count, limit in @limits {
+    for k in 0..8 {
+      levels[k] = if limit <= depths[k] { count + 1 } else { levels[k] }
     }
   }
+
+  for k in 0..8 {
+    levels[k] = if depths[k] <= 0.0 { 0 } else { levels[k] }
+  }
+
+  levels
 }
 
 pub proof fn deeper_water_is_never_shown_as_shallower(bands: Bands, shallow: Depth, deep: Depth) {

@@ -21,12 +21,10 @@ test "limits have to be rising depths" {
   expect "{bands_from("0, 0.50,1e1")}" == "0,0.5,10"
 }
 
-test "levels agree with bands" (depths: List<Depth>) {
+test "levels agree with bands" (depth: Depth) {
   bands = bands_from(each("0", "0,1", "0.1,0.5,2"))
-  tried = (depths + bands.limits + [0.0, -0.0, 0.3]).map(depth => F64(depth))
-  var levels = List<Size>.filled(tried.size, 7)
-  bands.find_levels(tried, edit levels)
-  for at, depth in tried {
-    expect levels[at] == (bands.band_of(depth).map(band => band + 1) else 0)
+  depths: [F64; 8] = [depth, 0.0, -0.0, 0.1, 0.499, 0.5, 1.0, 2.0]
+  for k, level in bands.levels_of(depths) {
+    expect level == (bands.band_of(depths[k]).map(band => band + 1) else 0)
   }
 }

@@ -3,29 +3,24 @@
 import hint
 import ./bands { Bands }
 import ./corners { Corners }
-import ./edge_table { Edge }
-import ./layouts { Run, max_run }
+import ./edge_table { Edge, blank }
+import ./lanes { mask_of }
+import ./layouts { Field, Run }
 import ./dissolver { Cell }
 import ./mesh_file { Declined }
-import ./nearby_twins { Indexes, cancel_nearby_twins }
+import ./nearby_twins { Indexes, cancel_nearby_twins, group_size }
 import ./stripes { Boundaries, stripe_count, stripe_of }
 import ./zones { Totals }
 
 const batch_size = 4096
-
-// A shorter run isn't worth starting vector loops for.
-const min_vector_run = 8
 
 pub type CellSorter {
   bands: read Bands,
   corners: read Corners,
   batches: List<List<Indexes>>,  // The dry cells, and then each band's.
   totals: List<Totals>,
-  // The rest is scratch space.
-  depths: List<F64> = List.filled(max_run, 0.0),
-  levels: List<Size> = List.filled(max_run, 0),
-  survivors: List<Edge> = [],
-  by_stripe: List<List<Edge>> = List.filled(stripe_count, []),
+  waiting: List<List<List<Edge>>>,  // By band and stripe.
+  survivors: List<Edge> = [],       // Scratch space.
 }
 
 pub fn CellSorter.new(bands: read Bands, corners: read Corners) -> CellSorter {
@@ -35,6 +30,7 @@ pub fn CellSorter.new(bands: read Bands, corners: read Corners) -> CellSorter {
     corners,
     batches: List.filled(count + 1, []),
     totals: List.filled(count, Totals {}),
+    waiting: List.filled(count, List.filled(stripe_count, [])),
   }
 }
 
@@ -47,70 +43,86 @@ pub fn CellSorter.add(edit self, cell: Cell) {
 }
 
 pub fn CellSorter.add_run(edit self, run: Run) {
-  count = run.rows.size
-  if count >= min_vector_run
-      and read_depths(run, @corners.first_number, @corners.counted, edit @depths[..count]) {
-    @bands.find_levels(@depths[..count], edit @levels[..count])
-    push_cells(run, @corners.first_number, @levels[..count], edit @batches)
-    @batches[0].clear()
-  } else {
-    for at in 0..count { @add(run.cell(at)) }
-  }
+  sorted = if run.rows.size < 8 { 0 } else { sort_by_eights(run, @bands, @corners, edit @batches) }
+  @batches[0].clear()
+  for at in sorted..run.rows.size { @add(run.cell(at)) }
 }
 
-// Returns whether all of the cells' corners are among those that count up from the first.
-simd fn read_depths(run: Run, first_number: Int, counted: Size, edit depths: [F64]) -> Bool {
-  require depths.size == run.rows.size
+// Stops at a corner that isn't among those that count up, and returns how many cells it has sorted.
+simd fn sort_by_eights(
+  run: Run,
+  bands: Bands,
+  corners: Corners,
+  edit batches: [List<Indexes>],
+) -> Size {
+  (rows, first_number) = (run.rows, corners.first_number)
+  last_number: Int = Size.of(first_number - 1 + corners.counted) else return 0
+  corner_lanes: u8 = 0b0111_0111
+  var done: Size = 0, indexes = [[u32(0); 4]; 8]
+  while done + 8 <= rows.size {
+    var fields: [Field; 32] = [0; 32], margins = [0; 8], depths = [0.0; 8]
+    for k in 0..32 { fields[k] = rows[done + k / 4][k % 4] }
+    for pair in 0..4 {
+      for k in 0..8 {
+        margins[k] |= (fields[8 * pair + k] - first_number) | (last_number - fields[8 * pair + k])
+      }
+    }
 
-  rows = run.rows
-  var lowest = Int.max_value(), highest = 0
-  for at in 0..rows.size {
-    lowest = min(lowest, min(rows[at][0], min(rows[at][1], rows[at][2])))
-    highest = max(highest, max(rows[at][0], max(rows[at][1], rows[at][2])))
-    depths[at] = run.depth(rows[at])
+    if mask_of(k => margins[k] < 0) & corner_lanes != 0 { break }
+    for k in 0..8 { depths[k] = run.depth(fields[4 * k + 3]) }
+
+    // Only the padding, which comes from the depth, can wrap.
+    var flat = [u32(0); 32]
+    for k in 0..32 { flat[k] = u32.wrap(fields[k] - first_number) }
+    for k in 0..32 { indexes[k / 4][k % 4] = flat[k] }
+
+    // Usually all eight have the same level. If not, pushing the dry ones too avoids a branch.
+    levels = bands.levels_of(depths)
+    if mask_of(k => levels[k] != levels[0]) != 0 {
+      push_each(indexes, levels, edit batches)
+    } else if levels[0] != 0 {
+      batches[levels[0]].extend(indexes)
+    }
+
+    done += 8
   }
 
-  lowest >= first_number and highest - first_number < counted
+  done
 }
 
-// Dry cells are pushed too, which is quicker than a branch.
-simd fn push_cells(run: Run, first_number: Int, levels: [Size], edit batches: [List<Indexes>]) {
-  require levels.size == run.rows.size
-
-  for at, row in run.rows {
-    var indexes = [u32(0); 4]
-    for k in 0..4 { indexes[k] = u32.wrap(row[k] -% first_number) }
-    batches[levels[at]].push(indexes)
-  }
+fn push_each(cells: [Indexes; 8], levels: [Int; 8], edit batches: [List<Indexes>]) {
+  hint.no_inline()
+  for k in 0..8 { batches[levels[k]].push(cells[k]) }
 }
 
-pub fn CellSorter.dissolve_full_batches(edit self) { @dissolve_batches(batch_size) }
+// Passes on the batches and the lists of edges that have become long enough.
+pub fn CellSorter.pass_on_full(edit self) { @pass_on(min_cells: batch_size, min_edges: 256) }
 
 // Returns what this core's cells add up to in each band.
 pub fn CellSorter.finish(take self) -> List<Totals> {
-  @dissolve_batches(1)
+  @pass_on(min_cells: 1, min_edges: 1)
   @totals
 }
 
-fn CellSorter.dissolve_batches(edit self, min_size: Size) {
+fn CellSorter.pass_on(edit self, min_cells: Size, min_edges: Size) {
   for band in 0..@totals.size {
-    if @batches[band + 1].size >= min_size { @dissolve_batch(band) }
+    if @batches[band + 1].size >= min_cells { @list_edges(band) }
+    for stripe, edit edges in @waiting[band] {
+      if edges.size < min_edges { continue }
+      if not Boundaries.add_or_cancel(stripe, band, edges) { fail Declined {} }
+      edges.clear()
+    }
   }
 }
 
-fn CellSorter.dissolve_batch(edit self, band: Size) {
+fn CellSorter.list_edges(edit self, band: Size) {
   edit cells = @batches[band + 1]
-  @survivors.grow_to(3 * cells.size + 1, Edge.blank())
+  cells.grow_to(cells.size.round_up(group_size), [0; 4])  // These have no area.
+  @survivors.grow_to(3 * cells.size + 8, blank)
   (totals, count) = cancel_nearby_twins(cells, @corners.points, edit @survivors)
   @totals[band].add(totals)
   cells.clear()
-
-  sort_into_stripes(@survivors[..count], edit @by_stripe)
-  for stripe, edit edges in @by_stripe {
-    if edges.is_empty() { continue }
-    if not Boundaries.add_or_cancel(stripe, band, edges) { fail Declined {} }
-    edges.clear()
-  }
+  sort_into_stripes(@survivors[..count], edit @waiting[band])
 }
 
 fn sort_into_stripes(edges: [Edge], edit by_stripe: [List<Edge>]) {

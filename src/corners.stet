@@ -1,6 +1,7 @@
 // The mesh's corners. The model may number them as it likes, and each gets a dense index here, so
 // that an edge packs into one word.
 import ./geometry { Point }
+import ./layouts { Run }
 import ./point_list { PointList, block_size }
 
 pub type CornerNumber = Int where it >= 0
@@ -22,13 +23,13 @@ pub type Corners {
 pub fn Corners.new() -> Corners { Corners {} }
 
 pub fn Corners.add(edit self, number: CornerNumber, point: Point) {
-  @add_number(number, @points.size())
+  @add_number(number, @points.size)
   @points.push(point)
 }
 
 // After a failure, the corners are no longer of any use.
 pub fn Corners.add_batch(edit self, batch: CornerBatch) {
-  var index = @points.size()
+  var index = @points.size
   for run in batch.runs {
     if 0 < index
         and index == @counted
@@ -86,6 +87,7 @@ pub type CornerBatch {
   runs: List<NumberRun> = [],
   lead: List<Point> = [],
   rest: PointList = PointList(),
+  run_points: List<Point> = [],  // Scratch space.
 }
 
 // Numbers that count up by one.
@@ -93,13 +95,46 @@ data NumberRun { first: CornerNumber, size: Size }
 
 pub fn CornerBatch.new(first_number: CornerNumber) -> CornerBatch { CornerBatch { first_number } }
 
-pub fn CornerBatch.add(edit self, number: CornerNumber, point: Point) {
-  if edit @runs.last() is some(run) and number - run.first == run.size {
-    run.size += 1
-  } else {
-    @runs.push(NumberRun { first: number, size: 1 })
+pub fn CornerBatch.add_run(edit self, run: Run) {
+  @run_points.grow_to(run.rows.size, Point { x: 0, y: 0 })
+  edit points = @run_points[..run.rows.size]
+  if not read_counted_points(run, edit points) {
+    for row in run.rows { @add(row[0], run.point(row)) }
+    return
   }
 
-  is_lead = @rest.size() == 0 and (number - @first_number) % block_size != 0
+  first = run.rows[0][0]
+  to_next_block = (@first_number - first).floor_mod(block_size)
+  lead = points.first_items(if @rest.size == 0 { to_next_block } else { 0 })
+  @lead.extend(lead)
+  @rest.extend(points[lead.size..])
+  @add_numbers(first, run.rows.size)
+}
+
+// Returns whether the corners' numbers count up.
+simd fn read_counted_points(run: Run, edit points: [Point]) -> Bool {
+  require points.size == run.rows.size
+
+  first = run.rows[0][0]
+  var differences = 0
+  for at, row in run.rows {
+    differences |= (row[0] - at) ^ first
+    points[at] = run.point(row)
+  }
+
+  differences == 0
+}
+
+fn CornerBatch.add_numbers(edit self, first: CornerNumber, count: Size) {
+  if edit @runs.last() is some(run) and first - run.first == run.size {
+    run.size += count
+  } else {
+    @runs.push(NumberRun { first, size: count })
+  }
+}
+
+pub fn CornerBatch.add(edit self, number: CornerNumber, point: Point) {
+  @add_numbers(number, 1)
+  is_lead = @rest.size == 0 and (number - @first_number) % block_size != 0
   if is_lead { @lead.push(point) } else { @rest.push(point) }
 }

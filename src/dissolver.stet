@@ -3,7 +3,7 @@
 import parallel
 import ./bands { Bands, Depth }
 import ./corners { CornerError, CornerNumber, Corners }
-import ./edge_table { Edge, EdgeTable }
+import ./edge_table { Edge, EdgeTable, edge_between, start_of }
 import ./geometry { Point }
 import ./point_list { PointList }
 import ./triangles { Triangle, counterclockwise }
@@ -68,14 +68,14 @@ type UnfinishedZone {
 
 fn UnfinishedZone.add(edit self, triangle: Triangle, line_number: Int) {
   Triangle { a, b, c, .. } = triangle
-  for (from, to) in [(a, b), (b, c), (c, a)] { @waiting.push(Edge(from, to)) }
+  for (from, to) in [(a, b), (b, c), (c, a)] { @waiting.push(edge_between(from, to)) }
   @line_numbers.push(line_number)
   @cells.add(Totals { cell_count: 1, twice_area: triangle.twice_area })
 }
 
 fn UnfinishedZone.cancel_edges(edit self, points: PointList) -> RepeatedSide? {
   @boundary.add_or_cancel(@waiting) catch repeated {
-    near = points.at(@waiting[repeated.at].from())
+    near = points.at(start_of(@waiting[repeated.at]))
     return RepeatedSide { line_number: @line_numbers[repeated.at / 3], near }
   }
 

@@ -1,6 +1,6 @@
 import random
 
-fn edge(from: Int, to: Int) -> Edge { Edge(u32(from), u32(to)) }
+fn edge(from: Int, to: Int) -> Edge { edge_between(u32(from), u32(to)) }
 
 test "an edge is deleted by its twin, and refused if it's repeated" {
   var boundary = EdgeTable()
@@ -60,31 +60,41 @@ test "a batch has the effect of its edges in turn" (seed: u64, corners: CornerCo
   }
 }
 
-const three_rows = 3 * row_size
+const row_count = 4
 
-// Returns the key of an edge that starts at this corner and has its home in this row.
-fn key_with_home(from: Int, row: Int) -> u64 {
+// Returns an edge that starts at this corner and has its home in this row.
+fn edge_with_home(from: Int, row: Int) -> Edge {
   var to = 100
-  while home_slot(edge(from, to).key, three_rows) != row * row_size { to += 1 }
-  edge(from, to).key
+  while home_row(edge(from, to), row_count) != u32(row) { to += 1 }
+  edge(from, to)
 }
 
-fn slots_holding(keys: [u64]) -> List<u64> {
-  var slots = List.filled(three_rows, empty)
-  for key in keys { slots[probe(slots, key)] = key }
+// Plain linear probing, a slot at a time.
+fn slots_holding(edges: [Edge]) -> List<Edge> {
+  var slots = List.filled(row_count * row_size, blank)
+  for held in edges {
+    var at = Int(home_row(held, row_count)) * row_size
+    while slots[at] != blank { at = (at + 1) % slots.size }
+    slots[at] = held
+  }
+
   slots
 }
 
 test "a deletion leaves the slots as if the edge had never come, even in a run that wraps" (
   seed: u64,
 ) {
-  var rng = random.new(seed)
-  count = 1 + rng.below(three_rows - 1)
-  keys = List.filled_by(count, from => key_with_home(from, min(rng.below(5), 2)))
-  for at, key in keys {
-    var slots = slots_holding(keys)
-    expect add_or_cancel_all(edit slots, [Edge { key: twin_of(key) }]) == (-1, 0)
-    expect slots == slots_holding(keys[..at] + keys[at + 1..])
+  var rng = random.new(seed), full = List.filled(row_count, [blank; row_size])
+  (count, crowded) = (1 + rng.below(row_count * row_size - 1), rng.below(row_count))
+  edges = List.filled_by(count, from => {
+    edge_with_home(from, if rng.below(2) == 0 { crowded } else { rng.below(row_count) })
+  })
+
+  expect add_or_cancel_batch(edit full, edges) == (count, count)
+  for at, deleted in edges {
+    var rows = copy full
+    expect add_or_cancel_batch(edit rows, [twin_of(deleted)]) == (-1, 0)
+    expect rows.flat_map(row => row.list()) == slots_holding(edges[..at] + edges[at + 1..])
   }
 }
 
@@ -100,6 +110,6 @@ test "constant turnover doesn't grow the table" {
   }
 
   expect boundary.peak_size == window
-  expect boundary.slots.size == 256
-  expect boundary.slots.count(key => key != empty) == window
+  expect boundary.rows.size * row_size == 256
+  expect boundary.rows.sum(row => row.count(held => held != blank)) == window
 }

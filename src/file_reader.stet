@@ -27,7 +27,7 @@ pub fn dissolve_file(
     mesh = MeshFile(file)
     sections = mesh.sections()
     corners = read_corners(mesh, sections.corners, stretch_bytes)
-    dissolved = read_cells(mesh, sections.cells.split(4 * stretch_bytes), bands, corners)
+    dissolved = read_cells(mesh, sections.cells.split_tapering(stretch_bytes), bands, corners)
     trace_zones(dissolved, corners.points)
   } catch _ {
     none
@@ -44,7 +44,7 @@ fn read_corners(mesh: MeshFile, section: Stretch, stretch_bytes: Size) -> Corner
       var batch = CornerBatch(first_number), lines = LineReader(), buffer = new_buffer(stretch)
       mesh.each_batch(stretch, edit buffer, text => {
         lines.scan(text, piece => match piece {
-          :corners(run) => for row in run.rows { batch.add(row[0], run.point(row)) }
+          :corners(run) => batch.add_run(run)
           :line(:corner(number, point)) => batch.add(number, point)
           :line(:blank) => {}
           else => fail Declined {}
@@ -94,7 +94,7 @@ fn dissolve_stretch(
       else => fail Declined {}
     })
 
-    sorter.dissolve_full_batches()
+    sorter.pass_on_full()
   })
 
   sorter.finish()

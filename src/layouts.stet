@@ -15,7 +15,8 @@ const field_width = 16
 const max_digits = 14
 
 // The digits of each field as a whole number, without its sign or point.
-pub type Fields = [Int; 4]
+pub type Fields = [Field; 4]
+pub type Field = Int where 0 <= it < 1 << 59
 
 data Layout {
   is_cell: Bool,
@@ -67,11 +68,11 @@ pub type Piece = corners(Run) | cells(Run) | line(Line)
 pub type Run { pub readonly rows: [Fields], signs: [Int; 4], depth_divisor: F64 }
 
 // Both sides of the division are exact, so it rounds as parsing the depth would.
-pub inline fn Run.depth(self, row: Fields) -> F64 { F64(row[3]) / @depth_divisor }
+pub inline fn Run.depth(self, digits: Field) -> F64 { F64(digits) / @depth_divisor }
 
 pub inline fn Run.cell(self, at: Int) -> Cell {
   row = @rows[at]
-  Cell { corners: [row[0], row[1], row[2]], depth: @depth(row) }
+  Cell { corners: [row[0], row[1], row[2]], depth: @depth(row[3]) }
 }
 
 pub inline fn Run.point(self, row: Fields) -> Point {
@@ -161,23 +162,33 @@ simd fn read_run(text: [u8], layout: Layout, edit rows: [Fields]) -> Size {
     if masks.bitmask_x64(k => line[k] > slack[k]) != 0 { return count }
     for k in 0..width { digits[k] = line[Int(picks[k]) % width] }
 
-    var twos = [i16(0); 32], fours = [u32(0); 16], eights = [u64(0); 8], fields = [0; 4]
-    for k in 0..32 { twos[k] = i16(digits[2 * k]) * 10 + i16(digits[2 * k + 1]) }
-    for k in 0..16 {
-      fours[k] = u32.wrap(i32(twos[2 * k]) * 100 + i32(twos[2 * k + 1]))
-    }
-
-    for k in 0..8 {
-      eights[k] = u64(fours[2 * k]) * 10_000 + u64(fours[2 * k + 1])
-    }
-
-    for k in 0..4 {
-      fields[k] = Int(u32.wrap(eights[2 * k])) * 100_000_000 + Int(u32.wrap(eights[2 * k + 1]))
-    }
-
-    rows[count] = fields
+    rows[count] = join_digits(digits)
     at += size
   }
 
   rows.size
+}
+
+// These ranges would hold even if every byte were 255, so the sums need no guards.
+type TwoDigits = i16 where 0 <= it <= 255 * 11
+type FourDigits = u32 where it <= 255 * 1111
+type EightDigits = u64 where it <= 255 * 11_111_111
+
+inline fn join_digits(digits: [u8; width]) -> Fields {
+  var twos: [TwoDigits; 32] = [0; 32], fours: [FourDigits; 16] = [0; 16]
+  var eights: [EightDigits; 8] = [0; 8], fields: Fields = [0; 4]
+  for k in 0..32 { twos[k] = i16(digits[2 * k]) * 10 + i16(digits[2 * k + 1]) }
+  for k in 0..16 {
+    fours[k] = u32(i32(twos[2 * k]) * 100 + i32(twos[2 * k + 1]))
+  }
+
+  for k in 0..8 {
+    eights[k] = u64(fours[2 * k]) * 10_000 + u64(fours[2 * k + 1])
+  }
+
+  for k in 0..4 {
+    fields[k] = Int(u32(eights[2 * k])) * 100_000_000 + Int(eights[2 * k + 1])
+  }
+
+  fields
 }

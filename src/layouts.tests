@@ -53,7 +53,7 @@ test "ordinary lines are read by their layout, in runs of any length" {
     "cell 1 2 3 -.5\n",
   )
   text = line.repeat(max_run + 20)
-  var rows = List.filled(max_run, [0; 4])
+  var rows = List<Fields>.filled(max_run, [0; 4])
   layout = layout_of(text) else panic("the line has a layout")
   expect read_run(text, layout, edit rows) == max_run
   expect read_lines(text) == parse_lines(text)

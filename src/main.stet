@@ -1,5 +1,6 @@
 // The command: reads a mesh, dissolves its cells, and writes the map.
 import cli
+import cores
 import io
 import system
 import ./bands { Bands }
@@ -26,6 +27,7 @@ Options is cli.Cli {
 }
 
 fn main() -> u8 {
+  cores.use_huge_pages()
   options = cli.read<Options>("dissolve") catch e { return cli.report(e) }
   run(options) catch failure {
     return io.report(failure.exit_code, "dissolve: {system.unquoted_line(failure.message)}")

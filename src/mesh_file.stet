@@ -16,6 +16,20 @@ pub fn Stretch.split(self, bytes: Size) -> List<Stretch> {
   })
 }
 
+// Returns a few long stretches, and then ever shorter ones, so that the cores finish together.
+pub fn Stretch.split_tapering(self, min_bytes: Size) -> List<Stretch> {
+  require min_bytes > 0
+
+  var parts = List<Stretch>(), start = @start
+  while start < @end {
+    end = min(start + max(min_bytes, (@end - start) / 16), @end)
+    parts.push(Stretch { start, end })
+    start = end
+  }
+
+  parts
+}
+
 pub type MeshFile { file: read io.File, text: Stretch }
 
 pub fn MeshFile.new(file: read io.File) -> MeshFile {

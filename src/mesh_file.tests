@@ -23,7 +23,9 @@ test "each line is in exactly one stretch" {
   text = "one\n\n\ntwo\r\n{"long ".repeat(each(1, 250))}\nlast" + each("", "\n")
   file = file_of(each("", byte_order_mark) + text)
   mesh = MeshFile(file)
-  expect text_of(mesh, mesh.text.split(each(1, 2, 3, 7, 1024, 5000))) == text
+  bytes = each(1, 2, 3, 7, 1024, 5000)
+  expect text_of(mesh, mesh.text.split(bytes)) == text
+  expect text_of(mesh, mesh.text.split_tapering(bytes)) == text
 }
 
 test "the sections are found, however many comments lie between them" {

@@ -1,69 +1,224 @@
 // Cancels the edges whose twins come soon after them, as most do, before they reach a shared table.
-import ./edge_table { Edge }
-import ./point_list { PointList }
+//
+// The cells are taken a group at a time, in several passes, so that most of the work is in vectors.
+import hint
+import ./edge_table { Edge, blank, edge_between, twin_of }
+import ./geometry { max_coordinate }
+import ./lanes { mask_of }
+import ./point_list { Place, PointList }
 import ./triangles { counterclockwise }
 import ./zones { Totals }
 
 // A cell's three corners. The fourth number only pads it to the size of a vector.
 pub type Indexes = [u32; 4]
 
+pub const group_size = 128
+
 // The recent edges fit in a core's fastest cache. An edge and its twin have the same slot.
 const slot_bits = 11
 const slot_count = 1 << slot_bits
-type Slot = Int where 0 <= it < slot_count
+type Slot = u64 where it < slot_count
 
-// How many cells ahead the corners are fetched from memory.
-const lookahead = 64
+// These have a column for each of a cell's corners or sides.
+type Places = [[Place; group_size]; 3]
+type Edges = [[Edge; group_size]; 3]
+type Slots = [[Slot; group_size]; 3]
+
+// Positive for each cell that runs counterclockwise, and 0 for one with no area.
+type Turns = [Int; group_size]
 
 // Puts the edges of one band's cells in `survivors`, less some pairs of twins. It also returns how
 // many edges those are.
-pub simd fn cancel_nearby_twins(
+pub fn cancel_nearby_twins(
   cells: [Indexes],
   points: PointList,
   edit survivors: [Edge],
 ) -> (Totals, Size) {
-  require survivors.size > 3 * cells.size
+  require cells.size % group_size == 0, survivors.size >= 3 * cells.size + 8
 
-  var recent = [Edge.blank(); slot_count], count: Size = 0, totals = Totals {}
-  for at, cell in cells {
-    if cells.get(at + lookahead) is some(later) {
-      points.prefetch(later[0])
-      points.prefetch(later[2])
+  var places: Places = [[[0; 2]; group_size]; 3], turns: Turns = [0; group_size]
+  var edges: Edges = [[blank; group_size]; 3]
+  var taken = copy edges
+  var slots: Slots = [[0; group_size]; 3]
+  var recent = [blank; slot_count], totals = Totals {}, count: Size = 0
+  for start in 0..cells.size by group_size {
+    group = cells[start..start + group_size]
+    prefetch_corners(cells[start + group_size..].first_items(group_size), points)
+    fetch_places(group, points, edit places)
+    totals.add(
+      measure_small_cells(places, edit turns) else measure_cells(group, points, edit turns)
+    )
+    list_sides(group, turns, edit edges, edit slots)
+    swap_with_recent(edges, slots, edit recent, edit taken)
+    for side in 0..3 {
+      count = keep_survivors(taken[side], edges[side], edit survivors, count)
+    }
+  }
+
+  (totals, keep_survivors(recent, no_takers, edit survivors, count))
+}
+
+const no_takers = [blank; slot_count]
+
+// Neighbors share most of their blocks of corners, so a sample of the cells is enough.
+fn prefetch_corners(cells: [Indexes], points: PointList) {
+  for at in 0..cells.size by 4 {
+    for k in 0..3 { points.prefetch(cells[at][k]) }
+  }
+}
+
+simd fn fetch_places(group: [Indexes], points: PointList, edit places: Places) {
+  require group.size == group_size
+
+  for at in 0..group_size {
+    for k in 0..3 { places[k][at] = points.packed_place(group[at][k]) }
+  }
+}
+
+// A group's areas add up in an Int if no side is longer than this in x or y.
+const small = 1 << 26
+type SmallLength = Int where -small <= it <= small
+
+// Returns none if a cell isn't small, or one of its corners wasn't packed.
+simd fn measure_small_cells(places: Places, edit turns: Turns) -> Totals? {
+  var twice_areas = [0; 8], cell_count = 0, start = 0
+  while start + 8 <= group_size {
+    var xs = [[0; 8]; 3], ys = [[0; 8]; 3], is_unusual = [0; 8]
+    for corner in 0..3 {
+      var row = [0; 16]
+      for k in 0..16 { row[k] = places[corner][start + k / 2][k % 2] }
+      for k in 0..8 { xs[corner][k] = row[2 * k] }
+      for k in 0..8 { ys[corner][k] = row[2 * k + 1] }
+      for k in 0..8 {
+        width = max((xs[corner][k] - xs[0][k]).abs(), (ys[corner][k] - ys[0][k]).abs())
+        is_unusual[k] |= Int((width > small) | (xs[corner][k] > max_coordinate))
+      }
     }
 
-    places = [points.at(cell[0]), points.at(cell[1]), points.at(cell[2])]
-    turned = counterclockwise(cell[0], cell[1], cell[2], places) else continue
+    if mask_of(k => is_unusual[k] != 0) != 0 { return none }
+
+    var turn = [0; 8]
+    for k in 0..8 {
+      turn[k] = small_turn(
+        xs[1][k] - xs[0][k],
+        ys[1][k] - ys[0][k],
+        xs[2][k] - xs[0][k],
+        ys[2][k] - ys[0][k],
+      )
+    }
+
+    for k in 0..8 { turns[start + k] = turn[k] }
+    for k in 0..8 { twice_areas[k] += turn[k].abs() }
+    cell_count += mask_of(k => turn[k] != 0).count_ones()
+    start += 8
+  }
+
+  Totals { cell_count, twice_area: twice_areas.sum() }
+}
+
+inline fn small_turn(bx: SmallLength, by: SmallLength, cx: SmallLength, cy: SmallLength) -> Int {
+  bx * cy - by * cx
+}
+
+fn measure_cells(group: [Indexes], points: PointList, edit turns: Turns) -> Totals {
+  hint.no_inline()
+  var totals = Totals {}
+  for at, [a, b, c, _] in group {
+    turns[at] = 0
+    turned = counterclockwise(a, b, c, [points.at(a), points.at(b), points.at(c)]) else continue
+    turns[at] = if turned.b == b { 1 } else { -1 }
     totals.add(Totals { cell_count: 1, twice_area: turned.twice_area })
-    pass_edge(turned.a, turned.b, edit recent, edit survivors, edit count)
-    pass_edge(turned.b, turned.c, edit recent, edit survivors, edit count)
-    pass_edge(turned.c, turned.a, edit recent, edit survivors, edit count)
   }
 
-  for edge in recent {
-    survivors[count] = edge
-    count += Int(edge != Edge.blank())
-  }
-
-  (totals, count)
+  totals
 }
 
-// An edge deletes its twin, or else takes its slot, and the edge that was there survives.
-inline fn pass_edge(
-  from: u32,
-  to: u32,
+// Each edge gets its cell on the left. A cell with no area gets blanks.
+simd fn list_sides(group: [Indexes], turns: Turns, edit edges: Edges, edit slots: Slots) {
+  require group.size == group_size
+
+  var start = 0
+  while start + 8 <= group_size {
+    var row = [u32(0); 32], corners = [[u32(0); 8]; 3], turn = [0; 8]
+    for k in 0..32 { row[k] = group[start + k / 4][k % 4] }
+    for k in 0..8 { turn[k] = turns[start + k] }
+    for side in 0..3 {
+      for k in 0..8 { corners[side][k] = row[4 * k + side] }
+    }
+
+    for side in 0..3 {
+      (from, to) = (corners[side], corners[(side + 1) % 3])
+      var listed = [blank; 8]
+      for k in 0..8 { listed[k] = edge_between(from[k], to[k]) }
+      for k in 0..8 { slots[side][start + k] = slot_of(listed[k]) }
+      for k in 0..8 {
+        listed[k] = if turn[k] < 0 { twin_of(listed[k]) } else { listed[k] }
+      }
+
+      for k in 0..8 {
+        edges[side][start + k] = if turn[k] == 0 { blank } else { listed[k] }
+      }
+    }
+
+    start += 8
+  }
+}
+
+// The halves of the factor are the fractions that spread a grid of pairs most evenly. With the
+// golden ratio's bits, neighboring edges evict each other.
+inline fn slot_of(edge: Edge) -> Slot {
+  factor: u64 = 0xc13f_a9a9_91e1_0da5
+  (min(edge, twin_of(edge)) *% factor) >> (64 - slot_bits)
+}
+
+// Each edge takes out whatever is in its slot, and stays there unless that's its twin.
+simd fn swap_with_recent(
+  edges: Edges,
+  slots: Slots,
   edit recent: [Edge; slot_count],
-  edit survivors: [Edge],
-  edit count: Size,
+  edit taken: Edges,
 ) {
-  slot = slot_of(from, to)
-  held = recent[slot]
-  is_twin = held == Edge(to, from)
-  recent[slot] = if is_twin { Edge.blank() } else { Edge(from, to) }
-  survivors[count] = held
-  count += Int(not is_twin) & Int(held != Edge.blank())
+  var at = 0
+  while at < group_size {
+    for side in 0..3 {
+      (edge, slot) = (edges[side][at], slots[side][at])
+      held = recent[slot]
+      taken[side][at] = held
+      recent[slot] = if held == twin_of(edge) { blank } else { edge }
+    }
+
+    at += 1
+  }
 }
 
-inline fn slot_of(from: u32, to: u32) -> Slot {
-  golden_ratio: u32 = 0x9e37_79b1
-  Int(((from *% golden_ratio) ^ (to *% golden_ratio)) >> (32 - slot_bits))
+// For each mask, the lanes that are set in it come first.
+const set_lanes: List<[u8; 8]> = List.filled_by(256, mask => {
+  var lanes = [u8(0); 8], count = 0
+  for k in 0..8 {
+    lanes[count] = u8(k)
+    count += (mask >> k) & 1
+  }
+
+  lanes
+})
+
+// Adds each edge that was taken out, unless it's blank or the twin of the one that took it.
+simd fn keep_survivors(taken: [Edge], takers: [Edge], edit survivors: [Edge], from: Size) -> Size {
+  require takers.size == taken.size
+
+  var count = from, start: Size = 0
+  while start + 8 <= taken.size {
+    var row = [blank; 8], twins = [blank; 8], kept = [blank; 8]
+    for k in 0..8 { row[k] = taken[start + k] }
+    for k in 0..8 { twins[k] = twin_of(takers[start + k]) }
+    mask = mask_of(k => (row[k] != blank) & (row[k] != twins[k]))
+    lanes = set_lanes[mask]
+    for k in 0..8 { kept[k] = row[Int(lanes[k]) % 8] }
+    edit out = survivors[count..count + 8]
+    for k in 0..8 { out[k] = kept[k] }
+    count += mask.count_ones()
+    start += 8
+  }
+
+  count
 }

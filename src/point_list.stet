@@ -4,91 +4,112 @@ import hint
 import ./geometry { Point, max_coordinate }
 
 pub const block_size = 16
-
-// Each block of points has an anchor, and each point is a short offset from that.
-data Anchor { x: AnchorCoordinate, y: AnchorCoordinate }
-data Offset { x: u16, y: u16 }
-
 const max_offset = 65_535
-type AnchorCoordinate = Int where -max_coordinate <= it <= max_coordinate - max_offset
+
+// Each point of a block is a short offset from its anchor, in x and in y.
+data Block { anchor: [Anchor; 2], offsets: [[u16; 2]; block_size] }
+type Anchor = Int where -max_coordinate <= it <= unpacked_mark
 
 // An anchor with this x marks a block that's spread too far, or isn't full yet. Its y is then where
 // the block's points begin in `unpacked`.
-const unpacked_mark = -max_coordinate
+const unpacked_mark = max_coordinate + 1
+
+pub type Place = [PlaceCoordinate; 2]
+type PlaceCoordinate = Int where -max_coordinate <= it <= unpacked_mark + max_offset
 
 pub type PointList {
-  anchors: List<Anchor> = [],
-  offsets: List<Offset> = [],
+  pub readonly size: Size = 0,
+  blocks: List<Block> = [],
   unpacked: List<Point> = [],
 }
 
 pub fn PointList.new() -> PointList { PointList {} }
-pub fn PointList.size(self) -> Size { @offsets.size }
 
 pub inline fn PointList.at(self, index: u32) -> Point {
-  offset = @offsets[index]
-  anchor = @anchors[index / block_size]
-  if anchor.x == unpacked_mark {
+  place = @packed_place(index)
+  if place[0] > max_coordinate {
     hint.cold_path()
-    return @unpacked[anchor.y + index % block_size]
+    return @unpacked[place[1] + index % block_size]
   }
 
-  Point { x: anchor.x + offset.x, y: anchor.y + offset.y }
+  Point { x: place[0], y: place[1] }
 }
 
-pub inline fn PointList.prefetch(self, index: u32) {
-  @offsets.prefetch(index)
-  @anchors.prefetch(index / block_size)
+// Returns the point's x and y with no branch, or else an x above `max_coordinate`, if it takes `at`
+// to find them.
+pub inline fn PointList.packed_place(self, index: u32) -> Place {
+  block = @blocks[index / block_size]
+  var place: Place = [0; 2]
+  for k in 0..2 {
+    place[k] = block.anchor[k] + block.offsets[index % block_size][k]
+  }
+
+  place
 }
+
+pub inline fn PointList.prefetch(self, index: u32) { @blocks.prefetch(index / block_size) }
 
 // It's quick if this list ends where a block does.
 pub fn PointList.append(edit self, more: PointList) {
-  if @size() % block_size != 0 {
-    for index in 0..more.size() { @push(more.at(u32(index))) }
+  if @size % block_size != 0 {
+    for index in 0..more.size { @push(more.at(u32(index))) }
     return
   }
 
-  first_block = @anchors.size
-  @anchors.extend(more.anchors)
-  for edit anchor in @anchors[first_block..] {
-    if anchor.x == unpacked_mark { anchor.y += @unpacked.size }
+  first_block = @blocks.size
+  @blocks.extend(more.blocks)
+  for edit block in @blocks[first_block..] {
+    if block.anchor[0] == unpacked_mark { block.anchor[1] += @unpacked.size }
   }
 
-  @offsets.extend(more.offsets)
   @unpacked.extend(more.unpacked)
+  @size += more.size
+}
+
+pub fn PointList.extend(edit self, points: [Point]) {
+  var at = 0
+  while at < points.size {
+    if @size % block_size == 0
+        and points.slice(at, at + block_size) is some(next)
+        and pack(next) is some(block) {
+      @blocks.push(block)
+      @size += block_size
+      at += block_size
+    } else {
+      @push(points[at])
+      at += 1
+    }
+  }
 }
 
 pub fn PointList.push(edit self, point: Point) {
-  if @size() % block_size == 0 {
-    @anchors.push(Anchor { x: unpacked_mark, y: @unpacked.size })
+  if @size % block_size == 0 {
+    @blocks.push(Block { anchor: [unpacked_mark, @unpacked.size], offsets: [[0; 2]; block_size] })
   }
 
-  @offsets.push(Offset { x: 0, y: 0 })
   @unpacked.push(point)
-  if @size() % block_size != 0 { return }
-
-  start = @unpacked.size - block_size
-  if pack(@unpacked[start..], edit @offsets.last_items(block_size)) is some(anchor) {
-    @anchors[@anchors.size - 1] = anchor
-    @unpacked.truncate(start)
+  @size += 1
+  if @size % block_size == 0 and pack(@unpacked.last_items(block_size)) is some(block) {
+    @blocks[@blocks.size - 1] = block
+    @unpacked.truncate(@unpacked.size - block_size)
   }
 }
 
-// Returns none if the block can't be packed.
-simd fn pack(block: [Point], edit offsets: [Offset]) -> Anchor? {
-  require block.size == block_size, offsets.size == block_size
+// Returns none if the points are spread too far.
+simd fn pack(points: [Point]) -> Block? {
+  require points.size == block_size
 
-  var low_x: Int = block[0].x, low_y: Int = block[0].y, high_x = low_x, high_y = low_y
+  var low_x: Int = points[0].x, low_y: Int = points[0].y, high_x = low_x, high_y = low_y
   for k in 0..block_size {
-    (low_x, high_x) = (min(low_x, block[k].x), max(high_x, block[k].x))
-    (low_y, high_y) = (min(low_y, block[k].y), max(high_y, block[k].y))
+    (low_x, high_x) = (min(low_x, points[k].x), max(high_x, points[k].x))
+    (low_y, high_y) = (min(low_y, points[k].y), max(high_y, points[k].y))
   }
 
-  if max(high_x - low_x, high_y - low_y) > max_offset or low_x == unpacked_mark { return none }
-  anchor = Anchor { x: try AnchorCoordinate.of(low_x), y: try AnchorCoordinate.of(low_y) }
+  if max(high_x - low_x, high_y - low_y) > max_offset { return none }
+  var block = Block { anchor: [low_x, low_y], offsets: [[0; 2]; block_size] }
   for k in 0..block_size {
-    offsets[k] = Offset { x: u16(block[k].x - low_x), y: u16(block[k].y - low_y) }
+    block.offsets[k] = [u16(points[k].x - low_x), u16(points[k].y - low_y)]
   }
 
-  anchor
+  block
 }

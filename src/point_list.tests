@@ -17,7 +17,7 @@ fn random_points(count: Int, edit rng: random.Rng) -> List<Point> {
   points
 }
 
-fn PointList.list(self) -> List<Point> { List.filled_by(@size(), index => @at(u32(index))) }
+fn PointList.list(self) -> List<Point> { List.filled_by(@size, index => @at(u32(index))) }
 
 test "a PointList gives back its points, even at the limits" (seed: u64, count: u8) {
   var rng = random.new(seed), list = PointList()
@@ -27,6 +27,13 @@ test "a PointList gives back its points, even at the limits" (seed: u64, count: 
     expect list.at(u32(index)) == point
   }
 
+  expect list.list() == points
+}
+
+test "extending is the same as pushing" (seed: u64, count: u8) {
+  var rng = random.new(seed), list = PointList()
+  points = random_points(count, edit rng)
+  for part in points.chunks(1 + rng.below(100)) { list.extend(part) }
   expect list.list() == points
 }
 

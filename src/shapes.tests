@@ -1,5 +1,5 @@
 // Helpers that let a test write rings as text, such as "0,0 2,0 0,2".
-import ./edge_table { Edge }
+import ./edge_table { Edge, edge_between }
 import ./geometry { Point }
 import ./point_list { PointList }
 import ./sweep { Boundary }
@@ -16,9 +16,9 @@ pub fn boundary_of(rings: [Str]) -> Boundary {
   var corners = PointList(), edges = List<Edge>()
   for text in rings {
     ring = text.words().map(read_point)
-    first = corners.size()
+    first = corners.size
     for at in 0..ring.size {
-      edges.push(Edge(u32(first + at), u32(first + (at + 1) % ring.size)))
+      edges.push(edge_between(u32(first + at), u32(first + (at + 1) % ring.size)))
     }
 
     for point in ring { corners.push(point) }

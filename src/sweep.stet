@@ -7,7 +7,7 @@
 // Corners are visited in order of x and then y, as if the line were tilted very slightly. So the
 // "left" end of a vertical edge is its lower end, and "above" it is the side with smaller x.
 import ./cursor_list { CursorList }
-import ./edge_table { Edge }
+import ./edge_table { Edge, end_of, start_of }
 import ./geometry { Point, crosses, turn }
 import ./point_list { PointList }
 
@@ -38,7 +38,7 @@ pub fn join_edges(edges: [Edge], corners: PointList) -> Boundary {
   (points, rank_of) = rank_corners(edges, corners)
   var waiting = WaitingSpans(points.size)
   for edge in edges {
-    (from, to) = (rank_of[edge.from()], rank_of[edge.to()])
+    (from, to) = (rank_of[start_of(edge)], rank_of[end_of(edge)])
     waiting.add(min(from, to), Span { right: max(from, to), is_floor: from < to })
   }
 
@@ -50,11 +50,11 @@ pub fn join_edges(edges: [Edge], corners: PointList) -> Boundary {
 // Returns the boundary's distinct points in the sweep's order, and each corner's place among them.
 fn rank_corners(edges: [Edge], corners: PointList) -> (List<Point>, List<u32>) {
   // The edges form loops, so each one's end is another's start.
-  var starts = edges.map(edge => (corners.at(edge.from()), edge.from()))
+  var starts = edges.map(edge => (corners.at(start_of(edge)), start_of(edge)))
   starts.sort_by_int(((point, _)) => point.y)
   starts.sort_by_int(((point, _)) => point.x)
 
-  var points = List<Point>(), rank_of = List.filled(corners.size(), u32(0))
+  var points = List<Point>(), rank_of = List.filled(corners.size, u32(0))
   for (point, corner) in starts {
     if points.last() != point { points.push(point) }
     rank_of[corner] = u32(points.size - 1)
