@@ -1,4 +1,4 @@
-import ./shapes { boundary_of }
+import ./shapes { outlines_of }
 import ./zones { Totals }
 
 fn map_text(bands: Bands, zones: [Zone]) -> Text {
@@ -16,7 +16,7 @@ test "an area keeps its half, and every digit" {
 
 test "a map lists every band, and each outline with its holes" {
   bands = Bands.of([0.1, 2.0]) else panic("the limits rise")
-  lake = outlines.trace_outlines(boundary_of(["-1,0 9,0 -1,9", "1,1 1,2 2,1", "3,1 3,3 4,1"]))
+  lake = outlines_of(["-1,0 9,0 -1,9", "1,1 1,2 2,1", "3,1 3,3 4,1"])
   zones = [
     Zone { outlines: [], cells: Totals {} },
     Zone { outlines: lake, cells: Totals { cell_count: 11, twice_area: 87 } },

@@ -1,4 +1,5 @@
 // Exact geometry on integer points. Areas are kept doubled, which makes them whole numbers.
+import hint
 
 // With this limit an i128 holds the sum of billions of areas, and a reader that parses JSON numbers
 // as floats still gets every coordinate exactly. It spans the Earth in micrometers.
@@ -16,6 +17,27 @@ pub fn turn(a: Point, b: Point, c: Point) -> i128 {
   claim never panics
 
   i128(b.x - a.x) * (c.y - a.y) - i128(b.y - a.y) * (c.x - a.x)
+}
+
+// Returns a number with the sign of `turn`, and is quicker.
+pub inline fn side(a: Point, b: Point, c: Point) -> Int {
+  claim result.sign() == turn(a, b, c).sign()
+
+  if (b.x - a.x).checked_mul(c.y - a.y) is some(first)
+      and (b.y - a.y).checked_mul(c.x - a.x) is some(second)
+      and first.checked_sub(second) is some(area) {
+    return area
+  }
+
+  hint.cold_path()
+  Int(turn(a, b, c).sign())
+}
+
+// Points are ordered by x, and then by y.
+pub inline fn is_before(a: Point, b: Point) -> Bool {
+  claim result == (a.x < b.x or (a.x == b.x and a.y < b.y))
+
+  a.x < b.x + Int(a.y < b.y)
 }
 
 // Returns what one edge adds to the doubled area of a ring.

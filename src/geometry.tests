@@ -13,6 +13,7 @@ test "a sliver between the farthest coordinates is measured exactly" {
   sliver = [at(-far, -far), at(far, far - 1), at(far - 1, far - 2)]
   expect turn(sliver[0], sliver[1], sliver[2]) == -1
   expect twice_signed_area(sliver) == -1
+  expect side(sliver[0], sliver[1], sliver[2]) < 0
 }
 
 test "segments that only touch don't cross" {

@@ -1,5 +1,6 @@
 // Traces a band's boundary into outlines and their holes.
 import ./geometry { Point, twice_signed_area }
+import ./point_list { PointList }
 import ./sweep { Boundary }
 
 // A ring begins at its least point, and visits no point twice.
@@ -18,16 +19,18 @@ pub fn Outline.twice_net_area(self) -> i128 {
 // Walks start at the first link that hasn't been followed, which is the lowest at the walk's least
 // point. If the band is above that link, the walk goes around a new region. If it's below, the walk
 // goes around islands, in the same region as the floor across the water.
-pub fn trace_outlines(boundary: Boundary) -> List<Outline> {
+pub fn trace_outlines(boundary: Boundary, corners: PointList) -> List<Outline> {
+  points = boundary.corners.map(corner => corners.at(corner))
   var outlines = List<Outline>(), walker = Walker(boundary)
   for first, link in boundary.links {
     if walker.region_of[first] is not none { continue }
-    region = match link.floor {
-      some(floor) => walker.region_of[floor] else panic("a floor comes before its ceiling")
-      none => u32(outlines.size)
+    region = if link.floor == first {
+      u32(outlines.size)
+    } else {
+      walker.region_of[link.floor] else panic("a floor comes before its ceiling")
     }
 
-    Walk { shell, holes } = walker.walk(boundary, u32(first), region)
+    Walk { shell, holes } = walker.walk(boundary, points, u32(first), region)
     if take shell is some(ring) { outlines.push(Outline { shell: ring, holes: [] }) }
     outlines[region].holes.append(holes)
   }
@@ -56,22 +59,22 @@ type Walker {
 fn Walker.new(boundary: Boundary) -> Walker {
   Walker {
     region_of: List.filled(boundary.links.size, none),
-    place_on_path: List.filled(boundary.points.size, none),
+    place_on_path: List.filled(boundary.corners.size, none),
   }
 }
 
-fn Walker.walk(edit self, boundary: Boundary, first: u32, region: u32) -> Walk {
+fn Walker.walk(edit self, boundary: Boundary, points: [Point], first: u32, region: u32) -> Walk {
   var walk = Walk {}, at = first
   while @region_of[at] is none {
     @region_of[at] = region
     link = boundary.links[at]
-    if @place_on_path[link.from] is some(place) { @cut_ring(place, boundary.points, edit walk) }
+    if @place_on_path[link.from] is some(place) { @cut_ring(place, points, edit walk) }
     @place_on_path[link.from] = u32(@path.size)
     @path.push(link.from)
     at = link.next
   }
 
-  @cut_ring(0, boundary.points, edit walk)
+  @cut_ring(0, points, edit walk)
   walk
 }
 

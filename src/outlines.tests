@@ -1,8 +1,8 @@
-import ./shapes { boundary_of, ring_text }
+import ./shapes { outlines_of, ring_text }
 
 // Returns each outline as its shell and then its holes.
 fn traced(rings: [Str]) -> List<List<Text>> {
-  trace_outlines(boundary_of(rings)).map(outline => {
+  outlines_of(rings).map(outline => {
     ([outline.shell] + outline.holes).map(ring => ring_text(ring.points))
   })
 }
@@ -12,7 +12,7 @@ const lake = "0,0 20,0 20,20 0,20"
 test "no edges make no outlines" { expect traced([]).is_empty() }
 
 test "an island is taken off its outline's area" {
-  [outline] = trace_outlines(boundary_of([lake, "1,1 1,4 4,1"])) else panic("one outline")
+  [outline] = outlines_of([lake, "1,1 1,4 4,1"]) else panic("one outline")
   expect outline.shell.twice_area == 800
   expect outline.holes.map(hole => hole.twice_area) == [9]
   expect outline.twice_net_area() == 791

@@ -1,6 +1,7 @@
 // Helpers that let a test write rings as text, such as "0,0 2,0 0,2".
 import ./edge_table { Edge, edge_between }
 import ./geometry { Point }
+import ./outlines { Outline, trace_outlines }
 import ./point_list { PointList }
 import ./sweep { Boundary }
 
@@ -12,7 +13,7 @@ fn read_point(text: Str) -> Point {
 }
 
 // Sweeps the edges of these rings. Every corner of every ring gets a number of its own.
-pub fn boundary_of(rings: [Str]) -> Boundary {
+pub fn boundary_of(rings: [Str]) -> (Boundary, PointList) {
   var corners = PointList(), edges = List<Edge>()
   for text in rings {
     ring = text.words().map(read_point)
@@ -24,5 +25,10 @@ pub fn boundary_of(rings: [Str]) -> Boundary {
     for point in ring { corners.push(point) }
   }
 
-  sweep.join_edges(edges, corners)
+  (sweep.join_edges([edges], corners), corners)
+}
+
+pub fn outlines_of(rings: [Str]) -> List<Outline> {
+  (boundary, corners) = boundary_of(rings)
+  trace_outlines(boundary, corners)
 }

@@ -6,136 +6,155 @@
 //
 // Corners are visited in order of x and then y, as if the line were tilted very slightly. So the
 // "left" end of a vertical edge is its lower end, and "above" it is the side with smaller x.
-import ./cursor_list { CursorList }
-import ./edge_table { Edge, end_of, start_of }
-import ./geometry { Point, crosses, turn }
+import hint
+import ./columns { Column, Columns }
+import ./edge_table { Edge, start_of }
+import ./geometry { Point, is_before, side }
 import ./point_list { PointList }
+import ./scale { Scale }
+import ./sweep_line { Span, SweepLine, bottom, top }
 
 // Two cells of one band cover the same ground.
 pub data Overlap { near: Point }
 
-// The points are in the order of the sweep. The links are in the order of their left ends, and
-// from bottom to top where they share one.
-pub data Boundary { points: List<Point>, links: List<Link> }
+// There's a corner for each point, in the order of the sweep. The links are in the order of their
+// left ends, and from bottom to top where they share one.
+pub data Boundary { corners: List<u32>, links: List<Link> }
 
 // An edge of the finished boundary, which has the band on its left.
 pub data Link {
-  from: u32,    // The point where it starts.
-  next: u32,    // The link that follows it around the same region.
-  floor: u32?,  // If the band is below this link, the earlier link that's across the water from it.
+  from: u32,   // The point where it starts.
+  next: u32,   // The link that follows it around the same region.
+  floor: u32,  // The earlier link that's across the water below this one, or else this link itself.
 }
 
-// The part of an edge that the line hasn't passed yet. A floor has the band above it.
-data Span { right: u32, is_floor: Bool }
+const edges_per_column = 512
+const edges_per_height = 32
+const sample_size = 256
 
-// An edge that the line is on.
-data Active { left: u32, span: Span, link: u32 }
-
-// One of the links that meet at a point.
-data Spoke { link: u32, is_outgoing: Bool }
-
-pub fn join_edges(edges: [Edge], corners: PointList) -> Boundary {
-  (points, rank_of) = rank_corners(edges, corners)
-  var waiting = WaitingSpans(points.size)
-  for edge in edges {
-    (from, to) = (rank_of[start_of(edge)], rank_of[end_of(edge)])
-    waiting.add(min(from, to), Span { right: max(from, to), is_floor: from < to })
+pub fn join_edges(take edges: List<List<Edge>>, corners: PointList) -> Boundary {
+  edge_count = edges.sum(part => part.size)
+  var sample = List<Point>()
+  for part in edges {
+    for at in 0..part.size by edge_count / sample_size + 1 {
+      sample.push(corners.at(start_of(part[at])))
+    }
   }
 
-  var sweep = Sweep { points, waiting, line: CursorList<Active>() }
-  for point in 0..sweep.points.size { sweep.visit(u32(point)) }
-  Boundary { points: take sweep.points, links: take sweep.links }
-}
-
-// Returns the boundary's distinct points in the sweep's order, and each corner's place among them.
-fn rank_corners(edges: [Edge], corners: PointList) -> (List<Point>, List<u32>) {
-  // The edges form loops, so each one's end is another's start.
-  var starts = edges.map(edge => (corners.at(start_of(edge)), start_of(edge)))
-  starts.sort_by_int(((point, _)) => point.y)
-  starts.sort_by_int(((point, _)) => point.x)
-
-  var points = List<Point>(), rank_of = List.filled(corners.size, u32(0))
-  for (point, corner) in starts {
-    if points.last() != point { points.push(point) }
-    rank_of[corner] = u32(points.size - 1)
+  widths = Scale(sample.map(point => point.x), edge_count / edges_per_column + 1)
+  heights = Scale(sample.map(point => point.y), edge_count / edges_per_height + 1)
+  var columns = Columns(edges, corners, widths), column = Column()
+  var sweep = Sweep { line: SweepLine(heights) }
+  sweep.boundary.links.reserve(edge_count)
+  sweep.boundary.corners.reserve(edge_count)
+  for number in 0..widths.size {
+    columns.load(number, corners, edit column)
+    sweep.pass(column)
   }
 
-  (points, rank_of)
+  take sweep.boundary
 }
 
-// The spans that the line hasn't reached, in a linked list for each left end.
-type WaitingSpans { first: List<u32?>, entries: List<(Span, u32?)> = [] }
+// What's left of an edge after a shorter one has canceled its start.
+data Remainder { left: Point, span: Span }
 
-fn WaitingSpans.new(point_count: Size) -> WaitingSpans {
-  WaitingSpans { first: List.filled(point_count, none) }
-}
-
-fn WaitingSpans.add(edit self, left: u32, span: Span) {
-  @entries.push((span, @first[left]))
-  @first[left] = u32(@entries.size - 1)
-}
-
-fn WaitingSpans.collect(self, left: u32, edit spans: List<Span>) {
-  var entry = @first[left]
-  while entry is some(at) {
-    (span, next) = @entries[at]
-    spans.push(span)
-    entry = next
-  }
-}
+fn starts_before(a: Remainder, b: Remainder) -> Bool { is_before(a.left, b.left) }
 
 type Sweep {
-  points: List<Point>,
-  waiting: WaitingSpans,
-  line: CursorList<Active>,  // From bottom to top.
-  links: List<Link> = [],
+  line: SweepLine,
+  boundary: Boundary = Boundary { corners: [], links: [] },
+  remainders: Heap<Remainder> = Heap(),
   // These describe the point that's being visited.
   starting: List<Span> = [],
-  spokes: List<Spoke> = [],  // Counterclockwise.
+  spokes: List<u32> = [],  // The links that meet there, clockwise from straight down.
 }
 
-fn Sweep.visit(edit self, point: u32) {
-  @starting.clear()
-  @spokes.clear()
-  @waiting.collect(point, edit @starting)
-  @end_links(point)
-  @cancel_facing_spans(point)
-  @start_links(point)
-  @join_spokes(point)
+fn Sweep.pass(edit self, column: Column) {
+  hint.no_inline()
+  ends = column.ends[..]
+  var at = 0
+  while at < column.stop_count() {
+    first = ends[column.stop(at)]
+    @starting.clear()
+    while at < column.stop_count() and ends[column.stop(at)].point == first.point {
+      stop = column.stop(at)
+      right = ends[stop | 1]
+      size = @starting.size
+      @starting.push(Span { right: right.point, is_floor: not right.is_start })
+      @starting.truncate(size + 1 - stop % 2)
+      at += 1
+    }
+
+    @visit(first.point, first.corner)
+  }
 }
 
-// Takes the edges that touch the point off the line, and leaves the cursor where they were. An edge
-// that passes through the point is cut there.
-fn Sweep.end_links(edit self, point: u32) {
-  @line.seek(edge => side_of(@points, edge, point) > 0)
-  while @line.after_cursor() is some(edge) and side_of(@points, edge, point) == 0 {
-    if edge.span.right != point { @starting.push(edge.span) }
-    @spokes.push(Spoke { link: edge.link, is_outgoing: not edge.span.is_floor })
-    @line.remove_after_cursor()
+inline fn Sweep.visit(edit self, here: Point, corner: u32) {
+  while @remainders.peek() is some(remainder) and remainder.left == here {
+    hint.cold_path()
+    @starting.push(remainder.span)
+    _ = @remainders.pop(starts_before)
   }
 
-  @spokes.reverse()
+  @spokes.clear()
+  (below, is_on_edge) = @line.find_below(here)
+  var above = @line.nodes[below].above
+  if is_on_edge { above = @end_links(here, above) }
+  @order_starting_spans(here)
+  @start_links(here, below, above)
+  @join_spokes(@line.nodes[below].is_floor)
+  @boundary.corners.push(corner)
 }
 
-// Returns a positive number if the point is above the edge, and 0 if it's on it.
-fn side_of(points: [Point], edge: Active, point: u32) -> i128 {
-  turn(points[edge.left], points[edge.span.right], points[point])
+// Takes the edges that touch the point off the line, and returns the one above them. An edge that
+// passes through the point is cut there.
+inline fn Sweep.end_links(edit self, here: Point, lowest: u32) -> u32 {
+  var at = lowest
+  loop {
+    node = @line.nodes[at]
+    if node.right != here {
+      @starting.push(Span { right: node.right, is_floor: node.is_floor })
+    }
+
+    @spokes.push(node.link)
+    at = @line.remove(at, here)
+    if @line.side_of(at, here) != 0 { return at }
+  }
 }
 
-// Sorts the starting spans from bottom to top. Where two run together with the band on both sides,
-// it drops the part that they share, and leaves the rest of the longer one for later.
-fn Sweep.cancel_facing_spans(edit self, point: u32) {
-  here = @points[point]
-  @starting.sort_with((a, b) => turn(here, @points[a.right], @points[b.right]) > 0)
+// Sorts the starting spans from bottom to top.
+inline fn Sweep.order_starting_spans(edit self, here: Point) {
+  if @starting.size < 2 { return }
+  if @starting.size == 2 {
+    turn = side(here, @starting[0].right, @starting[1].right)
+    @starting.swap(0, Int(turn < 0))
+    if turn != 0 { return }
+  }
+
+  @cancel_facing_spans(here)
+}
+
+// Sorts them too. Where two run together with the band on both sides, it drops the part that they
+// share, and leaves the rest of the longer one for later.
+fn Sweep.cancel_facing_spans(edit self, here: Point) {
+  hint.no_inline()
+  @starting.sort_with((a, b) => side(here, a.right, b.right) > 0)
 
   var kept = 0
   for at in 0..@starting.size {
     span = @starting[at]
-    if @starting.get(kept - 1) is some(other)
-        and turn(here, @points[other.right], @points[span.right]) == 0 {
+    if @starting.get(kept - 1) is some(other) and side(here, other.right, span.right) == 0 {
       if other.is_floor == span.is_floor { fail Overlap { near: here } }
-      if other.right < span.right { @waiting.add(other.right, span) }
-      if span.right < other.right { @waiting.add(span.right, other) }
+      (shorter, longer) = if is_before(span.right, other.right) {
+        (span, other)
+      } else {
+        (other, span)
+      }
+
+      if shorter.right != longer.right {
+        @remainders.push(Remainder { left: shorter.right, span: longer }, starts_before)
+      }
+
       kept -= 1
     } else {
       @starting[kept] = span
@@ -146,45 +165,51 @@ fn Sweep.cancel_facing_spans(edit self, point: u32) {
   @starting.truncate(kept)
 }
 
-fn Sweep.start_links(edit self, point: u32) {
-  var below = @line.before_cursor()
+// Unless cells overlap, floors and ceilings take turns along the line, and no two edges cross.
+inline fn Sweep.start_links(edit self, here: Point, below: u32, above: u32) {
+  edit links = @boundary.links
+  var last = below, is_over_water = @line.nodes[below].is_floor, last_link = @line.nodes[below].link
   for span in @starting {
-    edge = Active { left: point, span, link: u32(@links.size) }
-    check_neighbors(@points, below, edge, point)
+    if span.is_floor == is_over_water { fail Overlap { near: here } }
 
     // `join_spokes` sets `from` and `next` when the line is at the link's two ends.
-    @links.push(Link { from: 0, next: 0, floor: if span.is_floor { none } else { below?.link } })
-    @spokes.push(Spoke { link: edge.link, is_outgoing: span.is_floor })
-    @line.insert_before_cursor(edge)
-    below = edge
+    link = u32(links.size)
+    links.push(Link { from: 0, next: 0, floor: if is_over_water { last_link } else { link } })
+    last = @line.insert(last, here, span, link)
+    (is_over_water, last_link) = (span.is_floor, link)
   }
 
-  check_neighbors(@points, below, @line.after_cursor(), point)
+  for back in 1..=@starting.size { @spokes.push(u32(links.size - back)) }
+  if @line.nodes[above].is_floor == is_over_water { fail Overlap { near: here } }
+  @line.join(last, above)
+  check_crossing(@line, last, above)
+  if last != below { check_crossing(@line, below, @line.nodes[below].above) }
 }
 
-// Checks two edges that have just become neighbors on the line. Unless cells overlap, floors and
-// ceilings take turns along it, and no two edges cross.
-fn check_neighbors(points: [Point], lower: Active?, upper: Active?, point: u32) {
-  has_floor = lower is some(edge) and edge.span.is_floor
-  has_ceiling = upper is some(edge) and not edge.span.is_floor
-  if has_floor != has_ceiling { fail Overlap { near: points[point] } }
+// Two neighbors cross if the one that ends first does so on the wrong side of the other.
+inline fn check_crossing(line: SweepLine, lower: u32, upper: u32) {
+  if lower == bottom or upper == top { return }
 
-  (some(a), some(b)) = (lower, upper) else return
-  if crosses(points[a.left], points[a.span.right], points[b.left], points[b.span.right]) {
-    fail Overlap { near: points[max(a.left, b.left)] }
+  lower_ends_first = is_before(line.nodes[lower].right, line.nodes[upper].right)
+  longer = line.nodes[if lower_ends_first { upper } else { lower }]
+  shorter = line.nodes[if lower_ends_first { lower } else { upper }]
+  found = side(longer.left, longer.right, shorter.right)
+  if (found != 0) & ((found > 0) == lower_ends_first) {
+    fail Overlap {
+      near: if is_before(longer.left, shorter.left) { shorter.left } else { longer.left },
+    }
   }
 }
 
 // Joins the two sides of each wedge of water at the point. A boundary therefore never passes from
 // one wedge to another, which keeps apart the regions that touch only here.
-fn Sweep.join_spokes(edit self, point: u32) {
-  var previous = @spokes.last() else return
-  for spoke in @spokes {
-    if previous.is_outgoing {
-      @links[previous.link].from = point
-      @links[spoke.link].next = previous.link
-    }
-
-    previous = spoke
+inline fn Sweep.join_spokes(edit self, has_water_below: Bool) {
+  point = u32(@boundary.corners.size)
+  @spokes.push(@spokes.first() else return)
+  for wedge in 0..@spokes.size / 2 {
+    at = 2 * wedge + Int(has_water_below)
+    (incoming, outgoing) = (@spokes[at], @spokes[at + 1])
+    @boundary.links[incoming].next = outgoing
+    @boundary.links[outgoing].from = point
   }
 }

@@ -24,7 +24,7 @@ pub fn trace_zones(bands: [DissolvedBand], corners: PointList) -> List<Zone> {
 }
 
 fn trace_zone(band: DissolvedBand, corners: PointList) -> Zone {
-  outlines = trace_outlines(join_edges(band.edges.flatten(), corners))
+  outlines = trace_outlines(join_edges(band.edges, corners), corners)
   var twice_area = i128(0)
   for outline in outlines { twice_area += outline.twice_net_area() }
   if twice_area != band.cells.twice_area { panic("a band's outlines have the area of its cells") }
