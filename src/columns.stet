@@ -66,6 +66,7 @@ fn fetch_ends(edges: [Edge], corners: PointList, edit ends: [End]) {
 
   hint.no_inline()
   for at, edge in edges {
+    if edges.get(at + 32) is some(later) { corners.prefetch(start_of(later)) }
     (from, to) = (corners.at(start_of(edge)), corners.at(end_of(edge)))
     runs_right = Int(is_before(from, to))
     ends[2 * at + 1 - runs_right] = End { point: from, corner: start_of(edge), is_start: true }

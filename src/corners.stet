@@ -22,6 +22,8 @@ pub type Corners {
 
 pub fn Corners.new() -> Corners { Corners {} }
 
+pub fn Corners.into_points(take self) -> PointList { take @points }
+
 pub fn Corners.add(edit self, number: CornerNumber, point: Point) {
   @add_number(number, @points.size)
   @points.push(point)

@@ -7,7 +7,7 @@ import ./edge_table { Edge, EdgeTable, edge_between, start_of }
 import ./geometry { Point }
 import ./point_list { PointList }
 import ./triangles { Triangle, counterclockwise }
-import ./zones { DissolvedBand, Totals, Zone, trace_zones }
+import ./zones { DissolvedBand, FloodMap, Totals, trace_zones }
 
 // Its corners may run in either direction.
 pub data Cell { corners: [CornerNumber; 3], depth: Depth }
@@ -51,9 +51,11 @@ fn Dissolver.index_of(self, number: CornerNumber) -> u32 {
   @corners.index_of(number) else fail CornerError.unknown(number)
 }
 
-// Returns the zones in the order of their bands. No edges may be waiting.
-pub fn Dissolver.finish(self) -> List<Zone> {
-  trace_zones(parallel.map(@zones, zone => zone.finish()), @corners.points)
+// No edges may be waiting.
+pub fn Dissolver.finish(take self) -> FloodMap {
+  dissolved = parallel.map(@zones, zone => zone.finish())
+  @zones.clear()
+  trace_zones(dissolved, (take @corners).into_points())
 }
 
 // Returns the most edges that each band's table has held at once.

@@ -1,6 +1,6 @@
 import random { Rng }
 import ./model { Region, Spot }
-import ./outlines { Outline, Ring }
+import ./shapes { Outline, Ring, spell_out }
 import ./sweep { Overlap }
 
 // A level is a depth. Level 0 is dry, and levels 1 and 2 are the two bands.
@@ -9,7 +9,7 @@ data Patch { spots: List<Spot>, level: Int }
 // With `shared`, a place has one number. With `mixed`, it has two, and each cell picks either.
 type Numbering = shared | mixed
 
-fn dissolve(patches: [Patch], numbering: Numbering, edit rng: Rng) -> List<Zone> {
+fn dissolve(patches: [Patch], numbering: Numbering, edit rng: Rng) -> FloodMap {
   var dissolver = Dissolver(Bands.of([1.0, 2.0]) else panic("the limits rise"))
   var numbers = Map<(Spot, Int), CornerNumber>()
   for patch in patches {
@@ -42,14 +42,15 @@ fn checked_steps(ring: Ring, direction: Int) -> List<model.Step> {
 
 fn as_region(outline: Outline) -> Region {
   steps = checked_steps(outline.shell, 1) + outline.holes.flat_map(hole => checked_steps(hole, -1))
-  Region { boundary: steps.sorted(), twice_area: Int(outline.twice_net_area()) }
+  Region { boundary: steps.sorted(), twice_area: Int(outline.twice_net_area) }
 }
 
-fn expect_model(patches: [Patch], zones: [Zone]) {
-  expect zones.size == 2
-  for band, zone in zones {
+fn expect_model(patches: [Patch], map: FloodMap) {
+  expect map.zones.size == 2
+  for band, zone in map.zones {
     cells = patches.filter(patch => patch.level == band + 1).map(patch => patch.spots)
-    regions = zone.outlines.map(as_region).sorted_by(region => region.boundary[0])
+    regions =
+      spell_out(zone.outlines, map.points).map(as_region).sorted_by(region => region.boundary[0])
     expect regions == model.regions(cells)
     expect zone.cells.twice_area == cells.sum(cell => model.twice_area(cell).abs())
     expect zone.cells.cell_count == cells.size
@@ -136,11 +137,15 @@ test "one more cell is refused exactly if it overlaps another" (seed: u64, numbe
   }
 }
 
+fn all_outlines(map: FloodMap) -> List<List<Outline>> {
+  map.zones.map(zone => spell_out(zone.outlines, map.points))
+}
+
 test "the outlines don't depend on the cells' order or numbers" (seed: u64, size: GridSize) {
   var rng = random.new(seed), patches = random_grid(size, 0, edit rng)
-  before = dissolve(patches, :shared, edit rng).map(zone => zone.outlines)
+  before = all_outlines(dissolve(patches, :shared, edit rng))
   rng.shuffle(edit patches)
-  expect dissolve(patches, :mixed, edit rng).map(zone => zone.outlines) == before
+  expect all_outlines(dissolve(patches, :mixed, edit rng)) == before
 }
 
 test "a cell with no area doesn't part its neighbors" {

@@ -11,7 +11,7 @@ import ./corners { CornerBatch, Corners }
 import ./layouts { LineReader }
 import ./mesh_file { Declined, MeshFile, Stretch }
 import ./stripes { Boundaries, new_stripes, stripe_count }
-import ./zones { DissolvedBand, Totals, Zone, trace_zones }
+import ./zones { DissolvedBand, FloodMap, Totals, trace_zones }
 
 // A read fits in a core's cache, and a stretch is a few reads.
 const read_bytes = 256 * 1024
@@ -22,13 +22,13 @@ pub fn dissolve_file(
   file: io.File,
   bands: Bands,
   stretch_bytes: Size = default_stretch_bytes,
-) -> List<Zone>? {
+) -> FloodMap? {
   {
     mesh = MeshFile(file)
     sections = mesh.sections()
     corners = read_corners(mesh, sections.corners, stretch_bytes)
     dissolved = read_cells(mesh, sections.cells.split_tapering(stretch_bytes), bands, corners)
-    trace_zones(dissolved, corners.points)
+    trace_zones(dissolved, corners.into_points())
   } catch _ {
     none
   }

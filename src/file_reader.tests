@@ -1,18 +1,15 @@
 import random
 import system { FakeDisk }
-import ./geojson
 import ./mesh_lines { parse_lines }
 import ./meshes { random_mesh_text, three_bands }
 import ./plain { plain_answer }
+import ./shapes { map_text }
 
 with Fs, Disk, FileInfo, FileControl = FakeDisk.new()
 
 fn map_of(mesh: Str, stretch_bytes: Size) -> Text? {
   io.save("mesh", mesh)
-  zones = try dissolve_file(io.open("mesh"), three_bands(), stretch_bytes)
-  var out = List<u8>()
-  geojson.write_map(three_bands(), zones, piece => out.extend(piece))
-  out.utf8_lossy()
+  map_text(three_bands(), try dissolve_file(io.open("mesh"), three_bands(), stretch_bytes))
 }
 
 fn has_corners_first(mesh: Str) -> Bool {

@@ -1,32 +1,100 @@
 // Writes zones as a GeoJSON FeatureCollection, with a Polygon for each outline on its own line.
+import cores
+import file_changes { Writer }
+import parallel
 import ./bands { Bands }
 import ./geometry { Point }
-import ./outlines { Outline, Ring }
-import ./zones { Zone }
+import ./outlines { Outlines }
+import ./text_buffer { TextBuffer }
+import ./zones { FloodMap, Zone }
 
-// Passes the text to `add` a piece at a time.
-pub fn write_map<E>(bands: Bands, zones: [Zone], add: fn([u8]) fails E) {
-  totals = List.filled_by(zones.size, band => zone_total(bands, band, zones[band]))
-  add(`{"type":"FeatureCollection","bands":[` + "\n{totals.join(",\n")}\n" + `],"features":[`)
+// A piece is some of the points of one band. It may begin or end in the middle of a ring.
+data Piece { band: Size, start: Position, end: Position }
+data Position { ring: Size, point: Size }
+const default_piece_points = 8000
 
-  var feature = List<u8>(), separator: Str = "\n"
-  for band, zone in zones {
-    members = band_members(bands, band)
-    for outline in zone.outlines {
-      feature.clear()
-      feature.extend(separator)
-      write_feature(members, outline, edit feature)
-      add(feature)
-      separator = ",\n"
+const footer = "\n]}\n"
+
+// Passes the text to `add` a piece at a time. All cores write the pieces, and then wait for `add`.
+pub fn write_map<E>(
+  bands: Bands,
+  map: FloodMap,
+  piece_points: Size = default_piece_points,
+  add: fn([u8]) fails E,
+) {
+  pieces = pieces_of(map, piece_points)
+  add(header(bands, map))
+  for round in pieces.chunks(32) {
+    for text in parallel.map(round, piece => piece_text(bands, map, piece, piece == pieces[0])) {
+      add(text)
     }
   }
 
-  add("\n]}\n")
+  add(footer)
+}
+
+// It's quicker than `write_map`, since one core saves a piece while the others write the next ones.
+pub fn save_map(bands: Bands, map: FloodMap, edit file: Writer) {
+  pieces = pieces_of(map, default_piece_points)
+  file.add(header(bands, map))
+  file = cores.fold(
+    pieces,
+    :in_order,
+    file.take(),
+    piece => piece_text(bands, map, piece, piece == pieces[0]),
+    (edit writer, take text) => writer.add(text),
+  )
+  file.add(footer)
+}
+
+fn header(bands: Bands, map: FloodMap) -> Text {
+  totals = List.filled_by(map.zones.size, band => zone_total(bands, band, map.zones[band]))
+  `{"type":"FeatureCollection","bands":[` + "\n{totals.join(",\n")}\n" + `],"features":[`
+}
+
+fn pieces_of(map: FloodMap, piece_points: Size) -> List<Piece> {
+  parallel
+    .filled_by(
+      map.zones.size,
+      band => cut_into_pieces(band, map.zones[band].outlines, piece_points),
+    )
+    .flatten()
+}
+
+// GeoJSON closes a ring by repeating its first point, so a ring has one more than it has corners.
+fn cut_into_pieces(band: Size, outlines: Outlines, piece_points: Size) -> List<Piece> {
+  var pieces = List<Piece>(), start = Position { ring: 0, point: 0 }, room: Int = piece_points
+  for ring in 0..outlines.ring_count() {
+    size = outlines.corners(ring).size + 1
+    while room < size {
+      end = Position { ring, point: room }
+      pieces.push(Piece { band, start, end })
+      (start, room) = (end, room + piece_points)
+    }
+
+    room -= size
+  }
+
+  end = Position { ring: outlines.ring_count(), point: 0 }
+  if start != end { pieces.push(Piece { band, start, end }) }
+  pieces
+}
+
+// Passes on the range of points that the piece has in each of its rings, and the ring's corners.
+inline fn Piece.each_ring(self, outlines: Outlines, handle: fn(Int, [u32], Size, Size)) {
+  for ring in @start.ring..@end.ring + Int(@end.point > 0) {
+    corners = outlines.corners(ring)
+    from = if ring == @start.ring { @start.point } else { 0 }
+    to = if ring == @end.ring { @end.point } else { corners.size + 1 }
+    handle(ring, corners, from, to)
+  }
 }
 
 fn zone_total(bands: Bands, band: Size, zone: Zone) -> Text {
-  counts = "\"cells\":{zone.cells.cell_count},\"outlines\":{zone.outlines.size}"
-  "\{{band_members(bands, band)},{counts},\"area\":{area_text(zone.cells.twice_area)}}"
+  counts = "\"cells\":{zone.cells.cell_count},\"outlines\":{zone.outlines.count()}"
+  var area = TextBuffer(expected_size: 0)
+  area.add_area(zone.cells.twice_area)
+  "\{{band_members(bands, band)},{counts},\"area\":{area.into_bytes().utf8_lossy()}}"
 }
 
 fn band_members(bands: Bands, band: Size) -> Text {
@@ -34,45 +102,54 @@ fn band_members(bands: Bands, band: Size) -> Text {
   "\"band\":{band + 1},\"min_depth\":{bands.limits[band]},\"max_depth\":{max_depth}"
 }
 
-fn write_feature(band: Str, outline: Outline, edit out: List<u8>) {
-  out.extend(`{"type":"Feature","properties":{`)
-  out.extend(band)
-  out.extend(",\"area\":{area_text(outline.twice_net_area())}")
-  out.extend(",\"outer_area\":{area_text(outline.shell.twice_area)}")
-  out.extend(",\"hole_areas\":[{outline.holes.map(hole => area_text(hole.twice_area)).join(",")}]")
-  out.extend(`},"geometry":{"type":"Polygon","coordinates":[`)
-  write_ring(outline.shell, edit out)
-  for hole in outline.holes {
-    out.push(',')
-    write_ring(hole, edit out)
+fn points_of(piece: Piece, map: FloodMap) -> List<Point> {
+  var corners = List<u32>()
+  piece.each_ring(map.zones[piece.band].outlines, (_, ring, from, to) => {
+    corners.extend(ring[from..min(to, ring.size)])
+    if to > ring.size { corners.push(ring[0]) }
+  })
+
+  map.points.at_each(corners)
+}
+
+fn piece_text(bands: Bands, map: FloodMap, piece: Piece, is_first: Bool) -> List<u8> {
+  outlines = map.zones[piece.band].outlines
+  points = points_of(piece, map)
+  opening = ",\n" + `{"type":"Feature","properties":{` + band_members(bands, piece.band)
+  var outline = outlines.first_rings.partition_point(first => first <= piece.start.ring) - 1
+  var out = TextBuffer(expected_size: 32 * points.size), done: Size = 0
+  piece.each_ring(outlines, (ring, corners, from, to) => {
+    if from == 0 and ring == outlines.first_rings[outline] {
+      out.add(opening.bytes[Int(is_first and ring == 0)..])
+      write_areas(outlines, outline, edit out)
+    }
+
+    if from == 0 { out.add("[") }
+    out.add_points(points[done..done + to - from])
+    done += to - from
+    if to > corners.size {
+      out.replace_last(']')
+      is_last = ring + 1 == outlines.first_rings[outline + 1]
+      if is_last { out.add("]}}") } else { out.add(",") }
+      outline += Int(is_last)
+    }
+  })
+
+  out.into_bytes()
+}
+
+// Writes the rest of a feature's properties, and the start of its geometry.
+fn write_areas(outlines: Outlines, outline: Int, edit out: TextBuffer) {
+  (shell, end) = (Int(outlines.first_rings[outline]), Int(outlines.first_rings[outline + 1]))
+  out.add(`,"area":`)
+  out.add_area(outlines.twice_net_area(outline))
+  out.add(`,"outer_area":`)
+  out.add_area(outlines.twice_area(shell))
+  out.add(`,"hole_areas":[`)
+  for hole in shell + 1..end {
+    if hole > shell + 1 { out.add(",") }
+    out.add_area(outlines.twice_area(hole))
   }
 
-  out.extend("]}}")
-}
-
-// GeoJSON closes a ring by repeating its first point.
-fn write_ring(ring: Ring, edit out: List<u8>) {
-  out.push('[')
-  for point in ring.points {
-    write_point(point, edit out)
-    out.push(',')
-  }
-
-  write_point(ring.points[0], edit out)
-  out.push(']')
-}
-
-fn write_point(point: Point, edit out: List<u8>) {
-  out.push('[')
-  out.extend_number(point.x, 10)
-  out.push(',')
-  out.extend_number(point.y, 10)
-  out.push(']')
-}
-
-// An area is written with all of its digits, which a float might not hold.
-fn area_text(twice_area: i128) -> Text {
-  require twice_area >= 0
-
-  if twice_area % 2 == 0 { "{twice_area / 2}" } else { "{twice_area / 2}.5" }
+  out.add(`]},"geometry":{"type":"Polygon","coordinates":[`)
 }

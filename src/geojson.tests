@@ -1,27 +1,16 @@
-import ./shapes { outlines_of }
+import ./outlines { trace_outlines }
+import ./shapes { boundary_of, map_text }
 import ./zones { Totals }
 
-fn map_text(bands: Bands, zones: [Zone]) -> Text {
-  var out = List<u8>()
-  write_map(bands, zones, piece => out.extend(piece))
-  out.utf8_lossy()
-}
-
-test "an area keeps its half, and every digit" {
-  expect area_text(0) == "0"
-  expect area_text(1) == "0.5"
-  expect area_text(8) == "4"
-  expect area_text(79_999_999_999_999_999_999_999_999_999) == "39999999999999999999999999999.5"
-}
-
-test "a map lists every band, and each outline with its holes" {
+test "a map lists every band, and each outline with its holes, wherever its pieces end" {
   bands = Bands.of([0.1, 2.0]) else panic("the limits rise")
-  lake = outlines_of(["-1,0 9,0 -1,9", "1,1 1,2 2,1", "3,1 3,3 4,1"])
-  zones = [
-    Zone { outlines: [], cells: Totals {} },
+  (boundary, points) = boundary_of(["-1,0 9,0 -1,9", "1,1 1,2 2,1", "3,1 3,3 4,1"])
+  (nothing, lake) = (trace_outlines(boundary_of([]).0, points), trace_outlines(boundary, points))
+  zones: List<Zone> = [
+    Zone { outlines: nothing, cells: Totals {} },
     Zone { outlines: lake, cells: Totals { cell_count: 11, twice_area: 87 } },
   ]
-  expect map_text(bands, zones).lines() == [
+  expect map_text(bands, FloodMap { zones, points }, each(1..14)).lines() == [
     `{"type":"FeatureCollection","bands":[`,
     `{"band":1,"min_depth":0.1,"max_depth":2,"cells":0,"outlines":0,"area":0},`,
     `{"band":2,"min_depth":2,"max_depth":null,"cells":11,"outlines":1,"area":43.5}`,

@@ -19,16 +19,19 @@ pub fn turn(a: Point, b: Point, c: Point) -> i128 {
   i128(b.x - a.x) * (c.y - a.y) - i128(b.y - a.y) * (c.x - a.x)
 }
 
-// Returns a number with the sign of `turn`, and is quicker.
+// Returns `turn` much more quickly, unless its products need more than an Int.
+inline fn small_turn(a: Point, b: Point, c: Point) -> Int? {
+  claim if result is some(area) { area == turn(a, b, c) }
+
+  first = try (b.x - a.x).checked_mul(c.y - a.y)
+  first.checked_sub(try (b.y - a.y).checked_mul(c.x - a.x))
+}
+
+// Returns a number with the sign of `turn`.
 pub inline fn side(a: Point, b: Point, c: Point) -> Int {
   claim result.sign() == turn(a, b, c).sign()
 
-  if (b.x - a.x).checked_mul(c.y - a.y) is some(first)
-      and (b.y - a.y).checked_mul(c.x - a.x) is some(second)
-      and first.checked_sub(second) is some(area) {
-    return area
-  }
-
+  if small_turn(a, b, c) is some(area) { return area }
   hint.cold_path()
   Int(turn(a, b, c).sign())
 }
@@ -50,23 +53,21 @@ pub proof fn twins_cancel(a: Point, b: Point) {
 
 // Returns twice the area of a ring, whose last point joins its first. It's negative if the ring
 // runs clockwise.
-pub fn twice_signed_area(ring: [Point]) -> i128 {
-  var previous = ring.last() else return 0
-  var total = i128(0)
-  for point in ring {
-    total += shoelace_term(previous, point)
+pub inline fn twice_signed_area(size: Size, point_at: fn(Int) -> Point) -> i128 {
+  require size >= 3
+
+  first = point_at(0)
+  var previous = point_at(1), total = i128(0)
+  for at in 2..size {
+    point = point_at(at)
+    total += if small_turn(first, previous, point) is some(area) {
+      area
+    } else {
+      turn(first, previous, point)
+    }
+
     previous = point
   }
 
   total
-}
-
-// Returns true if the segments ab and cd pass through each other. Touching doesn't count.
-pub fn crosses(a: Point, b: Point, c: Point, d: Point) -> Bool {
-  separates(a, b, c, d) and separates(c, d, a, b)
-}
-
-// Returns true if c and d are on opposite sides of the line through a and b.
-fn separates(a: Point, b: Point, c: Point, d: Point) -> Bool {
-  turn(a, b, c).sign() * turn(a, b, d).sign() < 0
 }

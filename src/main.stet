@@ -1,6 +1,7 @@
 // The command: reads a mesh, dissolves its cells, and writes the map.
 import cli
 import cores
+import file_changes
 import io
 import system
 import ./bands { Bands }
@@ -8,7 +9,7 @@ import ./file_reader { dissolve_file }
 import ./geojson
 import ./mesh_lines { byte_order_mark }
 import ./mesh_reader { InvalidMesh, MeshReader }
-import ./zones { Zone }
+import ./zones { FloodMap, Zone }
 
 const batch_bytes = 1024 * 1024
 
@@ -41,21 +42,36 @@ data Failure { exit_code: u8, message: Text }
 fn run(options: Options) {
   // Nothing is written unless the whole mesh was accepted.
   claim before io.save_or_print(_, _) { dissolve returned _ }
+  claim before file_changes.save_by_writer(_, _, _) { dissolve returned _ }
 
   (mesh, out) = (options.mesh?.path(), options.out?.path())
   refuse_to_overwrite(mesh, out)
-  (zones, peak_edges) = dissolve(mesh, options) catch e {
+  (map, peak_edges) = dissolve(mesh, options) catch e {
     fail match e {
       InvalidMesh(invalid) => Failure { exit_code: 1, message: invalid.message }
       io.Error(error) => Failure { exit_code: 2, message: "{error}" }
     }
   }
 
-  io.save_or_print(out, add => geojson.write_map(options.bands, zones, add)) catch e {
+  write(options.bands, map, out) catch e {
     fail Failure { exit_code: 3, message: "the map couldn't be written: {e}" }
   }
 
-  if options.stats { report_stats(zones, peak_edges) }
+  if options.stats { report_stats(map.zones, peak_edges) }
+}
+
+fn write(bands: Bands, map: FloodMap, out: Path?) {
+  if out is some(path) and is_plain_file_or_missing(path) {
+    file_changes.save_by_writer(path, file => geojson.save_map(bands, map, edit file))
+  } else {
+    io.save_or_print(out, add => geojson.write_map(bands, map, add: add))
+  }
+}
+
+// If it can't be looked at, `save_or_print` says why.
+fn is_plain_file_or_missing(path: Path) -> Bool {
+  stat = io.stat_no_follow(path) catch _ { return false }
+  stat is none or stat?.kind is some(:file)
 }
 
 fn refuse_to_overwrite(mesh: Path?, out: Path?) {
@@ -68,21 +84,19 @@ fn refuse_to_overwrite(mesh: Path?, out: Path?) {
 
 // With --stats, it also returns the most edges that each band's table held. That depends on the
 // cells' order, so they're then read in order.
-fn dissolve(mesh: Path?, options: Options) -> (List<Zone>, List<Size>) {
+fn dissolve(mesh: Path?, options: Options) -> (FloodMap, List<Size>) {
   opened = if mesh is some(path) { io.open(path) } else { io.open_stdin() }
   file = take opened else return dissolve_in_order(io.stdin(), options.bands)
   stat = file.stat()
   is_large_file = stat.kind is :file and stat.size > batch_bytes
-  if is_large_file
-      and not options.stats
-      and take dissolve_file(file, options.bands) is some(zones) {
-    return (zones, [])
+  if is_large_file and not options.stats and take dissolve_file(file, options.bands) is some(map) {
+    return (map, [])
   }
 
   dissolve_in_order(file.into_reader(), options.bands)
 }
 
-fn dissolve_in_order(take input: io.Reader, bands: Bands) -> (List<Zone>, List<Size>) {
+fn dissolve_in_order(take input: io.Reader, bands: Bands) -> (FloodMap, List<Size>) {
   var mesh = MeshReader(bands)
   each_batch(input, batch_bytes, text => mesh.add_batch(text))
   mesh.finish()

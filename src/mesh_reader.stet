@@ -5,7 +5,7 @@ import ./corners { CornerError }
 import ./dissolver { Dissolver }
 import ./geometry { Point }
 import ./mesh_lines { Line, parse_lines }
-import ./zones { Zone }
+import ./zones { FloodMap }
 
 pub data InvalidMesh { message: Text }
 
@@ -27,10 +27,10 @@ pub fn MeshReader.add_batch(edit self, text: [u8]) {
 }
 
 // Also returns the most edges that each band's table held.
-pub fn MeshReader.finish(take self) -> (List<Zone>, List<Size>) {
+pub fn MeshReader.finish(take self) -> (FloodMap, List<Size>) {
   @mesh.add_lines(@parsed)
   peak_edges = @mesh.dissolver.peak_edges()
-  (@mesh.finish(), peak_edges)
+  ((take @mesh).finish(), peak_edges)
 }
 
 // Each piece runs to the end of the first line that takes it past this size.
@@ -84,12 +84,14 @@ fn Mesh.add_line(edit self, line: Line) {
 }
 
 // A file that was cut short would otherwise pass for a smaller flood, so the end line is required.
-fn Mesh.finish(self) -> List<Zone> {
+fn Mesh.finish(take self) -> FloodMap {
   if not @has_ended {
     fail InvalidMesh { message: "the mesh has no end line, so it may have been cut short" }
   }
 
-  @dissolver.finish() catch overlap { fail InvalidMesh { message: overlap_message(overlap.near) } }
+  (take @dissolver).finish() catch overlap {
+    fail InvalidMesh { message: overlap_message(overlap.near) }
+  }
 }
 
 fn Mesh.invalid_line(self, problem: Str) -> InvalidMesh {

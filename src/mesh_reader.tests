@@ -1,14 +1,13 @@
 import random
-import ./geojson
 import ./meshes { random_mesh_text, three_bands }
 import ./plain { Answer, plain_answer }
+import ./shapes { map_text }
 
 fn answer(mesh: [u8], bands: Bands) -> Answer {
-  var reader = MeshReader(bands), out = List<u8>()
+  var reader = MeshReader(bands)
   reader.add_batch(mesh) catch e { return :refused(e.message) }
-  (zones, peak_edges) = reader.finish() catch e { return :refused(e.message) }
-  geojson.write_map(bands, zones, piece => out.extend(piece))
-  :mapped(out.utf8_lossy(), peak_edges.map(peak => Int(peak)))
+  (map, peak_edges) = reader.finish() catch e { return :refused(e.message) }
+  :mapped(map_text(bands, map, piece_points: 50), peak_edges.map(peak => Int(peak)))
 }
 
 test "a mesh gets the plain version's map or message" (seed: u64) {

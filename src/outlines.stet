@@ -1,86 +1,130 @@
 // Traces a band's boundary into outlines and their holes.
-import ./geometry { Point, twice_signed_area }
+import hint
+import ./geometry { twice_signed_area }
 import ./point_list { PointList }
 import ./sweep { Boundary }
 
+// An outline is one region, whose cells are connected by their edges. Its first ring is its shell,
+// which runs counterclockwise, and the rest are its holes, which run clockwise.
+pub type Outlines {
+  rings: Rings,
+  order: List<u32>,  // The rings, outline by outline.
+  // Where each outline's rings begin in that order, and then where the last one's end.
+  pub readonly first_rings: List<u32>,
+}
+
+// These are in the order that they were traced.
+type Rings { corners: List<u32> = [], starts: List<u32> = [0], twice_signed_areas: List<i128> = [] }
+
+pub fn Outlines.count(self) -> Size { @first_rings.size - 1 }
+pub fn Outlines.ring_count(self) -> Size { @order.size }
+
 // A ring begins at its least point, and visits no point twice.
-pub data Ring { points: List<Point>, twice_area: i128 }
+pub inline fn Outlines.corners(self, ring: Int) -> [u32] {
+  @rings.corners[@rings.starts[@order[ring]]..@rings.starts[Int(@order[ring]) + 1]]
+}
 
-// One region, whose cells are connected by their edges. Its shell runs counterclockwise, and its
-// holes run clockwise.
-pub data Outline { shell: Ring, holes: List<Ring> }
+pub inline fn Outlines.twice_area(self, ring: Int) -> i128 {
+  @rings.twice_signed_areas[@order[ring]].abs()
+}
 
-pub fn Outline.twice_net_area(self) -> i128 {
-  var area = @shell.twice_area
-  for hole in @holes { area -= hole.twice_area }
+// Returns twice the area of an outline's shell, less its holes.
+pub fn Outlines.twice_net_area(self, outline: Int) -> i128 {
+  shell: Int = @first_rings[outline]
+  var area = @twice_area(shell)
+  for hole in shell + 1..@first_rings[outline + 1] { area -= @twice_area(hole) }
   area
 }
+
+const lookahead = 4096
 
 // Walks start at the first link that hasn't been followed, which is the lowest at the walk's least
 // point. If the band is above that link, the walk goes around a new region. If it's below, the walk
 // goes around islands, in the same region as the floor across the water.
-pub fn trace_outlines(boundary: Boundary, corners: PointList) -> List<Outline> {
-  points = boundary.corners.map(corner => corners.at(corner))
-  var outlines = List<Outline>(), walker = Walker(boundary)
-  for first, link in boundary.links {
-    if walker.region_of[first] is not none { continue }
-    region = if link.floor == first {
-      u32(outlines.size)
-    } else {
-      walker.region_of[link.floor] else panic("a floor comes before its ceiling")
-    }
-
-    Walk { shell, holes } = walker.walk(boundary, points, u32(first), region)
-    if take shell is some(ring) { outlines.push(Outline { shell: ring, holes: [] }) }
-    outlines[region].holes.append(holes)
+pub fn trace_outlines(take boundary: Boundary, points: PointList) -> Outlines {
+  var walker = Walker { place_on_path: List.filled(boundary.corners.size, 0), boundary }
+  walker.rings.corners.reserve(walker.boundary.links.size)
+  for first in 0..walker.boundary.links.size {
+    walker.boundary.links.prefetch(first + lookahead)
+    if walker.boundary.links[first].next != first { walker.walk(u32(first)) }
   }
 
-  outlines
+  walker.rings.measure(points)
+  Walker { rings, region_of_ring, region_count, .. } = take walker
+  group_rings(rings, region_of_ring, region_count)
 }
 
-// The rings of one closed walk. A walk comes back to a point where an island touches the shell or
-// another island, and is cut into separate rings there.
-data Walk { shell: Ring? = none, holes: List<Ring> = [] }
-
-fn Walk.add_ring(edit self, path: [u32], all_points: [Point]) {
-  least = path.find_min_by(point => point) else panic("a ring has points")
-  points = List.filled_by(path.size, at => all_points[path[(least + at) % path.size]])
-  area = twice_signed_area(points)
-  ring = Ring { points, twice_area: area.abs() }
-  if area > 0 { @shell = ring } else { @holes.push(ring) }
-}
-
+// Once a link has been followed, its `next` is itself, and its `floor` is its region.
 type Walker {
-  region_of: List<u32?>,      // For each link that's been followed.
-  path: List<u32> = [],       // The walk's points that aren't in a ring yet.
-  place_on_path: List<u32?>,  // For each point.
+  boundary: Boundary,
+  path: List<u32> = [],      // The walk's points that aren't in a ring yet.
+  place_on_path: List<u32>,  // For each point. It's out of date unless the path agrees.
+  rings: Rings = Rings {},
+  region_of_ring: List<u32> = [],
+  region_count: u32 = 0,
 }
 
-fn Walker.new(boundary: Boundary) -> Walker {
-  Walker {
-    region_of: List.filled(boundary.links.size, none),
-    place_on_path: List.filled(boundary.corners.size, none),
-  }
-}
+// A walk comes back to a point where an island touches the shell or another island, and is cut into
+// separate rings there.
+inline fn Walker.walk(edit self, first: u32) {
+  floor = @boundary.links[first].floor
+  region = if floor == first { @region_count } else { @boundary.links[floor].floor }
+  @region_count += u32(Int(floor == first))
 
-fn Walker.walk(edit self, boundary: Boundary, points: [Point], first: u32, region: u32) -> Walk {
-  var walk = Walk {}, at = first
-  while @region_of[at] is none {
-    @region_of[at] = region
-    link = boundary.links[at]
-    if @place_on_path[link.from] is some(place) { @cut_ring(place, points, edit walk) }
+  var at = first
+  loop {
+    link = @boundary.links[at]
+    @boundary.links[at].next = at
+    @boundary.links[at].floor = region
+    place = @place_on_path[link.from]
+    if place < @path.size and @path[place] == link.from { @cut_ring(place, region) }
     @place_on_path[link.from] = u32(@path.size)
     @path.push(link.from)
     at = link.next
+    if at == first { break }
   }
 
-  @cut_ring(0, points, edit walk)
-  walk
+  @cut_ring(0, region)
 }
 
 // Turns the end of the path, from this place on, into a ring.
-fn Walker.cut_ring(edit self, place: u32, points: [Point], edit walk: Walk) {
-  walk.add_ring(@path[place..], points)
-  for point in @path[place..] { @place_on_path[point] = none }
+fn Walker.cut_ring(edit self, place: u32, region: u32) {
+  path = @path[place..]
+  var least = 0
+  for at, point in path {
+    if point < path[least] { least = at }
+  }
+
+  for point in path[least..] { @rings.corners.push(@boundary.corners[point]) }
+  for point in path[..least] { @rings.corners.push(@boundary.corners[point]) }
+  @rings.starts.push(u32(@rings.corners.size))
+  @region_of_ring.push(region)
   @path.truncate(place)
+}
+
+fn Rings.measure(edit self, points: PointList) {
+  hint.no_inline()
+  @twice_signed_areas = List.filled_by(@starts.size - 1, ring => {
+    start: Int = @starts[ring]
+    twice_signed_area(@starts[ring + 1] - start, at => {
+      if @corners.get(start + at + 64) is some(later) { points.prefetch(later) }
+      points.at(@corners[start + at])
+    })
+  })
+}
+
+// Puts each region's shell first, and then its holes in the order that they were traced.
+fn group_rings(take rings: Rings, region_of_ring: [u32], region_count: u32) -> Outlines {
+  var first_rings = List.filled(Int(region_count) + 1, u32(0))
+  for region in region_of_ring { first_rings[Int(region) + 1] += 1 }
+  for region in 0..region_count { first_rings[region + 1] += first_rings[region] }
+
+  var order = List.filled(region_of_ring.size, u32(0)), last_holes = copy first_rings
+  for ring, region in region_of_ring {
+    is_hole = rings.twice_signed_areas[ring] < 0
+    last_holes[region] += u32(Int(is_hole))
+    order[if is_hole { last_holes[region] } else { first_rings[region] }] = u32(ring)
+  }
+
+  Outlines { rings, order, first_rings }
 }

@@ -15,7 +15,7 @@ test "an island is taken off its outline's area" {
   [outline] = outlines_of([lake, "1,1 1,4 4,1"]) else panic("one outline")
   expect outline.shell.twice_area == 800
   expect outline.holes.map(hole => hole.twice_area) == [9]
-  expect outline.twice_net_area() == 791
+  expect outline.twice_net_area == 791
 }
 
 test "an islet in a pond on an island belongs to the pond" {

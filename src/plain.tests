@@ -1,7 +1,7 @@
 // The whole command in its plain form: one cell at a time, on one core, with ordinary lists and
 // maps. The tuned program has to give the same bytes, and the same message for a bad mesh.
 import ./bands { Bands }
-import ./geometry { Point, crosses, turn }
+import ./geometry { Point, turn }
 import ./mesh_lines { parse_lines }
 
 pub type Answer = mapped(map: Text, peak_edges: List<Int>) | refused(Text)
@@ -141,6 +141,25 @@ fn check_neighbors(line: [Span], upper: Int, here: Point) {
   if crosses(a.left, a.right, b.left, b.right) {
     fail Refusal { message: overlap(if place(a.left) < place(b.left) { b.left } else { a.left }) }
   }
+}
+
+// Returns true if the segments ab and cd pass through each other. Touching doesn't count.
+fn crosses(a: Point, b: Point, c: Point, d: Point) -> Bool {
+  separates(a, b, c, d) and separates(c, d, a, b)
+}
+
+// Returns true if c and d are on opposite sides of the line through a and b.
+fn separates(a: Point, b: Point, c: Point, d: Point) -> Bool {
+  turn(a, b, c).sign() * turn(a, b, d).sign() < 0
+}
+
+fn spot(x: Int, y: Int) -> Point { Point { x, y } }
+
+test "segments that only touch don't cross" {
+  expect crosses(spot(0, 0), spot(2, 2), spot(0, 2), spot(2, 0))
+  expect not crosses(spot(0, 0), spot(2, 2), spot(1, 1), spot(2, 0))
+  expect not crosses(spot(0, 0), spot(2, 2), spot(1, 1), spot(3, 3))
+  expect not crosses(spot(0, 0), spot(1, 1), spot(0, 5), spot(5, 0))
 }
 
 type Ring = List<Point>

@@ -49,6 +49,14 @@ pub inline fn PointList.packed_place(self, index: u32) -> Place {
 
 pub inline fn PointList.prefetch(self, index: u32) { @blocks.prefetch(index / block_size) }
 
+// It fetches the later points from memory while it unpacks the earlier ones.
+pub fn PointList.at_each(self, indexes: [u32]) -> List<Point> {
+  List.filled_by(indexes.size, at => {
+    if indexes.get(at + 64) is some(later) { @prefetch(later) }
+    @at(indexes[at])
+  })
+}
+
 // It's quick if this list ends where a block does.
 pub fn PointList.append(edit self, more: PointList) {
   if @size % block_size != 0 {

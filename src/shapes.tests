@@ -1,9 +1,12 @@
 // Helpers that let a test write rings as text, such as "0,0 2,0 0,2".
+import ./bands { Bands }
 import ./edge_table { Edge, edge_between }
+import ./geojson
 import ./geometry { Point }
-import ./outlines { Outline, trace_outlines }
+import ./outlines { Outlines, trace_outlines }
 import ./point_list { PointList }
 import ./sweep { Boundary }
+import ./zones { FloodMap }
 
 pub fn ring_text(ring: [Point]) -> Text { ring.map(point => "{point.x},{point.y}").join(" ") }
 
@@ -28,7 +31,32 @@ pub fn boundary_of(rings: [Str]) -> (Boundary, PointList) {
   (sweep.join_edges([edges], corners), corners)
 }
 
+// An outline with its points spelled out.
+pub data Outline { shell: Ring, holes: List<Ring>, twice_net_area: i128 }
+pub data Ring { points: List<Point>, twice_area: i128 }
+
+pub fn spell_out(outlines: Outlines, points: PointList) -> List<Outline> {
+  rings = List.filled_by(outlines.ring_count(), ring => {
+    Ring { points: points.at_each(outlines.corners(ring)), twice_area: outlines.twice_area(ring) }
+  })
+
+  List.filled_by(outlines.count(), outline => {
+    own = rings[outlines.first_rings[outline]..outlines.first_rings[outline + 1]]
+    Outline {
+      shell: own[0],
+      holes: copy own[1..],
+      twice_net_area: outlines.twice_net_area(outline),
+    }
+  })
+}
+
 pub fn outlines_of(rings: [Str]) -> List<Outline> {
   (boundary, corners) = boundary_of(rings)
-  trace_outlines(boundary, corners)
+  spell_out(trace_outlines(boundary, corners), corners)
+}
+
+pub fn map_text(bands: Bands, map: FloodMap, piece_points: Size = 1000) -> Text {
+  var out = List<u8>()
+  geojson.write_map(bands, map, piece_points, piece => out.extend(piece))
+  out.utf8_lossy()
 }
