@@ -9,7 +9,7 @@ import ./geometry { Point, is_before }
 import ./point_list { PointList }
 import ./scale { Scale }
 
-pub type Columns { scale: Scale, edges: List<List<Edge>> }
+pub type Columns { scale: Scale, edges: List<List<Edge>>, loaded: Size = 0 }
 
 pub fn Columns.new(take parts: List<List<Edge>>, corners: PointList, scale: Scale) -> Columns {
   var edges = List.filled(scale.size, List<Edge>())
@@ -44,8 +44,12 @@ pub inline fn Column.stop_count(self) -> Size { @order.size }
 // Returns a position in `ends`, which is even for a left end.
 pub inline fn Column.stop(self, at: Int) -> Int { Int(@order[at] & @index_mask) }
 
-// The columns have to be loaded in order.
-pub fn Columns.load(edit self, number: Int, corners: PointList, edit column: Column) {
+// Returns false if there are no more.
+pub fn Columns.load_next(edit self, corners: PointList, edit column: Column) -> Bool {
+  number = @loaded
+  if number == @edges.size { return false }
+
+  @loaded += 1
   edges = @edges[number].take()
   column.ends.grow_to(2 * edges.size, End {
     point: Point { x: 0, y: 0 },
@@ -59,6 +63,7 @@ pub fn Columns.load(edit self, number: Int, corners: PointList, edit column: Col
   count = @list_stops(number, ends, edit column.order)
   column.order.truncate(count)
   column.index_mask = sort_stops(ends, edit column.order)
+  true
 }
 
 fn fetch_ends(edges: [Edge], corners: PointList, edit ends: [End]) {

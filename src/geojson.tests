@@ -1,5 +1,4 @@
-import ./outlines { trace_outlines }
-import ./shapes { boundary_of, map_text }
+import ./shapes { boundary_of, map_text, trace_outlines }
 import ./zones { Totals }
 
 test "a map lists every band, and each outline with its holes, wherever its pieces end" {

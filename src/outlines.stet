@@ -38,30 +38,43 @@ pub fn Outlines.twice_net_area(self, outline: Int) -> i128 {
 
 const lookahead = 4096
 
-// Walks start at the first link that hasn't been followed, which is the lowest at the walk's least
-// point. If the band is above that link, the walk goes around a new region. If it's below, the walk
-// goes around islands, in the same region as the floor across the water.
-pub fn trace_outlines(take boundary: Boundary, points: PointList) -> Outlines {
-  var walker = Walker { place_on_path: List.filled(boundary.corners.size, 0), boundary }
-  walker.rings.corners.reserve(walker.boundary.links.size)
-  for first in 0..walker.boundary.links.size {
-    walker.boundary.links.prefetch(first + lookahead)
-    if walker.boundary.links[first].next != first { walker.walk(u32(first)) }
-  }
-
-  walker.rings.measure(points)
-  Walker { rings, region_of_ring, region_count, .. } = take walker
-  group_rings(rings, region_of_ring, region_count)
-}
-
 // Once a link has been followed, its `next` is itself, and its `floor` is its region.
-type Walker {
+pub type Walker {
   boundary: Boundary,
+  first_unseen: Size = 0,
   path: List<u32> = [],      // The walk's points that aren't in a ring yet.
   place_on_path: List<u32>,  // For each point. It's out of date unless the path agrees.
   rings: Rings = Rings {},
   region_of_ring: List<u32> = [],
   region_count: u32 = 0,
+}
+
+pub fn Walker.new(take boundary: Boundary) -> Walker {
+  var walker = Walker { place_on_path: List.filled(boundary.corners.size, 0), boundary }
+  walker.rings.corners.reserve(walker.boundary.links.size)
+  walker
+}
+
+// Follows the walks that start among this many links, and returns false if no links are left.
+//
+// Walks start at the first link that hasn't been followed, which is the lowest at the walk's least
+// point. If the band is above that link, the walk goes around a new region. If it's below, the walk
+// goes around islands, in the same region as the floor across the water.
+pub fn Walker.advance(edit self, link_count: Size, points: PointList) -> Bool {
+  end = min(@first_unseen + link_count, @boundary.links.size)
+  for first in @first_unseen..end {
+    @boundary.links.prefetch(first + lookahead)
+    if @boundary.links[first].next != first { @walk(u32(first)) }
+  }
+
+  @rings.measure_new(points)
+  @first_unseen = end
+  end < @boundary.links.size
+}
+
+pub fn Walker.into_outlines(take self) -> Outlines {
+  Walker { rings, region_of_ring, region_count, .. } = take self
+  group_rings(rings, region_of_ring, region_count)
 }
 
 // A walk comes back to a point where an island touches the shell or another island, and is cut into
@@ -102,15 +115,18 @@ fn Walker.cut_ring(edit self, place: u32, region: u32) {
   @path.truncate(place)
 }
 
-fn Rings.measure(edit self, points: PointList) {
+fn Rings.measure_new(edit self, points: PointList) {
   hint.no_inline()
-  @twice_signed_areas = List.filled_by(@starts.size - 1, ring => {
+  corners = @corners[..]
+  for ring in @twice_signed_areas.size..@starts.size - 1 {
     start: Int = @starts[ring]
-    twice_signed_area(@starts[ring + 1] - start, at => {
-      if @corners.get(start + at + 64) is some(later) { points.prefetch(later) }
-      points.at(@corners[start + at])
+    area = twice_signed_area(@starts[ring + 1] - start, at => {
+      if corners.get(start + at + 64) is some(later) { points.prefetch(later) }
+      points.at(corners[start + at])
     })
-  })
+
+    @twice_signed_areas.push(area)
+  }
 }
 
 // Puts each region's shell first, and then its holes in the order that they were traced.

@@ -3,9 +3,9 @@ import ./bands { Bands }
 import ./edge_table { Edge, edge_between }
 import ./geojson
 import ./geometry { Point }
-import ./outlines { Outlines, trace_outlines }
+import ./outlines { Outlines, Walker }
 import ./point_list { PointList }
-import ./sweep { Boundary }
+import ./sweep { Boundary, Sweep }
 import ./zones { FloodMap }
 
 pub fn ring_text(ring: [Point]) -> Text { ring.map(point => "{point.x},{point.y}").join(" ") }
@@ -28,7 +28,15 @@ pub fn boundary_of(rings: [Str]) -> (Boundary, PointList) {
     for point in ring { corners.push(point) }
   }
 
-  (sweep.join_edges([edges], corners), corners)
+  var sweep = Sweep([edges], corners)
+  while sweep.advance(1, corners) {}
+  (sweep.into_boundary(), corners)
+}
+
+pub fn trace_outlines(take boundary: Boundary, corners: PointList) -> Outlines {
+  var walker = Walker(boundary)
+  while walker.advance(3, corners) {}
+  walker.into_outlines()
 }
 
 // An outline with its points spelled out.

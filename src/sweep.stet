@@ -32,7 +32,18 @@ const edges_per_column = 512
 const edges_per_height = 32
 const sample_size = 256
 
-pub fn join_edges(take edges: List<List<Edge>>, corners: PointList) -> Boundary {
+// A sweep can pause between columns, so that the cores can share out the bands.
+pub type Sweep {
+  columns: Columns,
+  line: SweepLine,
+  boundary: Boundary = Boundary { corners: [], links: [] },
+  remainders: Heap<Remainder> = Heap(),
+  // These describe the point that's being visited.
+  starting: List<Span> = [],
+  spokes: List<u32> = [],  // The links that meet there, clockwise from straight down.
+}
+
+pub fn Sweep.new(take edges: List<List<Edge>>, corners: PointList) -> Sweep {
   edge_count = edges.sum(part => part.size)
   var sample = List<Point>()
   for part in edges {
@@ -43,31 +54,30 @@ pub fn join_edges(take edges: List<List<Edge>>, corners: PointList) -> Boundary 
 
   widths = Scale(sample.map(point => point.x), edge_count / edges_per_column + 1)
   heights = Scale(sample.map(point => point.y), edge_count / edges_per_height + 1)
-  var columns = Columns(edges, corners, widths), column = Column()
-  var sweep = Sweep { line: SweepLine(heights) }
+  var sweep = Sweep { columns: Columns(edges, corners, widths), line: SweepLine(heights) }
   sweep.boundary.links.reserve(edge_count)
   sweep.boundary.corners.reserve(edge_count)
-  for number in 0..widths.size {
-    columns.load(number, corners, edit column)
-    sweep.pass(column)
+  sweep
+}
+
+// Passes at least this many edges, and returns false if there weren't enough.
+pub fn Sweep.advance(edit self, edge_count: Size, corners: PointList) -> Bool {
+  goal = @boundary.links.size + edge_count
+  var column = Column()
+  while @boundary.links.size < goal {
+    if not @columns.load_next(corners, edit column) { return false }
+    @pass(column)
   }
 
-  take sweep.boundary
+  true
 }
+
+pub fn Sweep.into_boundary(take self) -> Boundary { take @boundary }
 
 // What's left of an edge after a shorter one has canceled its start.
 data Remainder { left: Point, span: Span }
 
 fn starts_before(a: Remainder, b: Remainder) -> Bool { is_before(a.left, b.left) }
-
-type Sweep {
-  line: SweepLine,
-  boundary: Boundary = Boundary { corners: [], links: [] },
-  remainders: Heap<Remainder> = Heap(),
-  // These describe the point that's being visited.
-  starting: List<Span> = [],
-  spokes: List<u32> = [],  // The links that meet there, clockwise from straight down.
-}
 
 fn Sweep.pass(edit self, column: Column) {
   hint.no_inline()

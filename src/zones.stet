@@ -1,8 +1,9 @@
 // Turns each band's finished boundary into a zone, and checks the zone's area.
+import parallel
 import ./edge_table { Edge }
-import ./outlines { Outlines, trace_outlines }
+import ./outlines { Outlines, Walker }
 import ./point_list { PointList }
-import ./sweep { join_edges }
+import ./sweep { Overlap, Sweep }
 
 // What a band's cells add up to.
 pub data Totals { cell_count: Int = 0, twice_area: i128 = 0 }
@@ -21,23 +22,96 @@ pub data Zone { outlines: Outlines, cells: Totals }
 // The zones are in the order of their bands, and their outlines' corners are among the points.
 pub data FloodMap { zones: List<Zone>, points: PointList }
 
-pub fn trace_zones(take bands: List<DissolvedBand>, take points: PointList) -> FloodMap {
-  var jobs = List<(DissolvedBand, Zone?)>()
-  for band in take bands { jobs.push((band, none)) }
-  jobs.parallel_each((_, edit job) => {
-    job.1 = trace_zone(job.0.edges.take(), job.0.cells, points)
-  })
+// A core works on a band for about this many edges, and then takes whichever has the most left to
+// do. So five bands on four cores finish together.
+const default_turn_size = 32 * 1024
+
+// If cells overlap in several bands, it fails for the first.
+pub fn trace_zones(
+  take bands: List<DissolvedBand>,
+  take points: PointList,
+  turn_size: Size = default_turn_size,
+) -> FloodMap {
+  require turn_size > 0
+
+  totals = bands.map(band => band.cells)
+  var agenda = Agenda {}
+  for band, dissolved in take bands {
+    edge_count = dissolved.edges.sum(part => part.size)
+    agenda.add(Job {
+      band,
+      cells: dissolved.cells,
+      work_left: edge_count * (sweep_cost + walk_cost),
+      stage: :new(take dissolved.edges),
+    })
+  }
+
+  var finished = parallel.work_through(
+    agenda,
+    at_once: max(totals.size, 1),
+    next: left => left.waiting.pop(has_more_left),
+    run: job => take_turn(job, turn_size, points),
+    finish: (left, job) => left.add(job),
+  ).finished
+  finished.sort_by(((band, _)) => band)
 
   var zones = List<Zone>()
-  for (_, zone) in take jobs { zones.push(zone else panic("every band has been traced")) }
+  for (band, outcome) in take finished {
+    match take outcome {
+      :traced(outlines) => zones.push(Zone { outlines, cells: totals[band] })
+      :refused(overlap) => fail overlap
+    }
+  }
+
   FloodMap { zones, points }
 }
 
-fn trace_zone(take edges: List<List<Edge>>, cells: Totals, points: PointList) -> Zone {
-  outlines = trace_outlines(join_edges(edges, points), points)
+// The relative times for an edge.
+const sweep_cost = 5
+const walk_cost = 2
+
+data Job { band: Size, cells: Totals, work_left: Int, stage: Stage }
+type Stage = new(List<List<Edge>>) | sweeping(Sweep) | walking(Walker) | done(Outcome)
+type Outcome = traced(Outlines) | refused(Overlap)
+
+data Agenda { waiting: Heap<Job> = Heap(), finished: List<(Size, Outcome)> = [] }
+
+fn has_more_left(a: Job, b: Job) -> Bool { a.work_left > b.work_left }
+
+fn Agenda.add(edit self, take job: Job) {
+  match take job.stage {
+    :done(outcome) => @finished.push((job.band, outcome))
+    stage => @waiting.push(
+      Job { band: job.band, cells: job.cells, work_left: job.work_left, stage },
+      has_more_left,
+    )
+  }
+}
+
+fn take_turn(take job: Job, size: Size, points: PointList) -> Job {
+  work = size * if job.stage is :walking(_) { walk_cost } else { sweep_cost }
+  stage: Stage = match take job.stage {
+    :new(edges) => sweep_on(Sweep(edges, points), size, points)
+    :sweeping(sweep) => sweep_on(sweep, size, points)
+    :walking(walker) => walk_on(walker, size, job.cells, points)
+    :done(outcome) => :done(outcome)
+  }
+
+  Job { band: job.band, cells: job.cells, work_left: job.work_left - work, stage }
+}
+
+fn sweep_on(take sweep: Sweep, size: Size, points: PointList) -> Stage {
+  has_more = sweep.advance(size, points) catch overlap { return :done(:refused(overlap)) }
+  if has_more { :sweeping(sweep) } else { :walking(Walker(sweep.into_boundary())) }
+}
+
+fn walk_on(take walker: Walker, size: Size, cells: Totals, points: PointList) -> Stage {
+  if walker.advance(size, points) { return :walking(walker) }
+
+  outlines = walker.into_outlines()
   var twice_area = i128(0)
   for outline in 0..outlines.count() { twice_area += outlines.twice_net_area(outline) }
   if twice_area != cells.twice_area { panic("a band's outlines have the area of its cells") }
 
-  Zone { outlines, cells }
+  :done(:traced(outlines))
 }
