@@ -36,21 +36,24 @@ pub fn Outlines.twice_net_area(self, outline: Int) -> i128 {
   area
 }
 
+const off_path = u32.max_value()
 const lookahead = 4096
+const long_walk = 64
 
-// Once a link has been followed, its `next` is itself, and its `floor` is its region.
+// Once a link has been followed, its next link is itself, and its `floor` is its region.
 pub type Walker {
   boundary: Boundary,
   first_unseen: Size = 0,
-  path: List<u32> = [],      // The walk's points that aren't in a ring yet.
-  place_on_path: List<u32>,  // For each point. It's out of date unless the path agrees.
+  steps: List<u32> = [],     // The walk's points.
+  path: List<u32> = [],      // Those that aren't in a ring yet.
+  place_on_path: List<u32>,  // For each point.
   rings: Rings = Rings {},
   region_of_ring: List<u32> = [],
   region_count: u32 = 0,
 }
 
 pub fn Walker.new(take boundary: Boundary) -> Walker {
-  var walker = Walker { place_on_path: List.filled(boundary.corners.size, 0), boundary }
+  var walker = Walker { place_on_path: List.filled(boundary.corners.size, off_path), boundary }
   walker.rings.corners.reserve(walker.boundary.links.size)
   walker
 }
@@ -64,7 +67,8 @@ pub fn Walker.advance(edit self, link_count: Size, points: PointList) -> Bool {
   end = min(@first_unseen + link_count, @boundary.links.size)
   for first in @first_unseen..end {
     @boundary.links.prefetch(first + lookahead)
-    if @boundary.links[first].next != first { @walk(u32(first)) }
+    @boundary.next_links.prefetch(first + lookahead)
+    if @boundary.next_links[first] != first { @walk(u32(first)) }
   }
 
   @rings.measure_new(points)
@@ -84,32 +88,52 @@ inline fn Walker.walk(edit self, first: u32) {
   region = if floor == first { @region_count } else { @boundary.links[floor].floor }
   @region_count += u32(Int(floor == first))
 
+  // A long walk leaves the cache, so this fetches each step's memory before the next loop needs it.
   var at = first
+  @steps.clear()
   loop {
-    link = @boundary.links[at]
-    @boundary.links[at].next = at
+    from = @boundary.links[at].from
     @boundary.links[at].floor = region
-    place = @place_on_path[link.from]
-    if place < @path.size and @path[place] == link.from { @cut_ring(place, region) }
-    @place_on_path[link.from] = u32(@path.size)
-    @path.push(link.from)
-    at = link.next
+    @place_on_path.prefetch(from)
+    @boundary.corners.prefetch(from)
+    @steps.push(from)
+    if @steps.size > long_walk { prefetch_around(@boundary.next_links, at) }
+    at = replace(edit @boundary.next_links[at], at)
     if at == first { break }
+  }
+
+  for step in 0..@steps.size {
+    point = @steps[step]
+    place = @place_on_path[point]
+    if place != off_path { @cut_ring(place, region) }
+    @place_on_path[point] = u32(@path.size)
+    @path.push(point)
   }
 
   @cut_ring(0, region)
 }
 
+// Each step waits for the one before it. The links that follow are somewhere near, so a walk that
+// keeps guessing on both sides finds most of them in the cache.
+inline fn prefetch_around(next_links: [u32], at: Int) {
+  for distance in [-1040, -1024, -512, 512, 1024, 1040] { next_links.prefetch(at + distance) }
+}
+
 // Turns the end of the path, from this place on, into a ring.
 fn Walker.cut_ring(edit self, place: u32, region: u32) {
   path = @path[place..]
-  var least = 0
+  var least = 0, least_point = u32.max_value()
   for at, point in path {
-    if point < path[least] { least = at }
+    least = if point < least_point { at } else { least }
+    least_point = min(least_point, point)
   }
 
-  for point in path[least..] { @rings.corners.push(@boundary.corners[point]) }
-  for point in path[..least] { @rings.corners.push(@boundary.corners[point]) }
+  for step in 0..path.size {
+    point = path[least + step - if least + step < path.size { 0 } else { path.size }]
+    @rings.corners.push(@boundary.corners[point])
+    @place_on_path[point] = off_path
+  }
+
   @rings.starts.push(u32(@rings.corners.size))
   @region_of_ring.push(region)
   @path.truncate(place)

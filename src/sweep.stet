@@ -19,12 +19,15 @@ pub data Overlap { near: Point }
 
 // There's a corner for each point, in the order of the sweep. The links are in the order of their
 // left ends, and from bottom to top where they share one.
-pub data Boundary { corners: List<u32>, links: List<Link> }
+pub data Boundary {
+  corners: List<u32>,
+  links: List<Link>,
+  next_links: List<u32>,  // For each link, the one that follows it around the same region.
+}
 
 // An edge of the finished boundary, which has the band on its left.
 pub data Link {
   from: u32,   // The point where it starts.
-  next: u32,   // The link that follows it around the same region.
   floor: u32,  // The earlier link that's across the water below this one, or else this link itself.
 }
 
@@ -36,7 +39,7 @@ const sample_size = 256
 pub type Sweep {
   columns: Columns,
   line: SweepLine,
-  boundary: Boundary = Boundary { corners: [], links: [] },
+  boundary: Boundary = Boundary { corners: [], links: [], next_links: [] },
   remainders: Heap<Remainder> = Heap(),
   // These describe the point that's being visited.
   starting: List<Span> = [],
@@ -56,6 +59,7 @@ pub fn Sweep.new(take edges: List<List<Edge>>, corners: PointList) -> Sweep {
   heights = Scale(sample.map(point => point.y), edge_count / edges_per_height + 1)
   var sweep = Sweep { columns: Columns(edges, corners, widths), line: SweepLine(heights) }
   sweep.boundary.links.reserve(edge_count)
+  sweep.boundary.next_links.reserve(edge_count)
   sweep.boundary.corners.reserve(edge_count)
   sweep
 }
@@ -182,9 +186,10 @@ inline fn Sweep.start_links(edit self, here: Point, below: u32, above: u32) {
   for span in @starting {
     if span.is_floor == is_over_water { fail Overlap { near: here } }
 
-    // `join_spokes` sets `from` and `next` when the line is at the link's two ends.
+    // `join_spokes` sets `from` and the next link when the line is at the link's two ends.
     link = u32(links.size)
-    links.push(Link { from: 0, next: 0, floor: if is_over_water { last_link } else { link } })
+    @boundary.next_links.push(0)
+    links.push(Link { from: 0, floor: if is_over_water { last_link } else { link } })
     last = @line.insert(last, here, span, link)
     (is_over_water, last_link) = (span.is_floor, link)
   }
@@ -219,7 +224,7 @@ inline fn Sweep.join_spokes(edit self, has_water_below: Bool) {
   for wedge in 0..@spokes.size / 2 {
     at = 2 * wedge + Int(has_water_below)
     (incoming, outgoing) = (@spokes[at], @spokes[at + 1])
-    @boundary.links[incoming].next = outgoing
+    @boundary.next_links[incoming] = outgoing
     @boundary.links[outgoing].from = point
   }
 }

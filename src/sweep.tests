@@ -9,7 +9,7 @@ fn walks(rings: [Str]) -> List<Text> {
     while not seen.has(link) {
       seen.add(link)
       walk.push(corners.at(boundary.corners[boundary.links[link].from]))
-      link = boundary.links[link].next
+      link = boundary.next_links[link]
     }
 
     if not walk.is_empty() { found.push(ring_text(walk)) }
