@@ -36,44 +36,44 @@ pub fn Outlines.twice_net_area(self, outline: Int) -> i128 {
   area
 }
 
-const off_path = u32.max_value()
 const lookahead = 4096
 const long_walk = 64
 
-// Once a link has been followed, its next link is itself, and its `floor` is its region.
+// Once a link has been followed, its next link is itself, and its region has replaced its start.
 pub type Walker {
   boundary: Boundary,
   first_unseen: Size = 0,
-  steps: List<u32> = [],     // The walk's points.
-  path: List<u32> = [],      // Those that aren't in a ring yet.
-  place_on_path: List<u32>,  // For each point.
+  next_tip: Size = 0,
+  steps: List<u32> = [],  // The walk's points.
+  path: List<u32> = [],   // Those that aren't in a ring yet.
+  is_on_path: List<u64>,  // A bit for each point.
   rings: Rings = Rings {},
   region_of_ring: List<u32> = [],
   region_count: u32 = 0,
 }
 
 pub fn Walker.new(take boundary: Boundary) -> Walker {
-  var walker = Walker { place_on_path: List.filled(boundary.corners.size, off_path), boundary }
-  walker.rings.corners.reserve(walker.boundary.links.size)
+  var walker = Walker { is_on_path: List.filled(boundary.corners.size.ceil_div(64), 0), boundary }
+  walker.rings.corners.reserve(walker.boundary.starts.size)
   walker
 }
 
 // Follows the walks that start among this many links, and returns false if no links are left.
-//
-// Walks start at the first link that hasn't been followed, which is the lowest at the walk's least
-// point. If the band is above that link, the walk goes around a new region. If it's below, the walk
-// goes around islands, in the same region as the floor across the water.
 pub fn Walker.advance(edit self, link_count: Size, points: PointList) -> Bool {
-  end = min(@first_unseen + link_count, @boundary.links.size)
+  end = min(@first_unseen + link_count, @boundary.starts.size)
   for first in @first_unseen..end {
-    @boundary.links.prefetch(first + lookahead)
+    @boundary.starts.prefetch(first + lookahead)
     @boundary.next_links.prefetch(first + lookahead)
-    if @boundary.next_links[first] != first { @walk(u32(first)) }
+    if @boundary.next_links[first] == first { continue }
+
+    region = @region_at(u32(first))
+    @follow(u32(first), region)
+    @cut_rings(region)
   }
 
   @rings.measure_new(points)
   @first_unseen = end
-  end < @boundary.links.size
+  end < @boundary.starts.size
 }
 
 pub fn Walker.into_outlines(take self) -> Outlines {
@@ -81,36 +81,30 @@ pub fn Walker.into_outlines(take self) -> Outlines {
   group_rings(rings, region_of_ring, region_count)
 }
 
-// A walk comes back to a point where an island touches the shell or another island, and is cut into
-// separate rings there.
-inline fn Walker.walk(edit self, first: u32) {
-  floor = @boundary.links[first].floor
-  region = if floor == first { @region_count } else { @boundary.links[floor].floor }
-  @region_count += u32(Int(floor == first))
+// Walks start at the first link that hasn't been followed, which is the lowest at the walk's least
+// point. If that's a tip, the walk goes around islands, in the same region as the floor across the
+// water. Otherwise it goes around a new region.
+inline fn Walker.region_at(edit self, first: u32) -> u32 {
+  while @boundary.tips.get(@next_tip) is some(tip) and tip.link <= first {
+    @next_tip += 1
+    if tip.link == first { return @boundary.starts[tip.floor] }
+  }
 
-  // A long walk leaves the cache, so this fetches each step's memory before the next loop needs it.
+  @region_count += 1
+  @region_count - 1
+}
+
+inline fn Walker.follow(edit self, first: u32, region: u32) {
   var at = first
   @steps.clear()
   loop {
-    from = @boundary.links[at].from
-    @boundary.links[at].floor = region
-    @place_on_path.prefetch(from)
-    @boundary.corners.prefetch(from)
-    @steps.push(from)
+    point = replace(edit @boundary.starts[at], region)
+    @boundary.corners.prefetch(point)
+    @steps.push(point)
     if @steps.size > long_walk { prefetch_around(@boundary.next_links, at) }
     at = replace(edit @boundary.next_links[at], at)
     if at == first { break }
   }
-
-  for step in 0..@steps.size {
-    point = @steps[step]
-    place = @place_on_path[point]
-    if place != off_path { @cut_ring(place, region) }
-    @place_on_path[point] = u32(@path.size)
-    @path.push(point)
-  }
-
-  @cut_ring(0, region)
 }
 
 // Each step waits for the one before it. The links that follow are somewhere near, so a walk that
@@ -119,8 +113,26 @@ inline fn prefetch_around(next_links: [u32], at: Int) {
   for distance in [-1040, -1024, -512, 512, 1024, 1040] { next_links.prefetch(at + distance) }
 }
 
+// A walk comes back to a point where an island touches the shell or another island, and is cut into
+// separate rings there.
+inline fn Walker.cut_rings(edit self, region: u32) {
+  for step in 0..@steps.size {
+    point = @steps[step]
+    if @is_on_path[point / 64] & bit_of(point) != 0 {
+      @cut_ring(@path.find_last(point) else panic("the point is on the path"), region)
+    }
+
+    @is_on_path[point / 64] |= bit_of(point)
+    @path.push(point)
+  }
+
+  @cut_ring(0, region)
+}
+
+fn bit_of(point: u32) -> u64 { u64(1) << Int(point % 64) }
+
 // Turns the end of the path, from this place on, into a ring.
-fn Walker.cut_ring(edit self, place: u32, region: u32) {
+fn Walker.cut_ring(edit self, place: Size, region: u32) {
   path = @path[place..]
   var least = 0, least_point = u32.max_value()
   for at, point in path {
@@ -131,7 +143,7 @@ fn Walker.cut_ring(edit self, place: u32, region: u32) {
   for step in 0..path.size {
     point = path[least + step - if least + step < path.size { 0 } else { path.size }]
     @rings.corners.push(@boundary.corners[point])
-    @place_on_path[point] = off_path
+    @is_on_path[point / 64] &= ~bit_of(point)
   }
 
   @rings.starts.push(u32(@rings.corners.size))

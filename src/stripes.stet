@@ -2,7 +2,7 @@
 // own lock, so cores seldom wait for each other.
 import ./edge_table { Edge, EdgeTable, end_of, start_of }
 
-pub const stripe_count = 16
+pub const stripe_count = 32
 
 // An edge and its twin get the same stripe. So do most edges of neighboring cells.
 pub fn stripe_of(edge: Edge) -> Int { Int(min(start_of(edge), end_of(edge)) >> 12) % stripe_count }

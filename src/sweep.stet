@@ -17,19 +17,19 @@ import ./sweep_line { Span, SweepLine, bottom, top }
 // Two cells of one band cover the same ground.
 pub data Overlap { near: Point }
 
-// There's a corner for each point, in the order of the sweep. The links are in the order of their
-// left ends, and from bottom to top where they share one.
+// A *link* is an edge of the finished boundary, which has the band on its left. The points are
+// numbered in the order of the sweep. The links are numbered in the order of their left ends, and
+// from bottom to top where they share one.
 pub data Boundary {
-  corners: List<u32>,
-  links: List<Link>,
-  next_links: List<u32>,  // For each link, the one that follows it around the same region.
+  corners: List<u32> = [],     // One for each point.
+  starts: List<u32> = [],      // For each link, the point where it starts.
+  next_links: List<u32> = [],  // For each link, the one that follows it around the same region.
+  tips: List<Tip> = [],        // In the order of their links.
 }
 
-// An edge of the finished boundary, which has the band on its left.
-pub data Link {
-  from: u32,   // The point where it starts.
-  floor: u32,  // The earlier link that's across the water below this one, or else this link itself.
-}
+// The lowest link at a point that has water all around its left side, as an island's tip does, and
+// the earlier link that's across the water below it.
+pub data Tip { link: u32, floor: u32 }
 
 const edges_per_column = 512
 const edges_per_height = 32
@@ -39,7 +39,7 @@ const sample_size = 256
 pub type Sweep {
   columns: Columns,
   line: SweepLine,
-  boundary: Boundary = Boundary { corners: [], links: [], next_links: [] },
+  boundary: Boundary = Boundary {},
   remainders: Heap<Remainder> = Heap(),
   // These describe the point that's being visited.
   starting: List<Span> = [],
@@ -58,7 +58,7 @@ pub fn Sweep.new(take edges: List<List<Edge>>, corners: PointList) -> Sweep {
   widths = Scale(sample.map(point => point.x), edge_count / edges_per_column + 1)
   heights = Scale(sample.map(point => point.y), edge_count / edges_per_height + 1)
   var sweep = Sweep { columns: Columns(edges, corners, widths), line: SweepLine(heights) }
-  sweep.boundary.links.reserve(edge_count)
+  sweep.boundary.starts.reserve(edge_count)
   sweep.boundary.next_links.reserve(edge_count)
   sweep.boundary.corners.reserve(edge_count)
   sweep
@@ -66,9 +66,9 @@ pub fn Sweep.new(take edges: List<List<Edge>>, corners: PointList) -> Sweep {
 
 // Passes at least this many edges, and returns false if there weren't enough.
 pub fn Sweep.advance(edit self, edge_count: Size, corners: PointList) -> Bool {
-  goal = @boundary.links.size + edge_count
+  goal = @boundary.starts.size + edge_count
   var column = Column()
-  while @boundary.links.size < goal {
+  while @boundary.starts.size < goal {
     if not @columns.load_next(corners, edit column) { return false }
     @pass(column)
   }
@@ -181,20 +181,23 @@ fn Sweep.cancel_facing_spans(edit self, here: Point) {
 
 // Unless cells overlap, floors and ceilings take turns along the line, and no two edges cross.
 inline fn Sweep.start_links(edit self, here: Point, below: u32, above: u32) {
-  edit links = @boundary.links
-  var last = below, is_over_water = @line.nodes[below].is_floor, last_link = @line.nodes[below].link
-  for span in @starting {
-    if span.is_floor == is_over_water { fail Overlap { near: here } }
-
-    // `join_spokes` sets `from` and the next link when the line is at the link's two ends.
-    link = u32(links.size)
-    @boundary.next_links.push(0)
-    links.push(Link { from: 0, floor: if is_over_water { last_link } else { link } })
-    last = @line.insert(last, here, span, link)
-    (is_over_water, last_link) = (span.is_floor, link)
+  first_link = @boundary.starts.size
+  var last = below, is_over_water = @line.nodes[below].is_floor
+  if is_over_water & @spokes.is_empty() & (@starting.size > 0) {
+    @boundary.tips.push(Tip { link: u32(first_link), floor: @line.nodes[below].link })
   }
 
-  for back in 1..=@starting.size { @spokes.push(u32(links.size - back)) }
+  for count, span in @starting {
+    if span.is_floor == is_over_water { fail Overlap { near: here } }
+
+    // `join_spokes` sets these when the line is at the link's two ends.
+    @boundary.starts.push(0)
+    @boundary.next_links.push(0)
+    @spokes.push(u32(first_link + @starting.size - 1 - count))  // From the top down.
+    last = @line.insert(last, here, span, u32(first_link + count))
+    is_over_water = span.is_floor
+  }
+
   if @line.nodes[above].is_floor == is_over_water { fail Overlap { near: here } }
   @line.join(last, above)
   check_crossing(@line, last, above)
@@ -225,6 +228,6 @@ inline fn Sweep.join_spokes(edit self, has_water_below: Bool) {
     at = 2 * wedge + Int(has_water_below)
     (incoming, outgoing) = (@spokes[at], @spokes[at + 1])
     @boundary.next_links[incoming] = outgoing
-    @boundary.links[outgoing].from = point
+    @boundary.starts[outgoing] = point
   }
 }

@@ -4,11 +4,11 @@ import ./shapes { boundary_of, ring_text }
 fn walks(rings: [Str]) -> List<Text> {
   (boundary, corners) = boundary_of(rings)
   var seen = Set<u32>(), found = List<Text>()
-  for first in 0..boundary.links.size {
+  for first in 0..boundary.starts.size {
     var link = u32(first), walk = List<Point>()
     while not seen.has(link) {
       seen.add(link)
-      walk.push(corners.at(boundary.corners[boundary.links[link].from]))
+      walk.push(corners.at(boundary.corners[boundary.starts[link]]))
       link = boundary.next_links[link]
     }
 
