@@ -3,13 +3,13 @@
 import hint
 import ./bands { Bands }
 import ./corners { Corners }
-import ./edge_table { Edge, blank }
+import ./edges { Edge, blank }
 import ./lanes { mask_of }
 import ./layouts { Field, Run }
 import ./dissolver { Cell }
 import ./mesh_file { Declined }
 import ./nearby_twins { Indexes, cancel_nearby_twins, group_size }
-import ./stripes { Boundaries, stripe_count, stripe_of }
+import ./stripes { Boundaries, GapBits, Parcel, sort_into_parcels, stripe_count }
 import ./zones { Totals }
 
 const batch_size = 4096
@@ -17,20 +17,22 @@ const batch_size = 4096
 pub type CellSorter {
   bands: read Bands,
   corners: read Corners,
+  gap_bits: GapBits,
   batches: List<List<Indexes>>,  // The dry cells, and then each band's.
   totals: List<Totals>,
-  waiting: List<List<List<Edge>>>,  // By band and stripe.
-  survivors: List<Edge> = [],       // Scratch space.
+  waiting: List<List<Parcel>>,  // By band and stripe.
+  survivors: List<Edge> = [],   // Scratch space.
 }
 
-pub fn CellSorter.new(bands: read Bands, corners: read Corners) -> CellSorter {
+pub fn CellSorter.new(bands: read Bands, corners: read Corners, gap_bits: GapBits) -> CellSorter {
   count = bands.limits.size
   CellSorter {
     bands,
     corners,
+    gap_bits,
     batches: List.filled(count + 1, []),
     totals: List.filled(count, Totals {}),
-    waiting: List.filled(count, List.filled(stripe_count, [])),
+    waiting: List.filled(count, List.filled(stripe_count, Parcel {})),
   }
 }
 
@@ -57,7 +59,7 @@ simd fn sort_by_eights(
 ) -> Size {
   (rows, first_number) = (run.rows, corners.first_number)
   last_number: Int = Size.of(first_number - 1 + corners.counted) else return 0
-  corner_lanes: u8 = 0b0111_0111
+  corner_lanes: u16 = 0b0111_0111
   var done: Size = 0, indexes = [[u32(0); 4]; 8]
   while done + 8 <= rows.size {
     var fields: [Field; 32] = [0; 32], margins = [0; 8], depths = [0.0; 8]
@@ -68,7 +70,7 @@ simd fn sort_by_eights(
       }
     }
 
-    if mask_of(k => margins[k] < 0) & corner_lanes != 0 { break }
+    if mask_of<8>(k => margins[k] < 0) & corner_lanes != 0 { break }
     for k in 0..8 { depths[k] = run.depth(fields[4 * k + 3]) }
 
     // Only the padding, which comes from the depth, can wrap.
@@ -78,7 +80,7 @@ simd fn sort_by_eights(
 
     // Usually all eight have the same level. If not, pushing the dry ones too avoids a branch.
     levels = bands.levels_of(depths)
-    if mask_of(k => levels[k] != levels[0]) != 0 {
+    if mask_of<8>(k => levels[k] != levels[0]) != 0 {
       push_each(indexes, levels, edit batches)
     } else if levels[0] != 0 {
       batches[levels[0]].extend(indexes)
@@ -96,21 +98,23 @@ fn push_each(cells: [Indexes; 8], levels: [Int; 8], edit batches: [List<Indexes>
 }
 
 // Passes on the batches and the lists of edges that have become long enough.
-pub fn CellSorter.pass_on_full(edit self) { @pass_on(min_cells: batch_size, min_edges: 256) }
+pub fn CellSorter.pass_on_full(edit self) { @pass_on(min_cells: batch_size, min_edges: 512) }
 
 // Returns what this core's cells add up to in each band.
 pub fn CellSorter.finish(take self) -> List<Totals> {
-  @pass_on(min_cells: 1, min_edges: 1)
+  @pass_on(min_cells: 0, min_edges: 1)
   @totals
 }
 
 fn CellSorter.pass_on(edit self, min_cells: Size, min_edges: Size) {
   for band in 0..@totals.size {
-    if @batches[band + 1].size >= min_cells { @list_edges(band) }
-    for stripe, edit edges in @waiting[band] {
-      if edges.size < min_edges { continue }
-      if not Boundaries.add_or_cancel(stripe, band, edges) { fail Declined {} }
-      edges.clear()
+    if @batches[band + 1].size < min_cells { continue }
+    if not @batches[band + 1].is_empty() { @list_edges(band) }
+    for stripe, edit parcel in @waiting[band] {
+      if parcel.short.size + parcel.long.size < min_edges { continue }
+      if not Boundaries.add_or_cancel(stripe, band, parcel) { fail Declined {} }
+      parcel.short.clear()
+      parcel.long.clear()
     }
   }
 }
@@ -122,12 +126,5 @@ fn CellSorter.list_edges(edit self, band: Size) {
   (totals, count) = cancel_nearby_twins(cells, @corners.points, edit @survivors)
   @totals[band].add(totals)
   cells.clear()
-  sort_into_stripes(@survivors[..count], edit @waiting[band])
-}
-
-fn sort_into_stripes(edges: [Edge], edit by_stripe: [List<Edge>]) {
-  require by_stripe.size == stripe_count
-
-  hint.no_inline()
-  for edge in edges { by_stripe[stripe_of(edge)].push(edge) }
+  sort_into_parcels(@survivors[..count], @gap_bits, edit @waiting[band])
 }

@@ -4,7 +4,7 @@
 // before it's swept, while it fits in a core's cache, and is dropped afterward.
 import hint
 import sorted/numbers { sort_u64s }
-import ./edge_table { Edge, edge_between, end_of, start_of }
+import ./edges { Edge, edge_between, end_of, start_of }
 import ./geometry { Point, is_before }
 import ./point_list { PointList }
 import ./scale { Scale }

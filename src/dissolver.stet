@@ -3,7 +3,8 @@
 import parallel
 import ./bands { Bands, Depth }
 import ./corners { CornerError, CornerNumber, Corners }
-import ./edge_table { Edge, EdgeTable, edge_between, start_of }
+import ./edge_table { EdgeTable, LongTable }
+import ./edges { Edge, edge_between, start_of }
 import ./geometry { Point }
 import ./point_list { PointList }
 import ./triangles { Triangle, counterclockwise }
@@ -62,7 +63,7 @@ pub fn Dissolver.finish(take self) -> FloodMap {
 pub fn Dissolver.peak_edges(self) -> List<Size> { @zones.map(zone => zone.boundary.peak_size) }
 
 type UnfinishedZone {
-  boundary: EdgeTable = EdgeTable(),
+  boundary: LongTable = EdgeTable(),
   waiting: List<Edge> = [],
   line_numbers: List<Int> = [],  // One for every three waiting edges.
   cells: Totals = Totals {},

@@ -1,9 +1,14 @@
 import random
+import ./edges { blank, edge_between, twin_of }
+
+const row_size = 8
+
+fn new_table() -> LongTable { EdgeTable() }
 
 fn edge(from: Int, to: Int) -> Edge { edge_between(u32(from), u32(to)) }
 
 test "an edge is deleted by its twin, and refused if it's repeated" {
-  var boundary = EdgeTable()
+  var boundary = new_table()
   last = Int(u32.max_value())
   boundary.add_or_cancel([edge(0, last)])
   boundary.add_or_cancel([edge(last, 1)])
@@ -16,7 +21,7 @@ test "an edge is deleted by its twin, and refused if it's repeated" {
 type CornerCount = Int where 2 <= it <= 20
 
 test "the table agrees with a plain list" (seed: u64, corners: CornerCount) {
-  var rng = random.new(seed), boundary = EdgeTable(), model = List<Edge>()
+  var rng = random.new(seed), boundary = new_table(), model = List<Edge>()
   for _ in 0..200 {
     from = rng.below(corners)
     to = (from + 1 + rng.below(corners - 1)) % corners
@@ -38,7 +43,7 @@ test "the table agrees with a plain list" (seed: u64, corners: CornerCount) {
 }
 
 test "a batch has the effect of its edges in turn" (seed: u64, corners: CornerCount) {
-  var rng = random.new(seed), in_turn = EdgeTable(), at_once = EdgeTable(), batch = List<Edge>()
+  var rng = random.new(seed), in_turn = new_table(), at_once = new_table(), batch = List<Edge>()
   for _ in 0..300 {
     from = rng.below(corners)
     next = edge(from, (from + 1 + rng.below(corners - 1)) % corners)
@@ -50,7 +55,7 @@ test "a batch has the effect of its edges in turn" (seed: u64, corners: CornerCo
   expect Set.of(at_once.edges()) == Set.of(in_turn.edges())
   expect (at_once.size, at_once.peak_size) == (in_turn.size, in_turn.peak_size)
   if in_turn.edges().first() is some(again) {
-    var repeating = EdgeTable()
+    var repeating = new_table()
     repeating.add_or_cancel(batch + [again]) catch repeated {
       expect repeated.at == batch.size
       return
@@ -98,8 +103,30 @@ test "a deletion leaves the slots as if the edge had never come, even in a run t
   }
 }
 
+test "a table of short edges agrees with a set" (seed: u64, kinds: u16) {
+  var rng = random.new(seed)
+  var boundary: ShortTable = EdgeTable(row_count: 3)
+  var model = Set<ShortEdge>()
+  for _ in 0..8 {
+    var batch = List<ShortEdge>()
+    for _ in 0..rng.below(100) {
+      short = u32.max_value() - u32(rng.below(Int(kinds) % 500 + 2))
+      if model.has(short) { continue }
+      if not model.swap_remove(short ^ 1) { model.add(short) }
+      batch.push(short)
+    }
+
+    boundary.add_or_cancel(batch)
+    expect boundary.size == model.size and Set.of(boundary.edges()) == model
+  }
+
+  for short in model {
+    expect boundary.add_or_cancel([short]) fails RepeatedEdge { at: 0 }
+  }
+}
+
 test "constant turnover doesn't grow the table" {
-  var boundary = EdgeTable()
+  var boundary = new_table()
   window = 100
   for corner in 0..50_000 {
     if corner >= window {

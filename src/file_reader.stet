@@ -10,7 +10,7 @@ import ./cell_sorter { CellSorter }
 import ./corners { CornerBatch, Corners }
 import ./layouts { LineReader }
 import ./mesh_file { Declined, MeshFile, Stretch }
-import ./stripes { Boundaries, new_stripes, stripe_count }
+import ./stripes { Boundaries, gap_bits_for, new_stripes, stripe_count }
 import ./zones { DissolvedBand, FloodMap, Totals, trace_zones }
 
 // A read fits in a core's cache, and a stretch is a few reads.
@@ -63,7 +63,7 @@ fn read_cells(
   bands: Bands,
   corners: Corners,
 ) -> List<DissolvedBand> {
-  var stripes = new_stripes(bands.limits.size)
+  var stripes = new_stripes(bands.limits.size, gap_bits_for(u32(corners.points.size)))
   var dissolved = bands.limits.map(_ => DissolvedBand { edges: [], cells: Totals {} })
   with Boundaries = edit stripes {
     for totals in cores.map(stretches, stretch => dissolve_stretch(mesh, stretch, bands, corners)) {
@@ -85,7 +85,9 @@ fn dissolve_stretch(
   bands: Bands,
   corners: Corners,
 ) -> List<Totals> {
-  var sorter = CellSorter(bands, corners), lines = LineReader(), buffer = new_buffer(stretch)
+  var sorter = CellSorter(bands, corners, gap_bits_for(u32(corners.points.size)))
+  var lines = LineReader()
+  var buffer = new_buffer(stretch)
   mesh.each_batch(stretch, edit buffer, text => {
     lines.scan(text, piece => match piece {
       :cells(run) => sorter.add_run(run)

@@ -1,12 +1,10 @@
-// A helper for vectors of eight lanes.
-
-pub type Lane = Int where 0 <= it < 8
+// A helper for vectors of up to 16 lanes.
 
 // Bit k says whether lane k passes the test.
-pub inline fn mask_of(is_set: fn(Lane) -> Bool) -> u8 {
-  var mask: u8 = 0
-  for k in 0..8 {
-    mask |= if is_set(k) { u8(1) << k } else { 0 }
+pub inline fn mask_of<n>(is_set: fn(Int) -> Bool) -> u16 {
+  var mask: u16 = 0
+  for k in 0..n {
+    mask |= if is_set(k) { u16(1) << k } else { 0 }
   }
 
   mask

@@ -2,7 +2,7 @@
 //
 // The cells are taken a group at a time, in several passes, so that most of the work is in vectors.
 import hint
-import ./edge_table { Edge, blank, edge_between, twin_of }
+import ./edges { Edge, blank, edge_between, twin_of }
 import ./geometry { max_coordinate }
 import ./lanes { mask_of }
 import ./point_list { Place, PointList }
@@ -95,7 +95,7 @@ simd fn measure_small_cells(places: Places, edit turns: Turns) -> Totals? {
       }
     }
 
-    if mask_of(k => is_unusual[k] != 0) != 0 { return none }
+    if mask_of<8>(k => is_unusual[k] != 0) != 0 { return none }
 
     var turn = [0; 8]
     for k in 0..8 {
@@ -109,7 +109,7 @@ simd fn measure_small_cells(places: Places, edit turns: Turns) -> Totals? {
 
     for k in 0..8 { turns[start + k] = turn[k] }
     for k in 0..8 { twice_areas[k] += turn[k].abs() }
-    cell_count += mask_of(k => turn[k] != 0).count_ones()
+    cell_count += mask_of<8>(k => turn[k] != 0).count_ones()
     start += 8
   }
 
@@ -211,7 +211,7 @@ simd fn keep_survivors(taken: [Edge], takers: [Edge], edit survivors: [Edge], fr
     var row = [blank; 8], twins = [blank; 8], kept = [blank; 8]
     for k in 0..8 { row[k] = taken[start + k] }
     for k in 0..8 { twins[k] = twin_of(takers[start + k]) }
-    mask = mask_of(k => (row[k] != blank) & (row[k] != twins[k]))
+    mask = mask_of<8>(k => (row[k] != blank) & (row[k] != twins[k]))
     lanes = set_lanes[mask]
     for k in 0..8 { kept[k] = row[Int(lanes[k]) % 8] }
     edit out = survivors[count..count + 8]

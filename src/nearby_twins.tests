@@ -1,6 +1,6 @@
 import arrays
 import random
-import ./edge_table { end_of, start_of }
+import ./edges { end_of, start_of }
 import ./geometry { Point }
 
 // Returns how many more times each edge runs from its lesser corner than toward it.

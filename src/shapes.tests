@@ -1,6 +1,6 @@
 // Helpers that let a test write rings as text, such as "0,0 2,0 0,2".
 import ./bands { Bands }
-import ./edge_table { Edge, edge_between }
+import ./edges { Edge, edge_between }
 import ./geojson
 import ./geometry { Point }
 import ./outlines { Outlines, Walker }

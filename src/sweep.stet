@@ -8,7 +8,7 @@
 // "left" end of a vertical edge is its lower end, and "above" it is the side with smaller x.
 import hint
 import ./columns { Column, Columns }
-import ./edge_table { Edge, start_of }
+import ./edges { Edge, start_of }
 import ./geometry { Point, is_before, side }
 import ./point_list { PointList }
 import ./scale { Scale }

@@ -1,6 +1,6 @@
 // Turns each band's finished boundary into a zone, and checks the zone's area.
 import parallel
-import ./edge_table { Edge }
+import ./edges { Edge }
 import ./outlines { Outlines, Walker }
 import ./point_list { PointList }
 import ./sweep { Overlap, Sweep }

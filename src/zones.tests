@@ -1,4 +1,4 @@
-import ./edge_table { edge_between }
+import ./edges { edge_between }
 import ./geometry { Point }
 import ./shapes { spell_out }
 

@@ -1,0 +1,44 @@
+// Directed edges, and the two forms in which a table holds them.
+
+// Runs between two corners, with its cell on the left. Its twin runs the other way. It's one word,
+// so that vectors can hold edges.
+pub type Edge = u64
+
+pub fn edge_between(from: u32, to: u32) -> Edge { u64(from) | (u64(to) << 32) }
+pub fn start_of(edge: Edge) -> u32 { u32.wrap(edge) }
+pub fn end_of(edge: Edge) -> u32 { u32(edge >> 32) }
+pub fn twin_of(edge: Edge) -> Edge { edge.rotate_left(32) }
+
+// Fills a place that has no edge. No edge joins a corner to itself, so none is 0.
+pub const blank: Edge = 0
+
+// An edge in half the space, which stripes.stet makes. Its lowest bit is its direction.
+pub type ShortEdge = u32
+
+pub trait EdgeKey {
+  blank() -> Self
+  twin(self) -> Self
+  hash(self) -> u32  // It's the same for its twin.
+}
+
+pub u64 is EdgeKey {
+  fn blank() -> u64 { blank }
+  fn twin(self) -> u64 { twin_of(self) }
+
+  fn hash(self) -> u32 {
+    golden_ratio: u64 = 0x9e37_79b9_7f4a_7c15
+    mixed = min(self, twin_of(self)) *% golden_ratio
+    u32(((mixed ^ (mixed >> 32)) *% golden_ratio) >> 32)
+  }
+}
+
+pub u32 is EdgeKey {
+  fn blank() -> u32 { 0 }
+  fn twin(self) -> u32 { self ^ 1 }
+
+  fn hash(self) -> u32 {
+    golden_ratio: u32 = 0x9e37_79b1
+    mixed = (self >> 1) *% golden_ratio
+    (mixed ^ (mixed >> 15)) *% golden_ratio
+  }
+}
