@@ -1,7 +1,8 @@
 // The mesh's corners. The model may number them as it likes, and each gets a dense index here, so
 // that an edge packs into one word.
-import ./geometry { Point }
-import ./layouts { Run }
+import ./geometry { Coordinate, Point }
+import ./lanes { mask_of }
+import ./layouts { Field, Run }
 import ./point_list { PointList, block_size }
 
 pub type CornerNumber = Int where it >= 0
@@ -118,13 +119,31 @@ simd fn read_counted_points(run: Run, edit points: [Point]) -> Bool {
   require points.size == run.rows.size
 
   first = run.rows[0][0]
-  var differences = 0
-  for at, row in run.rows {
-    differences |= (row[0] - at) ^ first
-    points[at] = run.point(row)
+  var start: Size = 0
+  while start + 8 <= points.size {
+    var fields: [Field; 32] = [0; 32], numbers = [0; 8], signed = [0; 16]
+    for k in 0..32 { fields[k] = run.rows[start + k / 4][k % 4] }
+    for k in 0..8 { numbers[k] = fields[4 * k] }
+    if mask_of<8>(k => numbers[k] - k != first + start) != 0 { return false }
+    for k in 0..16 {
+      signed[k] = fields[4 * (k / 2) + 1 + k % 2] * run.signs[1 + k % 2]
+    }
+
+    var checked: [Coordinate; 16] = [0; 16]
+    for k in 0..16 { checked[k] = signed[k] }
+    for k in 0..8 {
+      points[start + k] = Point { x: checked[2 * k], y: checked[2 * k + 1] }
+    }
+
+    start += 8
   }
 
-  differences == 0
+  for at in start..points.size {
+    if run.rows[at][0] != first + at { return false }
+    points[at] = run.point(run.rows[at])
+  }
+
+  true
 }
 
 fn CornerBatch.add_numbers(edit self, first: CornerNumber, count: Size) {

@@ -18,6 +18,8 @@ const max_digits = 14
 pub type Fields = [Field; 4]
 pub type Field = Int where 0 <= it < 1 << 59
 
+pub type Sign = Int where -1 <= it <= 1
+
 data Layout {
   is_cell: Bool,
   size: Int where 1 <= it <= width,  // With its newline.
@@ -25,7 +27,7 @@ data Layout {
   pattern: [u8; width],
   slack: [u8; width],
   picks: [u8; width],  // Where each field's digits are, padded with the place of a zero.
-  signs: [Int; 4],
+  signs: [Sign; 4],
   depth_divisor: F64,
 }
 
@@ -65,7 +67,7 @@ pub inline fn LineReader.scan<E>(edit self, text: [u8], handle: fn(Piece) fails 
 pub type Piece = corners(Run) | cells(Run) | line(Line)
 
 // Lines that have the same layout.
-pub type Run { pub readonly rows: [Fields], signs: [Int; 4], depth_divisor: F64 }
+pub type Run { pub readonly rows: [Fields], pub readonly signs: [Sign; 4], depth_divisor: F64 }
 
 // Both sides of the division are exact, so it rounds as parsing the depth would.
 pub inline fn Run.depth(self, digits: Field) -> F64 { F64(digits) / @depth_divisor }

@@ -2,12 +2,13 @@
 // the ground, and 21 bytes where they aren't.
 import hint
 import ./geometry { Point, max_coordinate }
+import ./lanes { mask_of }
 
 pub const block_size = 16
 const max_offset = 65_535
 
 // Each point of a block is a short offset from its anchor, in x and in y.
-data Block { anchor: [Anchor; 2], offsets: [[u16; 2]; block_size] }
+data Block { anchor: [Anchor; 2], offsets: [u16; 2 * block_size] }
 type Anchor = Int where -max_coordinate <= it <= unpacked_mark
 
 // An anchor with this x marks a block that's spread too far, or isn't full yet. Its y is then where
@@ -41,7 +42,7 @@ pub inline fn PointList.packed_place(self, index: u32) -> Place {
   block = @blocks[index / block_size]
   var place: Place = [0; 2]
   for k in 0..2 {
-    place[k] = block.anchor[k] + block.offsets[index % block_size][k]
+    place[k] = block.anchor[k] + block.offsets[2 * (index % block_size) + k]
   }
 
   place
@@ -74,7 +75,7 @@ pub fn PointList.append(edit self, more: PointList) {
   @size += more.size
 }
 
-pub fn PointList.extend(edit self, points: [Point]) {
+pub simd fn PointList.extend(edit self, points: [Point]) {
   var at = 0
   while at < points.size {
     if @size % block_size == 0
@@ -92,7 +93,7 @@ pub fn PointList.extend(edit self, points: [Point]) {
 
 pub fn PointList.push(edit self, point: Point) {
   if @size % block_size == 0 {
-    @blocks.push(Block { anchor: [unpacked_mark, @unpacked.size], offsets: [[0; 2]; block_size] })
+    @blocks.push(Block { anchor: [unpacked_mark, @unpacked.size], offsets: [0; 2 * block_size] })
   }
 
   @unpacked.push(point)
@@ -104,20 +105,30 @@ pub fn PointList.push(edit self, point: Point) {
 }
 
 // Returns none if the points are spread too far.
-simd fn pack(points: [Point]) -> Block? {
+inline fn pack(points: [Point]) -> Block? {
   require points.size == block_size
 
-  var low_x: Int = points[0].x, low_y: Int = points[0].y, high_x = low_x, high_y = low_y
-  for k in 0..block_size {
-    (low_x, high_x) = (min(low_x, points[k].x), max(high_x, points[k].x))
-    (low_y, high_y) = (min(low_y, points[k].y), max(high_y, points[k].y))
+  // Even lanes hold x, and odd lanes y.
+  var all = [0; 2 * block_size], lows = [0; 8], highs = [0; 8]
+  for k in 0..2 * block_size {
+    all[k] = if k % 2 == 0 { points[k / 2].x } else { points[k / 2].y }
   }
 
-  if max(high_x - low_x, high_y - low_y) > max_offset { return none }
-  var block = Block { anchor: [low_x, low_y], offsets: [[0; 2]; block_size] }
-  for k in 0..block_size {
-    block.offsets[k] = [u16(points[k].x - low_x), u16(points[k].y - low_y)]
+  for k in 0..8 {
+    lows[k] = min(min(all[k], all[k + 8]), min(all[k + 16], all[k + 24]))
   }
 
-  block
+  var halves = [0; 8], low = [0; 8]
+  for k in 0..8 { halves[k] = min(lows[k], lows[k ^ 4]) }
+  for k in 0..8 { low[k] = min(halves[k], halves[k ^ 2]) }
+  for k in 0..2 * block_size { all[k] -= low[k % 8] }
+  for k in 0..8 {
+    highs[k] = max(max(all[k], all[k + 8]), max(all[k + 16], all[k + 24]))
+  }
+
+  if mask_of<8>(k => highs[k] > max_offset) != 0 { return none }
+
+  var offsets = [u16(0); 2 * block_size]
+  for k in 0..2 * block_size { offsets[k] = u16(all[k]) }
+  Block { anchor: [low[0], low[1]], offsets }
 }
