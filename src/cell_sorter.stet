@@ -20,7 +20,7 @@ pub type CellSorter {
   gap_bits: GapBits,
   batches: List<List<Indexes>>,  // The dry cells, and then each band's.
   totals: List<Totals>,
-  waiting: List<List<Parcel>>,  // By band and stripe.
+  waiting: List<List<Parcel>>,  // By band, and by stripe once the band has cells.
   survivors: List<Edge> = [],   // Scratch space.
 }
 
@@ -32,7 +32,7 @@ pub fn CellSorter.new(bands: read Bands, corners: read Corners, gap_bits: GapBit
     gap_bits,
     batches: List.filled(count + 1, []),
     totals: List.filled(count, Totals {}),
-    waiting: List.filled(count, List.filled(stripe_count, Parcel {})),
+    waiting: List.filled(count, []),
   }
 }
 
@@ -126,5 +126,6 @@ fn CellSorter.list_edges(edit self, band: Size) {
   (totals, count) = cancel_nearby_twins(cells, @corners.points, edit @survivors)
   @totals[band].add(totals)
   cells.clear()
+  @waiting[band].grow_to(stripe_count, Parcel {})
   sort_into_parcels(@survivors[..count], @gap_bits, edit @waiting[band])
 }

@@ -63,7 +63,7 @@ fn read_cells(
   bands: Bands,
   corners: Corners,
 ) -> List<DissolvedBand> {
-  var stripes = new_stripes(bands.limits.size, gap_bits_for(u32(corners.points.size)))
+  var stripes = new_stripes(gap_bits_for(u32(corners.points.size)))
   var dissolved = bands.limits.map(_ => DissolvedBand { edges: [], cells: Totals {} })
   with Boundaries = edit stripes {
     for totals in cores.map(stretches, stretch => dissolve_stretch(mesh, stretch, bands, corners)) {
@@ -72,7 +72,7 @@ fn read_cells(
 
     numbers = List.filled_by(stripe_count, stripe => stripe)
     for lists in take cores.map(numbers, stripe => Boundaries.take_edges(stripe)) {
-      for band, edges in take lists { dissolved[band].edges.push(edges) }
+      for (band, edges) in take lists { dissolved[band].edges.push(edges) }
     }
   }
 

@@ -64,32 +64,35 @@ pub port Boundaries {
   // Returns false if one of the edges was there already.
   add_or_cancel(stripe: Int, band: Size, parcel: Parcel) -> Bool
 
-  // Returns each band's surviving edges, and drops the tables.
-  take_edges(stripe: Int) -> List<List<Edge>>
+  // Returns the surviving edges of each band that has tables here, and drops the tables.
+  take_edges(stripe: Int) -> List<(Size, List<Edge>)>
 }
 
-pub locked type Stripe { gap_bits: GapBits, bands: List<Tables> }
+// A band gets its tables with its first edge, since there may be thousands of bands.
+pub locked type Stripe { gap_bits: GapBits, bands: Map<Size, Tables> = Map() }
 data Tables { short: ShortTable, long: LongTable }
 
-pub fn new_stripes(band_count: Size, gap_bits: GapBits) -> List<Stripe> {
-  List.filled_by(stripe_count, stripe => {
-    // The tables begin at different sizes, so that they don't all grow at the same time.
-    tables = Tables { short: EdgeTable(row_count: 4 + stripe % 4), long: EdgeTable(row_count: 1) }
-    Stripe { gap_bits, bands: List.filled(band_count, tables) }
-  })
+pub fn new_stripes(gap_bits: GapBits) -> List<Stripe> {
+  List.filled_by(stripe_count, _ => Stripe { gap_bits })
+}
+
+// The stripes' tables begin at different sizes, so that they don't all grow at the same time.
+fn new_tables(stripe: Int) -> Tables {
+  Tables { short: EdgeTable(row_count: 4 + stripe % 4), long: EdgeTable(row_count: 1) }
 }
 
 pub Stripe is Boundaries {
-  fn add_or_cancel(edit self, _stripe: Int, band: Size, parcel: Parcel) -> Bool {
-    @bands[band].short.add_or_cancel(parcel.short) catch _ { return false }
-    @bands[band].long.add_or_cancel(parcel.long) catch _ { return false }
+  fn add_or_cancel(edit self, stripe: Int, band: Size, parcel: Parcel) -> Bool {
+    edit tables = @bands.get_or_insert_by(band, () => new_tables(stripe))
+    tables.short.add_or_cancel(parcel.short) catch _ { return false }
+    tables.long.add_or_cancel(parcel.long) catch _ { return false }
     true
   }
 
-  fn take_edges(edit self, stripe: Int) -> List<List<Edge>> {
-    @bands.take().map(tables => {
-      tables.short.edges().map(short => lengthen(short, u32(stripe), @gap_bits))
-        + tables.long.edges()
+  fn take_edges(edit self, stripe: Int) -> List<(Size, List<Edge>)> {
+    replace(edit @bands, Map()).map((band, tables) => {
+      lengthened = tables.short.edges().map(short => lengthen(short, u32(stripe), @gap_bits))
+      (band, lengthened + tables.long.edges())
     })
   }
 }

@@ -41,13 +41,13 @@ fn send(edges: [Edge]) -> Bool {
 
 test "cores that send twins at the same time cancel each other's edges" {
   simulate(() => {
-    with Boundaries = new_stripes(1, gap_bits_for(corner_count)) {
+    with Boundaries = new_stripes(gap_bits_for(corner_count)) {
       accepted =
         cores.map([0, 1, 2], core => send(edges_of(core) + edges_of(core + 1).map(twin_of)))
       expect accepted == [true, true, true]
       expect not send(edges_of(0)[..1]) and not send(edges_of(0)[1..2])
 
-      survivors = [0, 1, 2].flat_map(stripe => Boundaries.take_edges(stripe)[0])
+      survivors = [0, 1, 2].flat_map(stripe => Boundaries.take_edges(stripe)[0].1)
       expect survivors.sorted() == (edges_of(0) + edges_of(3).map(twin_of)).sorted()
     }
   })
