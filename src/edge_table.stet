@@ -35,7 +35,8 @@ pub fn EdgeTable.new<K: EdgeKey + Plain + Equal, n>(row_count: Size = 2) -> Edge
   EdgeTable { rows: List.filled(row_count, [K.blank(); n]) }
 }
 
-// For each edge in turn, deletes its twin if that's here, and otherwise keeps the edge.
+// For each edge in turn, deletes its twin if that's here, and otherwise keeps the edge. If one
+// is refused, the table has taken those before it, and can still be used.
 pub fn EdgeTable.add_or_cancel(edit self, edges: [K]) {
   var done = 0
   while done < edges.size {
@@ -44,13 +45,11 @@ pub fn EdgeTable.add_or_cancel(edit self, edges: [K]) {
 
     // Even if none of these cancel, a slot for each row stays empty.
     batch = edges[done..].first_items(min(batch_size, @rows.size * (n - 1) - @size))
-    (growth, peak_growth) = add_or_cancel_batch(edit @rows, batch) catch repeated {
-      fail RepeatedEdge { at: done + repeated.at }
-    }
-
-    @peak_size = max(@peak_size, @size + peak_growth)
-    @size += growth
-    done += batch.size
+    progress = add_or_cancel_batch(edit @rows, batch)
+    @peak_size = max(@peak_size, @size + progress.peak_growth)
+    @size += progress.growth
+    done += progress.done
+    if progress.done < batch.size { fail RepeatedEdge { at: done } }
   }
 }
 
@@ -93,11 +92,14 @@ simd fn find_homes<K: EdgeKey + Plain>(edges: [K], row_count: u32, edit homes: [
   for at in start..edges.size { homes[at] = home_row(edges[at], row_count) }
 }
 
-// Returns how many more edges the rows hold afterward, and how many more they held at most.
+// How many edges were taken, how many more the rows hold now, and how many more they held at most.
+data Progress { done: Size, growth: Int, peak_growth: Int }
+
+// Stops at an edge that's there already.
 simd fn add_or_cancel_batch<K: EdgeKey + Plain + Equal, n>(
   edit rows: [[K; n]],
   edges: [K],
-) -> (Int, Int) {
+) -> Progress {
   require edges.size <= batch_size
 
   var homes = [u32(0); batch_size + lookahead], growth = 0, peak_growth = 0
@@ -107,11 +109,11 @@ simd fn add_or_cancel_batch<K: EdgeKey + Plain + Equal, n>(
     rows.prefetch(homes[at + lookahead])
     growth += add_or_cancel_in_row(edit rows[homes[at]], edge)
       else add_or_cancel_one(edit rows, edge)
-      else fail RepeatedEdge { at }
+      else return Progress { done: at, growth, peak_growth }
     peak_growth = max(peak_growth, growth)
   }
 
-  (growth, peak_growth)
+  Progress { done: edges.size, growth, peak_growth }
 }
 
 // Does what `add_or_cancel_one` would. Returns none if the row is full or has the edge already.

@@ -18,6 +18,17 @@ test "an edge is deleted by its twin, and refused if it's repeated" {
   expect boundary.size == 1 and boundary.peak_size == 2
 }
 
+// Other cores go on using a table after one of them is refused. If it lost count, it would fill up,
+// and a probe would never end.
+test "a refused batch keeps and counts the edges before the repeated one" {
+  var boundary = new_table()
+  for round in 0..20 {
+    batch = List.filled_by(5, at => edge(round, 100 + at))
+    expect boundary.add_or_cancel(batch + [batch[0], edge(1, 2)]) fails RepeatedEdge { at: 5 }
+    expect boundary.size == 5 * (round + 1) and boundary.edges().size == boundary.size
+  }
+}
+
 type CornerCount = Int where 2 <= it <= 20
 
 test "the table agrees with a plain list" (seed: u64, corners: CornerCount) {
@@ -95,10 +106,12 @@ test "a deletion leaves the slots as if the edge had never come, even in a run t
     edge_with_home(from, if rng.below(2) == 0 { crowded } else { rng.below(row_count) })
   })
 
-  expect add_or_cancel_batch(edit full, edges) == (count, count)
+  expect add_or_cancel_batch(edit full, edges)
+    == Progress { done: count, growth: count, peak_growth: count }
   for at, deleted in edges {
     var rows = copy full
-    expect add_or_cancel_batch(edit rows, [twin_of(deleted)]) == (-1, 0)
+    expect add_or_cancel_batch(edit rows, [twin_of(deleted)])
+      == Progress { done: 1, growth: -1, peak_growth: 0 }
     expect rows.flat_map(row => row.list()) == slots_holding(edges[..at] + edges[at + 1..])
   }
 }
