@@ -5,6 +5,7 @@ import math
 import os
 import random
 import subprocess
+from pathlib import Path
 
 SIZE = 1000  # Squares along each side, of two cells each.
 LIMITS = [0.1, 0.5, 1, 2]
@@ -94,8 +95,13 @@ with open("large.mesh", "w") as mesh:
             bands[reached - 1].add((a, b, c))
     mesh.write("end\n")
 
-command = [os.environ["PROGRAM"], "large.mesh", "--bands", ",".join(map(str, LIMITS)), "--stats"]
-run = subprocess.run(command, capture_output=True, text=True, check=True, timeout=60)
+
+def dissolve(*arguments, **options):
+    command = [os.environ["PROGRAM"], "--bands", ",".join(map(str, LIMITS)), *arguments]
+    return subprocess.run(command, capture_output=True, text=True, timeout=60, **options)
+
+
+run = dissolve("large.mesh", "--stats", check=True)
 flood_map = json.loads(run.stdout)
 
 for index, band in enumerate(bands):
@@ -106,3 +112,30 @@ for index, band in enumerate(bands):
     assert 2 * flood_map["bands"][index]["area"] == band.twice_area
     stats = f"band {index + 1}: {len(band.parents)} cells, at most {band.peak} edges held"
     assert run.stderr.splitlines()[index] == stats
+
+# That run took the cells in order. All cores share out a file without --stats, but not a pipe.
+text = Path("large.mesh").read_text()
+assert dissolve("large.mesh", check=True).stdout == run.stdout
+assert dissolve(input=text, check=True).stdout == run.stdout
+with open("large.mesh") as mesh:
+    dissolve("--out", "large.geojson", stdin=mesh, check=True)
+assert Path("large.geojson").read_text() == run.stdout
+
+# A corner may come after other cells.
+body = text.removesuffix("end\n")
+Path("late.mesh").write_text(body + "corner 2000000 0 0\ncell 0 1 2000000 0\nend\n")
+assert dissolve("late.mesh", check=True).stdout == run.stdout
+
+# The first mistake is the one reported, whichever core meets one first, and the old map stays.
+next_line = body.count("\n") + 1
+twice = "cell 2000000 2000001 2000002 1\n" * 2
+island = "corner 2000000 0 0\ncorner 2000001 9 0\ncorner 2000002 0 9\n"
+for bad, message in [
+    (body, "the mesh has no end line"),
+    (body + "cell 0 1 2000000 1\ncell 0\nend\n", f"line {next_line}: corner 2000000 hasn't been"),
+    (island + body + twice + "end\n", f"line {next_line + 4}: two cells of one band overlap"),
+]:
+    Path("bad.mesh").write_text(bad)
+    refused = dissolve("bad.mesh", "--out", "large.geojson")
+    assert refused.returncode == 1 and refused.stderr.startswith(f"dissolve: {message}")
+    assert Path("large.geojson").read_text() == run.stdout
