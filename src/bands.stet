@@ -36,6 +36,12 @@ pub fn Bands.band_of(self, depth: Depth) -> Size? {
 
 // Returns each depth's level, which is 0 if it's dry, and otherwise one more than its band.
 pub inline fn Bands.levels_of(self, depths: [F64; 8]) -> [Int; 8] {
+  claim every k in 0..8 {
+    if Depth.of(depths[k]) is some(depth) {
+      result[k] == if @band_of(depth) is some(band) { band + 1 } else { 0 }
+    }
+  }
+
   var levels = [0; 8]
   for count, limit in @limits {
     for k in 0..8 {
