@@ -1,6 +1,5 @@
 // One core's share of the cells. It sorts them into a batch for each band, and passes the edges
 // that survive each batch to the shared tables.
-import hint
 import ./bands { Bands }
 import ./corners { Corners }
 import ./edges { Edge, blank }
@@ -93,7 +92,6 @@ simd fn sort_by_eights(
 }
 
 fn push_each(cells: [Indexes; 8], levels: [Int; 8], edit batches: [List<Indexes>]) {
-  hint.no_inline()
   for k in 0..8 { batches[levels[k]].push(cells[k]) }
 }
 

@@ -2,7 +2,6 @@
 //
 // The edges are first dealt into narrow columns by their left ends. Each column is then sorted just
 // before it's swept, while it fits in a core's cache, and is dropped afterward.
-import hint
 import sorted/numbers { sort_u64s }
 import ./edges { Edge, edge_between, end_of, start_of }
 import ./geometry { Point, is_before }
@@ -18,7 +17,6 @@ pub fn Columns.new(take parts: List<List<Edge>>, corners: PointList, scale: Scal
 }
 
 fn deal(edges: [Edge], corners: PointList, scale: Scale, edit columns: [List<Edge>]) {
-  hint.no_inline()
   for at, edge in edges {
     if edges.get(at + 16) is some(later) {
       corners.prefetch(start_of(later))
@@ -69,7 +67,6 @@ pub fn Columns.load_next(edit self, corners: PointList, edit column: Column) -> 
 fn fetch_ends(edges: [Edge], corners: PointList, edit ends: [End]) {
   require ends.size == 2 * edges.size
 
-  hint.no_inline()
   for at, edge in edges {
     if edges.get(at + 32) is some(later) { corners.prefetch(start_of(later)) }
     (from, to) = (corners.at(start_of(edge)), corners.at(end_of(edge)))
@@ -82,7 +79,6 @@ fn fetch_ends(edges: [Edge], corners: PointList, edit ends: [End]) {
 // A stop that's in a later column goes there, as an edge from its corner to itself. Such an edge
 // has only a right end.
 fn Columns.list_stops(edit self, number: Int, ends: [End], edit stops: [u64]) -> Size {
-  hint.no_inline()
   var count: Size = 0
   for at in 0..ends.size / 2 {
     (left, right) = (ends[2 * at], ends[2 * at + 1])
@@ -103,7 +99,6 @@ fn Columns.list_stops(edit self, number: Int, ends: [End], edit stops: [u64]) ->
 // Puts as much of each stop's point as fits in the bits above its index, and sorts by that. Returns
 // the mask of the index.
 fn sort_stops(ends: [End], edit stops: [u64]) -> u64 {
-  hint.no_inline()
   first = ends.first() else return 0
   var low_x: Int = first.point.x, low_y: Int = first.point.y, high_x = low_x, high_y = low_y
   for end in ends {

@@ -6,7 +6,6 @@
 //
 // Every home is the first slot of a row, which is as long as a cache line. Unless that row is full,
 // a probe and its shift stay inside it, and take a few vector instructions with no branch.
-import hint
 import masks
 import ./edges { Edge, EdgeKey, ShortEdge }
 import ./lanes { mask_of }
@@ -123,10 +122,7 @@ inline fn add_or_cancel_in_row<K: EdgeKey + Plain + Equal, n>(edit slots: [K; n]
   twin = edge.twin()
   twins = mask_of<n>(k => row[k] == twin)
   blanks = mask_of<n>(k => row[k] == K.blank())
-  if blanks == 0 or mask_of<n>(k => row[k] == edge) != 0 {
-    hint.cold_path()
-    return none
-  }
+  if blanks == 0 or mask_of<n>(k => row[k] == edge) != 0 { return none }
 
   found = masks.first_set_bit(twins | blanks)
   for k in 0..n {
@@ -149,7 +145,6 @@ inline fn add_or_cancel_in_row<K: EdgeKey + Plain + Equal, n>(edit slots: [K; n]
 simd fn add_or_cancel_one<K: EdgeKey + Plain + Equal, n>(edit rows: [[K; n]], edge: K) -> Int? {
   require edge != edge.twin()
 
-  hint.no_inline()
   (row, slot) = probe(rows, edge)
   if rows[row][slot] == edge { return none }
   if rows[row][slot] == K.blank() {

@@ -1,5 +1,4 @@
 // Exact geometry on integer points. Areas are kept doubled, which makes them whole numbers.
-import hint
 
 // With this limit an i128 holds the sum of billions of areas, and a reader that parses JSON numbers
 // as floats still gets every coordinate exactly. It spans the Earth in micrometers.
@@ -32,7 +31,6 @@ pub inline fn side(a: Point, b: Point, c: Point) -> Int {
   claim result.sign() == turn(a, b, c).sign()
 
   if small_turn(a, b, c) is some(area) { return area }
-  hint.cold_path()
   Int(turn(a, b, c).sign())
 }
 

@@ -1,7 +1,6 @@
 // Cancels the edges whose twins come soon after them, as most do, before they reach a shared table.
 //
 // The cells are taken a group at a time, in several passes, so that most of the work is in vectors.
-import hint
 import ./edges { Edge, blank, edge_between, twin_of }
 import ./geometry { max_coordinate }
 import ./lanes { mask_of }
@@ -121,7 +120,6 @@ inline fn small_turn(bx: SmallLength, by: SmallLength, cx: SmallLength, cy: Smal
 }
 
 fn measure_cells(group: [Indexes], points: PointList, edit turns: Turns) -> Totals {
-  hint.no_inline()
   var totals = Totals {}
   for at, [a, b, c, _] in group {
     turns[at] = 0

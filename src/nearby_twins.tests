@@ -1,4 +1,3 @@
-import arrays
 import random
 import ./edges { end_of, start_of }
 import ./geometry { Point }
@@ -29,7 +28,11 @@ test "only twins are dropped, even from cells that overlap" (seed: u64) {
     }
   }
 
-  cells = List.filled_by(2 * group_size, _ => arrays.map([0; 4], _ => u32(rng.below(corner_count))))
+  var cells = List.filled(2 * group_size, [u32(0); 4])
+  for edit cell in cells {
+    for k in 0..4 { cell[k] = u32(rng.below(corner_count)) }
+  }
+
   for [a, b, c, _] in cells {
     turned = counterclockwise(a, b, c, [points.at(a), points.at(b), points.at(c)]) else continue
     edges.extend([

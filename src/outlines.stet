@@ -1,5 +1,4 @@
 // Traces a band's boundary into outlines and their holes.
-import hint
 import ./geometry { twice_signed_area }
 import ./point_list { PointList }
 import ./sweep { Boundary }
@@ -152,7 +151,6 @@ fn Walker.cut_ring(edit self, place: Size, region: u32) {
 }
 
 fn Rings.measure_new(edit self, points: PointList) {
-  hint.no_inline()
   corners = @corners[..]
   for ring in @twice_signed_areas.size..@starts.size - 1 {
     start: Int = @starts[ring]

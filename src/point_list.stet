@@ -1,6 +1,5 @@
 // A list of points that takes 5 bytes for each, where neighbors in the list are near each other on
 // the ground, and 21 bytes where they aren't.
-import hint
 import ./geometry { Point, max_coordinate }
 import ./lanes { mask_of }
 
@@ -28,10 +27,7 @@ pub fn PointList.new() -> PointList { PointList {} }
 
 pub inline fn PointList.at(self, index: u32) -> Point {
   place = @packed_place(index)
-  if place[0] > max_coordinate {
-    hint.cold_path()
-    return @unpacked[place[1] + index % block_size]
-  }
+  if place[0] > max_coordinate { return @unpacked[place[1] + index % block_size] }
 
   Point { x: place[0], y: place[1] }
 }

@@ -6,7 +6,6 @@
 //
 // Corners are visited in order of x and then y, as if the line were tilted very slightly. So the
 // "left" end of a vertical edge is its lower end, and "above" it is the side with smaller x.
-import hint
 import ./columns { Column, Columns }
 import ./edges { Edge, start_of }
 import ./geometry { Point, is_before, side }
@@ -84,7 +83,6 @@ data Remainder { left: Point, span: Span }
 fn starts_before(a: Remainder, b: Remainder) -> Bool { is_before(a.left, b.left) }
 
 fn Sweep.pass(edit self, column: Column) {
-  hint.no_inline()
   ends = column.ends[..]
   var at = 0
   while at < column.stop_count() {
@@ -105,7 +103,6 @@ fn Sweep.pass(edit self, column: Column) {
 
 inline fn Sweep.visit(edit self, here: Point, corner: u32) {
   while @remainders.peek() is some(remainder) and remainder.left == here {
-    hint.cold_path()
     @starting.push(remainder.span)
     _ = @remainders.pop(starts_before)
   }
@@ -151,7 +148,6 @@ inline fn Sweep.order_starting_spans(edit self, here: Point) {
 // Sorts them too. Where two run together with the band on both sides, it drops the part that they
 // share, and leaves the rest of the longer one for later.
 fn Sweep.cancel_facing_spans(edit self, here: Point) {
-  hint.no_inline()
   @starting.sort_with((a, b) => side(here, a.right, b.right) > 0)
 
   var kept = 0

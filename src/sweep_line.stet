@@ -3,7 +3,6 @@
 // A search starts from a *finger*, which is an edge that ends at about the right height, and is
 // usually over in a step or two. If it isn't, it uses a sorted index of some of the edges. Edges
 // are added to that when a search has to pass them, so long searches don't recur.
-import hint
 import masks
 import ./cursor_list { CursorList }
 import ./geometry { Point, side }
@@ -98,7 +97,6 @@ inline fn SweepLine.finger_near(self, point: Point) -> u32 {
 }
 
 fn SweepLine.find_by_index(edit self, point: Point) -> u32 {
-  hint.no_inline()
   @seek_index(point)
   var node = @index.before_cursor() else bottom, steps = 0
   while @side_of(@nodes[node].above, point) > 0 {
@@ -131,7 +129,6 @@ pub inline fn SweepLine.remove(edit self, node: u32, point: Point) -> u32 {
 }
 
 fn SweepLine.remove_from_index(edit self, point: Point) {
-  hint.no_inline()
   @seek_index(point)
   @index.remove_after_cursor()
 }
