@@ -28,7 +28,8 @@ for y in range(HEIGHT + 1):
 
 buildings = set()
 for _ in range(int(60_000 * scale * scale)):
-    left, bottom, width, height = rng.randrange(WIDTH), rng.randrange(HEIGHT), *rng.choices(range(3, 9), k=2)
+    left, bottom = rng.randrange(WIDTH), rng.randrange(HEIGHT)
+    width, height = rng.choices(range(3, 9), k=2)
     buildings.update((left + x) * HEIGHT + bottom + y for x in range(width) for y in range(height))
 
 river = [HEIGHT * (0.5 + 0.1 * math.sin(x / (400 * scale))) for x in range(WIDTH)]
@@ -48,8 +49,10 @@ for left, bottom in runs:
             a = y * (WIDTH + 1) + x + 1
             b, c, d = a + 1, a + WIDTH + 2, a + WIDTH + 1
             level = -1 if x * HEIGHT + y in buildings else water_level(x, y)
-            for p, q, r in ((a, b, c), (a, c, d)) if random_share() < 0.5 else ((a, b, d), (b, c, d)):
-                lines.append(f"cell {p} {q} {r} {max(0, level + 0.16 * (random_share() - 0.5)):.3f}\n")
+            halves = ((a, b, c), (a, c, d)) if random_share() < 0.5 else ((a, b, d), (b, c, d))
+            for p, q, r in halves:
+                depth = max(0, level + 0.16 * (random_share() - 0.5))
+                lines.append(f"cell {p} {q} {r} {depth:.3f}\n")
     write("".join(lines))
 
 write("end\n")
