@@ -17,7 +17,7 @@
 4. Every island is a hole of the outline that directly surrounds it.
 5. A cell is mapped in the band that its depth falls in. Deeper water is never shown as shallower
    or dry, and dry ground is never shown as flooded.
-6. The table holds only the unfinished boundary, and a deleted edge leaves nothing behind.
+6. The tables hold only the unfinished boundary, and a deleted edge leaves nothing behind.
 7. A mesh that can't be mapped correctly is refused, and no map is written.
 
 ## Other rules
