@@ -12,6 +12,11 @@ pub fn twin_of(edge: Edge) -> Edge { edge.rotate_left(32) }
 // Fills a place that has no edge. No edge joins a corner to itself, so none is 0.
 pub const blank: Edge = 0
 
+pub proof fn an_edge_keeps_its_ends(from: u32, to: u32) {
+  claim start_of(edge_between(from, to)) == from and end_of(edge_between(from, to)) == to
+  claim twin_of(edge_between(from, to)) == edge_between(to, from)
+}
+
 // An edge in half the space, which stripes.stet makes. Its lowest bit is its direction.
 pub type ShortEdge = u32
 

@@ -4,7 +4,7 @@
 // An edge's stripe comes from seven bits of its lesser corner. Usually the rest of that corner, and
 // the gap to the greater one, then fit in a ShortEdge, which halves the memory that it takes.
 import ./edge_table { EdgeTable, LongTable, ShortTable }
-import ./edges { Edge, ShortEdge, edge_between, end_of, start_of }
+import ./edges { Edge, EdgeKey, ShortEdge, edge_between, end_of, start_of, twin_of }
 
 const stripe_bits = 7
 pub const stripe_count = 1 << stripe_bits
@@ -41,19 +41,91 @@ inline fn lengthen(short: ShortEdge, stripe: StripeNumber, gap_bits: GapBits) ->
   edge_between(if is_falling { greater } else { lesser }, if is_falling { lesser } else { greater })
 }
 
+// Whether the edge joins two different corners of a mesh that has this many.
+spec fn is_in_mesh(edge: Edge, corner_count: u32) -> Bool {
+  start_of(edge) != end_of(edge) and start_of(edge) < corner_count and end_of(edge) < corner_count
+}
+
+pub proof fn a_short_edge_stands_for_exactly_its_edge(edge: Edge, corner_count: u32) {
+  require is_in_mesh(edge, corner_count)
+
+  spec gap_bits = gap_bits_for(corner_count)
+  spec short = shorten(edge, gap_bits)
+  claim short == 0 or lengthen(short, stripe_of(edge), gap_bits) == edge
+
+  (from, to) = (start_of(edge), end_of(edge))
+  (lesser, gap) = (min(from, to), u32(max(from, to) - min(from, to)))
+  prove edge == edge_between(from, to)
+  if gap >> gap_bits == 0 {
+    prove Int(lesser) >> (38 - gap_bits) == 0 by { cases gap_bits }
+    fields_come_back(lesser, gap, from > to, gap_bits)
+  }
+}
+
+proof fn fields_come_back(lesser: u32, gap: u32, is_falling: Bool, gap_bits: GapBits) {
+  require Int(lesser) >> (38 - gap_bits) == 0, gap >> gap_bits == 0
+
+  spec place = ((lesser >> (low_bits + stripe_bits)) << low_bits) | (lesser & low_mask)
+  spec short = (u64(place) << (gap_bits + 1)) | (u64(gap) << 1) | u64(Int(is_falling))
+  claim short >> (gap_bits + 1) == place by { cases gap_bits }
+  claim (short >> 1) & ((u64(1) << gap_bits) - 1) == gap by { cases gap_bits }
+  claim (short % 2 == 1) == is_falling by { cases gap_bits }
+  claim ((((place >> low_bits) << stripe_bits) | ((lesser >> low_bits) % stripe_count)) << low_bits)
+      | (place & low_mask)
+    == lesser
+}
+
+pub proof fn twins_meet_in_the_same_table(edge: Edge, corner_count: u32) {
+  require is_in_mesh(edge, corner_count)
+
+  spec gap_bits = gap_bits_for(corner_count)
+  spec short = shorten(edge, gap_bits)
+  claim stripe_of(twin_of(edge)) == stripe_of(edge)
+  claim shorten(twin_of(edge), gap_bits) == if short == 0 { 0 } else { short.twin() } by bits
+}
+
 // Edges on their way to one band's tables in one stripe.
 pub data Parcel { short: List<ShortEdge> = [], long: List<Edge> = [] }
 
+// Whether a stripe's parcel has gained just those of the edges that are its own, each in one form.
+spec fn has_gained(
+  parcel: Parcel,
+  earlier: Parcel,
+  stripe: Int,
+  edges: [Edge],
+  gap_bits: GapBits,
+) -> Bool {
+  shorts = edges.filter(edge => stripe_of(edge) == stripe and shorten(edge, gap_bits) != 0)
+  longs = edges.filter(edge => stripe_of(edge) == stripe and shorten(edge, gap_bits) == 0)
+  parcel.short == earlier.short + shorts.map(edge => shorten(edge, gap_bits))
+    and parcel.long == earlier.long + longs
+}
+
 pub simd fn sort_into_parcels(edges: [Edge], gap_bits: GapBits, edit parcels: [Parcel]) {
   require parcels.size == stripe_count
+  claim every s in 0..stripe_count { has_gained(parcels[s], (old parcels)[s], s, edges, gap_bits) }
 
   var shorts = [u32(0); 256], stripes: [StripeNumber; 256] = [0; 256]
-  for part in edges.chunks(256) {
+  for start in 0..edges.size by 256 {
+    invariant every s in 0..stripe_count {
+      has_gained(parcels[s], (old parcels)[s], s, edges[..start], gap_bits)
+    }
+
+    part = edges[start..].first_items(256)
     for at, edge in part {
+      invariant every i in 0..at {
+        shorts[i] == shorten(edges[start + i], gap_bits)
+          and stripes[i] == stripe_of(edges[start + i])
+      }
+
       (shorts[at], stripes[at]) = (shorten(edge, gap_bits), stripe_of(edge))
     }
 
     for at, edge in part {
+      invariant every s in 0..stripe_count {
+        has_gained(parcels[s], (old parcels)[s], s, edges[..start + at], gap_bits)
+      }
+
       edit parcel = parcels[stripes[at]]
       if shorts[at] != 0 { parcel.short.push(shorts[at]) } else { parcel.long.push(edge) }
     }
