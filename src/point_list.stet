@@ -22,10 +22,53 @@ pub type PointList {
   blocks: List<Block> = [],
   unpacked: List<Point> = [],
 }
+  claim @blocks.size == (@size + block_size - 1) / block_size
+  // A last block that isn't full has its points at the end of `unpacked`, after all the others'.
+  claim if @size % block_size != 0 {
+    @blocks[@size / block_size].anchor == [unpacked_mark, @unpacked.size - @size % block_size]
+  }
+  claim @size % block_size <= @unpacked.size
+  claim every b, block in @blocks {
+    if block.anchor[0] == unpacked_mark {
+      (every k in 0..2 * block_size { block.offsets[k] == 0 })
+        and (b == @size / block_size
+          or 0 <= block.anchor[1] <= @unpacked.size - @size % block_size - block_size)
+    } else {
+      every k in 0..2 * block_size { block.anchor[k % 2] + block.offsets[k] <= max_coordinate }
+    }
+  }
 
-pub fn PointList.new() -> PointList { PointList {} }
+// What the list holds at this index. Beyond its end, that means nothing.
+pub spec fn PointList.point(self, index: Int) -> Point {
+  opaque
+
+  stored(@blocks, @unpacked, index)
+}
+
+const origin = Point { x: 0, y: 0 }
+
+spec fn stored(blocks: [Block], unpacked: [Point], index: Int) -> Point {
+  if not (0 <= index < block_size * blocks.size) { return origin }
+  (block, k) = (blocks[index / block_size], index % block_size)
+  (x, y) = (block.anchor[0] + block.offsets[2 * k], block.anchor[1] + block.offsets[2 * k + 1])
+  if x > max_coordinate { return unpacked.get(y + k) else origin }
+  if y > max_coordinate { origin } else { Point { x, y } }
+}
+
+// Whether this list is the earlier one with more points at its end.
+pub spec fn PointList.begins_with(self, earlier: PointList) -> Bool {
+  earlier.size <= @size and every i in 0..earlier.size { @point(i) == earlier.point(i) }
+}
+
+pub fn PointList.new() -> PointList {
+  claim result.size == 0
+
+  PointList {}
+}
 
 pub inline fn PointList.at(self, index: u32) -> Point {
+  claim result == @point(index)
+
   place = @packed_place(index)
   if place[0] > max_coordinate { return @unpacked[place[1] + index % block_size] }
 
@@ -35,6 +78,10 @@ pub inline fn PointList.at(self, index: u32) -> Point {
 // Returns the point's x and y with no branch, or else an x above `max_coordinate`, if it takes `at`
 // to find them.
 pub inline fn PointList.packed_place(self, index: u32) -> Place {
+  claim if result[0] <= max_coordinate {
+    result[0] == @point(index).x and result[1] == @point(index).y
+  }
+
   block = @blocks[index / block_size]
   var place: Place = [0; 2]
   for k in 0..2 {
@@ -48,6 +95,9 @@ pub inline fn PointList.prefetch(self, index: u32) { @blocks.prefetch(index / bl
 
 // It fetches the later points from memory while it unpacks the earlier ones.
 pub fn PointList.at_each(self, indexes: [u32]) -> List<Point> {
+  claim result.size == indexes.size
+  claim every at, index in indexes { result[at] == @point(index) }
+
   List.filled_by(indexes.size, at => {
     if indexes.get(at + 64) is some(later) { @prefetch(later) }
     @at(indexes[at])
@@ -56,6 +106,9 @@ pub fn PointList.at_each(self, indexes: [u32]) -> List<Point> {
 
 // It's quick if this list ends where a block does.
 pub fn PointList.append(edit self, more: PointList) {
+  claim @size == old @size + more.size and @begins_with(old self)
+  claim every i in 0..more.size { @point(old @size + i) == more.point(i) }
+
   if @size % block_size != 0 {
     for index in 0..more.size { @push(more.at(u32(index))) }
     return
@@ -63,7 +116,17 @@ pub fn PointList.append(edit self, more: PointList) {
 
   first_block = @blocks.size
   @blocks.extend(more.blocks)
-  for edit block in @blocks[first_block..] {
+  for _at, edit block in @blocks[first_block..] {
+    invariant @blocks.size == first_block + more.blocks.size
+    invariant every b in 0..first_block { @blocks[b] == (old @blocks)[b] }
+    invariant every b in 0..more.blocks.size {
+      (here, there) = (@blocks[first_block + b], more.blocks[b])
+      shift = if b < _at and there.anchor[0] == unpacked_mark { @unpacked.size } else { 0 }
+      here.offsets == there.offsets
+        and here.anchor[0] == there.anchor[0]
+        and here.anchor[1] == there.anchor[1] + shift
+    }
+
     if block.anchor[0] == unpacked_mark { block.anchor[1] += @unpacked.size }
   }
 
@@ -72,6 +135,9 @@ pub fn PointList.append(edit self, more: PointList) {
 }
 
 pub simd fn PointList.extend(edit self, points: [Point]) {
+  claim @size == old @size + points.size and @begins_with(old self)
+  claim every i, point in points { @point(old @size + i) == point }
+
   var at = 0
   while at < points.size {
     if @size % block_size == 0
@@ -88,6 +154,9 @@ pub simd fn PointList.extend(edit self, points: [Point]) {
 }
 
 pub fn PointList.push(edit self, point: Point) {
+  claim @size == old @size + 1 and @begins_with(old self)
+  claim @point(old @size) == point
+
   if @size % block_size == 0 {
     @blocks.push(Block { anchor: [unpacked_mark, @unpacked.size], offsets: [0; 2 * block_size] })
   }
@@ -103,6 +172,12 @@ pub fn PointList.push(edit self, point: Point) {
 // Returns none if the points are spread too far.
 inline fn pack(points: [Point]) -> Block? {
   require points.size == block_size
+  claim if result is some(block) {
+    every k in 0..block_size {
+      block.anchor[0] + block.offsets[2 * k] == points[k].x
+        and block.anchor[1] + block.offsets[2 * k + 1] == points[k].y
+    }
+  }
 
   // Even lanes hold x, and odd lanes y.
   var all = [0; 2 * block_size], lows = [0; 8], highs = [0; 8]
