@@ -1,8 +1,8 @@
 // Cancels the edges whose twins come soon after them, as most do, before they reach a shared table.
 //
 // The cells are taken a group at a time, in several passes, so that most of the work is in vectors.
-import ./edges { Edge, blank, edge_between, twin_of }
-import ./geometry { max_coordinate }
+import ./edges { Edge, an_edge_keeps_its_ends, blank, edge_between, twin_of }
+import ./geometry { max_coordinate, turn }
 import ./lanes { mask_of }
 import ./point_list { Place, PointList }
 import ./triangles { counterclockwise }
@@ -26,6 +26,31 @@ type Slots = [[Slot; group_size]; 3]
 // Positive for each cell that runs counterclockwise, and 0 for one with no area.
 type Turns = [Int; group_size]
 
+// Twice a cell's area, which is negative if its corners run clockwise.
+pub spec fn turn_of(cell: Indexes, points: PointList) -> Int {
+  turn(points.point(cell[0]), points.point(cell[1]), points.point(cell[2]))
+}
+
+// Whether these are the cells' exact area, and the number of them that have any.
+pub spec fn add_up_to(totals: Totals, cells: [Indexes], points: PointList) -> Bool {
+  totals.twice_area == cells.sum(cell => turn_of(cell, points).abs())
+    and totals.cell_count == cells.count(cell => turn_of(cell, points) != 0)
+}
+
+// One of a cell's sides, with the cell on its left, or a blank if the cell has no area.
+spec fn side_of(cell: Indexes, direction: Int, side: Int) -> Edge {
+  require 0 <= side < 3
+
+  (from, to) = (cell[side], cell[(side + 1) % 3])
+  if direction > 0 {
+    edge_between(from, to)
+  } else if direction < 0 {
+    edge_between(to, from)
+  } else {
+    blank
+  }
+}
+
 // Puts the edges of one band's cells in `survivors`, less some pairs of twins. It also returns how
 // many edges those are.
 pub fn cancel_nearby_twins(
@@ -34,6 +59,7 @@ pub fn cancel_nearby_twins(
   edit survivors: [Edge],
 ) -> (Totals, Size) {
   require cells.size % group_size == 0, survivors.size >= 3 * cells.size + 8
+  claim add_up_to(result.0, cells, points)
 
   var places: Places = [[[0; 2]; group_size]; 3], turns: Turns = [0; group_size]
   var edges: Edges = [[blank; group_size]; 3]
@@ -41,12 +67,11 @@ pub fn cancel_nearby_twins(
   var slots: Slots = [[0; group_size]; 3]
   var recent = [blank; slot_count], totals = Totals {}, count: Size = 0
   for start in 0..cells.size by group_size {
+    invariant add_up_to(totals, cells[..start], points)
+
     group = cells[start..start + group_size]
     prefetch_corners(cells[start + group_size..].first_items(group_size), points)
-    fetch_places(group, points, edit places)
-    totals.add(
-      measure_small_cells(places, edit turns) else measure_cells(group, points, edit turns)
-    )
+    totals.add(measure(group, points, edit places, edit turns))
     list_sides(group, turns, edit edges, edit slots)
     swap_with_recent(edges, slots, edit recent, edit taken)
     for side in 0..3 {
@@ -66,10 +91,50 @@ fn prefetch_corners(cells: [Indexes], points: PointList) {
   }
 }
 
+// Whether each turn says which way its cell runs.
+spec fn are_directions(turns: Turns, cells: [Indexes], points: PointList) -> Bool {
+  cells.size <= group_size
+    and every at, cell in cells { turns[at].sign() == turn_of(cell, points).sign() }
+}
+
+inline fn measure(
+  group: [Indexes],
+  points: PointList,
+  edit places: Places,
+  edit turns: Turns,
+) -> Totals {
+  require group.size == group_size
+  claim add_up_to(result, group, points) and are_directions(turns, group, points)
+
+  fetch_places(group, points, edit places)
+  totals =
+    measure_small_cells(places, edit turns) else return measure_cells(group, points, edit turns)
+  prove every at in 0..group_size { turns[at] == turn_of(group[at], points) } by {
+    prove is_place_of(places[0][at], group[at][0], points)
+    prove is_place_of(places[1][at], group[at][1], points)
+    prove is_place_of(places[2][at], group[at][2], points)
+    prove is_measured(places, at, turns[at])
+  }
+
+  totals
+}
+
+spec fn is_place_of(place: Place, corner: u32, points: PointList) -> Bool {
+  place[0] > max_coordinate
+    or (place[0] == points.point(corner).x and place[1] == points.point(corner).y)
+}
+
 simd fn fetch_places(group: [Indexes], points: PointList, edit places: Places) {
   require group.size == group_size
+  claim every at in 0..group_size {
+    every k in 0..3 { is_place_of(places[k][at], group[at][k], points) }
+  }
 
   for at in 0..group_size {
+    invariant every i in 0..at {
+      every k in 0..3 { is_place_of(places[k][i], group[i][k], points) }
+    }
+
     for k in 0..3 { places[k][at] = points.packed_place(group[at][k]) }
   }
 }
@@ -78,10 +143,32 @@ simd fn fetch_places(group: [Indexes], points: PointList, edit places: Places) {
 const small = 1 << 26
 type SmallLength = Int where -small <= it <= small
 
+// Whether a cell's corners were all packed, and this is twice the signed area between them.
+spec fn is_measured(places: Places, at: Int, area: Int) -> Bool {
+  opaque
+
+  require 0 <= at < group_size
+
+  (a, b, c) = (places[0][at], places[1][at], places[2][at])
+  max(a[0], max(b[0], c[0])) <= max_coordinate
+    and area == (b[0] - a[0]) * (c[1] - a[1]) - (b[1] - a[1]) * (c[0] - a[0])
+}
+
 // Returns none if a cell isn't small, or one of its corners wasn't packed.
 simd fn measure_small_cells(places: Places, edit turns: Turns) -> Totals? {
+  claim if result is some(totals) {
+    (every at in 0..group_size { is_measured(places, at, turns[at]) })
+      and totals.twice_area == turns.sum(area => area.abs())
+      and totals.cell_count == turns.count(area => area != 0)
+  }
+
   var twice_areas = [0; 8], cell_count = 0, start = 0
   while start + 8 <= group_size {
+    invariant 0 <= start <= group_size and start % 8 == 0
+    invariant every at in 0..start { is_measured(places, at, turns[at]) }
+    invariant twice_areas.sum() == turns[..start].sum(area => area.abs())
+    invariant cell_count == turns[..start].count(area => area != 0)
+
     var xs = [[0; 8]; 3], ys = [[0; 8]; 3], is_unusual = [0; 8]
     for corner in 0..3 {
       var row = [0; 16]
@@ -96,9 +183,17 @@ simd fn measure_small_cells(places: Places, edit turns: Turns) -> Totals? {
 
     if mask_of<8>(k => is_unusual[k] != 0) != 0 { return none }
 
-    var turn = [0; 8]
+    prove every corner in 0..3 {
+      every k in 0..8 {
+        xs[corner][k] == places[corner][start + k][0]
+          and ys[corner][k] == places[corner][start + k][1]
+          and xs[corner][k] <= max_coordinate
+      }
+    }
+
+    var areas = [0; 8]
     for k in 0..8 {
-      turn[k] = small_turn(
+      areas[k] = small_turn(
         xs[1][k] - xs[0][k],
         ys[1][k] - ys[0][k],
         xs[2][k] - xs[0][k],
@@ -106,13 +201,28 @@ simd fn measure_small_cells(places: Places, edit turns: Turns) -> Totals? {
       )
     }
 
-    for k in 0..8 { turns[start + k] = turn[k] }
-    for k in 0..8 { twice_areas[k] += turn[k].abs() }
-    cell_count += mask_of<8>(k => turn[k] != 0).count_ones()
+    prove every k in 0..8 { is_measured(places, start + k, areas[k]) } by { cases k }
+    spec earlier = turns[..start]
+    for k in 0..8 { turns[start + k] = areas[k] }
+    prove turns[..start + 8] == earlier + areas
+    prove every at in start..start + 8 { is_measured(places, at, turns[at]) } by {
+      prove turns[at] == areas[at - start]
+    }
+
+    cell_count += add_areas(areas, edit twice_areas)
     start += 8
   }
 
   Totals { cell_count, twice_area: twice_areas.sum() }
+}
+
+// Returns how many of them aren't 0.
+inline fn add_areas(areas: [Int; 8], edit sums: [Int; 8]) -> Int {
+  claim sums.sum() == (old sums).sum() + areas.sum(area => area.abs())
+  claim result == areas.count(area => area != 0)
+
+  for k in 0..8 { sums[k] += areas[k].abs() }
+  mask_of<8>(k => areas[k] != 0).count_ones()
 }
 
 inline fn small_turn(bx: SmallLength, by: SmallLength, cx: SmallLength, cy: SmallLength) -> Int {
@@ -120,8 +230,13 @@ inline fn small_turn(bx: SmallLength, by: SmallLength, cx: SmallLength, cy: Smal
 }
 
 fn measure_cells(group: [Indexes], points: PointList, edit turns: Turns) -> Totals {
+  require group.size == group_size
+  claim add_up_to(result, group, points) and are_directions(turns, group, points)
+
   var totals = Totals {}
   for at, [a, b, c, _] in group {
+    invariant add_up_to(totals, group[..at], points) and are_directions(turns, group[..at], points)
+
     turns[at] = 0
     turned = counterclockwise(a, b, c, [points.at(a), points.at(b), points.at(c)]) else continue
     turns[at] = if turned.b == b { 1 } else { -1 }
@@ -134,27 +249,51 @@ fn measure_cells(group: [Indexes], points: PointList, edit turns: Turns) -> Tota
 // Each edge gets its cell on the left. A cell with no area gets blanks.
 simd fn list_sides(group: [Indexes], turns: Turns, edit edges: Edges, edit slots: Slots) {
   require group.size == group_size
+  claim every side in 0..3 {
+    every at in 0..group_size { edges[side][at] == side_of(group[at], turns[at], side) }
+  }
 
   var start = 0
   while start + 8 <= group_size {
-    var row = [u32(0); 32], corners = [[u32(0); 8]; 3], turn = [0; 8]
+    invariant 0 <= start <= group_size and start % 8 == 0
+    invariant every side in 0..3 {
+      every at in 0..start { edges[side][at] == side_of(group[at], turns[at], side) }
+    }
+
+    var row = [u32(0); 32], corners = [[u32(0); 8]; 3], direction = [0; 8]
     for k in 0..32 { row[k] = group[start + k / 4][k % 4] }
-    for k in 0..8 { turn[k] = turns[start + k] }
+    for k in 0..8 { direction[k] = turns[start + k] }
     for side in 0..3 {
       for k in 0..8 { corners[side][k] = row[4 * k + side] }
     }
 
+    prove every side in 0..3 {
+      every k in 0..8 { corners[side][k] == group[start + k][side] }
+    }
+
     for side in 0..3 {
+      invariant every s in 0..3 {
+        every at in 0..start + if s < side { 8 } else { 0 } {
+          edges[s][at] == side_of(group[at], turns[at], s)
+        }
+      }
+
       (from, to) = (corners[side], corners[(side + 1) % 3])
       var listed = [blank; 8]
       for k in 0..8 { listed[k] = edge_between(from[k], to[k]) }
       for k in 0..8 { slots[side][start + k] = slot_of(listed[k]) }
       for k in 0..8 {
-        listed[k] = if turn[k] < 0 { twin_of(listed[k]) } else { listed[k] }
+        listed[k] = if direction[k] < 0 { twin_of(listed[k]) } else { listed[k] }
+      }
+
+      prove every k in 0..8 {
+        direction[k] == 0 or listed[k] == side_of(group[start + k], turns[start + k], side)
+      } by {
+        an_edge_keeps_its_ends(from[k], to[k])
       }
 
       for k in 0..8 {
-        edges[side][start + k] = if turn[k] == 0 { blank } else { listed[k] }
+        edges[side][start + k] = if direction[k] == 0 { blank } else { listed[k] }
       }
     }
 
