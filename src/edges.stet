@@ -9,6 +9,18 @@ pub fn start_of(edge: Edge) -> u32 { u32.wrap(edge) }
 pub fn end_of(edge: Edge) -> u32 { u32(edge >> 32) }
 pub fn twin_of(edge: Edge) -> Edge { edge.rotate_left(32) }
 
+// Counts 1 for the edge itself, and -1 for its twin.
+pub spec fn flow(held: Edge, edge: Edge) -> Int { Int(held == edge) - Int(held == twin_of(edge)) }
+
+// How many more times the edge is among these than its twin is. Canceling twins never changes it.
+pub spec fn net(edges: [Edge], edge: Edge) -> Int { edges.sum(held => flow(held, edge)) }
+
+pub proof fn a_twin_undoes_its_edge(held: Edge, edge: Edge) {
+  claim flow(twin_of(held), edge) == -flow(held, edge)
+  claim flow(blank, edge) == 0
+  claim twin_of(twin_of(held)) == held
+}
+
 // Fills a place that has no edge. No edge joins a corner to itself, so none is 0.
 pub const blank: Edge = 0
 

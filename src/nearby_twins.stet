@@ -1,7 +1,11 @@
 // Cancels the edges whose twins come soon after them, as most do, before they reach a shared table.
 //
 // The cells are taken a group at a time, in several passes, so that most of the work is in vectors.
-import ./edges { Edge, an_edge_keeps_its_ends, blank, edge_between, twin_of }
+part proofs/nearby_twins
+
+import ./edges {
+  Edge, a_twin_undoes_its_edge, an_edge_keeps_its_ends, blank, edge_between, flow, net, twin_of,
+}
 import ./geometry { max_coordinate, turn }
 import ./lanes { mask_of }
 import ./point_list { Place, PointList }
@@ -51,6 +55,17 @@ spec fn side_of(cell: Indexes, direction: Int, side: Int) -> Edge {
   }
 }
 
+// How many more of the cells have this edge as a side than have its twin.
+pub spec fn net_sides(cells: [Indexes], points: PointList, edge: Edge) -> Int {
+  cells.sum(cell => cell_flow(cell, turn_of(cell, points), edge))
+}
+
+spec fn cell_flow(cell: Indexes, direction: Int, edge: Edge) -> Int {
+  flow(side_of(cell, direction, 0), edge)
+    + flow(side_of(cell, direction, 1), edge)
+    + flow(side_of(cell, direction, 2), edge)
+}
+
 // Puts the edges of one band's cells in `survivors`, less some pairs of twins. It also returns how
 // many edges those are.
 pub fn cancel_nearby_twins(
@@ -60,23 +75,48 @@ pub fn cancel_nearby_twins(
 ) -> (Totals, Size) {
   require cells.size % group_size == 0, survivors.size >= 3 * cells.size + 8
   claim add_up_to(result.0, cells, points)
+  claim result.1 <= survivors.size
+  claim every edge: Edge {
+    net(survivors[..result.1], edge) == net_sides(cells, points, edge)
+  }
 
   var places: Places = [[[0; 2]; group_size]; 3], turns: Turns = [0; group_size]
   var edges: Edges = [[blank; group_size]; 3]
   var taken = copy edges
   var slots: Slots = [[0; group_size]; 3]
   var recent = [blank; slot_count], totals = Totals {}, count: Size = 0
-  for start in 0..cells.size by group_size {
+  proof blanks_count_for_nothing(recent)
+  var start: Size = 0
+  while start < cells.size {
+    invariant start <= cells.size and start % group_size == 0 and count <= survivors.size
     invariant add_up_to(totals, cells[..start], points)
+    invariant every edge: Edge {
+      net(survivors[..count], edge) + net(recent, edge) == net_sides(cells[..start], points, edge)
+    }
 
     group = cells[start..start + group_size]
     prefetch_corners(cells[start + group_size..].first_items(group_size), points)
     totals.add(measure(group, points, edit places, edit turns))
     list_sides(group, turns, edit edges, edit slots)
+    prove every edge: Edge {
+      net(edges[0], edge) + net(edges[1], edge) + net(edges[2], edge)
+        == net_sides(group, points, edge)
+    } by {
+      columns_hold_the_sides(edges, group, turns, points, edge, group_size)
+    }
+
     swap_with_recent(edges, slots, edit recent, edit taken)
     for side in 0..3 {
       count = keep_survivors(taken[side], edges[side], edit survivors, count)
     }
+
+    start += group_size
+  }
+
+  prove every edge: Edge {
+    net_kept(recent, no_takers, slot_count, edge) == net(recent, edge)
+  } by {
+    all_are_kept(recent, no_takers, slot_count, edge)
   }
 
   (totals, keep_survivors(recent, no_takers, edit survivors, count))
@@ -315,21 +355,54 @@ simd fn swap_with_recent(
   edit recent: [Edge; slot_count],
   edit taken: Edges,
 ) {
+  claim every edge: Edge {
+    is_balanced(old recent, edges, recent, taken, group_size, edge)
+  }
+
   var at = 0
   while at < group_size {
+    invariant 0 <= at <= group_size
+    invariant every edge: Edge { is_balanced(old recent, edges, recent, taken, at, edge) }
+
+    spec before = recent
+    spec earlier = taken
     for side in 0..3 {
-      (edge, slot) = (edges[side][at], slots[side][at])
-      held = recent[slot]
-      taken[side][at] = held
-      recent[slot] = if held == twin_of(edge) { blank } else { edge }
+      taken[side][at] = swap_one(edges[side][at], slots[side][at], edit recent)
+    }
+
+    prove every edge: Edge { is_balanced(old recent, edges, recent, taken, at + 1, edge) } by {
+      prove is_balanced(old recent, edges, before, earlier, at, edge)
+      later_edges_do_not_count(earlier[0], taken[0], edges[0], at, edge)
+      later_edges_do_not_count(earlier[1], taken[1], edges[1], at, edge)
+      later_edges_do_not_count(earlier[2], taken[2], edges[2], at, edge)
     }
 
     at += 1
   }
 }
 
+inline fn swap_one(taker: Edge, slot: Slot, edit recent: [Edge; slot_count]) -> Edge {
+  claim every edge: Edge {
+    net(recent, edge) + (if result == twin_of(taker) { 0 } else { flow(result, edge) })
+      == net(old recent, edge) + flow(taker, edge)
+  } by {
+    a_twin_undoes_its_edge(taker, edge)
+  }
+
+  held = recent[slot]
+  recent[slot] = if held == twin_of(taker) { blank } else { taker }
+  held
+}
+
 // For each mask, the lanes that are set in it come first.
-const set_lanes: List<[u8; 8]> = List.filled_by(256, mask => {
+type LaneTable = List<[u8; 8]>
+  where it.size == 256 and every mask in 0..256 { lists_lanes(it[mask], u16(mask)) }
+
+fn lists_lanes(lanes: [u8; 8], mask: u16) -> Bool {
+  every k in 0..8 { (mask >> k) & 1 == 0 or lanes.get(rank(mask, k)) == u8(k) }
+}
+
+const set_lanes: LaneTable = List.filled_by(256, mask => {
   var lanes = [u8(0); 8], count = 0
   for k in 0..8 {
     lanes[count] = u8(k)
@@ -339,23 +412,66 @@ const set_lanes: List<[u8; 8]> = List.filled_by(256, mask => {
   lanes
 })
 
+// How many of the lanes before this one are set.
+fn rank(mask: u16, lane: Lane) -> Int { (mask & ((u16(1) << lane) - 1)).count_ones() }
+type Lane = Int where 0 <= it <= 8
+
 // Adds each edge that was taken out, unless it's blank or the twin of the one that took it.
 simd fn keep_survivors(taken: [Edge], takers: [Edge], edit survivors: [Edge], from: Size) -> Size {
   require takers.size == taken.size
+  proved require taken.size % 8 == 0, from <= survivors.size
+  claim result <= survivors.size
+  claim every edge: Edge {
+    net(survivors[..result], edge)
+      == net((old survivors)[..from], edge) + net_kept(taken, takers, taken.size, edge)
+  }
 
   var count = from, start: Size = 0
   while start + 8 <= taken.size {
-    var row = [blank; 8], twins = [blank; 8], kept = [blank; 8]
+    invariant start <= taken.size and start % 8 == 0 and count <= survivors.size
+    invariant every edge: Edge {
+      net(survivors[..count], edge)
+        == net((old survivors)[..from], edge) + net_kept(taken, takers, start, edge)
+    }
+
+    var row = [blank; 8], twins = [blank; 8]
     for k in 0..8 { row[k] = taken[start + k] }
     for k in 0..8 { twins[k] = twin_of(takers[start + k]) }
     mask = mask_of<8>(k => (row[k] != blank) & (row[k] != twins[k]))
-    lanes = set_lanes[mask]
-    for k in 0..8 { kept[k] = row[Int(lanes[k]) % 8] }
+    kept = pack_lanes(row, mask)
+    prove every edge: Edge {
+      net_kept(taken, takers, start + 8, edge)
+        == net_kept(taken, takers, start, edge) + net(kept[..mask.count_ones()], edge)
+    } by {
+      kept_lanes_add_up(taken, takers, start, mask, kept, 8, edge)
+    }
+
+    spec earlier = survivors[..count]
     edit out = survivors[count..count + 8]
     for k in 0..8 { out[k] = kept[k] }
+    prove survivors[..count + mask.count_ones()] == earlier + kept[..mask.count_ones()]
     count += mask.count_ones()
     start += 8
   }
 
   count
+}
+
+// Moves the lanes that are set in the mask to the front.
+inline fn pack_lanes(row: [Edge; 8], mask: u16) -> [Edge; 8] {
+  proved require mask < 256
+  claim every k in 0..8 {
+    if has_bit(mask, k) { result.get(rank(mask, k)) == row[k] }
+  }
+
+  lanes = set_lanes[mask]
+  prove lists_lanes(lanes, mask)
+  prove every k in 0..8 {
+    if has_bit(mask, k) { lanes.get(rank(mask, k)) == u8(k) }
+  }
+
+  var kept = [blank; 8]
+  for k in 0..8 { kept[k] = row[Int(lanes[k]) % 8] }
+  prove every k in 0..8 { kept[k] == row[Int(lanes[k]) % 8] }
+  kept
 }
