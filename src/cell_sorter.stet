@@ -8,7 +8,7 @@ import ./layouts { Field, Run }
 import ./dissolver { Cell }
 import ./mesh_file { Declined }
 import ./nearby_twins { Indexes, cancel_nearby_twins, group_size }
-import ./stripes { Boundaries, GapBits, Parcel, sort_into_parcels, stripe_count }
+import ./stripes { Boundaries, GapBits, Parcel, has_only_edges, sort_into_parcels, stripe_count }
 import ./zones { Totals }
 
 const batch_size = 4096
@@ -22,6 +22,9 @@ pub type CellSorter {
   waiting: List<List<Parcel>>,  // By band, and by stripe once the band has cells.
   survivors: List<Edge> = [],   // Scratch space.
 }
+  claim every parcels in @waiting {
+    every parcel in parcels { has_only_edges(parcel) }
+  }
 
 pub fn CellSorter.new(bands: read Bands, corners: read Corners, gap_bits: GapBits) -> CellSorter {
   count = bands.limits.size

@@ -4,7 +4,7 @@ import parallel
 import ./bands { Bands, Depth }
 import ./corners { CornerError, CornerNumber, Corners }
 import ./edge_table { EdgeTable, LongTable }
-import ./edges { Edge, edge_between, start_of }
+import ./edges { Edge, an_edge_joins_two_corners, edge_between, is_edge, start_of }
 import ./geometry { Point }
 import ./point_list { PointList }
 import ./triangles { Triangle, counterclockwise }
@@ -68,9 +68,18 @@ type UnfinishedZone {
   line_numbers: List<Int> = [],  // One for every three waiting edges.
   cells: Totals = Totals {},
 }
+  claim every edge in @waiting { is_edge(edge) }
 
 fn UnfinishedZone.add(edit self, triangle: Triangle, line_number: Int) {
+  proved require triangle.a != triangle.b, triangle.b != triangle.c, triangle.c != triangle.a
+
   Triangle { a, b, c, .. } = triangle
+  proof {
+    an_edge_joins_two_corners(a, b)
+    an_edge_joins_two_corners(b, c)
+    an_edge_joins_two_corners(c, a)
+  }
+
   for (from, to) in [(a, b), (b, c), (c, a)] { @waiting.push(edge_between(from, to)) }
   @line_numbers.push(line_number)
   @cells.add(Totals { cell_count: 1, twice_area: triangle.twice_area })

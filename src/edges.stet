@@ -10,10 +10,14 @@ pub fn end_of(edge: Edge) -> u32 { u32(edge >> 32) }
 pub fn twin_of(edge: Edge) -> Edge { edge.rotate_left(32) }
 
 // Counts 1 for the edge itself, and -1 for its twin.
-pub spec fn flow(held: Edge, edge: Edge) -> Int { Int(held == edge) - Int(held == twin_of(edge)) }
+pub spec fn flow<K: EdgeKey + Plain + Equal>(held: K, edge: K) -> Int {
+  Int(held == edge) - Int(held == edge.twin())
+}
 
 // How many more times the edge is among these than its twin is. Canceling twins never changes it.
-pub spec fn net(edges: [Edge], edge: Edge) -> Int { edges.sum(held => flow(held, edge)) }
+pub spec fn net<K: EdgeKey + Plain + Equal>(edges: [K], edge: K) -> Int {
+  edges.sum(held => flow(held, edge))
+}
 
 pub proof fn a_twin_undoes_its_edge(held: Edge, edge: Edge) {
   claim flow(twin_of(held), edge) == -flow(held, edge)
@@ -36,6 +40,20 @@ pub trait EdgeKey {
   blank() -> Self
   twin(self) -> Self
   hash(self) -> u32  // It's the same for its twin.
+}
+
+// Whether the key can stand for an edge between two different corners.
+pub spec fn is_edge<K: EdgeKey + Plain + Equal>(key: K) -> Bool {
+  key != K.blank() and key.twin() != K.blank() and key != key.twin()
+}
+
+pub proof fn an_edge_joins_two_corners(from: u32, to: u32) {
+  claim is_edge(edge_between(from, to)) == (from != to)
+}
+
+pub proof fn twins_come_in_pairs<K: EdgeKey + Plain + Equal>(key: K) {
+  claim key.twin().twin() == key
+  claim key.twin().hash() == key.hash()
 }
 
 pub u64 is EdgeKey {

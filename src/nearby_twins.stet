@@ -4,7 +4,8 @@
 part proofs/nearby_twins
 
 import ./edges {
-  Edge, a_twin_undoes_its_edge, an_edge_keeps_its_ends, blank, edge_between, flow, net, twin_of,
+  Edge, a_twin_undoes_its_edge, an_edge_joins_two_corners, is_edge, an_edge_keeps_its_ends, blank,
+  edge_between, flow, net, twin_of,
 }
 import ./geometry { max_coordinate, turn }
 import ./lanes { mask_of }
@@ -75,7 +76,7 @@ pub fn cancel_nearby_twins(
 ) -> (Totals, Size) {
   require cells.size % group_size == 0, survivors.size >= 3 * cells.size + 8
   claim add_up_to(result.0, cells, points)
-  claim result.1 <= survivors.size
+  claim result.1 <= survivors.size and every edge in survivors[..result.1] { is_edge(edge) }
   claim every edge: Edge {
     net(survivors[..result.1], edge) == net_sides(cells, points, edge)
   }
@@ -90,6 +91,7 @@ pub fn cancel_nearby_twins(
   while start < cells.size {
     invariant start <= cells.size and start % group_size == 0 and count <= survivors.size
     invariant add_up_to(totals, cells[..start], points)
+    invariant are_edges_or_blank(recent) and every edge in survivors[..count] { is_edge(edge) }
     invariant every edge: Edge {
       net(survivors[..count], edge) + net(recent, edge) == net_sides(cells[..start], points, edge)
     }
@@ -103,6 +105,12 @@ pub fn cancel_nearby_twins(
         == net_sides(group, points, edge)
     } by {
       columns_hold_the_sides(edges, group, turns, points, edge, group_size)
+    }
+
+    prove every side in 0..3 {
+      every at in 0..group_size { edges[side][at] == blank or is_edge(edges[side][at]) }
+    } by {
+      sides_join_two_corners(group[at], turns[at], side, points)
     }
 
     swap_with_recent(edges, slots, edit recent, edit taken)
@@ -355,13 +363,19 @@ simd fn swap_with_recent(
   edit recent: [Edge; slot_count],
   edit taken: Edges,
 ) {
+  proved require are_edges_or_blank(recent), every side in 0..3 { are_edges_or_blank(edges[side]) }
+  claim are_edges_or_blank(recent) and every side in 0..3 { are_edges_or_blank(taken[side]) }
   claim every edge: Edge {
     is_balanced(old recent, edges, recent, taken, group_size, edge)
   }
 
   var at = 0
   while at < group_size {
-    invariant 0 <= at <= group_size
+    invariant 0 <= at <= group_size and are_edges_or_blank(recent)
+    invariant every side in 0..3 {
+      every i in 0..at { taken[side][i] == blank or is_edge(taken[side][i]) }
+    }
+
     invariant every edge: Edge { is_balanced(old recent, edges, recent, taken, at, edge) }
 
     spec before = recent
@@ -382,6 +396,8 @@ simd fn swap_with_recent(
 }
 
 inline fn swap_one(taker: Edge, slot: Slot, edit recent: [Edge; slot_count]) -> Edge {
+  proved require are_edges_or_blank(recent), taker == blank or is_edge(taker)
+  claim are_edges_or_blank(recent) and (result == blank or is_edge(result))
   claim every edge: Edge {
     net(recent, edge) + (if result == twin_of(taker) { 0 } else { flow(result, edge) })
       == net(old recent, edge) + flow(taker, edge)
@@ -420,7 +436,8 @@ type Lane = Int where 0 <= it <= 8
 simd fn keep_survivors(taken: [Edge], takers: [Edge], edit survivors: [Edge], from: Size) -> Size {
   require takers.size == taken.size
   proved require taken.size % 8 == 0, from <= survivors.size
-  claim result <= survivors.size
+  proved require are_edges_or_blank(taken), every edge in survivors[..from] { is_edge(edge) }
+  claim result <= survivors.size and every edge in survivors[..result] { is_edge(edge) }
   claim every edge: Edge {
     net(survivors[..result], edge)
       == net((old survivors)[..from], edge) + net_kept(taken, takers, taken.size, edge)
@@ -429,6 +446,7 @@ simd fn keep_survivors(taken: [Edge], takers: [Edge], edit survivors: [Edge], fr
   var count = from, start: Size = 0
   while start + 8 <= taken.size {
     invariant start <= taken.size and start % 8 == 0 and count <= survivors.size
+    invariant every edge in survivors[..count] { is_edge(edge) }
     invariant every edge: Edge {
       net(survivors[..count], edge)
         == net((old survivors)[..from], edge) + net_kept(taken, takers, start, edge)
@@ -446,6 +464,7 @@ simd fn keep_survivors(taken: [Edge], takers: [Edge], edit survivors: [Edge], fr
       kept_lanes_add_up(taken, takers, start, mask, kept, 8, edge)
     }
 
+    proof kept_lanes_are_edges(row, mask, kept, 8)
     spec earlier = survivors[..count]
     edit out = survivors[count..count + 8]
     for k in 0..8 { out[k] = kept[k] }

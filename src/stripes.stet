@@ -4,7 +4,10 @@
 // An edge's stripe comes from seven bits of its lesser corner. Usually the rest of that corner, and
 // the gap to the greater one, then fit in a ShortEdge, which halves the memory that it takes.
 import ./edge_table { EdgeTable, LongTable, ShortTable }
-import ./edges { Edge, EdgeKey, ShortEdge, edge_between, end_of, start_of, twin_of }
+import ./edges {
+  Edge, EdgeKey, ShortEdge, an_edge_joins_two_corners, edge_between, end_of, is_edge, start_of,
+  twin_of,
+}
 
 const stripe_bits = 7
 pub const stripe_count = 1 << stripe_bits
@@ -27,6 +30,8 @@ inline fn stripe_of(edge: Edge) -> StripeNumber {
 
 // Returns 0 if the gap is too wide.
 inline fn shorten(edge: Edge, gap_bits: GapBits) -> ShortEdge {
+  claim if is_edge(edge) and result != 0 { is_edge(result) }
+
   (from, to) = (start_of(edge), end_of(edge))
   (lesser, gap) = (min(from, to), max(from, to) - min(from, to))
   place = ((lesser >> (low_bits + stripe_bits)) << low_bits) | (lesser & low_mask)
@@ -87,6 +92,10 @@ pub proof fn twins_meet_in_the_same_table(edge: Edge, corner_count: u32) {
 // Edges on their way to one band's tables in one stripe.
 pub data Parcel { short: List<ShortEdge> = [], long: List<Edge> = [] }
 
+pub spec fn has_only_edges(parcel: Parcel) -> Bool {
+  (every short in parcel.short { is_edge(short) }) and every edge in parcel.long { is_edge(edge) }
+}
+
 // Whether a stripe's parcel has gained just those of the edges that are its own, each in one form.
 spec fn has_gained(
   parcel: Parcel,
@@ -103,10 +112,14 @@ spec fn has_gained(
 
 pub simd fn sort_into_parcels(edges: [Edge], gap_bits: GapBits, edit parcels: [Parcel]) {
   require parcels.size == stripe_count
+  proved require every edge in edges { is_edge(edge) },
+    every parcel in parcels { has_only_edges(parcel) }
+  claim every parcel in parcels { has_only_edges(parcel) }
   claim every s in 0..stripe_count { has_gained(parcels[s], (old parcels)[s], s, edges, gap_bits) }
 
   var shorts = [u32(0); 256], stripes: [StripeNumber; 256] = [0; 256]
   for start in 0..edges.size by 256 {
+    invariant every parcel in parcels { has_only_edges(parcel) }
     invariant every s in 0..stripe_count {
       has_gained(parcels[s], (old parcels)[s], s, edges[..start], gap_bits)
     }
@@ -122,6 +135,7 @@ pub simd fn sort_into_parcels(edges: [Edge], gap_bits: GapBits, edit parcels: [P
     }
 
     for at, edge in part {
+      invariant every parcel in parcels { has_only_edges(parcel) }
       invariant every s in 0..stripe_count {
         has_gained(parcels[s], (old parcels)[s], s, edges[..start + at], gap_bits)
       }
@@ -135,6 +149,7 @@ pub simd fn sort_into_parcels(edges: [Edge], gap_bits: GapBits, edit parcels: [P
 pub port Boundaries {
   // Returns false if one of the edges was there already.
   add_or_cancel(stripe: Int, band: Size, parcel: Parcel) -> Bool
+    proved require has_only_edges(parcel)
 
   // Returns the surviving edges of each band that has tables here, and drops the tables.
   take_edges(stripe: Int) -> List<(Size, List<Edge>)>

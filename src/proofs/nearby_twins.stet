@@ -116,3 +116,31 @@ proof fn columns_hold_the_sides(
     columns_hold_the_sides(edges, group, turns, points, edge, count - 1)
   }
 }
+
+spec fn are_edges_or_blank(edges: [Edge]) -> Bool {
+  every edge in edges { edge == blank or is_edge(edge) }
+}
+
+proof fn sides_join_two_corners(cell: Indexes, direction: Int, side: Int, points: PointList) {
+  require 0 <= side < 3, direction.sign() == turn_of(cell, points).sign()
+  claim direction == 0 or is_edge(side_of(cell, direction, side))
+
+  (from, to) = (cell[side], cell[(side + 1) % 3])
+  prove direction == 0 or from != to by { cases side }
+  an_edge_joins_two_corners(from, to)
+  an_edge_joins_two_corners(to, from)
+}
+
+proof fn kept_lanes_are_edges(row: [Edge; 8], mask: u16, kept: [Edge; 8], lanes: Int) {
+  require mask < 256, 0 <= lanes <= 8
+  require every k in 0..8 {
+    if has_bit(mask, k) { is_edge(row[k]) and kept.get(rank(mask, k)) == row[k] }
+  }
+
+  decreases lanes
+  claim rank(mask, lanes) <= lanes and rank(mask, 8) == mask.count_ones()
+  claim every at in 0..rank(mask, lanes) { is_edge(kept[at]) }
+
+  ranks_count_up(mask, max(lanes - 1, 0))
+  if lanes > 0 { kept_lanes_are_edges(row, mask, kept, lanes - 1) }
+}
