@@ -90,8 +90,12 @@ pub fn EdgeTable.add_or_cancel(edit self, edges: [K]) {
     0 <= at < edges.size and @has_gained(old self, edges[..at]) and @net(edges[at]) == 1
   }
 
-  // Turnover never grows it, but only the most edges that it has held at once.
-  claim @rows.size == old @rows.size or n * @rows.size <= 4 * @peak_size
+  // Turnover never grows it. If it grows, it has at most four slots for each edge that it held.
+  claim @rows.size == old @rows.size
+    or n * @rows.size <= 4 * min(@peak_size, old @size + edges.size)
+
+  // A probe would go round forever in a table that was full.
+  claim terminates
 
   var done = 0
   while done < edges.size {
@@ -99,7 +103,10 @@ pub fn EdgeTable.add_or_cancel(edit self, edges: [K]) {
     invariant @size + copies_in(@rows, K.blank()) == n * @rows.size
     invariant @size <= min(@peak_size, (n - 1) * @rows.size)
     invariant have_gained(@rows, old @rows, edges[..done])
-    invariant @rows.size == old @rows.size or n * @rows.size <= 4 * @peak_size
+    invariant @size <= old @size + done
+    invariant @rows.size == old @rows.size
+      or n * @rows.size <= 4 * min(@peak_size, old @size + done)
+    decreases edges.size - done
 
     // A full row is slow, so the table grows once it's half full.
     if 2 * @size >= @rows.size * n { @rows = doubled(@rows) }
@@ -197,6 +204,7 @@ simd fn add_or_cancel_batch<K: EdgeKey + Plain + Equal, n>(
   edges: [K],
 ) -> Progress {
   require edges.size <= batch_size
+  proved require edges.size <= copies_in(rows, K.blank())
   proved require has_no_pairs(rows), is_in_order(rows), every edge in edges { is_edge(edge) }
   claim has_no_pairs(rows) and is_in_order(rows) and rows.size == old rows.size
   claim result.done <= edges.size and have_gained(rows, old rows, edges[..result.done])
@@ -313,7 +321,7 @@ inline fn add_or_cancel_in_row<K: EdgeKey + Plain + Equal, n>(edit slots: [K; n]
 // Returns 1 if the edge was added, -1 if its twin was deleted, and none if it was there already.
 simd fn add_or_cancel_one<K: EdgeKey + Plain + Equal, n>(edit rows: [[K; n]], edge: K) -> Int? {
   require edge != edge.twin()
-  proved require is_in_order(rows), is_edge(edge)
+  proved require is_in_order(rows), is_edge(edge), copies_in(rows, K.blank()) > 0
   claim is_in_order(rows)
   claim if result is some(growth) {
     have_taken(rows, old rows, edge, growth)
@@ -351,7 +359,7 @@ fn next_row(row: Int, row_count: Size) -> Int {
 
 // Returns the row and slot that hold the edge or its twin, or else the empty one where it belongs.
 inline fn probe<K: EdgeKey + Plain + Equal, n>(rows: [[K; n]], edge: K) -> (Int, Int) {
-  proved require rows.size >= 1
+  proved require copies_in(rows, K.blank()) > 0
   claim gets_to(rows, edge, result.0) and gets_to(rows, edge.twin(), result.0)
   claim 0 <= result.1 < n and ends_probe(rows[result.0][result.1], edge)
   claim every k in 0..result.1 { not ends_probe(rows[result.0][k], edge) }
@@ -361,6 +369,7 @@ inline fn probe<K: EdgeKey + Plain + Equal, n>(rows: [[K; n]], edge: K) -> (Int,
   var at: Int = home_row(edge, u32(rows.size))
   loop {
     invariant gets_to(rows, edge, at) and gets_to(rows, twin, at)
+    decreases distance(at, open_row(rows), rows.size)
 
     row = rows[at]
     stops = mask_of<n>(k => (row[k] == K.blank()) | (row[k] == twin) | (row[k] == edge))
@@ -378,15 +387,18 @@ inline fn delete<K: EdgeKey + Plain + Equal, n>(
   deleted_slot: Int,
 ) {
   proved require is_in_order(rows), 0 <= deleted_row < rows.size, 0 <= deleted_slot < n
-  proved require rows[deleted_row][deleted_slot] != K.blank()
+  proved require rows[deleted_row][deleted_slot] != K.blank(), copies_in(rows, K.blank()) > 0
   spec deleted = (old rows)[deleted_row][deleted_slot]
   claim is_in_order(rows) and have_exchanged(rows, old rows, deleted, K.blank())
 
   var gap = deleted_row, was_full = close_gap(edit rows[gap], deleted_slot), at = gap
   proof deleting_leaves_a_gap(rows, old rows, gap, deleted)
+  spec open = open_row(old rows)
   while was_full {
+    invariant not was_full or (open != gap and open != at and rows[open] == (old rows)[open])
     invariant is_mended_up_to(rows, gap, at, was_full)
       and have_exchanged(rows, old rows, deleted, K.blank())
+    decreases if was_full { 1 + distance(at, open, rows.size) } else { 0 }
 
     spec previous = at
     at = next_row(at, rows.size)
@@ -499,6 +511,7 @@ inline fn put_all<K: EdgeKey + Plain + Equal, n>(
   edit fills: [u8],
 ) {
   proved require is_in_order(rows), have_fills(rows, fills), edges.count_of(K.blank()) == 0
+  proved require edges.size <= copies_in(rows, K.blank())
   proved require edges.size <= homes.size,
     every at, edge in edges { homes[at] == home(edge, rows.size) }
   claim is_in_order(rows) and have_fills(rows, fills) and rows.size == old rows.size
@@ -528,6 +541,7 @@ inline fn put<K: EdgeKey + Plain + Equal, n>(
     have_fills(rows, fills),
     edge != K.blank(),
     first_row == home(edge, rows.size)
+  proved require copies_in(rows, K.blank()) > 0
   claim is_in_order(rows)
     and have_fills(rows, fills)
     and have_exchanged(rows, old rows, K.blank(), edge)
@@ -538,6 +552,8 @@ inline fn put<K: EdgeKey + Plain + Equal, n>(
     invariant every q in 0..rows.size {
       if is_passed(q, first_row, row) { rows[q].count_of(K.blank()) == 0 }
     }
+
+    decreases distance(row, open_row(rows), rows.size)
 
     proof blanks_follow_the_fill(rows[row], n)
     row = next_row(row, rows.size)

@@ -368,3 +368,17 @@ proof fn blanks_follow_the_fill<K: EdgeKey + Plain + Equal, n>(row: [K; n], fill
   prove row[..] == row[..fill] + row[fill..]
   prove row[fill..].count_of(K.blank()) == n - fill
 }
+
+// Some row that has a blank, where every probe and every shift has to stop.
+spec fn open_row<K: EdgeKey + Plain + Equal, n>(rows: [[K; n]]) -> Int {
+  opaque
+
+  require copies_in(rows, K.blank()) > 0
+  claim 0 <= result < rows.size and rows[result].count_of(K.blank()) > 0
+
+  rows.find_where(row => row.count_of(K.blank()) > 0) else 0
+}
+
+spec fn distance(from: Int, to: Int, row_count: Int) -> Int {
+  if from <= to { to - from } else { to - from + row_count }
+}
