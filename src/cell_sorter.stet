@@ -59,8 +59,8 @@ simd fn sort_by_eights(
   corners: Corners,
   edit batches: [List<Indexes>],
 ) -> Size {
-  (rows, first_number) = (run.rows, corners.first_number)
-  last_number: Int = Size.of(first_number - 1 + corners.counted) else return 0
+  (rows, first_number) = (run.rows, corners.numbering.first_number)
+  last_number: Int = Size.of(first_number - 1 + corners.numbering.counted) else return 0
   corner_lanes: u16 = 0b0111_0111
   var done: Size = 0, indexes = [[u32(0); 4]; 8]
   while done + 8 <= rows.size {

@@ -1,86 +1,68 @@
-// The mesh's corners. The model may number them as it likes, and each gets a dense index here, so
-// that an edge packs into one word.
+// The mesh's corners, which the model may number as it likes.
+part proofs/corners
+
 import ./geometry { Coordinate, Point }
 import ./lanes { mask_of }
 import ./layouts { Field, Run }
+import ./numbering { CornerNumber, Numbering }
 import ./point_list { PointList, block_size }
 
-pub type CornerNumber = Int where it >= 0
-pub type CornerError = repeated(CornerNumber) | unknown(CornerNumber) | too_many
-
-const absent = u32.max_value()
-
 pub type Corners {
-  pub readonly points: PointList = PointList(),  // By index.
-  // Most meshes count up, and this many corners did so from the first, so they need no lookup.
-  pub readonly first_number: CornerNumber = 0,
-  pub readonly counted: Size = 0,
-  // The numbers that follow those are looked up in a list. Any that would leave that list mostly
-  // empty go in a map.
-  nearby: List<u32> = [],
-  scattered: Map<Int, u32> = Map(),
+  pub readonly numbering: Numbering = Numbering(),
+  pub readonly points: PointList = PointList(),
+}
+  claim @numbering.size == @points.size
+
+// Where the corner with this number is, if one has been given.
+pub spec fn Corners.point_of(self, number: CornerNumber) -> Point? {
+  if @numbering.index_of(number) is some(index) { @points.point(index) } else { none }
 }
 
-pub fn Corners.new() -> Corners { Corners {} }
+pub fn Corners.new() -> Corners {
+  claim every number: CornerNumber { result.point_of(number) is none }
+
+  Corners {}
+}
 
 pub fn Corners.into_points(take self) -> PointList { take @points }
 
+pub inline fn Corners.index_of(self, number: CornerNumber) -> u32? { @numbering.index_of(number) }
+
 pub fn Corners.add(edit self, number: CornerNumber, point: Point) {
-  @add_number(number, @points.size)
+  claim fails == ((old self).point_of(number) is not none or old @points.size == u32.max_value())
+  claim every other: CornerNumber {
+    @point_of(other)
+      == if succeeds and other == number { some(point) } else { (old self).point_of(other) }
+  }
+
+  @numbering.add(number)
   @points.push(point)
 }
 
-// After a failure, the corners are no longer of any use.
+// After a failure, no corners are left.
 pub fn Corners.add_batch(edit self, batch: CornerBatch) {
-  var index = @points.size
-  for run in batch.runs {
-    if 0 < index
-        and index == @counted
-        and run.first - @first_number == index
-        and index + run.size <= absent {
-      @counted += run.size
-    } else {
-      for step in 0..run.size { @add_number(run.first + step, index + step) }
-    }
-
-    index += run.size
+  claim if succeeds {
+    (every at, number in batch.numbers {
+      (old self).point_of(number) is none and @point_of(number) == batch.point(at)
+    })
+      and every number: CornerNumber {
+        batch.numbers.has(number) or @point_of(number) == (old self).point_of(number)
+      }
   }
 
-  for point in batch.lead { @points.push(point) }
-  @points.append(batch.rest)
-}
+  var numbering = replace(edit @numbering, Numbering()), points = replace(edit @points, PointList())
+  for _at, run in batch.runs {
+    invariant has_numbered(numbering, old @numbering, numbers_in(batch.runs[.._at]))
 
-fn Corners.add_number(edit self, number: CornerNumber, index: Size) {
-  if @index_of(number) is not none { fail CornerError.repeated(number) }
-  if index >= absent { fail CornerError.too_many }
-  if index == 0 { @first_number = number }
-
-  offset = number - @first_number
-  if offset == @counted and index == @counted {
-    @counted += 1
-  } else if @counted <= offset < @counted + max_nearby(index + 1) {
-    @nearby.grow_to(offset - @counted + 1, absent)
-    @nearby[offset - @counted] = u32(index)
-  } else {
-    @scattered[number] = u32(index)
-  }
-}
-
-// Keeps the list to about the memory that a map of these corners would take.
-fn max_nearby(corner_count: Size) -> Int { 1024 + 8 * corner_count }
-
-pub inline fn Corners.index_of(self, number: CornerNumber) -> u32? {
-  offset = number - @first_number
-  if 0 <= offset < @counted { u32(offset) } else { @look_up(number) }
-}
-
-fn Corners.look_up(self, number: CornerNumber) -> u32? {
-  offset = number - @first_number
-  if offset >= @counted and @nearby.get(offset - @counted) is some(index) and index != absent {
-    return index
+    spec before = numbering
+    numbering.add_run(run.first, run.size)
+    proof a_run_is_numbered(numbering, before, old @numbering, numbers_in(batch.runs[.._at]), run)
+    prove batch.runs[.._at + 1][.._at] == batch.runs[.._at]
   }
 
-  @scattered.get(number)
+  points.extend(batch.lead)
+  points.append(batch.rest)
+  self = Corners { numbering, points }
 }
 
 // Corners that another core has read and packed. If they count up from the mesh's first number,
@@ -91,18 +73,56 @@ pub type CornerBatch {
   lead: List<Point> = [],
   rest: PointList = PointList(),
   run_points: List<Point> = [],  // Scratch space.
+  pub readonly numbers: ProofOnly<List<CornerNumber>> = proof_only([]),
+}
+  claim @numbers == numbers_in(@runs) and @numbers.size == @lead.size + @rest.size
+
+// The point of the corner that came at this position.
+pub spec fn CornerBatch.point(self, at: Int) -> Point {
+  @lead.get(at) else @rest.point(at - @lead.size)
+}
+
+// Whether this batch is an earlier one with more corners at its end.
+pub spec fn CornerBatch.has_gained(self, earlier: CornerBatch, numbers: [Int]) -> Bool {
+  @numbers == earlier.numbers + numbers
+    and every at in 0..earlier.numbers.size { @point(at) == earlier.point(at) }
+}
+
+spec fn numbers_in(runs: [NumberRun]) -> [Int] {
+  last = runs.last() else return []
+  numbers_in(runs[..runs.size - 1]) + range_list(last.first, last.first + last.size)
+}
+
+// Whether this is the point on a corner's line.
+pub spec fn is_point_of(point: Point, run: Run, at: Int) -> Bool {
+  0 <= at < run.rows.size
+    and point.x == run.rows[at][1] * run.signs[1]
+    and point.y == run.rows[at][2] * run.signs[2]
 }
 
 // Numbers that count up by one.
 data NumberRun { first: CornerNumber, size: Size }
 
-pub fn CornerBatch.new(first_number: CornerNumber) -> CornerBatch { CornerBatch { first_number } }
+pub fn CornerBatch.new(first_number: CornerNumber) -> CornerBatch {
+  claim result.numbers.is_empty()
+
+  CornerBatch { first_number }
+}
 
 pub fn CornerBatch.add_run(edit self, run: Run) {
+  claim @has_gained(old self, run.rows.map(row => row[0]))
+  claim every at in 0..run.rows.size { is_point_of(@point(old @numbers.size + at), run, at) }
+
   @run_points.grow_to(run.rows.size, Point { x: 0, y: 0 })
   edit points = @run_points[..run.rows.size]
   if not read_counted_points(run, edit points) {
-    for row in run.rows { @add(row[0], run.point(row)) }
+    for _done, row in run.rows {
+      invariant @has_gained(old self, run.rows[.._done].map(each => each[0]))
+      invariant every at in 0.._done { is_point_of(@point(old @numbers.size + at), run, at) }
+
+      @add(row[0], run.point(row))
+    }
+
     return
   }
 
@@ -111,16 +131,27 @@ pub fn CornerBatch.add_run(edit self, run: Run) {
   lead = points.first_items(if @rest.size == 0 { to_next_block } else { 0 })
   @lead.extend(lead)
   @rest.extend(points[lead.size..])
-  @add_numbers(first, run.rows.size)
+  add_numbers(edit @runs, first, run.rows.size)
+  prove range_list(first, first + run.rows.size) == run.rows.map(row => row[0])
+  @numbers = proof_only(@numbers + run.rows.map(row => row[0]))
 }
 
 // Returns whether the corners' numbers count up.
 simd fn read_counted_points(run: Run, edit points: [Point]) -> Bool {
   require points.size == run.rows.size
+  claim if result {
+    every at, point in points {
+      is_point_of(point, run, at) and run.rows[at][0] == run.rows[0][0] + at
+    }
+  }
 
   first = run.rows[0][0]
   var start: Size = 0
   while start + 8 <= points.size {
+    invariant start <= points.size and every at in 0..start {
+      is_point_of(points[at], run, at) and run.rows[at][0] == first + at
+    }
+
     var fields: [Field; 32] = [0; 32], numbers = [0; 8], signed = [0; 16]
     for k in 0..32 { fields[k] = run.rows[start + k / 4][k % 4] }
     for k in 0..8 { numbers[k] = fields[4 * k] }
@@ -131,6 +162,13 @@ simd fn read_counted_points(run: Run, edit points: [Point]) -> Bool {
 
     var checked: [Coordinate; 16] = [0; 16]
     for k in 0..16 { checked[k] = signed[k] }
+    prove every k in 0..8 {
+      is_point_of(Point { x: checked[2 * k], y: checked[2 * k + 1] }, run, start + k)
+        and run.rows[start + k][0] == first + start + k
+    } by {
+      cases k
+    }
+
     for k in 0..8 {
       points[start + k] = Point { x: checked[2 * k], y: checked[2 * k + 1] }
     }
@@ -146,16 +184,23 @@ simd fn read_counted_points(run: Run, edit points: [Point]) -> Bool {
   true
 }
 
-fn CornerBatch.add_numbers(edit self, first: CornerNumber, count: Size) {
-  if edit @runs.last() is some(run) and first - run.first == run.size {
+fn add_numbers(edit runs: List<NumberRun>, first: CornerNumber, count: Size) {
+  claim numbers_in(runs) == numbers_in(old runs) + range_list(first, first + count)
+
+  if edit runs.last() is some(run) and first - run.first == run.size {
     run.size += count
+    prove runs[..runs.size - 1] == (old runs)[..runs.size - 1]
   } else {
-    @runs.push(NumberRun { first, size: count })
+    runs.push(NumberRun { first, size: count })
+    prove runs[..runs.size - 1] == old runs
   }
 }
 
 pub fn CornerBatch.add(edit self, number: CornerNumber, point: Point) {
-  @add_numbers(number, 1)
+  claim @has_gained(old self, [number]) and @point(old @numbers.size) == point
+
+  add_numbers(edit @runs, number, 1)
+  @numbers = proof_only(@numbers + [number])
   is_lead = @rest.size == 0 and (number - @first_number) % block_size != 0
   if is_lead { @lead.push(point) } else { @rest.push(point) }
 }

@@ -2,10 +2,11 @@
 // It keeps the corners and each band's unfinished boundary, but no cells.
 import parallel
 import ./bands { Bands, Depth }
-import ./corners { CornerError, CornerNumber, Corners }
+import ./corners { Corners }
 import ./edge_table { EdgeTable, LongTable }
 import ./edges { Edge, an_edge_joins_two_corners, edge_between, is_edge, start_of }
 import ./geometry { Point }
+import ./numbering { CornerError, CornerNumber }
 import ./point_list { PointList }
 import ./triangles { Triangle, counterclockwise }
 import ./zones { DissolvedBand, FloodMap, Totals, trace_zones }

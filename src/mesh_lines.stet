@@ -1,8 +1,8 @@
 // The lines of a mesh file, which README.md describes.
 import ./bands { parse_depth }
-import ./corners { CornerNumber }
 import ./dissolver { Cell }
 import ./geometry { Coordinate, Point }
+import ./numbering { CornerNumber }
 
 pub const byte_order_mark = "\u{feff}"
 

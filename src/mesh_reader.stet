@@ -1,10 +1,10 @@
 // Feeds a mesh file's lines to a Dissolver, and says which line is wrong if one is.
 import parallel
 import ./bands { Bands }
-import ./corners { CornerError }
 import ./dissolver { Dissolver }
 import ./geometry { Point }
 import ./mesh_lines { Line, parse_lines }
+import ./numbering { CornerError }
 import ./zones { FloodMap }
 
 pub data InvalidMesh { message: Text }
