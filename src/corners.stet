@@ -1,7 +1,7 @@
 // The mesh's corners, which the model may number as it likes.
 part proofs/corners
 
-import ./geometry { Coordinate, Point }
+import ./geometry { Coordinate, Point, turn }
 import ./lanes { mask_of }
 import ./layouts { Field, Run }
 import ./numbering { CornerNumber, Numbering }
@@ -16,6 +16,17 @@ pub type Corners {
 // Where the corner with this number is, if one has been given.
 pub spec fn Corners.point_of(self, number: CornerNumber) -> Point? {
   if @numbering.index_of(number) is some(index) { @points.point(index) } else { none }
+}
+
+// Twice the signed area between the corners that have these numbers, if they've all been given.
+pub spec fn Corners.turn_of(self, numbers: [Int]) -> Int? {
+  [a, b, c] = numbers else return none
+  (some(p), some(q), some(r)) = (
+    @point_of(try CornerNumber.of(a)),
+    @point_of(try CornerNumber.of(b)),
+    @point_of(try CornerNumber.of(c)),
+  ) else return none
+  turn(p, q, r)
 }
 
 pub fn Corners.new() -> Corners {

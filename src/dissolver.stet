@@ -9,10 +9,26 @@ import ./geometry { Point }
 import ./numbering { CornerError, CornerNumber }
 import ./point_list { PointList }
 import ./triangles { Triangle, counterclockwise }
-import ./zones { DissolvedBand, FloodMap, Totals, trace_zones }
+import ./zones { DissolvedBand, FloodMap, Measure, Totals, trace_zones, weight }
 
 // Its corners may run in either direction.
 pub data Cell { corners: [CornerNumber; 3], depth: Depth }
+
+// What a cell should add to a band's totals, which is nothing unless its depth is in that band.
+pub spec fn share(
+  bands: Bands,
+  corners: Corners,
+  numbers: [Int],
+  depth: F64,
+  band: Int,
+  measure: Measure,
+) -> Int {
+  if Depth.of(depth) is some(finite) and bands.band_of(finite) is some(own) and own == band {
+    weight(corners.turn_of(numbers) else 0, measure)
+  } else {
+    0
+  }
+}
 
 // The cell on this line has a side that an earlier one has too, with both of them on its left.
 pub data RepeatedSide { line_number: Int, near: Point }
@@ -29,6 +45,18 @@ pub fn Dissolver.add_corner(edit self, number: CornerNumber, point: Point) {
 
 // The cell's edges wait for `cancel_edges`, which names this line if it refuses them.
 pub fn Dissolver.add_cell(edit self, cell: Cell, line_number: Int) {
+  claim fails == (@corners.turn_of(cell.corners) is none)
+  claim @zones.size == old @zones.size
+  claim if succeeds {
+    every band, zone in @zones {
+      every measure: Measure {
+        zone.cells.amount(measure)
+          == (old @zones)[band].cells.amount(measure)
+            + share(@bands, @corners, cell.corners, cell.depth, band, measure)
+      }
+    }
+  }
+
   a = @index_of(cell.corners[0])
   b = @index_of(cell.corners[1])
   c = @index_of(cell.corners[2])

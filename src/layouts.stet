@@ -19,6 +19,7 @@ pub type Fields = [Field; 4]
 pub type Field = Int where 0 <= it < 1 << 59
 
 pub type Sign = Int where -1 <= it <= 1
+type Divisor = F64 where it >= 1.0 or it <= -1.0
 
 data Layout {
   is_cell: Bool,
@@ -28,7 +29,7 @@ data Layout {
   slack: [u8; width],
   picks: [u8; width],  // Where each field's digits are, padded with the place of a zero.
   signs: [Sign; 4],
-  depth_divisor: F64,
+  depth_divisor: Divisor,
 }
 
 // The layout of the last line whose shape had this slot, if it got one.
@@ -67,10 +68,14 @@ pub inline fn LineReader.scan<E>(edit self, text: [u8], handle: fn(Piece) fails 
 pub type Piece = corners(Run) | cells(Run) | line(Line)
 
 // Lines that have the same layout.
-pub type Run { pub readonly rows: [Fields], pub readonly signs: [Sign; 4], depth_divisor: F64 }
+pub type Run { pub readonly rows: [Fields], pub readonly signs: [Sign; 4], depth_divisor: Divisor }
 
 // Both sides of the division are exact, so it rounds as parsing the depth would.
-pub inline fn Run.depth(self, digits: Field) -> F64 { F64(digits) / @depth_divisor }
+pub inline fn Run.depth(self, digits: Field) -> F64 {
+  claim result.is_finite()
+
+  F64(digits) / @depth_divisor
+}
 
 pub inline fn Run.cell(self, at: Int) -> Cell {
   row = @rows[at]

@@ -13,6 +13,17 @@ pub fn Totals.add(edit self, more: Totals) {
   @twice_area += more.twice_area
 }
 
+pub spec type Measure = cell_count | twice_area
+
+pub spec fn Totals.amount(self, measure: Measure) -> Int {
+  if measure is :cell_count { @cell_count } else { @twice_area }
+}
+
+// What a cell adds to its band's totals, if `turn` gives this for it.
+pub spec fn weight(turn: Int, measure: Measure) -> Int {
+  if measure is :cell_count { Int(turn != 0) } else { turn.abs() }
+}
+
 // A band after its last cell. The edges that survived may be in several lists.
 pub data DissolvedBand { edges: List<List<Edge>>, cells: Totals }
 
