@@ -9,7 +9,7 @@ import ./bands { Bands }
 import ./cell_sorter { CellSorter }
 import ./corners { CornerBatch, Corners }
 import ./layouts { LineReader }
-import ./mesh_file { Declined, MeshFile, Stretch }
+import ./mesh_file { Declined, MeshFile, Sections, Stretch }
 import ./stripes { Boundaries, gap_bits_for, new_stripes, stripe_count }
 import ./zones { DissolvedBand, FloodMap, Totals, trace_zones }
 
@@ -25,21 +25,35 @@ pub fn dissolve_file(
 ) -> FloodMap? {
   {
     mesh = MeshFile(file)
-    sections = mesh.sections()
-    corners = read_corners(mesh, sections.corners, stretch_bytes)
-    dissolved = read_cells(mesh, sections.cells.split_tapering(stretch_bytes), bands, corners)
-    trace_zones(dissolved, corners.into_points())
+    dissolve_sections(mesh, mesh.sections(), bands, stretch_bytes)
   } catch _ {
     none
   }
 }
 
-fn read_corners(mesh: MeshFile, section: Stretch, stretch_bytes: Size) -> Corners {
+fn dissolve_sections(
+  mesh: MeshFile,
+  sections: Sections,
+  bands: Bands,
+  stretch_bytes: Size,
+) -> FloodMap {
+  (corners, corner_bytes) = read_corners(mesh, sections.corners, stretch_bytes)
+  (dissolved, cell_bytes) =
+    read_cells(mesh, sections.cells.split_tapering(stretch_bytes), bands, corners)
+
+  // A cell that no core read would be missing from the totals too, so the areas would still agree.
+  // That can also happen if the file changes while it's read.
+  if corner_bytes + cell_bytes != sections.line_bytes { fail Declined {} }
+  trace_zones(dissolved, corners.into_points())
+}
+
+// This and the next two also return the size of the lines that they read.
+fn read_corners(mesh: MeshFile, section: Stretch, stretch_bytes: Size) -> (Corners, Int) {
   first_number = if mesh.first_line(section) is some(:corner(number, _)) { number } else { 0 }
   cores.fold(
     section.split(stretch_bytes),
     :in_order,
-    Corners(),
+    (Corners(), 0),
     stretch => {
       var batch = CornerBatch(first_number), lines = LineReader(), buffer = new_buffer(stretch)
       mesh.each_batch(stretch, edit buffer, text => {
@@ -51,9 +65,12 @@ fn read_corners(mesh: MeshFile, section: Stretch, stretch_bytes: Size) -> Corner
         })
       })
 
-      batch
+      (batch, lines.passed_bytes)
     },
-    (edit corners, take batch) => corners.add_batch(batch),
+    (edit so_far, take more) => {
+      so_far.0.add_batch(more.0)
+      so_far.1 += more.1
+    },
   )
 }
 
@@ -62,12 +79,17 @@ fn read_cells(
   stretches: [Stretch],
   bands: Bands,
   corners: Corners,
-) -> List<DissolvedBand> {
+) -> (List<DissolvedBand>, Int) {
   var stripes = new_stripes(gap_bits_for(u32(corners.points.size)))
   var dissolved = bands.limits.map(_ => DissolvedBand { edges: [], cells: Totals {} })
+  var line_bytes = 0
   with Boundaries = edit stripes {
-    for totals in cores.map(stretches, stretch => dissolve_stretch(mesh, stretch, bands, corners)) {
+    for (totals, bytes) in cores.map(
+      stretches,
+      stretch => dissolve_stretch(mesh, stretch, bands, corners),
+    ) {
       for band, cells in totals { dissolved[band].cells.add(cells) }
+      line_bytes += bytes
     }
 
     numbers = List.filled_by(stripe_count, stripe => stripe)
@@ -76,7 +98,7 @@ fn read_cells(
     }
   }
 
-  dissolved
+  (dissolved, line_bytes)
 }
 
 fn dissolve_stretch(
@@ -84,7 +106,7 @@ fn dissolve_stretch(
   stretch: Stretch,
   bands: Bands,
   corners: Corners,
-) -> List<Totals> {
+) -> (List<Totals>, Size) {
   var sorter = CellSorter(bands, corners, gap_bits_for(u32(corners.points.size)))
   var lines = LineReader()
   var buffer = new_buffer(stretch)
@@ -99,7 +121,7 @@ fn dissolve_stretch(
     sorter.pass_on_full()
   })
 
-  sorter.finish()
+  (sorter.finish(), lines.passed_bytes)
 }
 
 fn new_buffer(stretch: Stretch) -> List<u8> {

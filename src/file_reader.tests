@@ -28,3 +28,15 @@ test "a valid mesh with its corners first gets the plain map, and others are dec
   mesh = random_mesh_text(9, edit rng)
   expect map_of(mesh, 100 + rng.below(2000)) == expected_map(mesh)
 }
+
+test "a mesh is declined if no core reads one of its cells" {
+  corners = "corner 1 0 0\ncorner 2 3 0\ncorner 3 3 3\ncorner 4 0 3\n"
+  io.save("mesh", corners + "cell 1 2 3 1\ncell 1 3 4 1\nend\n")
+  file = io.open("mesh")
+  mesh = MeshFile(file)
+  whole = mesh.sections()
+  expect dissolve_sections(mesh, whole, three_bands(), 10) succeeds
+
+  short = Sections { ..whole, cells: Stretch { ..whole.cells, end: whole.cells.end - 1 } }
+  expect dissolve_sections(mesh, short, three_bands(), 10) fails Declined {}
+}

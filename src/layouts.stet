@@ -32,6 +32,41 @@ data Layout {
   depth_divisor: Divisor,
 }
 
+// Whether a line may have this byte at this place.
+spec fn Layout.allows(self, at: Int, byte: u8) -> Bool {
+  0 <= at < width and byte ^ @pattern[at] <= @slack[at]
+}
+
+// Whether the line that begins here fits the layout.
+spec fn Layout.fits(self, text: [u8], start: Int) -> Bool {
+  0 <= start <= text.size - width and every at in 0..width { @allows(at, text[start + at]) }
+}
+
+// The digits of that line's fields, in the order of `picks`.
+spec fn Layout.digits(self, text: [u8], start: Int) -> [u8] {
+  require 0 <= start <= text.size - width
+
+  @picks.map(pick => text[start + Int(pick) % width] ^ @pattern[Int(pick) % width])
+}
+
+// The number that the first digits of a field spell.
+spec fn spelled(digits: [u8], field: Int, count: Int) -> Int {
+  require digits.size == width, 0 <= field < 4, 0 <= count <= field_width
+
+  if count == 0 {
+    0
+  } else {
+    10 * spelled(digits, field, count - 1) + digits[field * field_width + count - 1]
+  }
+}
+
+spec fn are_spelled(fields: Fields, digits: [u8]) -> Bool {
+  opaque
+
+  digits.size == width
+    and every field in 0..4 { fields[field] == spelled(digits, field, field_width) }
+}
+
 // The layout of the last line whose shape had this slot, if it got one.
 data Slot { shape: u64 = 0, layout: Layout? = none }
 
@@ -41,6 +76,7 @@ pub const max_run = 256
 pub type LineReader {
   slots: List<Slot> = List.filled(1 << slot_bits, Slot {}),
   rows: List<Fields> = List.filled(max_run, [0; 4]),
+  pub readonly passed_bytes: Size = 0,  // The size of all the lines that it has passed on.
 }
 
 pub fn LineReader.new() -> LineReader { LineReader {} }
@@ -54,6 +90,7 @@ pub inline fn LineReader.scan<E>(edit self, text: [u8], handle: fn(Piece) fails 
       if count > 0 {
         run = Run { rows: @rows[..count], signs: layout.signs, depth_divisor: layout.depth_divisor }
         handle(if layout.is_cell { :cells(run) } else { :corners(run) })
+        @passed_bytes += run.rows.size * layout.size
         rest = rest[count * layout.size..]
         continue
       }
@@ -61,6 +98,7 @@ pub inline fn LineReader.scan<E>(edit self, text: [u8], handle: fn(Piece) fails 
 
     (line, size) = parse_first_line(rest)
     handle(:line(line))
+    @passed_bytes += size
     rest = rest[size..]
   }
 }
@@ -109,6 +147,15 @@ simd fn shape_of(text: [u8]) -> u64? {
 
 // Returns none unless the first line is a corner or a cell in short, plain numbers.
 fn layout_of(text: [u8]) -> Layout? {
+  // A line that fits differs from this one only in which digits it has.
+  claim if result is some(layout) {
+    layout.size == parse_first_line(text).1 and every at, own in text[..layout.size] {
+      every byte: u8 {
+        layout.allows(at, byte) == if own.is_digit() { byte.is_digit() } else { byte == own }
+      }
+    }
+  }
+
   (line, size) = parse_first_line(text)
   if line is not :corner(_, _) | :cell(_) or text[..size].has('#') { return none }
 
@@ -127,6 +174,11 @@ fn layout_of(text: [u8]) -> Layout? {
     (layout.pattern[at], layout.slack[at]) = if byte.is_digit() { ('0', 9) } else { (byte, 0) }
   }
 
+  prove every byte: u8 { (byte ^ '0' <= 9) == byte.is_digit() } by bits
+  prove every a: u8 {
+    every b: u8 { (a ^ b <= 0) == (a == b) }
+  } by bits
+
   var end = text.skip(text.skip(0, blanks), letters)
   for field in 0..if layout.is_cell { 4 } else { 3 } {
     start = text.skip(end, blanks)
@@ -144,6 +196,8 @@ const number_bytes = ascii_set("+-.0123456789")
 
 // Returns none if the field has too many digits.
 fn Layout.learn_field(edit self, field: Int, word: [u8], start: Size) -> ()? {
+  claim @size == old @size and @pattern == old @pattern and @slack == old @slack
+
   var digit_count = 0
   if word[0] == '-' { @signs[field] = -1 }
   for at, byte in reverse word {
@@ -158,18 +212,41 @@ fn Layout.learn_field(edit self, field: Int, word: [u8], start: Size) -> ()? {
   ()
 }
 
+spec fn have_been_read(rows: [Fields], count: Int, text: [u8], layout: Layout) -> Bool {
+  count <= rows.size
+    and every line in 0..count { is_read(rows[line], text, line * layout.size, layout) }
+}
+
+spec fn is_read(fields: Fields, text: [u8], start: Int, layout: Layout) -> Bool {
+  opaque
+
+  layout.fits(text, start) and are_spelled(fields, layout.digits(text, start))
+}
+
 // Converts the lines at the start of the text that fit the layout, and returns how many there were.
 simd fn read_run(text: [u8], layout: Layout, edit rows: [Fields]) -> Size {
+  claim result <= rows.size and have_been_read(rows, result, text, layout)
+  claim result == rows.size or not layout.fits(text, result * layout.size)
+
   (pattern, slack, picks, size) = (layout.pattern, layout.slack, layout.picks, layout.size)
   var at: Size = 0
   for count in 0..rows.size {
+    invariant at == count * size and have_been_read(rows, count, text, layout)
+
     if at + width > text.size { return count }
     var line = [u8(0); width], digits = [u8(0); width]
     for k in 0..width { line[k] = text[at + k] ^ pattern[k] }
+    prove every k in 0..width { line[k] == text[at + k] ^ pattern[k] }
     if masks.bitmask_x64(k => line[k] > slack[k]) != 0 { return count }
+    prove layout.fits(text, at)
     for k in 0..width { digits[k] = line[Int(picks[k]) % width] }
 
+    prove digits[..] == layout.digits(text, at)
     rows[count] = join_digits(digits)
+    prove is_read(rows[count], text, at, layout) by {
+      unfold is_read(rows[count], text, at, layout)
+    }
+
     at += size
   }
 
@@ -182,6 +259,8 @@ type FourDigits = u32 where it <= 255 * 1111
 type EightDigits = u64 where it <= 255 * 11_111_111
 
 inline fn join_digits(digits: [u8; width]) -> Fields {
+  claim are_spelled(result, digits)
+
   var twos: [TwoDigits; 32] = [0; 32], fours: [FourDigits; 16] = [0; 16]
   var eights: [EightDigits; 8] = [0; 8], fields: Fields = [0; 4]
   for k in 0..32 { twos[k] = i16(digits[2 * k]) * 10 + i16(digits[2 * k + 1]) }
@@ -195,6 +274,11 @@ inline fn join_digits(digits: [u8; width]) -> Fields {
 
   for k in 0..4 {
     fields[k] = Int(u32(eights[2 * k])) * 100_000_000 + Int(eights[2 * k + 1])
+  }
+
+  prove every field in 0..4 { fields[field] == spelled(digits, field, field_width) } by {
+    cases field
+    unfold spelled(digits, field, field_width) 17
   }
 
   fields

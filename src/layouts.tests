@@ -63,3 +63,30 @@ test "a coordinate at its limit is still checked" {
   text = "corner 1 99999999999999 0\ncorner 1 100000000000000 0\ncorner 1 100000000000001 0\n"
   expect read_lines(text.repeat(3)) == parse_lines(text.repeat(3))
 }
+
+test "every byte at every place of a line is read as the scanner reads it" {
+  line = each("corner 107 -4120 +56\n", "cell 12 0345 6 -7.890\r\n")
+  at = each(0..line.size)
+  var text = copy line.bytes
+  for byte in 0..256 {
+    text.extend(line.bytes[..at] + [u8(byte)] + line.bytes[at + 1..] + line.bytes)
+  }
+
+  expect read_lines(text) == parse_lines(text)
+}
+
+test "fields of every length keep each digit in its place, wherever the point is" {
+  size = each(1..18)
+  var text = ""
+  for digits in ["12345678912345678", "99999999999999999", "30000000000000001"] {
+    number = digits[..size]
+    text.add(
+      "corner {number} 1 2\ncorner 1 -{number} {number}\ncell {number} 2 {number} 3\n".repeat(2)
+    )
+    for point in 0..=size {
+      text.add("cell 1 {number} 3 {number[..point]}.{number[point..]}\n".repeat(2))
+    }
+  }
+
+  expect read_lines(text) == parse_lines(text)
+}

@@ -8,8 +8,20 @@ pub data Declined {}
 // The lines that begin from `start` up to `end`. Neither has to be where a line does.
 pub data Stretch { start: Size, end: Size }
 
+// Whether each part begins where the one before it ends, and together they make up the whole.
+pub spec fn Stretch.is_made_of(self, parts: [Stretch]) -> Bool {
+  (every part in parts { part.start < part.end })
+    and (every at in 1..parts.size { parts[at].start == parts[at - 1].end })
+    and if parts.is_empty() {
+      @start >= @end
+    } else {
+      parts[0].start == @start and parts[parts.size - 1].end == @end
+    }
+}
+
 pub fn Stretch.split(self, bytes: Size) -> List<Stretch> {
   require bytes > 0
+  claim @is_made_of(result)
 
   List.filled_by((@end - @start).ceil_div(bytes), number => {
     Stretch { start: @start + number * bytes, end: min(@start + (number + 1) * bytes, @end) }
@@ -19,9 +31,13 @@ pub fn Stretch.split(self, bytes: Size) -> List<Stretch> {
 // Returns a few long stretches, and then ever shorter ones, so that the cores finish together.
 pub fn Stretch.split_tapering(self, min_bytes: Size) -> List<Stretch> {
   require min_bytes > 0
+  claim @is_made_of(result)
 
   var parts = List<Stretch>(), start = @start
   while start < @end {
+    invariant Stretch { ..self, end: start }.is_made_of(parts)
+      and (start == @start or @start < start <= @end)
+
     end = min(start + max(min_bytes, (@end - start) / 16), @end)
     parts.push(Stretch { start, end })
     start = end
@@ -83,7 +99,8 @@ fn MeshFile.line_start(self, from: Size, limit: Size) -> Size {
   limit
 }
 
-pub data Sections { corners: Stretch, cells: Stretch }
+// The lines of both stretches have this many bytes between them.
+pub data Sections { corners: Stretch, cells: Stretch, line_bytes: Size }
 
 // Finds the corners and the cells by bisection, as if all of the corners came first, and checks
 // that just the end line follows. Whoever reads a section has to check that it holds nothing else.
@@ -92,7 +109,9 @@ pub fn MeshFile.sections(self) -> Sections {
   cells_end = @run_end(Stretch { ..@text, start: cells_start }, line => line is :cell(_))
 
   var buffer = List.filled(peek_bytes, u8(0)), has_ended = false
+  var line_bytes = @text.end - @text.start
   @each_batch(Stretch { ..@text, start: cells_end }, edit buffer, text => {
+    line_bytes -= text.size
     for line in parse_lines(text) {
       if line is :blank { continue }
       if has_ended or line is not :end { fail Declined {} }
@@ -104,6 +123,7 @@ pub fn MeshFile.sections(self) -> Sections {
   Sections {
     corners: Stretch { start: @text.start, end: cells_start },
     cells: Stretch { start: cells_start, end: cells_end },
+    line_bytes,
   }
 }
 
