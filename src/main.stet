@@ -8,7 +8,7 @@ import ./bands { Bands }
 import ./file_reader { dissolve_file }
 import ./geojson
 import ./mesh_lines { byte_order_mark }
-import ./mesh_reader { InvalidMesh, MeshReader }
+import ./mesh_reader { Findings, InvalidMesh, MeshReader }
 import ./zones { FloodMap, Zone }
 
 const batch_bytes = 1024 * 1024
@@ -46,7 +46,7 @@ fn run(options: Options) {
 
   (mesh, out) = (options.mesh?.path(), options.out?.path())
   refuse_to_overwrite(mesh, out)
-  (map, peak_edges) = dissolve(mesh, options) catch e {
+  (map, findings) = dissolve(mesh, options) catch e {
     fail match e {
       InvalidMesh(invalid) => Failure { exit_code: 1, message: invalid.message }
       io.Error(error) => Failure { exit_code: 2, message: "{error}" }
@@ -57,7 +57,7 @@ fn run(options: Options) {
     fail Failure { exit_code: 3, message: "the map couldn't be written: {e}" }
   }
 
-  if options.stats { report_stats(map.zones, peak_edges) }
+  if options.stats and findings is some(found) { report_stats(map.zones, found.peak_edges) }
 }
 
 fn write(bands: Bands, map: FloodMap, out: Path?) {
@@ -82,24 +82,35 @@ fn refuse_to_overwrite(mesh: Path?, out: Path?) {
   }
 }
 
-// With --stats, it also returns the most edges that each band's table held. That depends on the
-// cells' order, so they're then read in order.
-fn dissolve(mesh: Path?, options: Options) -> (FloodMap, List<Size>) {
+// There are findings if the mesh was read in order, which --stats needs.
+fn dissolve(mesh: Path?, options: Options) -> (FloodMap, Findings?) {
   opened = if mesh is some(path) { io.open(path) } else { io.open_stdin() }
   file = take opened else return dissolve_in_order(io.stdin(), options.bands)
   stat = file.stat()
   is_large_file = stat.kind is :file and stat.size > batch_bytes
-  if is_large_file and not options.stats and take dissolve_file(file, options.bands) is some(map) {
-    return (map, [])
+  if options.stats or not is_large_file {
+    return dissolve_in_order(file.into_reader(), options.bands)
   }
 
-  dissolve_in_order(file.into_reader(), options.bands)
+  if take dissolve_file(file, options.bands) is some(map) { return (map, none) }
+
+  (map, findings) = dissolve_in_order(file.into_reader(), options.bands)
+
+  // Nothing in such a mesh is a reason to decline it, and otherwise only the time would show it.
+  if findings is some(found) and not found.has_corner_after_cell {
+    io.print_error(
+      "dissolve: the mesh couldn't be read on all cores, so it was read again in order"
+    )
+  }
+
+  (map, findings)
 }
 
-fn dissolve_in_order(take input: io.Reader, bands: Bands) -> (FloodMap, List<Size>) {
+fn dissolve_in_order(take input: io.Reader, bands: Bands) -> (FloodMap, Findings?) {
   var mesh = MeshReader(bands)
   each_batch(input, batch_bytes, text => mesh.add_batch(text))
-  mesh.finish()
+  (map, findings) = mesh.finish()
+  (map, findings)
 }
 
 // Passes the input on in whole lines, about `size` bytes at a time.

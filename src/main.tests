@@ -1,5 +1,5 @@
 // These tests run the real main on a simulated machine.
-import server/scenarios { CommandResult, check_all_or_nothing, read_file, run_command }
+import server/scenarios { CommandResult, check_all_or_nothing, read_file, run_command, write_file }
 
 const square = "corner 1 0 0\ncorner 2 3 0\ncorner 3 3 3\ncorner 4 0 3\n"
 const mesh = square + "cell 1 2 3 0.2\ncell 1 4 3 0.7\nend\n"
@@ -105,4 +105,28 @@ test "a damaged mesh is mapped or refused, without a crash" (position: u16, new_
   var reader = MeshReader(Bands.whole_flood())
   reader.add_batch(damaged)
   _ = reader.finish() catch _ { return }
+}
+
+fn large(text: Str) -> Text { "#" + " ".repeat(batch_bytes) + "\n" + text }
+
+test "a large file is read on all cores, unless --stats needs its order"
+    with Fs, Disk, FileInfo, FileControl = system.FakeDisk.new() {
+  io.save("mesh", large(mesh))
+  stats = each(false, true)
+  (_, findings) = dissolve("mesh", Options { mesh: none, out: none, stats })
+  expect (findings is not none) == stats
+}
+
+test "a second reading is reported, unless a late corner called for it" with scenarios {
+  with_tool(() => {
+    write_file("late", large(mesh.replace("end", "corner 5 9 9\nend")))
+    expect run_command("late") == CommandResult { stdout: whole_flood_map }
+
+    write_file("large", large(mesh))
+    Disk.read_at.answer_next(:failed(:busy))
+    expect run_command("large") == CommandResult {
+      stdout: whole_flood_map,
+      stderr: "dissolve: the mesh couldn't be read on all cores, so it was read again in order\n",
+    }
+  })
 }

@@ -26,11 +26,20 @@ pub fn MeshReader.add_batch(edit self, text: [u8]) {
   @parsed = parsed
 }
 
-// Also returns the most edges that each band's table held.
-pub fn MeshReader.finish(take self) -> (FloodMap, List<Size>) {
+// What only shows when a mesh is read in order.
+pub data Findings {
+  peak_edges: List<Size>,  // The most edges that each band's table held.
+  has_corner_after_cell: Bool,
+}
+
+pub fn MeshReader.finish(take self) -> (FloodMap, Findings) {
   @mesh.add_lines(@parsed)
-  peak_edges = @mesh.dissolver.peak_edges()
-  ((take @mesh).finish(), peak_edges)
+  findings = Findings {
+    peak_edges: @mesh.dissolver.peak_edges(),
+    has_corner_after_cell: @mesh.has_corner_after_cell,
+  }
+
+  ((take @mesh).finish(), findings)
 }
 
 // Each piece runs to the end of the first line that takes it past this size.
@@ -45,7 +54,13 @@ fn cut_into_pieces(text: [u8], size: Size) -> List<[u8]> {
   pieces
 }
 
-type Mesh { dissolver: Dissolver, line_number: Int = 0, has_ended: Bool = false }
+type Mesh {
+  dissolver: Dissolver,
+  line_number: Int = 0,
+  has_cell: Bool = false,
+  has_corner_after_cell: Bool = false,
+  has_ended: Bool = false,
+}
 
 fn Mesh.add_lines(edit self, pieces: [List<Line>]) {
   for lines in pieces {
@@ -71,11 +86,13 @@ fn Mesh.add_line(edit self, line: Line) {
   if @has_ended and line is not :blank { fail @invalid_line("the mesh has already ended") }
 
   match line {
-    :corner(number, point) => @dissolver.add_corner(number, point) catch e {
-      fail @invalid_line(corner_message(e))
+    :corner(number, point) => {
+      @dissolver.add_corner(number, point) catch e { fail @invalid_line(corner_message(e)) }
+      if @has_cell { @has_corner_after_cell = true }
     }
-    :cell(cell) => @dissolver.add_cell(cell, @line_number) catch e {
-      fail @invalid_line(corner_message(e))
+    :cell(cell) => {
+      @dissolver.add_cell(cell, @line_number) catch e { fail @invalid_line(corner_message(e)) }
+      @has_cell = true
     }
     :end => @has_ended = true
     :blank => {}

@@ -6,8 +6,8 @@ import ./shapes { map_text }
 fn answer(mesh: [u8], bands: Bands) -> Answer {
   var reader = MeshReader(bands)
   reader.add_batch(mesh) catch e { return :refused(e.message) }
-  (map, peak_edges) = reader.finish() catch e { return :refused(e.message) }
-  :mapped(map_text(bands, map, piece_points: 50), peak_edges.map(peak => Int(peak)))
+  (map, findings) = reader.finish() catch e { return :refused(e.message) }
+  :mapped(map_text(bands, map, piece_points: 50), findings.peak_edges.map(peak => Int(peak)))
 }
 
 test "a mesh gets the plain version's map or message" (seed: u64) {
