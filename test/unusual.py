@@ -1,0 +1,88 @@
+#!/usr/bin/env python3
+"""Runs meshes of several megabytes through all cores, written in ways that take other paths."""
+import random
+from pathlib import Path
+
+from flood import LIMITS, check_map, map_of, model_bands, rolling_cells, run_program, turn_at_random
+
+SIZE = 200
+PLACES = (SIZE + 1) ** 2
+rng = random.Random(2)
+
+
+def grid(origin, step):
+    jitter = step // 4
+    return [
+        (origin + step * x + rng.randrange(jitter), origin + step * y + rng.randrange(jitter))
+        for y in range(SIZE + 1)
+        for x in range(SIZE + 1)
+    ]
+
+
+GROUNDS = {
+    "on both sides of 0": grid(-100_000, 1000),
+    "with some corners too far apart to pack": grid(4_400_000_000, 4330),
+    "across the whole range": grid(-(10**14), 2 * 10**14 // (SIZE + 1)),
+}
+
+# Each gives the corners' lines in order, as pairs of a number and a place.
+NUMBERINGS = {
+    "counting up from far above 0": [(10**12 - 20_000 + at, at) for at in range(PLACES)],
+    "counting down": [(PLACES - at, at) for at in range(PLACES)],
+    "with a gap halfway": [(1 + at + 5 * (at > PLACES // 2), at) for at in range(PLACES)],
+    "scattered": list(zip(rng.sample(range(2**62), PLACES), rng.sample(range(PLACES), PLACES))),
+    "with two numbers for each place": [(at, at // 2) for at in range(2 * PLACES)],
+}
+
+
+def plain_line(a, b, c, depth):
+    return f"cell {a} {b} {c} {depth:.3f}\n"
+
+
+def odd_line(a, b, c, depth):
+    """Sometimes a cell with no area follows it."""
+    flat = f"cell {a} {b} {a} 1\r\n"
+    spelled = rng.choice([f"{depth}", f"{depth:+.3f}", f"{depth:.3e}"])
+    return f"cell\t{a} {b}  {c} {spelled}" + rng.choice(["\r\n", " # 1\n\n", "\n" + flat])
+
+
+def in_shuffled_runs(cells):
+    runs = [cells[start : start + 150] for start in range(0, len(cells), 150)]
+    return [cell for run in rng.sample(runs, len(runs)) for cell in run]
+
+
+def write_mesh(points, numbering, cells, line):
+    numbers = [[] for _ in points]
+    lines = []
+    for number, place in numbering:
+        numbers[place].append(number)
+        lines.append(f"corner {number} {points[place][0]} {points[place][1]}\n")
+    for corners, depth in cells:
+        turned = turn_at_random(corners, rng)
+        lines.append(line(*(rng.choice(numbers[place]) for place in turned), depth))
+    Path("mesh").write_bytes(("".join(lines) + "end\n").encode())
+    assert Path("mesh").stat().st_size > 2_000_000
+
+
+cells = list(rolling_cells(SIZE, 0.4, rng))
+assert all(any(depth == limit for _, depth in cells) for limit in LIMITS)
+
+for ground, points in GROUNDS.items():
+    expected = None
+    for name, numbering in NUMBERINGS.items():
+        print(f"corners {ground}, {name}", flush=True)
+        for order, line in [(in_shuffled_runs(cells), plain_line), (cells[::-1], odd_line)]:
+            write_mesh(points, numbering, order, line)
+            if expected is None:
+                expected = map_of("mesh")
+                check_map(expected, model_bands(points, cells))
+            assert map_of("mesh") == expected
+
+    # The first repeats a cell, and the second crosses it without sharing a side.
+    (a, b, c), depth = next(cell for cell in cells[len(cells) // 2 :] if cell[1] > 0.1)
+    for extra in (a, b, c), (a, a + 2, a + 2 * SIZE + 3):
+        numbering = NUMBERINGS["counting up from far above 0"]
+        write_mesh(points, numbering, [(extra, depth)] + cells, plain_line)
+        refused = run_program("mesh")
+        assert (refused.returncode, refused.stdout) == (1, "")
+        assert "two cells of one band overlap" in refused.stderr
