@@ -49,14 +49,23 @@ pub proof fn twins_cancel(a: Point, b: Point) {
   claim shoelace_term(a, b) + shoelace_term(b, a) == 0
 }
 
+// What the edges between a path's first points add to the doubled area of a ring.
+pub spec fn shoelace_sum(count: Int, point_at: fn(Int) -> Point) -> Int {
+  range_list(1, count).sum(at => shoelace_term(point_at(at - 1), point_at(at)))
+}
+
 // Returns twice the area of a ring, whose last point joins its first. It's negative if the ring
 // runs clockwise.
 pub inline fn twice_signed_area(size: Size, point_at: fn(Int) -> Point) -> i128 {
   require size >= 3
+  claim result == shoelace_sum(size, point_at) + shoelace_term(point_at(size - 1), point_at(0))
 
   first = point_at(0)
   var previous = point_at(1), total = i128(0)
   for at in 2..size {
+    invariant previous == point_at(at - 1)
+    invariant total == shoelace_sum(at, point_at) + shoelace_term(previous, first)
+
     point = point_at(at)
     total += if small_turn(first, previous, point) is some(area) {
       area

@@ -2,6 +2,7 @@
 import ./geometry { twice_signed_area }
 import ./point_list { PointList }
 import ./sweep { Boundary }
+import ./trail { Trail }
 
 // An outline is one region, whose cells are connected by their edges. Its first ring is its shell,
 // which runs counterclockwise, and the rest are its holes, which run clockwise.
@@ -44,15 +45,14 @@ pub type Walker {
   first_unseen: Size = 0,
   next_tip: Size = 0,
   steps: List<u32> = [],  // The walk's points.
-  path: List<u32> = [],   // Those that aren't in a ring yet.
-  is_on_path: List<u64>,  // A bit for each point.
+  path: Trail,            // Those that aren't in a ring yet.
   rings: Rings = Rings {},
   region_of_ring: List<u32> = [],
   region_count: u32 = 0,
 }
 
 pub fn Walker.new(take boundary: Boundary) -> Walker {
-  var walker = Walker { is_on_path: List.filled(boundary.corners.size.ceil_div(64), 0), boundary }
+  var walker = Walker { path: Trail(boundary.corners.size), boundary }
   walker.rings.corners.reserve(walker.boundary.starts.size)
   walker
 }
@@ -117,37 +117,61 @@ inline fn prefetch_around(next_links: [u32], at: Int) {
 inline fn Walker.cut_rings(edit self, region: u32) {
   for step in 0..@steps.size {
     point = @steps[step]
-    if @is_on_path[point / 64] & bit_of(point) != 0 {
-      @cut_ring(@path.find_last(point) else panic("the point is on the path"), region)
-    }
-
-    @is_on_path[point / 64] |= bit_of(point)
+    if @path.find(point) is some(place) { @cut_ring(place, region) }
     @path.push(point)
   }
 
   @cut_ring(0, region)
 }
 
-fn bit_of(point: u32) -> u64 { u64(1) << Int(point % 64) }
-
 // Turns the end of the path, from this place on, into a ring.
 fn Walker.cut_ring(edit self, place: Size, region: u32) {
-  path = @path[place..]
+  claim @path.points == (old @path.points)[..place]
+
+  @rings.add(@path.points[place..], @boundary.corners)
+  @region_of_ring.push(region)
+  @path.truncate(place)
+}
+
+// The ring has each of the path's points once, in the same order around, from the least one on.
+inline fn Rings.add(edit self, path: [u32], corners: [u32]) {
+  spec start = old @corners.size
+  claim @corners.size == start + path.size and @corners[..start] == old @corners
+  claim @starts == old @starts + [u32(@corners.size)]
+  claim every step in 0..path.size {
+    corners.get(around(path, least_place(path) + step)) == @corners[start + step]
+  }
+
+  least = least_place(path)
+  for step in 0..path.size {
+    @corners.push(
+      corners[path[least + step - if least + step < path.size { 0 } else { path.size }]]
+    )
+  }
+
+  @starts.push(u32(@corners.size))
+}
+
+spec fn around(path: [u32], at: Int) -> Int { path.get(at) else path.get(at - path.size) else -1 }
+
+inline fn least_place(path: [u32]) -> Size {
+  claim path.is_empty() or (result < path.size and every point in path { path[result] <= point })
+
   var least = 0, least_point = u32.max_value()
   for at, point in path {
+    invariant if at == 0 {
+      least == 0 and least_point == u32.max_value()
+    } else {
+      0 <= least < at and path[least] == least_point
+    }
+
+    invariant every i in 0..at { least_point <= path[i] }
+
     least = if point < least_point { at } else { least }
     least_point = min(least_point, point)
   }
 
-  for step in 0..path.size {
-    point = path[least + step - if least + step < path.size { 0 } else { path.size }]
-    @rings.corners.push(@boundary.corners[point])
-    @is_on_path[point / 64] &= ~bit_of(point)
-  }
-
-  @rings.starts.push(u32(@rings.corners.size))
-  @region_of_ring.push(region)
-  @path.truncate(place)
+  least
 }
 
 fn Rings.measure_new(edit self, points: PointList) {
