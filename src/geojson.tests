@@ -6,8 +6,8 @@ test "a map lists every band, and each outline with its holes, wherever its piec
   (boundary, points) = boundary_of(["-1,0 9,0 -1,9", "1,1 1,2 2,1", "3,1 3,3 4,1"])
   (nothing, lake) = (trace_outlines(boundary_of([]).0, points), trace_outlines(boundary, points))
   zones: List<Zone> = [
-    Zone { outlines: nothing, cells: Totals {} },
-    Zone { outlines: lake, cells: Totals { cell_count: 11, twice_area: 87 } },
+    Zone(nothing, Totals {}),
+    Zone(lake, Totals { cell_count: 11, twice_area: 87 }),
   ]
   expect map_text(bands, FloodMap { zones, points }, each(1..14)).lines() == [
     `{"type":"FeatureCollection","bands":[`,

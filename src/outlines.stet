@@ -36,6 +36,18 @@ pub fn Outlines.twice_net_area(self, outline: Int) -> i128 {
   area
 }
 
+// Returns twice the area of all the outlines, less their holes.
+pub fn Outlines.twice_total_area(self) -> i128 {
+  var total = i128(0)
+  for outline in 0..@count() {
+    area = @twice_net_area(outline)
+    if area <= 0 { panic("an outline is larger than its holes") }
+    total += area
+  }
+
+  total
+}
+
 const lookahead = 4096
 const long_walk = 64
 
@@ -198,6 +210,11 @@ fn group_rings(take rings: Rings, region_of_ring: [u32], region_count: u32) -> O
     is_hole = rings.twice_signed_areas[ring] < 0
     last_holes[region] += u32(Int(is_hole))
     order[if is_hole { last_holes[region] } else { first_rings[region] }] = u32(ring)
+  }
+
+  // Regions that touch at a corner would have a shell each if they were taken for one.
+  for region in 0..region_count {
+    if last_holes[region] + 1 != first_rings[region + 1] { panic("a region has exactly one shell") }
   }
 
   Outlines { rings, order, first_rings }

@@ -40,6 +40,7 @@ pub type Sweep {
   line: SweepLine,
   boundary: Boundary = Boundary {},
   remainders: Heap<Remainder> = Heap(),
+  last_visited: Point? = none,
   // These describe the point that's being visited.
   starting: List<Span> = [],
   spokes: List<u32> = [],  // The links that meet there, clockwise from straight down.
@@ -102,6 +103,13 @@ fn Sweep.pass(edit self, column: Column) {
 }
 
 inline fn Sweep.visit(edit self, here: Point, corner: u32) {
+  // A place that was visited twice would count as two points, so a ring could touch itself there.
+  if @last_visited is some(last) and not is_before(last, here) {
+    panic("the sweep visits each point once, in order")
+  }
+
+  @last_visited = here
+
   while @remainders.peek() is some(remainder) and remainder.left == here {
     @starting.push(remainder.span)
     _ = @remainders.pop(starts_before)

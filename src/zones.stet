@@ -28,7 +28,16 @@ pub spec fn weight(turn: Int, measure: Measure) -> Int {
 pub data DissolvedBand { edges: List<List<Edge>>, cells: Totals }
 
 // All the ground in one band.
-pub data Zone { outlines: Outlines, cells: Totals }
+pub type Zone { pub readonly outlines: Outlines, pub readonly cells: Totals }
+  claim @outlines.twice_total_area() == @cells.twice_area
+
+pub fn Zone.new(take outlines: Outlines, cells: Totals) -> Zone {
+  if outlines.twice_total_area() != cells.twice_area {
+    panic("a band's outlines have the area of its cells")
+  }
+
+  Zone { outlines, cells }
+}
 
 // The zones are in the order of their bands, and their outlines' corners are among the points.
 pub data FloodMap { zones: List<Zone>, points: PointList }
@@ -45,7 +54,7 @@ pub fn trace_zones(
 ) -> FloodMap {
   require turn_size > 0
 
-  totals = bands.map(band => band.cells)
+  band_count = bands.size
   var agenda = Agenda {}
   for band, dissolved in take bands {
     edge_count = dissolved.edges.sum(part => part.size)
@@ -59,7 +68,7 @@ pub fn trace_zones(
 
   var finished = parallel.work_through(
     agenda,
-    at_once: max(totals.size, 1),
+    at_once: max(band_count, 1),
     next: left => left.waiting.pop(has_more_left),
     run: job => take_turn(job, turn_size, points),
     finish: (left, job) => left.add(job),
@@ -67,9 +76,9 @@ pub fn trace_zones(
   finished.sort_by(((band, _)) => band)
 
   var zones = List<Zone>()
-  for (band, outcome) in take finished {
+  for (_, outcome) in take finished {
     match take outcome {
-      :traced(outlines) => zones.push(Zone { outlines, cells: totals[band] })
+      :traced(zone) => zones.push(zone)
       :refused(overlap) => fail overlap
     }
   }
@@ -83,7 +92,7 @@ const walk_cost = 2
 
 data Job { band: Size, cells: Totals, work_left: Int, stage: Stage }
 type Stage = new(List<List<Edge>>) | sweeping(Sweep) | walking(Walker) | done(Outcome)
-type Outcome = traced(Outlines) | refused(Overlap)
+type Outcome = traced(Zone) | refused(Overlap)
 
 data Agenda { waiting: Heap<Job> = Heap(), finished: List<(Size, Outcome)> = [] }
 
@@ -119,10 +128,5 @@ fn sweep_on(take sweep: Sweep, size: Size, points: PointList) -> Stage {
 fn walk_on(take walker: Walker, size: Size, cells: Totals, points: PointList) -> Stage {
   if walker.advance(size, points) { return :walking(walker) }
 
-  outlines = walker.into_outlines()
-  var twice_area = i128(0)
-  for outline in 0..outlines.count() { twice_area += outlines.twice_net_area(outline) }
-  if twice_area != cells.twice_area { panic("a band's outlines have the area of its cells") }
-
-  :done(:traced(outlines))
+  :done(:traced(Zone(walker.into_outlines(), cells)))
 }
