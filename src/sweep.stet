@@ -6,9 +6,11 @@
 //
 // Corners are visited in order of x and then y, as if the line were tilted very slightly. So the
 // "left" end of a vertical edge is its lower end, and "above" it is the side with smaller x.
+part proofs/sweep
+
 import ./columns { Column, Columns }
 import ./edges { Edge, start_of }
-import ./geometry { Point, is_before, side }
+import ./geometry { Point, is_before, side, turn }
 import ./point_list { PointList }
 import ./scale { Scale }
 import ./sweep_line { Span, SweepLine, bottom, top }
@@ -141,25 +143,51 @@ inline fn Sweep.end_links(edit self, here: Point, lowest: u32) -> u32 {
   }
 }
 
+spec fn lead_on(spans: [Span], here: Point) -> Bool {
+  every span in spans { is_before(here, span.right) }
+}
+
+// Whether each span is above the one before it, so that no two of them run together.
+spec fn fan_out(spans: [Span], here: Point) -> Bool {
+  every at in 1..spans.size { turn(here, spans[at - 1].right, spans[at].right) > 0 }
+}
+
 // Sorts the starting spans from bottom to top.
 inline fn Sweep.order_starting_spans(edit self, here: Point) {
+  claim if succeeds and lead_on(old @starting, here) { fan_out(@starting, here) }
+
   if @starting.size < 2 { return }
   if @starting.size == 2 {
-    turn = side(here, @starting[0].right, @starting[1].right)
-    @starting.swap(0, Int(turn < 0))
-    if turn != 0 { return }
+    order = side(here, @starting[0].right, @starting[1].right)
+    @starting.swap(0, Int(order < 0))
+    if order != 0 { return }
   }
 
   @cancel_facing_spans(here)
 }
 
+inline fn is_below(a: Span, b: Span, here: Point) -> Bool { side(here, a.right, b.right) > 0 }
+
 // Sorts them too. Where two run together with the band on both sides, it drops the part that they
 // share, and leaves the rest of the longer one for later.
 fn Sweep.cancel_facing_spans(edit self, here: Point) {
-  @starting.sort_with((a, b) => side(here, a.right, b.right) > 0)
+  claim if succeeds and lead_on(old @starting, here) { fan_out(@starting, here) }
+
+  proof if lead_on(@starting, here) { spans_can_be_sorted(@starting, here) }
+  @starting.sort_with((a, b) => is_below(a, b, here))
+  spec sorted = @starting
 
   var kept = 0
   for at in 0..@starting.size {
+    invariant 0 <= kept <= at
+      and @starting.size == sorted.size
+      and every i in at..sorted.size { @starting[i] == sorted[i] }
+    invariant if lead_on(old @starting, here) {
+      fan_out(@starting[..kept], here) and every i in 0..kept {
+        every j in at..sorted.size { not is_below(sorted[j], @starting[i], here) }
+      }
+    }
+
     span = @starting[at]
     if @starting.get(kept - 1) is some(other) and side(here, other.right, span.right) == 0 {
       if other.is_floor == span.is_floor { fail Overlap { near: here } }
@@ -183,8 +211,17 @@ fn Sweep.cancel_facing_spans(edit self, here: Point) {
   @starting.truncate(kept)
 }
 
+// Whether there's water after crossing this many edges.
+spec fn is_wet(starts_wet: Bool, crossed: Int) -> Bool { starts_wet == (crossed % 2 == 0) }
+
 // Unless cells overlap, floors and ceilings take turns along the line, and no two edges cross.
 inline fn Sweep.start_links(edit self, here: Point, below: u32, above: u32) {
+  spec starts_wet = (old @line.nodes)[below].is_floor
+  claim if succeeds {
+    (every at, span in @starting { span.is_floor == is_wet(starts_wet, at + 1) })
+      and @line.nodes[above].is_floor == is_wet(starts_wet, @starting.size + 1)
+  }
+
   first_link = @boundary.starts.size
   var last = below, is_over_water = @line.nodes[below].is_floor
   if is_over_water & @spokes.is_empty() & (@starting.size > 0) {
@@ -192,6 +229,9 @@ inline fn Sweep.start_links(edit self, here: Point, below: u32, above: u32) {
   }
 
   for count, span in @starting {
+    invariant is_over_water == is_wet(starts_wet, count)
+    invariant every at in 0..count { @starting[at].is_floor == is_wet(starts_wet, at + 1) }
+
     if span.is_floor == is_over_water { fail Overlap { near: here } }
 
     // `join_spokes` sets these when the line is at the link's two ends.
