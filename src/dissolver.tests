@@ -165,3 +165,89 @@ test "even a dry cell needs corners that exist" {
   cell = Cell { corners: [1, 1, 7], depth: each(0.0, 1.0) }
   expect dissolver.add_cell(cell, 1) fails CornerError.unknown(7)
 }
+
+// Returns every cell that has its corners on a lattice of three points each way.
+fn all_small_patches() -> List<Patch> {
+  var patches = List<Patch>()
+  for c in 0..9 {
+    for b in 0..c {
+      for a in 0..b {
+        spots: List<Spot> = [a, b, c].map(at => (at % 3, at / 3))
+        if model.twice_area(spots) != 0 { patches.push(Patch { spots, level: 1 }) }
+      }
+    }
+  }
+
+  patches
+}
+
+test "any two small cells are refused if they overlap, and otherwise match the model" {
+  var rng = random.new(0)
+  patches = all_small_patches()
+  first = each(0..patches.size)
+  for second in patches[..=first] {
+    pair: List<Patch> = [patches[first], second]
+    if overlaps_any(second, pair[..1]) {
+      expect dissolve(pair, :mixed, edit rng) fails Overlap { .. }
+    } else {
+      expect_model(pair, dissolve(pair, :mixed, edit rng))
+    }
+  }
+}
+
+test "every way of flooding the eight cells around a corner matches the model" {
+  var rng = random.new(0)
+  around: List<Spot> = [(1, 0), (1, 1), (0, 1), (-1, 1), (-1, 0), (-1, -1), (0, -1), (1, -1)]
+  (flooded, is_in_lake) = (each(0..256), each(false, true))
+  var patches = List<Patch>()
+  for at, (x, y) in around {
+    (u, v) = around[(at + 1) % 8]
+    if (flooded >> at) & 1 == 1 {
+      patches.push(Patch { spots: [(0, 0), (x, y), (u, v)], level: 1 })
+    }
+
+    // In a lake, the dry ones are islands that touch at the corner.
+    if is_in_lake {
+      patches.push(Patch { spots: [(x, y), (2 * x, 2 * y), (2 * u, 2 * v)], level: 1 })
+      patches.push(Patch { spots: [(x, y), (2 * u, 2 * v), (u, v)], level: 1 })
+    }
+  }
+
+  expect_model(patches, dissolve(patches, :shared, edit rng))
+}
+
+// Paints a box at one level, and then boxes at other levels inside it, which may touch its sides.
+fn paint_nested(edit levels: Map<Spot, Int>, low: Spot, high: Spot, level: Int, edit rng: Rng) {
+  for x in low.0..high.0 {
+    for y in low.1..high.1 { levels[(x, y)] = level }
+  }
+
+  if min(high.0 - low.0, high.1 - low.1) < 3 { return }
+
+  inner = if level == 1 { 2 * rng.below(2) } else { 1 }
+  from = (low.0 + min(rng.below(8), 1), low.1 + 1)
+  to = (high.0 - 1, high.1 - min(rng.below(8), 1))
+  cut = from.1 + rng.below(to.1 - from.1)
+  if rng.below(3) == 0 {
+    paint_nested(edit levels, from, (to.0, cut), inner, edit rng)
+    paint_nested(edit levels, (from.0, cut + 1), to, inner, edit rng)
+  } else {
+    paint_nested(edit levels, from, to, inner, edit rng)
+  }
+}
+
+test "islands in ponds on islands each belong to the outline right around them" (
+  seed: u64,
+  shear: Shear,
+) {
+  var rng = random.new(seed), levels = Map<Spot, Int>(), patches = List<Patch>()
+  paint_nested(edit levels, (0, 0), (11, 13), 1, edit rng)
+  for (x, y), level in levels {
+    around = [(x, y), (x + 1, y), (x + 1, y + 1), (x, y + 1)].map(((u, v)) => (u + shear * v, v))
+    for first in [0, 2] {
+      patches.push(Patch { spots: List.filled_by(3, at => around[(first + at) % 4]), level })
+    }
+  }
+
+  expect_model(patches, dissolve(patches, :shared, edit rng))
+}

@@ -4,10 +4,7 @@
 // An edge's stripe comes from seven bits of its lesser corner. Usually the rest of that corner, and
 // the gap to the greater one, then fit in a ShortEdge, which halves the memory that it takes.
 import ./edge_table { EdgeTable, LongTable, ShortTable }
-import ./edges {
-  Edge, EdgeKey, ShortEdge, an_edge_joins_two_corners, edge_between, end_of, is_edge, start_of,
-  twin_of,
-}
+import ./edges { Edge, EdgeKey, ShortEdge, edge_between, end_of, is_edge, net, start_of, twin_of }
 
 const stripe_bits = 7
 pub const stripe_count = 1 << stripe_bits
@@ -56,6 +53,7 @@ pub proof fn a_short_edge_stands_for_exactly_its_edge(edge: Edge, corner_count: 
 
   spec gap_bits = gap_bits_for(corner_count)
   spec short = shorten(edge, gap_bits)
+  claim shorten(edge, gap_bits) returns _
   claim short == 0 or lengthen(short, stripe_of(edge), gap_bits) == edge
 
   (from, to) = (start_of(edge), end_of(edge))
@@ -168,8 +166,38 @@ fn new_tables(stripe: Int) -> Tables {
   Tables { short: EdgeTable(row_count: 4 + stripe % 4), long: EdgeTable(row_count: 1) }
 }
 
+// These are 1 if the band's tables hold the edge, -1 if they hold its twin, and otherwise 0.
+spec fn Stripe.short_net(self, band: Size, short: ShortEdge) -> Int {
+  if @bands.get(band) is some(tables) { tables.short.net(short) } else { 0 }
+}
+
+spec fn Stripe.long_net(self, band: Size, edge: Edge) -> Int {
+  if @bands.get(band) is some(tables) { tables.long.net(edge) } else { 0 }
+}
+
 pub Stripe is Boundaries {
   fn add_or_cancel(edit self, stripe: Int, band: Size, parcel: Parcel) -> Bool {
+    // Edges only cancel within their own band.
+    claim every other: Size {
+      other == band or identical(@bands.get(other), (old @bands).get(other))
+    }
+
+    claim if result {
+      every short: ShortEdge {
+        if is_edge(short) {
+          @short_net(band, short) == (old self).short_net(band, short) + net(parcel.short, short)
+        }
+      }
+    }
+
+    claim if result {
+      every edge: Edge {
+        if is_edge(edge) {
+          @long_net(band, edge) == (old self).long_net(band, edge) + net(parcel.long, edge)
+        }
+      }
+    }
+
     edit tables = @bands.get_or_insert_by(band, () => new_tables(stripe))
     tables.short.add_or_cancel(parcel.short) catch _ { return false }
     tables.long.add_or_cancel(parcel.long) catch _ { return false }
