@@ -106,6 +106,7 @@ pub fn CellSorter.add(edit self, cell: Cell) {
 }
 
 pub fn CellSorter.add_run(edit self, run: Run) {
+  claim @batches[0].is_empty()
   claim succeeds == every row in run.rows { @corners.turn_of(row[..3]) is not none }
   claim if succeeds {
     every band in 0..@bands.limits.size {
@@ -301,6 +302,11 @@ fn push_each(cells: [Indexes; 8], levels: [Int; 8], edit batches: [List<Indexes>
 
 // Passes on the batches and the lists of edges that have become long enough.
 pub fn CellSorter.pass_on_full(edit self) {
+  // Cells don't pile up, so memory depends on the boundary and not on how many there are.
+  claim if succeeds {
+    every band in 0..@totals.size { @batches[band + 1].size < batch_size }
+  }
+
   claim if succeeds { @has_totals_of(old self) }
 
   @pass_on(min_cells: batch_size, min_edges: 512)
@@ -326,8 +332,8 @@ pub fn CellSorter.finish(take self) -> List<Totals> {
 
 fn CellSorter.pass_on(edit self, min_cells: Size, min_edges: Size) {
   claim if succeeds { @has_totals_of(old self) }
-  claim if succeeds and min_cells == 0 {
-    every band in 0..@totals.size { @batches[band + 1].is_empty() }
+  claim if succeeds {
+    every band in 0..@totals.size { @batches[band + 1].size < max(min_cells, 1) }
   }
 
   // No edge is left waiting at the end.
@@ -337,9 +343,7 @@ fn CellSorter.pass_on(edit self, min_cells: Size, min_edges: Size) {
 
   for band in 0..@totals.size {
     invariant @has_totals_of(old self)
-    invariant if min_cells == 0 {
-      every done in 0..band { @batches[done + 1].is_empty() }
-    }
+    invariant every done in 0..band { @batches[done + 1].size < max(min_cells, 1) }
 
     invariant if min_cells == 0 and min_edges == 1 {
       every done in 0..min(band, @waiting.size) { are_empty(@waiting[done]) }

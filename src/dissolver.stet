@@ -98,6 +98,7 @@ type UnfinishedZone {
   cells: Totals = Totals {},
 }
   claim every edge in @waiting { is_edge(edge) }
+  claim @waiting.size == 3 * @line_numbers.size
 
 fn UnfinishedZone.add(edit self, triangle: Triangle, line_number: Int) {
   proved require triangle.a != triangle.b, triangle.b != triangle.c, triangle.c != triangle.a

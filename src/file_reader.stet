@@ -111,6 +111,8 @@ fn dissolve_stretch(
   var lines = LineReader()
   var buffer = new_buffer(stretch)
   mesh.each_batch(stretch, edit buffer, text => {
+    claim if succeeds { CellSorter.pass_on_full called }
+
     lines.scan(text, piece => match piece {
       :cells(run) => sorter.add_run(run)
       :line(:cell(cell)) => sorter.add(cell)

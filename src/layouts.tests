@@ -90,3 +90,13 @@ test "fields of every length keep each digit in its place, wherever the point is
 
   expect read_lines(text) == parse_lines(text)
 }
+
+test "the vector code reads ordinary lines itself, even where their layouts take turns" {
+  text = "cell 10 11 12 0.250\ncell 10 11 12 -0.250\ncell 9 10 11 12.000\n".repeat(10)
+  var reader = LineReader(), in_runs = 0
+  reader.scan(text + "#".repeat(width), piece => if piece is :cells(run) {
+    in_runs += run.rows.size
+  })
+
+  expect in_runs == 30
+}

@@ -111,10 +111,10 @@ fn large(text: Str) -> Text { "#" + " ".repeat(batch_bytes) + "\n" + text }
 
 test "a large file is read on all cores, unless --stats needs its order"
     with Fs, Disk, FileInfo, FileControl = system.FakeDisk.new() {
-  io.save("mesh", large(mesh))
-  stats = each(false, true)
+  (is_large, stats) = (each(false, true), each(false, true))
+  io.save("mesh", if is_large { large(mesh) } else { mesh })
   (_, findings) = dissolve("mesh", Options { mesh: none, out: none, stats })
-  expect (findings is not none) == stats
+  expect (findings is none) == (is_large and not stats)
 }
 
 test "a second reading is reported, unless a late corner called for it" with scenarios {
@@ -129,4 +129,17 @@ test "a second reading is reported, unless a late corner called for it" with sce
       stderr: "dissolve: the mesh couldn't be read on all cores, so it was read again in order\n",
     }
   })
+}
+
+test "batches hold all of the input, in whole lines"
+    with Fs, Disk, FileInfo, FileControl = system.FakeDisk.new() {
+  text = "one\n\n\n{"long ".repeat(20_000)}\ntwo\r\n\nlast" + each("", "\n")
+  io.save("mesh", each("", byte_order_mark) + text)
+  var found = List<u8>()
+  each_batch(io.open("mesh").into_reader(), each(1, 4, 1000), batch => {
+    expect found.is_empty() or found.ends_with("\n")
+    found.extend(batch)
+  })
+
+  expect found == text.bytes
 }

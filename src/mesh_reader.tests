@@ -28,3 +28,12 @@ test "the first mistake is reported, with its line counted across batches and pi
   reader.add_batch(comments + "cell 1 2 3 4\n" + comments + "nonsense\n")
   expect reader.finish() fails InvalidMesh { message: "line 20001: corner 1 hasn't been given yet" }
 }
+
+test "a repeated cell in a later batch is reported at its own line" {
+  var reader = MeshReader(Bands.whole_flood())
+  reader.add_batch("corner 1 0 0\ncorner 2 3 0\ncorner 3 3 3\ncell 1 2 3 1\n")
+  reader.add_batch("\ncell 1 2 3 1\nend\n")
+  expect reader.finish() fails InvalidMesh {
+    message: "line 6: two cells of one band overlap, near (0, 0)",
+  }
+}

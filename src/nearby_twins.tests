@@ -56,3 +56,17 @@ test "the edges inside a strip don't survive" {
   var survivors = List.filled(3 * group_size + 8, blank)
   expect cancel_nearby_twins(cells, points, edit survivors).1 == group_size + 2
 }
+
+test "the vector code measures ordinary cells itself" {
+  var points = PointList()
+  for at in 0..16 {
+    points.push(Point { x: 412_000_000 + 2000 * (at / 2), y: -2000 * (at % 2) })
+  }
+
+  cells: List<Indexes> =
+    List.filled_by(group_size, at => [u32(at % 14), u32(at % 14 + 1), u32(at % 14 + 2), 0])
+  var places: Places = [[[0; 2]; group_size]; 3], turns: Turns = [0; group_size]
+  fetch_places(cells, points, edit places)
+  expect measure_small_cells(places, edit turns)
+    == Totals { cell_count: group_size, twice_area: 4_000_000 * group_size }
+}

@@ -1,7 +1,7 @@
 import random
 
 test "a SweepLine agrees with a plain list, however poor its fingers are" (seed: u64) {
-  var rng = random.new(seed), model = List<Int>()
+  var rng = random.new(seed), model = List<Int>(), peak = 0
   var line = SweepLine(Scale([0, 300], 1 + rng.below(3) * 150))
 
   // Each level edge's link is its height.
@@ -23,5 +23,9 @@ test "a SweepLine agrees with a plain list, however poor its fingers are" (seed:
       line.join(added, above)
       model.insert(at, here.y)
     }
+
+    // A removed edge's node is used again.
+    peak = max(peak, model.size)
+    expect line.nodes.size == peak + 2
   }
 }
