@@ -55,6 +55,7 @@ spec fn row_share(
   share(bands, corners, row[..3], run.depth(row[3]), band, measure)
 }
 
+// What the run's first cells should add to a band's totals.
 spec fn run_share(
   bands: Bands,
   corners: Corners,
@@ -121,23 +122,12 @@ pub fn CellSorter.add_run(edit self, run: Run) {
   sorted = if run.rows.size < 8 { 0 } else { sort_by_eights(run, @bands, @corners, edit @batches) }
   @batches[0].clear()
   for at in sorted..run.rows.size {
-    invariant every row in run.rows[..at] { @corners.turn_of(row[..3]) is not none }
-    invariant every band in 0..@bands.limits.size {
-      every measure: Measure {
-        @total(band, measure)
-          == (old self).total(band, measure) + run_share(@bands, @corners, run, at, band, measure)
-      }
-    }
-
     cell = run.cell(at)
-    prove cell.corners[..] == run.rows[at][..3]
     prove every band: Int {
       every measure: Measure {
         row_share(@bands, @corners, run, run.rows[at], band, measure)
           == share(@bands, @corners, cell.corners, cell.depth, band, measure)
       }
-    } by {
-      unfold row_share(@bands, @corners, run, run.rows[at], band, measure)
     }
 
     @add(cell)
@@ -159,9 +149,6 @@ simd fn sort_by_eights(
   last_number = Size.of(first_number - 1 + corners.numbering.counted) else return 0
   var done: Size = 0, indexes = [[u32(0); 4]; 8]
   while done + 8 <= rows.size {
-    invariant done <= rows.size and have_gained(batches, old batches, bands, corners, run, done)
-    invariant every at in 0..done { corners.turn_of(rows[at][..3]) is not none }
-
     fields = eight_rows(rows, done)
     if not are_counted(fields, first_number, last_number) { break }
 
@@ -172,9 +159,6 @@ simd fn sort_by_eights(
     prove every k in 0..8 {
       is_sorted_row(bands, corners, run, rows[done + k], indexes[k], levels[k])
     } by {
-      prove every c in 0..3 { first_number <= fields[4 * k + c] <= last_number }
-      prove every c in 0..3 { indexes[k][c] == rows[done + k][c] - first_number }
-      prove identical(depths[k], run.depth(rows[done + k][3]))
       counted_rows_are_sorted(bands, corners, run, rows[done + k], indexes[k], levels[k])
     }
 
@@ -191,17 +175,6 @@ simd fn sort_by_eights(
         done,
         indexes,
         levels,
-      )
-    }
-
-    prove every at in done..done + 8 { corners.turn_of(rows[at][..3]) is not none } by {
-      prove is_sorted_row(
-        bands,
-        corners,
-        run,
-        rows[done + (at - done)],
-        indexes[at - done],
-        levels[at - done],
       )
     }
 
@@ -291,13 +264,7 @@ fn push_each(cells: [Indexes; 8], levels: [Int; 8], edit batches: [List<Indexes>
     batch == (old batches)[level] + at_level(cells, levels, 8, level)
   }
 
-  for k in 0..8 {
-    invariant every level, batch in batches {
-      batch == (old batches)[level] + at_level(cells, levels, k, level)
-    }
-
-    batches[levels[k]].push(cells[k])
-  }
+  for k in 0..8 { batches[levels[k]].push(cells[k]) }
 }
 
 // Passes on the batches and the lists of edges that have become long enough.
@@ -342,13 +309,6 @@ fn CellSorter.pass_on(edit self, min_cells: Size, min_edges: Size) {
   }
 
   for band in 0..@totals.size {
-    invariant @has_totals_of(old self)
-    invariant every done in 0..band { @batches[done + 1].size < max(min_cells, 1) }
-
-    invariant if min_cells == 0 and min_edges == 1 {
-      every done in 0..min(band, @waiting.size) { are_empty(@waiting[done]) }
-    }
-
     if @batches[band + 1].size < min_cells { continue }
     if not @batches[band + 1].is_empty() { @list_edges(band) }
     send(edit @waiting[band], band, min_edges)

@@ -68,7 +68,6 @@ pub fn Corners.add_batch(edit self, batch: CornerBatch) {
     spec before = numbering
     numbering.add_run(run.first, run.size)
     proof a_run_is_numbered(numbering, before, old @numbering, numbers_in(batch.runs[.._at]), run)
-    prove batch.runs[.._at + 1][.._at] == batch.runs[.._at]
   }
 
   points.extend(batch.lead)
@@ -129,7 +128,6 @@ pub fn CornerBatch.add_run(edit self, run: Run) {
   if not read_counted_points(run, edit points) {
     for _done, row in run.rows {
       invariant @has_gained(old self, run.rows[.._done].map(each => each[0]))
-      invariant every at in 0.._done { is_point_of(@point(old @numbers.size + at), run, at) }
 
       @add(row[0], run.point(row))
     }
@@ -143,7 +141,6 @@ pub fn CornerBatch.add_run(edit self, run: Run) {
   @lead.extend(lead)
   @rest.extend(points[lead.size..])
   add_numbers(edit @runs, first, run.rows.size)
-  prove range_list(first, first + run.rows.size) == run.rows.map(row => row[0])
   @numbers = proof_only(@numbers + run.rows.map(row => row[0]))
 }
 
@@ -159,10 +156,6 @@ simd fn read_counted_points(run: Run, edit points: [Point]) -> Bool {
   first = run.rows[0][0]
   var start: Size = 0
   while start + 8 <= points.size {
-    invariant start <= points.size and every at in 0..start {
-      is_point_of(points[at], run, at) and run.rows[at][0] == first + at
-    }
-
     var fields: [Field; 32] = [0; 32], numbers = [0; 8], signed = [0; 16]
     for k in 0..32 { fields[k] = run.rows[start + k / 4][k % 4] }
     for k in 0..8 { numbers[k] = fields[4 * k] }
@@ -176,8 +169,6 @@ simd fn read_counted_points(run: Run, edit points: [Point]) -> Bool {
     prove every k in 0..8 {
       is_point_of(Point { x: checked[2 * k], y: checked[2 * k + 1] }, run, start + k)
         and run.rows[start + k][0] == first + start + k
-    } by {
-      cases k
     }
 
     for k in 0..8 {
@@ -200,10 +191,8 @@ fn add_numbers(edit runs: List<NumberRun>, first: CornerNumber, count: Size) {
 
   if edit runs.last() is some(run) and first - run.first == run.size {
     run.size += count
-    prove runs[..runs.size - 1] == (old runs)[..runs.size - 1]
   } else {
     runs.push(NumberRun { first, size: count })
-    prove runs[..runs.size - 1] == old runs
   }
 }
 

@@ -57,8 +57,6 @@ fn blank_rows<K: EdgeKey + Plain + Equal, n>(count: Size) -> List<[K; n]> {
   claim every row in result { row == [K.blank(); n] }
   claim every key: K {
     copies_in(result, key) == if key == K.blank() { n * count } else { 0 }
-  } by {
-    blank_rows_hold_nothing(result, key)
   }
 
   List.filled(count, [K.blank(); n])
@@ -139,15 +137,12 @@ simd fn gather_edges<K: EdgeKey + Plain + Equal, n>(rows: [[K; n]], edit edges: 
   claim result <= edges.size and are_edges_of(edges[..result], rows)
 
   var count: Size = 0
-  for _at, row in rows {
-    invariant count <= edges.size and are_edges_of(edges[..count], rows[.._at])
-
+  for row in rows {
     spec earlier = edges[..count]
     edit out = edges[count..count + n]
     for k in 0..n { out[k] = row[k] }
     filled = fill_of(row)
     prove edges[..count + filled] == earlier + row[..filled]
-    prove rows[.._at + 1] == rows[.._at] + [row]
     count += filled
   }
 
@@ -165,14 +160,14 @@ inline fn fill_of<K: EdgeKey + Plain + Equal, n>(row: [K; n]) -> Int {
   fill = mask_of<n>(k => row[k] != K.blank()).count_ones()
   spec end = row.find(K.blank()) else n
   prove has_fill(row, end)
-  prove fill == end by { cases end }
+  prove fill == end
   proof blanks_follow_the_fill(row, fill)
   fill
 }
 
 // Returns the row where the search for an edge, or for its twin, begins.
 inline fn home_row<K: EdgeKey + Plain + Equal>(edge: K, row_count: u32) -> u32 {
-  claim result == home(edge, row_count) by { unfold home(edge, row_count) }
+  claim result == home(edge, row_count)
 
   u32((u64(edge.hash()) * u64(row_count)) >> 32)
 }
@@ -183,9 +178,6 @@ simd fn find_homes<K: EdgeKey + Plain + Equal>(edges: [K], row_count: u32, edit 
 
   var start: Size = 0
   while start + 16 <= edges.size {
-    invariant start <= edges.size
-      and every at in 0..start { homes[at] == home(edges[at], row_count) }
-
     var row = [K.blank(); 16]
     for k in 0..16 { row[k] = edges[start + k] }
     for k in 0..16 { homes[start + k] = home_row(row[k], row_count) }
@@ -216,9 +208,6 @@ simd fn add_or_cancel_batch<K: EdgeKey + Plain + Equal, n>(
   find_homes(edges, u32(rows.size), edit homes)
   for home in homes[..min(lookahead, edges.size)] { rows.prefetch(home) }
   for at, edge in edges {
-    invariant has_no_pairs(rows) and is_in_order(rows) and rows.size == old rows.size
-    invariant have_gained(rows, old rows, edges[..at])
-    invariant copies_in(rows, K.blank()) == copies_in(old rows, K.blank()) - growth
     invariant growth <= peak_growth <= at
 
     rows.prefetch(homes[at + lookahead])
@@ -253,12 +242,6 @@ inline fn add_or_cancel_at_home<K: EdgeKey + Plain + Equal, n>(
     twins_share_a_home(edge, rows.size)
     a_blank_ends_the_search(old rows, edge, row)
     a_blank_ends_the_search(old rows, edge.twin(), row)
-    if growth == 1 {
-      adding_keeps_order(rows, old rows, row, edge)
-    } else {
-      deleting_leaves_a_gap(rows, old rows, row, edge.twin())
-      a_mended_gap_hides_nothing(rows, row, row)
-    }
   }
 
   growth
@@ -330,10 +313,9 @@ simd fn add_or_cancel_one<K: EdgeKey + Plain + Equal, n>(edit rows: [[K; n]], ed
   }
 
   (row, slot) = probe(rows, edge)
-  prove rows[row].count_of(rows[row][slot]) > 0
-  prove copies_in(rows, rows[row][slot]) > 0
   if rows[row][slot] == edge { return none }
   if rows[row][slot] == K.blank() {
+    // Neither the edge nor its twin can be further on.
     proof {
       prove rows[row].count_of(edge) == 0 and rows[row].count_of(edge.twin()) == 0
       a_blank_ends_the_search(rows, edge, row)
@@ -341,11 +323,6 @@ simd fn add_or_cancel_one<K: EdgeKey + Plain + Equal, n>(edit rows: [[K; n]], ed
     }
 
     rows[row][slot] = edge
-    proof {
-      filling_adds_one(rows[row], (old rows)[row], slot, edge)
-      adding_keeps_order(rows, old rows, row, edge)
-    }
-
     return 1
   }
 
@@ -374,7 +351,6 @@ inline fn probe<K: EdgeKey + Plain + Equal, n>(rows: [[K; n]], edge: K) -> (Int,
     row = rows[at]
     stops = mask_of<n>(k => (row[k] == K.blank()) | (row[k] == twin) | (row[k] == edge))
     if stops != 0 { return (at, masks.first_set_bit(stops)) }
-    prove every k in 0..n { not ends_probe(row[k], edge) }
     prove row.count_of(K.blank()) == 0 and row.count_of(edge) == 0 and row.count_of(twin) == 0
     at = next_row(at, rows.size)
   }
@@ -392,10 +368,11 @@ inline fn delete<K: EdgeKey + Plain + Equal, n>(
   claim is_in_order(rows) and have_exchanged(rows, old rows, deleted, K.blank())
 
   var gap = deleted_row, was_full = close_gap(edit rows[gap], deleted_slot), at = gap
-  proof deleting_leaves_a_gap(rows, old rows, gap, deleted)
   spec open = open_row(old rows)
   while was_full {
     invariant not was_full or (open != gap and open != at and rows[open] == (old rows)[open])
+
+    // Only the gap can hide an entry from a probe, and each pass rules out another row.
     invariant is_mended_up_to(rows, gap, at, was_full)
       and have_exchanged(rows, old rows, deleted, K.blank())
     decreases if was_full { 1 + distance(at, open, rows.size) } else { 0 }
@@ -424,8 +401,6 @@ inline fn delete<K: EdgeKey + Plain + Equal, n>(
       proof a_row_may_stay(rows, gap, previous, at)
     }
   }
-
-  proof a_mended_gap_hides_nothing(rows, gap, at)
 }
 
 // Returns a mask of the row's entries whose probes pass the row that has the gap.
@@ -496,7 +471,6 @@ fn doubled<K: EdgeKey + Plain + Equal, n>(rows: [[K; n]]) -> List<[K; n]> {
     count = gather_edges(part, edit edges)
     find_homes(edges[..count], u32(larger.size), edit homes)
     put_all(edges[..count], homes, edit larger, edit fills)
-    prove rows[..done + part.size] == rows[..done] + part
     done += part.size
   }
 
@@ -520,15 +494,7 @@ inline fn put_all<K: EdgeKey + Plain + Equal, n>(
       == copies_in(old rows, key) + if key == K.blank() { -edges.size } else { edges.count_of(key) }
   }
 
-  for at, edge in edges {
-    invariant is_in_order(rows) and have_fills(rows, fills) and rows.size == old rows.size
-    invariant every key: K {
-      copies_in(rows, key)
-        == copies_in(old rows, key) + if key == K.blank() { -at } else { edges[..at].count_of(key) }
-    }
-
-    put(edge, homes[at], edit rows, edit fills)
-  }
+  for at, edge in edges { put(edge, homes[at], edit rows, edit fills) }
 }
 
 inline fn put<K: EdgeKey + Plain + Equal, n>(

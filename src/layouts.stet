@@ -236,16 +236,11 @@ simd fn read_run(text: [u8], layout: Layout, edit rows: [Fields]) -> Size {
     if at + width > text.size { return count }
     var line = [u8(0); width], digits = [u8(0); width]
     for k in 0..width { line[k] = text[at + k] ^ pattern[k] }
-    prove every k in 0..width { line[k] == text[at + k] ^ pattern[k] }
     if masks.bitmask_x64(k => line[k] > slack[k]) != 0 { return count }
-    prove layout.fits(text, at)
     for k in 0..width { digits[k] = line[Int(picks[k]) % width] }
 
     prove digits[..] == layout.digits(text, at)
     rows[count] = join_digits(digits)
-    prove is_read(rows[count], text, at, layout) by {
-      unfold is_read(rows[count], text, at, layout)
-    }
 
     at += size
   }
@@ -278,7 +273,6 @@ inline fn join_digits(digits: [u8; width]) -> Fields {
 
   prove every field in 0..4 { fields[field] == spelled(digits, field, field_width) } by {
     cases field
-    unfold spelled(digits, field, field_width) 17
   }
 
   fields

@@ -35,9 +35,6 @@ pub fn Stretch.split_tapering(self, min_bytes: Size) -> List<Stretch> {
 
   var parts = List<Stretch>(), start = @start
   while start < @end {
-    invariant Stretch { ..self, end: start }.is_made_of(parts)
-      and (start == @start or @start < start <= @end)
-
     end = min(start + max(min_bytes, (@end - start) / 16), @end)
     parts.push(Stretch { start, end })
     start = end

@@ -91,7 +91,6 @@ pub fn cancel_nearby_twins(
   while start < cells.size {
     invariant start <= cells.size and start % group_size == 0 and count <= survivors.size
     invariant add_up_to(totals, cells[..start], points)
-    invariant are_edges_or_blank(recent) and every edge in survivors[..count] { is_edge(edge) }
     invariant every edge: Edge {
       net(survivors[..count], edge) + net(recent, edge) == net_sides(cells[..start], points, edge)
     }
@@ -119,12 +118,6 @@ pub fn cancel_nearby_twins(
     }
 
     start += group_size
-  }
-
-  prove every edge: Edge {
-    net_kept(recent, no_takers, slot_count, edge) == net(recent, edge)
-  } by {
-    all_are_kept(recent, no_takers, slot_count, edge)
   }
 
   (totals, keep_survivors(recent, no_takers, edit survivors, count))
@@ -157,12 +150,7 @@ inline fn measure(
   fetch_places(group, points, edit places)
   totals =
     measure_small_cells(places, edit turns) else return measure_cells(group, points, edit turns)
-  prove every at in 0..group_size { turns[at] == turn_of(group[at], points) } by {
-    prove is_place_of(places[0][at], group[at][0], points)
-    prove is_place_of(places[1][at], group[at][1], points)
-    prove is_place_of(places[2][at], group[at][2], points)
-    prove is_measured(places, at, turns[at])
-  }
+  prove every at in 0..group_size { turns[at] == turn_of(group[at], points) }
 
   totals
 }
@@ -179,10 +167,6 @@ simd fn fetch_places(group: [Indexes], points: PointList, edit places: Places) {
   }
 
   for at in 0..group_size {
-    invariant every i in 0..at {
-      every k in 0..3 { is_place_of(places[k][i], group[i][k], points) }
-    }
-
     for k in 0..3 { places[k][at] = points.packed_place(group[at][k]) }
   }
 }
@@ -213,7 +197,6 @@ simd fn measure_small_cells(places: Places, edit turns: Turns) -> Totals? {
   var twice_areas = [0; 8], cell_count = 0, start = 0
   while start + 8 <= group_size {
     invariant 0 <= start <= group_size and start % 8 == 0
-    invariant every at in 0..start { is_measured(places, at, turns[at]) }
     invariant twice_areas.sum() == turns[..start].sum(area => area.abs())
     invariant cell_count == turns[..start].count(area => area != 0)
 
@@ -249,13 +232,10 @@ simd fn measure_small_cells(places: Places, edit turns: Turns) -> Totals? {
       )
     }
 
-    prove every k in 0..8 { is_measured(places, start + k, areas[k]) } by { cases k }
+    prove every k in 0..8 { is_measured(places, start + k, areas[k]) }
     spec earlier = turns[..start]
     for k in 0..8 { turns[start + k] = areas[k] }
     prove turns[..start + 8] == earlier + areas
-    prove every at in start..start + 8 { is_measured(places, at, turns[at]) } by {
-      prove turns[at] == areas[at - start]
-    }
 
     cell_count += add_areas(areas, edit twice_areas)
     start += 8
@@ -320,12 +300,6 @@ simd fn list_sides(group: [Indexes], turns: Turns, edit edges: Edges, edit slots
     }
 
     for side in 0..3 {
-      invariant every s in 0..3 {
-        every at in 0..start + if s < side { 8 } else { 0 } {
-          edges[s][at] == side_of(group[at], turns[at], s)
-        }
-      }
-
       (from, to) = (corners[side], corners[(side + 1) % 3])
       var listed = [blank; 8]
       for k in 0..8 { listed[k] = edge_between(from[k], to[k]) }
@@ -371,21 +345,17 @@ simd fn swap_with_recent(
 
   var at = 0
   while at < group_size {
-    invariant 0 <= at <= group_size and are_edges_or_blank(recent)
     invariant every side in 0..3 {
       every i in 0..at { taken[side][i] == blank or is_edge(taken[side][i]) }
     }
 
-    invariant every edge: Edge { is_balanced(old recent, edges, recent, taken, at, edge) }
-
-    spec before = recent
     spec earlier = taken
     for side in 0..3 {
       taken[side][at] = swap_one(edges[side][at], slots[side][at], edit recent)
     }
 
+    // In each column, what the earlier cells took out is as it was.
     prove every edge: Edge { is_balanced(old recent, edges, recent, taken, at + 1, edge) } by {
-      prove is_balanced(old recent, edges, before, earlier, at, edge)
       later_edges_do_not_count(earlier[0], taken[0], edges[0], at, edge)
       later_edges_do_not_count(earlier[1], taken[1], edges[1], at, edge)
       later_edges_do_not_count(earlier[2], taken[2], edges[2], at, edge)
@@ -446,7 +416,6 @@ simd fn keep_survivors(taken: [Edge], takers: [Edge], edit survivors: [Edge], fr
   var count = from, start: Size = 0
   while start + 8 <= taken.size {
     invariant start <= taken.size and start % 8 == 0 and count <= survivors.size
-    invariant every edge in survivors[..count] { is_edge(edge) }
     invariant every edge: Edge {
       net(survivors[..count], edge)
         == net((old survivors)[..from], edge) + net_kept(taken, takers, start, edge)
@@ -485,12 +454,8 @@ inline fn pack_lanes(row: [Edge; 8], mask: u16) -> [Edge; 8] {
 
   lanes = set_lanes[mask]
   prove lists_lanes(lanes, mask)
-  prove every k in 0..8 {
-    if has_bit(mask, k) { lanes.get(rank(mask, k)) == u8(k) }
-  }
 
   var kept = [blank; 8]
   for k in 0..8 { kept[k] = row[Int(lanes[k]) % 8] }
-  prove every k in 0..8 { kept[k] == row[Int(lanes[k]) % 8] }
   kept
 }

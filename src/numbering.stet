@@ -73,11 +73,7 @@ pub fn Numbering.add_run(edit self, first: CornerNumber, count: Size) {
     return
   }
 
-  for step in 0..count {
-    invariant @has_gained(old self, first, step)
-
-    @add(first + step)
-  }
+  for step in 0..count { @add(first + step) }
 }
 
 // Keeps the list to about the memory that a map of these corners would take.

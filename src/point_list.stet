@@ -116,17 +116,7 @@ pub fn PointList.append(edit self, more: PointList) {
 
   first_block = @blocks.size
   @blocks.extend(more.blocks)
-  for _at, edit block in @blocks[first_block..] {
-    invariant @blocks.size == first_block + more.blocks.size
-    invariant every b in 0..first_block { @blocks[b] == (old @blocks)[b] }
-    invariant every b in 0..more.blocks.size {
-      (here, there) = (@blocks[first_block + b], more.blocks[b])
-      shift = if b < _at and there.anchor[0] == unpacked_mark { @unpacked.size } else { 0 }
-      here.offsets == there.offsets
-        and here.anchor[0] == there.anchor[0]
-        and here.anchor[1] == there.anchor[1] + shift
-    }
-
+  for edit block in @blocks[first_block..] {
     if block.anchor[0] == unpacked_mark { block.anchor[1] += @unpacked.size }
   }
 

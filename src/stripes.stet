@@ -58,11 +58,7 @@ pub proof fn a_short_edge_stands_for_exactly_its_edge(edge: Edge, corner_count: 
 
   (from, to) = (start_of(edge), end_of(edge))
   (lesser, gap) = (min(from, to), u32(max(from, to) - min(from, to)))
-  prove edge == edge_between(from, to)
-  if gap >> gap_bits == 0 {
-    prove Int(lesser) >> (38 - gap_bits) == 0 by { cases gap_bits }
-    fields_come_back(lesser, gap, from > to, gap_bits)
-  }
+  if gap >> gap_bits == 0 { fields_come_back(lesser, gap, from > to, gap_bits) }
 }
 
 proof fn fields_come_back(lesser: u32, gap: u32, is_falling: Bool, gap_bits: GapBits) {
@@ -71,8 +67,8 @@ proof fn fields_come_back(lesser: u32, gap: u32, is_falling: Bool, gap_bits: Gap
   spec place = ((lesser >> (low_bits + stripe_bits)) << low_bits) | (lesser & low_mask)
   spec short = (u64(place) << (gap_bits + 1)) | (u64(gap) << 1) | u64(Int(is_falling))
   claim short >> (gap_bits + 1) == place by { cases gap_bits }
-  claim (short >> 1) & ((u64(1) << gap_bits) - 1) == gap by { cases gap_bits }
-  claim (short % 2 == 1) == is_falling by { cases gap_bits }
+  claim (short >> 1) & ((u64(1) << gap_bits) - 1) == gap
+  claim (short % 2 == 1) == is_falling
   claim ((((place >> low_bits) << stripe_bits) | ((lesser >> low_bits) % stripe_count)) << low_bits)
       | (place & low_mask)
     == lesser

@@ -230,7 +230,6 @@ inline fn Sweep.start_links(edit self, here: Point, below: u32, above: u32) {
 
   for count, span in @starting {
     invariant is_over_water == is_wet(starts_wet, count)
-    invariant every at in 0..count { @starting[at].is_floor == is_wet(starts_wet, at + 1) }
 
     if span.is_floor == is_over_water { fail Overlap { near: here } }
 

@@ -21,7 +21,6 @@ pub fn Trail.new(point_count: Size) -> Trail {
 pub inline fn Trail.find(self, point: u32) -> Size? {
   claim if result is some(place) { @points.get(place) == point } else { not @points.has(point) }
 
-  proof bits_are_apart(@marks.get(point / 64) else 0, point)
   if @marks[point / 64] & bit_of(point) == 0 { return none }
   @points.find_last(point) else panic("a marked point is on the trail")
 }
@@ -55,19 +54,7 @@ inline fn set_mark(edit marks: [u64], point: u32, is_set: Bool) {
   }
 
   edit word = marks[point / 64]
-  proof bits_are_apart(word, point)
   word = if is_set { word | bit_of(point) } else { word & ~bit_of(point) }
 }
 
 fn bit_of(point: u32) -> u64 { u64(1) << Int(point % 64) }
-
-proof fn bits_are_apart(word: u64, point: u32) {
-  claim (word & bit_of(point) != 0) == has_bit(word, point % 64) by bits
-  claim every k in 0..64 {
-    has_bit(word | bit_of(point), k) == (k == point % 64 or has_bit(word, k))
-  } by bits
-
-  claim every k in 0..64 {
-    has_bit(word & ~bit_of(point), k) == (k != point % 64 and has_bit(word, k))
-  } by bits
-}

@@ -55,11 +55,6 @@ proof fn counted_rows_are_sorted(
   require Depth.of(run.depth(row[3])) is some(depth)
     and level == if bands.band_of(depth) is some(band) { band + 1 } else { 0 }
   claim is_sorted_row(bands, corners, run, row, cell, level)
-
-  prove every c in 0..3 { corners.point_of(row[c]) == corners.points.point(cell[c]) }
-  prove corners.turn_of(row[..3]) == turn_of(cell, corners.points)
-
-  unfold is_sorted_row(bands, corners, run, row, cell, level)
 }
 
 // Those of the first cells that are at this level.
@@ -100,14 +95,6 @@ proof fn a_level_gets_its_share(
 
   if count > 0 {
     a_level_gets_its_share(bands, corners, run, done, cells, levels, count - 1, band, measure)
-    unfold is_sorted_row(
-      bands,
-      corners,
-      run,
-      run.rows[done + (count - 1)],
-      cells[count - 1],
-      levels[count - 1],
-    )
   }
 }
 

@@ -31,8 +31,4 @@ proof fn a_run_is_numbered(
   } by {
     prove (numbers + added)[numbers.size + number - run.first] == number
   }
-
-  prove every number: CornerNumber {
-    if numbers.has(number) { (numbers + added).has(number) }
-  }
 }

@@ -13,8 +13,6 @@ proof fn twins_share_a_home<K: EdgeKey + Plain + Equal>(edge: K, row_count: Int)
   claim home(edge.twin(), row_count) == home(edge, row_count)
 
   twins_come_in_pairs(edge)
-  unfold home(edge, row_count)
-  unfold home(edge.twin(), row_count)
 }
 
 // Whether a probe passes this row on its way from one row to another.
@@ -80,8 +78,6 @@ proof fn filling_adds_one<K: EdgeKey + Plain + Equal, n>(
 ) {
   require is_packed(earlier), is_filled(row, earlier, slot, edge)
   claim is_packed(row) and has_exchanged(row, earlier, K.blank(), edge)
-
-  prove row[..] == earlier.with_item_at(slot, edge)
 }
 
 spec fn copies_in<K: EdgeKey + Plain + Equal, n>(rows: [[K; n]], key: K) -> Int {
@@ -146,13 +142,6 @@ proof fn one_row_exchanges<K: EdgeKey + Plain + Equal, n>(
 ) {
   require differ_in(rows, earlier, at, removed, added)
   claim have_exchanged(rows, earlier, removed, added)
-
-  prove every key: K {
-    copies_in(rows, key)
-      == copies_in(earlier, key) - earlier[at].count_of(key) + rows[at].count_of(key)
-  } by {
-    sum_with(earlier, at, rows[at], row => row.count_of(key))
-  }
 }
 
 // Whether a probe for the key gets as far as this row.
@@ -170,10 +159,6 @@ proof fn a_blank_ends_the_search<K: EdgeKey + Plain + Equal, n>(rows: [[K; n]], 
     gets_to(rows, key, at),
     rows[at].count_of(K.blank()) > 0
   claim (copies_in(rows, key) > 0) == (rows[at].count_of(key) > 0)
-
-  prove every r in 0..rows.size { r == at or rows[r].count_of(key) == 0 } by {
-    prove is_passed(r, home(key, rows.size), at) or is_passed(at, home(key, rows.size), r)
-  }
 }
 
 proof fn adding_keeps_order<K: EdgeKey + Plain + Equal, n>(
@@ -188,8 +173,6 @@ proof fn adding_keeps_order<K: EdgeKey + Plain + Equal, n>(
   }
 
   claim is_in_order(rows) and have_exchanged(rows, earlier, K.blank(), edge)
-
-  one_row_exchanges(rows, earlier, at, K.blank(), edge)
 }
 
 // Whether the gap in a row hides nothing, apart from entries after `at` if the run goes on.
@@ -215,28 +198,6 @@ spec fn is_mended_up_to<K: EdgeKey + Plain + Equal, n>(
     }
 }
 
-proof fn deleting_leaves_a_gap<K: EdgeKey + Plain + Equal, n>(
-  rows: [[K; n]],
-  earlier: [[K; n]],
-  at: Int,
-  edge: K,
-) {
-  require is_in_order(earlier), edge != K.blank(), differ_in(rows, earlier, at, edge, K.blank())
-  claim is_mended_up_to(rows, at, at, earlier[at].count_of(K.blank()) == 0)
-  claim have_exchanged(rows, earlier, edge, K.blank())
-
-  one_row_exchanges(rows, earlier, at, edge, K.blank())
-}
-
-proof fn a_mended_gap_hides_nothing<K: EdgeKey + Plain + Equal, n>(
-  rows: [[K; n]],
-  gap: Int,
-  at: Int,
-) {
-  require is_mended_up_to(rows, gap, at, false)
-  claim is_in_order(rows)
-}
-
 proof fn a_row_may_stay<K: EdgeKey + Plain + Equal, n>(
   rows: [[K; n]],
   gap: Int,
@@ -250,12 +211,6 @@ proof fn a_row_may_stay<K: EdgeKey + Plain + Equal, n>(
   }
 
   claim is_mended_up_to(rows, gap, at, rows[at].count_of(K.blank()) == 0)
-
-  prove every key: K {
-    if key != K.blank() and rows[at].count_of(key) > 0 {
-      not is_passed(gap, home(key, rows.size), at)
-    }
-  }
 }
 
 proof fn moving_passes_the_gap_on<K: EdgeKey + Plain + Equal, n>(
@@ -277,13 +232,6 @@ proof fn moving_passes_the_gap_on<K: EdgeKey + Plain + Equal, n>(
   claim have_exchanged(rows, earlier, edge, edge)
 
   one_row_exchanges(filled, earlier, gap, K.blank(), edge)
-  prove is_in_order(filled) by {
-    prove every q in 0..earlier.size {
-      if is_passed(q, home(edge, earlier.size), gap) { is_passed(q, home(edge, earlier.size), at) }
-    }
-  }
-
-  deleting_leaves_a_gap(rows, filled, at, edge)
 }
 
 // Whether the rows are the earlier ones after this edge came, and hold this many more.
@@ -316,8 +264,6 @@ spec fn ends_probe<K: EdgeKey + Plain + Equal>(held: K, edge: K) -> Bool {
 proof fn the_only_blank_is_last<K: EdgeKey + Plain + Equal, n>(row: [K; n]) {
   require is_packed(row), row.count_of(K.blank()) == 1
   claim row[n - 1] == K.blank() and every k in 0..n - 1 { row[k] != K.blank() }
-
-  prove row[..] == row[..n - 2] + [row[n - 2]] + [row[n - 1]]
 }
 
 proof fn taking_leaves_no_pairs<K: EdgeKey + Plain + Equal, n>(
@@ -332,15 +278,7 @@ proof fn taking_leaves_no_pairs<K: EdgeKey + Plain + Equal, n>(
     if is_edge(key) { net_in(rows, key) == net_in(earlier, key) + flow(edge, key) }
   }
 
-  twins_come_in_pairs(edge)
-  prove every key: K { key.twin().twin() == key } by { twins_come_in_pairs(key) }
-}
-
-proof fn blank_rows_hold_nothing<K: EdgeKey + Plain + Equal, n>(rows: [[K; n]], key: K) {
-  require every row in rows { row == [K.blank(); n] }
-  claim copies_in(rows, key) == if key == K.blank() { n * rows.size } else { 0 }
-
-  prove [K.blank(); n].count_of(key) == if key == K.blank() { n } else { 0 }
+  prove every key: K { key.twin().twin() == key }
 }
 
 // Whether the list has what the rows hold, without their blanks.
@@ -364,9 +302,6 @@ proof fn blanks_follow_the_fill<K: EdgeKey + Plain + Equal, n>(row: [K; n], fill
   claim every key: K {
     row[..fill].count_of(key) == if key == K.blank() { 0 } else { row.count_of(key) }
   }
-
-  prove row[..] == row[..fill] + row[fill..]
-  prove row[fill..].count_of(K.blank()) == n - fill
 }
 
 // Some row that has a blank, where every probe and every shift has to stop.

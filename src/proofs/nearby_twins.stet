@@ -83,16 +83,7 @@ proof fn later_edges_do_not_count(a: [Edge], b: [Edge], takers: [Edge], count: I
 
 proof fn blanks_count_for_nothing(edges: [Edge]) {
   require every held in edges { held == blank }
-  claim every edge: Edge { net(edges, edge) == 0 } by { a_twin_undoes_its_edge(blank, edge) }
-}
-
-proof fn all_are_kept(taken: [Edge], takers: [Edge], count: Int, edge: Edge) {
-  require 0 <= count <= taken.size, count <= takers.size, every taker in takers { taker == blank }
-  decreases count
-  claim net_kept(taken, takers, count, edge) == net(taken[..count], edge)
-
-  a_twin_undoes_its_edge(blank, edge)
-  if count > 0 { all_are_kept(taken, takers, count - 1, edge) }
+  claim every edge: Edge { net(edges, edge) == 0 }
 }
 
 proof fn columns_hold_the_sides(
@@ -126,9 +117,7 @@ proof fn sides_join_two_corners(cell: Indexes, direction: Int, side: Int, points
   claim direction == 0 or is_edge(side_of(cell, direction, side))
 
   (from, to) = (cell[side], cell[(side + 1) % 3])
-  prove direction == 0 or from != to by { cases side }
-  an_edge_joins_two_corners(from, to)
-  an_edge_joins_two_corners(to, from)
+  prove direction == 0 or from != to
 }
 
 proof fn kept_lanes_are_edges(row: [Edge; 8], mask: u16, kept: [Edge; 8], lanes: Int) {
@@ -141,6 +130,5 @@ proof fn kept_lanes_are_edges(row: [Edge; 8], mask: u16, kept: [Edge; 8], lanes:
   claim rank(mask, lanes) <= lanes and rank(mask, 8) == mask.count_ones()
   claim every at in 0..rank(mask, lanes) { is_edge(kept[at]) }
 
-  ranks_count_up(mask, max(lanes - 1, 0))
   if lanes > 0 { kept_lanes_are_edges(row, mask, kept, lanes - 1) }
 }

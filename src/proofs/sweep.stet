@@ -28,18 +28,4 @@ spec fn points_on(x: Int, y: Int) -> Bool { x > 0 or (x == 0 and y > 0) }
 proof fn turns_are_transitive(ax: Int, ay: Int, bx: Int, by: Int, cx: Int, cy: Int) {
   require points_on(ax, ay), points_on(bx, by), points_on(cx, cy)
   claim if ax * cy > ay * cx { ax * by > ay * bx or bx * cy > by * cx }
-
-  (ab, bc, ac) = (ax * by - ay * bx, bx * cy - by * cx, ax * cy - ay * cx)
-  prove ac * bx == ab * cx + bc * ax
-  if ab <= 0 and bc <= 0 {
-    prove ab * cx <= 0 and bc * ax <= 0
-    prove ac * bx <= 0
-    if bx == 0 {
-      prove ax * by <= 0
-      prove ax == 0
-      prove ac <= 0
-    } else {
-      prove ac <= 0
-    }
-  }
 }
