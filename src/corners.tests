@@ -1,3 +1,4 @@
+import ./layouts { LineReader }
 import ./numbering { CornerError }
 
 test "corners agree with a plain list" (numbers: List<CornerNumber>) {
@@ -16,4 +17,15 @@ test "corners agree with a plain list" (numbers: List<CornerNumber>) {
   for index, number in model {
     expect corners.index_of(number) == u32(index) and corners.points.at(u32(index)).x == index
   }
+}
+
+test "the vector code reads corners itself if their numbers count up" {
+  expected = List.filled_by(11, at => Point { x: 100 + at, y: -200 - at })
+  text = List.filled_by(11, at => "corner {10 + at} {100 + at} {-200 - at}\n").join("")
+  var reader = LineReader(), points = List.filled(11, Point { x: 0, y: 0 })
+  reader.scan(text + "#".repeat(64), piece => if piece is :corners(run) {
+    expect read_counted_points(run, edit points)
+  })
+
+  expect points == expected
 }
