@@ -23,3 +23,10 @@ head -n 6 square.mesh | "$PROGRAM" > cut.geojson 2> error || code=$?
 test "$code" = 1
 test ! -s cut.geojson
 grep -qF 'cut short' error
+
+cp square.mesh only.mesh
+code=0
+"$PROGRAM" --out only.mesh < only.mesh 2> error || code=$?
+cmp square.mesh only.mesh
+test "$code" = 2
+grep -qF 'would overwrite the mesh' error
