@@ -32,3 +32,5 @@
 - A corner number that's given twice is refused, and so is an unknown one, even in a dry cell.
 - Depths are compared as 64-bit floats, so two that agree to 16 digits may count as equal.
 - Only blank lines and comments may follow `end`. CR LF and a byte-order mark are accepted.
+- `--out` is refused, with exit code 2, if it's the mesh's own file under any name, whether the mesh is
+  named or redirected to standard input. The file behind a pipe, as in `cat mesh |`, can't be known.

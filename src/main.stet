@@ -75,11 +75,19 @@ fn is_plain_file_or_missing(path: Path) -> Bool {
 }
 
 fn refuse_to_overwrite(mesh: Path?, out: Path?) {
-  (some(input), some(output)) = (mesh, out) else return
-  is_same = io.is_same_file(input, output) catch e { fail Failure { exit_code: 2, message: "{e}" } }
+  output = out else return
+  is_same = is_mesh_file(output, mesh) catch e { fail Failure { exit_code: 2, message: "{e}" } }
   if is_same {
     fail Failure { exit_code: 2, message: "--out would overwrite the mesh" }
   }
+}
+
+fn is_mesh_file(path: Path, mesh: Path?) -> Bool {
+  if mesh is some(named) { return io.is_same_file(named, path) }
+
+  // `io.open_stdin` would miss a file that's partly read, or open for writing too.
+  input: Path = "/dev/stdin"
+  io.stat(input)?.kind is some(:file) and io.is_same_file(input, path)
 }
 
 // There are findings if the mesh was read in order, which --stats needs.
