@@ -1,4 +1,5 @@
 // These tests run the real main on a simulated machine.
+import sim
 import server/scenarios { CommandResult, check_all_or_nothing, read_file, run_command, write_file }
 
 const square = "corner 1 0 0\ncorner 2 3 0\ncorner 3 3 3\ncorner 4 0 3\n"
@@ -128,6 +129,35 @@ test "a second reading is reported, unless a late corner called for it" with sce
       stdout: whole_flood_map,
       stderr: "dissolve: the mesh couldn't be read on all cores, so it was read again in order\n",
     }
+  })
+}
+
+// Returns the square, with this many bytes of cells that have no area between its two halves.
+fn spread_out(first_depth: Str, last_depth: Str, gap_bytes: Size) -> Text {
+  gap = ("cell 1 1 1 0".pad_end(499) + "\n").repeat(gap_bytes / 500)
+  "{square}cell 1 2 3 {first_depth}\n{gap}cell 1 4 3 {last_depth}\nend\n"
+}
+
+const long_gap = batch_bytes + batch_bytes / 4
+const changed = "\"mesh\": it has changed since it was read"
+
+// Also returns whether the command got as far as that file operation.
+fn run_with_rewrite(command: Str, operation: Int, new_mesh: Str) -> (CommandResult, Bool) {
+  scenarios.wait(1s)  // The mesh wasn't saved in the same instant as it's rewritten.
+  (outcome, rewrite) = sim.pause_at_file_operation(
+    operation,
+    1m,
+    () => run_command(command),
+    _ => write_file("mesh", new_mesh),
+  )
+  (outcome, rewrite is not none)
+}
+
+test "a mesh that's rewritten between its two cells is refused" with scenarios {
+  with_tool(() => {
+    write_file("mesh", spread_out("0", "1", long_gap))
+    expect run_with_rewrite("mesh --stats", 7, spread_out("1", "0", long_gap))
+      == (refusal(2, changed), true)
   })
 }
 
