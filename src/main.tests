@@ -138,7 +138,8 @@ fn spread_out(first_depth: Str, last_depth: Str, gap_bytes: Size) -> Text {
   "{square}cell 1 2 3 {first_depth}\n{gap}cell 1 4 3 {last_depth}\nend\n"
 }
 
-const long_gap = batch_bytes + batch_bytes / 4
+// Two cores take turns, and the second comes to the last cell several reads after the first cell.
+const long_gap = 2 * batch_bytes
 const changed = "\"mesh\": it has changed since it was read"
 
 // Also returns whether the command got as far as that file operation.
@@ -158,6 +159,35 @@ test "a mesh that's rewritten between its two cells is refused" with scenarios {
     write_file("mesh", spread_out("0", "1", long_gap))
     expect run_with_rewrite("mesh --stats", 7, spread_out("1", "0", long_gap))
       == (refusal(2, changed), true)
+  })
+}
+
+// It makes fewer file operations than this.
+table Reading | command: Str   | gap_bytes: Size | operations: Int {
+  small       | "mesh"         | 0               | 12
+  in_order    | "mesh --stats" | long_gap        | 50
+  all_cores   | "mesh"         | long_gap        | 160
+}
+
+test "whenever a mesh is rewritten, it's refused or one whole version is mapped" with scenarios {
+  set_time_limit(120s)
+  with_tool(() => {
+    reading = each(Reading.all)
+    new_mesh = spread_out(each("1.5", "1.25", "1"), "0", reading.gap_bytes)
+    write_file("mesh", new_mesh)
+    new_map = run_command(reading.command)
+    write_file("mesh", spread_out("0.0", "1", reading.gap_bytes))
+    old_map = run_command(reading.command)
+    expect old_map.exit_code == 0 and new_map.exit_code == 0
+
+    operation = each(1..=reading.operations)
+    (outcome, was_rewritten) = run_with_rewrite(reading.command, operation, new_mesh)
+    if was_rewritten {
+      expect operation < reading.operations
+      if outcome != new_map { expect outcome == refusal(2, changed) }
+    } else {
+      expect outcome == old_map
+    }
   })
 }
 
