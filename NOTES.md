@@ -34,3 +34,6 @@
 - Only blank lines and comments may follow `end`. CR LF and a byte-order mark are accepted.
 - `--out` is refused, with exit code 2, if it's the mesh's own file under any name, whether the mesh is
   named or redirected to standard input. The file behind a pipe, as in `cat mesh |`, can't be known.
+- A mesh file is refused if its size or modification time changes while it's read and dissolved. One
+  that's removed, or replaced by a rename, is still mapped as it was. This isn't checked for a pipe,
+  or for standard input that's partly read or open for writing too.

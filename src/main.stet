@@ -95,23 +95,38 @@ fn dissolve(mesh: Path?, options: Options) -> (FloodMap, Findings?) {
   opened = if mesh is some(path) { io.open(path) } else { io.open_stdin() }
   file = take opened else return dissolve_in_order(io.stdin(), options.bands)
   stat = file.stat()
-  is_large_file = stat.kind is :file and stat.size > batch_bytes
-  if options.stats or not is_large_file {
-    return dissolve_in_order(file.into_reader(), options.bands)
-  }
+  if stat.kind is not :file { return dissolve_in_order(file.into_reader(), options.bands) }
 
-  if take dissolve_file(file, options.bands) is some(map) { return (map, none) }
+  tries_all_cores = stat.size > batch_bytes and not options.stats
+  (map, findings) = unless_changed(file, () => {
+    if tries_all_cores and take dissolve_file(file, options.bands) is some(whole) {
+      return (whole, none)
+    }
 
-  (map, findings) = dissolve_in_order(file.into_reader(), options.bands)
+    dissolve_in_order(file.reader(), options.bands)
+  })
 
   // Nothing in such a mesh is a reason to decline it, and otherwise only the time would show it.
-  if findings is some(found) and not found.has_corner_after_cell {
+  if tries_all_cores and findings is some(found) and not found.has_corner_after_cell {
     io.print_error(
       "dissolve: the mesh couldn't be read on all cores, so it was read again in order"
     )
   }
 
   (map, findings)
+}
+
+// Parts of two meshes may pass for one, or seem to have a mistake that neither has. So unlike
+// `File.fail_if_changed`, this reports a change even if the work fails.
+fn unless_changed<T: Owned, E>(file: io.File, work: fn() -> T fails E) -> T {
+  before = file.stat()
+  outcome = work() catch e {
+    if file.stat() != before { fail file.error(:changed) }
+    fail e
+  }
+
+  if file.stat() != before { fail file.error(:changed) }
+  outcome
 }
 
 fn dissolve_in_order(take input: io.Reader, bands: Bands) -> (FloodMap, Findings?) {
