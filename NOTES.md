@@ -8,7 +8,14 @@
 - **Is every hole a dry island?** Here a hole is any enclosed ground that isn't in the outline's
   region, so it may hold another band's water. The areas wouldn't add up otherwise.
 - **May cells of different bands overlap?** Each band is dissolved by itself, so that isn't
-  noticed, and the ground counts in both. Cells that overlap within one band are refused.
+  noticed, and the ground counts in both. A cell that's listed as wet and as dry is mapped as wet.
+  Cells that overlap within one band are refused. Refusing the others would take a sweep over all
+  bands together, and a table for the dry cells.
+- **Does the model write a special depth for "no data"?** A negative one, such as -9999, is dry, and
+  `nan` is refused. But a large one, such as 9999 or NetCDF's 9.96921e36, is mapped in the deepest
+  band with no warning. An option could name that value, or the greatest believable depth.
+- **Should `--out` refuse to replace a file that isn't a map?** It only protects the mesh that it's
+  reading, so `cat mesh | dissolve --out mesh` loses the mesh.
 
 ## Rules that must always hold
 1. Each band's outlines, less their holes, have exactly the area of its triangles.
@@ -18,7 +25,8 @@
 5. A cell is mapped in the band that its depth falls in. Deeper water is never shown as shallower
    or dry, and dry ground is never shown as flooded.
 6. The tables hold only the unfinished boundary, and a deleted edge leaves nothing behind.
-7. A mesh that can't be mapped correctly is refused, and no map is written.
+7. A mesh that can't be mapped correctly is refused, and no map is written. Overlaps between bands
+   are the exception, as asked above.
 
 ## Other rules
 - Cells merge wherever they share a length of edge, even if one place has two corner numbers, or a
@@ -32,8 +40,9 @@
 - A corner number that's given twice is refused, and so is an unknown one, even in a dry cell.
 - Depths are compared as 64-bit floats, so two that agree to 16 digits may count as equal.
 - Only blank lines and comments may follow `end`. CR LF and a byte-order mark are accepted.
-- `--out` is refused, with exit code 2, if it's the mesh's own file under any name, whether the mesh is
-  named or redirected to standard input. The file behind a pipe, as in `cat mesh |`, can't be known.
+- `--out` is refused, with exit code 2, if it's the mesh's own file under any name, whether the mesh
+  is named or redirected to standard input. The file behind a pipe can't be known.
+- If `--bands` is given twice, only the last one counts.
 - A mesh file is refused if its size or modification time changes while it's read and dissolved. One
   that's removed, or replaced by a rename, is still mapped as it was. This isn't checked for a pipe,
   or for standard input that's partly read or open for writing too.
