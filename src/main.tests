@@ -78,6 +78,32 @@ test "a bad mesh is refused, and the old map stays" with scenarios {
   })
 }
 
+// Numbers the corners from 1. The lists have commas between their items.
+fn mesh_of(corners: Str, cells: Str) -> Text {
+  var text = ""
+  for at, place in corners.split_text(", ").list() { text.add("corner {at + 1} {place}\n") }
+  for cell in cells.split_text(", ") { text.add("cell {cell}\n") }
+  text + "end\n"
+}
+
+table TwoDepths | corners: Str                       | cells: Str             | near: Str {
+  same_cell     | "0 0, 4 0, 0 4"                    | "1 2 3 0.2, 1 2 3 0.7" | "0, 0"
+  one_inside    | "0 0, 12 0, 0 12, 2 2, 5 2, 2 5"   | "1 2 3 0.2, 4 5 6 0.7" | "2, 2"
+  crossing      | "0 2, 12 2, 6 11, 0 8, 6 -1, 12 8" | "1 2 3 0.2, 4 5 6 3"   | "0, 8"
+}
+
+test "ground that's in two bands is refused, and the old map stays" with scenarios {
+  with_tool(() => {
+    bad = each(TwoDepths.all)
+    text = mesh_of(bad.corners, bad.cells)
+    refused = refusal(1, "two cells of different bands overlap, near ({bad.near})")
+    expect run_command("-b 0.1,0.5,2", input: text) == refused
+    write_file("mesh", each(text, large(text)))
+    expect run_command("mesh -b 0.1,0.5,2 -o map") == refused
+    expect read_file("map") == "an old map"
+  })
+}
+
 test "a mistake in the command exits with 2, and lost output with 3" with scenarios {
   with_tool(() => {
     expect run_command("x") == refusal(2, "\"x\": no such file or folder")
