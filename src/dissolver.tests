@@ -137,6 +137,49 @@ test "one more cell is refused exactly if it overlaps another" (seed: u64, numbe
   }
 }
 
+// A mesh is refused exactly if two wet cells share ground, and then at a point of such a cell.
+fn expect_no_ground_twice(patches: [Patch], numbering: Numbering, edit rng: Rng) {
+  wet = patches.filter(patch => patch.level > 0)
+  var at_fault = List<Patch>()
+  for at, patch in wet {
+    for other in wet[..at] {
+      if model.overlap(patch.spots, other.spots) { at_fault.extend([patch, other]) }
+    }
+  }
+
+  map = dissolve(patches, numbering, edit rng) catch Overlap(overlap) {
+    expect at_fault.any(patch => model.covers(patch.spots, (overlap.near.x, overlap.near.y)))
+    return
+  }
+
+  expect at_fault.is_empty()
+  expect_model(patches, map)
+}
+
+test "no ground is mapped twice, whatever the depths of the cells on it" (
+  seed: u64,
+  numbering: Numbering,
+) {
+  var rng = random.new(seed)
+  (size, tries) = (1 + rng.below(5), rng.below(60))
+  ground = if rng.below(2) == 0 {
+    random_grid(size, 0, edit rng)
+  } else {
+    random_packing(tries, edit rng).map(patch => Patch { ..patch, level: rng.below(3) })
+  }
+
+  for extra_count in [0, 1, 1, 1, 2, 4] {
+    var patches = copy ground
+    for _ in 0..extra_count {
+      like = ground.get(rng.below(3 * ground.size + 1)) else random_patch(edit rng)
+      patches.push(Patch { ..like, level: rng.below(3) })
+    }
+
+    rng.shuffle(edit patches)
+    expect_no_ground_twice(patches, numbering, edit rng)
+  }
+}
+
 fn all_outlines(map: FloodMap) -> List<List<Outline>> {
   map.zones.map(zone => spell_out(zone.outlines, map.points))
 }
@@ -191,6 +234,17 @@ test "any two small cells are refused if they overlap, and otherwise match the m
       expect dissolve(pair, :mixed, edit rng) fails Overlap { .. }
     } else {
       expect_model(pair, dissolve(pair, :mixed, edit rng))
+    }
+  }
+}
+
+test "any two small cells at different depths are refused just if both are wet and overlap" {
+  var rng = random.new(0)
+  patches = all_small_patches()
+  (first, level) = (patches[each(0..patches.size)], each(0, 2))
+  for second in patches {
+    for numbering in Numbering.all {
+      expect_no_ground_twice([first, Patch { ..second, level }], numbering, edit rng)
     }
   }
 }

@@ -37,6 +37,11 @@ fn shuts_out(cell: [Spot], other: [Spot]) -> Bool {
   })
 }
 
+// Whether the spot is inside the triangle, or on its rim.
+pub fn covers(cell: [Spot], spot: Spot) -> Bool {
+  sides(turned_left(cell)).all(((from, to)) => twice_area([from, to, spot]) >= 0)
+}
+
 // Floods from cell to cell across shared edges. The regions and their steps come sorted.
 pub fn regions(cells: [List<Spot>]) -> List<Region> {
   var owner = Map<Step, Int>()

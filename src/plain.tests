@@ -12,8 +12,13 @@ data Zone { open: Set<Side> = Set(), peak: Int = 0, cells: Int = 0, twice_area: 
 
 pub fn plain_answer(mesh: [u8], bands: Bands) -> Answer {
   (corners, zones) = read_mesh(mesh, bands) catch e { return :refused(e.message) }
-  outlines = zones.map(zone => trace(sweep(zone.open, corners))) catch e {
+  outlines = zones.map(zone => trace(sweep(zone.open.keys(), corners))) catch e {
     return :refused(e.message)
+  }
+
+  // If all the water were one band, it still wouldn't cover any ground twice.
+  _ = sweep(without_twins(zones.flat_map(zone => zone.open.keys())), corners) catch e {
+    return :refused(e.message.replace("one band", "different bands"))
   }
 
   :mapped(map_text(bands, zones, outlines), zones.map(zone => zone.peak))
@@ -70,12 +75,21 @@ fn Zone.add(edit self, numbers: [Int], points: [Point]) {
   @twice_area += area.abs()
 }
 
+fn without_twins(sides: [Side]) -> List<Side> {
+  var kept = List<Side>()
+  for side in sides {
+    if kept.find((side.1, side.0)) is some(twin) { _ = kept.remove(twin) } else { kept.push(side) }
+  }
+
+  kept
+}
+
 data Span { left: Point, right: Point, is_floor: Bool, link: Int = 0 }
 data Link { from: Point, next: Int, floor: Int? }
 
 fn place(point: Point) -> (Int, Int) { (point.x, point.y) }
 
-fn sweep(sides: Set<Side>, corners: Map<Int, Point>) -> List<Link> {
+fn sweep(sides: [Side], corners: Map<Int, Point>) -> List<Link> {
   var waiting = List<Span>(), points = List<Point>()
   for side in sides {
     (from, to) = (point_of(corners, side.0), point_of(corners, side.1))

@@ -1,12 +1,14 @@
 #!/usr/bin/env python3
 """Runs meshes of several megabytes through all cores, written in ways that take other paths."""
 import random
+import re
 from pathlib import Path
 
 from flood import LIMITS, check_map, map_of, model_bands, rolling_cells, run_program, turn_at_random
 
 SIZE = 200
 PLACES = (SIZE + 1) ** 2
+BETWEEN_BANDS = r"dissolve: two cells of different bands overlap, near \((-?\d+), (-?\d+)\)\n"
 rng = random.Random(2)
 
 
@@ -64,6 +66,14 @@ def write_mesh(points, numbering, cells, line):
     assert Path("mesh").stat().st_size > 2_000_000
 
 
+def refusal_of_mesh():
+    """It has to be the same from the file and through a pipe."""
+    named, piped = run_program("mesh"), run_program(input=Path("mesh").read_text())
+    assert (named.returncode, named.stdout) == (piped.returncode, piped.stdout) == (1, "")
+    assert named.stderr == piped.stderr
+    return named.stderr
+
+
 cells = list(rolling_cells(SIZE, 0.4, rng))
 assert all(any(depth == limit for _, depth in cells) for limit in LIMITS)
 
@@ -83,6 +93,13 @@ for ground, points in GROUNDS.items():
     for extra in (a, b, c), (a, a + 2, a + 2 * SIZE + 3):
         numbering = NUMBERINGS["counting up from far above 0"]
         write_mesh(points, numbering, [(extra, depth)] + cells, plain_line)
-        refused = run_program("mesh")
-        assert (refused.returncode, refused.stdout) == (1, "")
-        assert "two cells of one band overlap" in refused.stderr
+        assert "two cells of one band overlap" in refusal_of_mesh()
+
+    # Deep water over one shallow cell, or over many, is only wrong when the bands are taken together.
+    shallow = [corners for corners, depth in cells if 0.1 <= depth < 2]
+    for extras in rng.sample(shallow, 1), shallow[::50]:
+        for name in "counting down", "with two numbers for each place":
+            deep = [(corners, 2.5) for corners in extras]
+            write_mesh(points, NUMBERINGS[name], in_shuffled_runs(cells + deep), plain_line)
+            near = re.fullmatch(BETWEEN_BANDS, refusal_of_mesh()).groups()
+            assert tuple(map(int, near)) in {points[place] for extra in extras for place in extra}
