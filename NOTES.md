@@ -7,10 +7,6 @@
   choice. A depth of 0 or less is dry, even if the first limit is 0.
 - **Is every hole a dry island?** Here a hole is any enclosed ground that isn't in the outline's
   region, so it may hold another band's water. The areas wouldn't add up otherwise.
-- **May cells of different bands overlap?** Each band is dissolved by itself, so that isn't
-  noticed, and the ground counts in both. A cell that's listed as wet and as dry is mapped as wet.
-  Cells that overlap within one band are refused. Refusing the others would take a sweep over all
-  bands together, and a table for the dry cells.
 - **Does the model write a special depth for "no data"?** A negative one, such as -9999, is dry, and
   `nan` is refused. But a large one, such as 9999 or NetCDF's 9.96921e36, is mapped in the deepest
   band with no warning. An option could name that value, or the greatest believable depth.
@@ -25,13 +21,16 @@
 5. A cell is mapped in the band that its depth falls in. Deeper water is never shown as shallower
    or dry, and dry ground is never shown as flooded.
 6. The tables hold only the unfinished boundary, and a deleted edge leaves nothing behind.
-7. A mesh that can't be mapped correctly is refused, and no map is written. Overlaps between bands
-   are the exception, as asked above.
+7. A mesh that can't be mapped correctly is refused, and no map is written.
+8. No ground is ever in two outlines, whether of one band or of two.
 
 ## Other rules
 - Cells merge wherever they share a length of edge, even if one place has two corner numbers, or a
   long edge faces several short ones.
 - A cell with no area is accepted, changes no outline, and isn't counted among its band's cells.
+- The point in an overlap's message is on one of the cells that overlap. Where two long cells cross,
+  it may be the end of one. The message is the same from a file or a pipe. An overlap within a band
+  is reported before one between bands, and a bad line is too.
 - No ring touches itself. An island that touches the shore or another island at a corner is a hole of
   its own.
 - Outlines aren't simplified: a corner stays even if the outline runs straight through it.

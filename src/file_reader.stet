@@ -93,8 +93,11 @@ fn read_cells(
     }
 
     numbers = List.filled_by(stripe_count, stripe => stripe)
-    for lists in take cores.map(numbers, stripe => Boundaries.take_edges(stripe)) {
-      for (band, edges) in take lists { dissolved[band].edges.push(edges) }
+    for stripe, lists in take cores.map(numbers, stripe => Boundaries.take_edges(stripe)) {
+      for (band, edges) in take lists {
+        dissolved[band].edges.grow_to(stripe, [])  // Each list's position is its stripe.
+        dissolved[band].edges.push(edges)
+      }
     }
   }
 

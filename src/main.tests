@@ -104,6 +104,52 @@ test "ground that's in two bands is refused, and the old map stays" with scenari
   })
 }
 
+test "cells of different bands may touch, even along part of an edge" with scenarios {
+  with_tool(() => {
+    text = mesh_of(
+      "0 0, 4 0, 0 4, 4 4, 2 2, 2 0, 0 -2, 4 -2",
+      "1 2 3 0.2, 2 4 5 0.7, 5 4 3 0.7, 6 7 8 3",
+    )
+    lines = [
+      `{"type":"FeatureCollection","bands":[`,
+      `{"band":1,"min_depth":0.1,"max_depth":0.5,"cells":1,"outlines":1,"area":8},`,
+      `{"band":2,"min_depth":0.5,"max_depth":2,"cells":2,"outlines":1,"area":8},`,
+      `{"band":3,"min_depth":2,"max_depth":null,"cells":1,"outlines":1,"area":4}`,
+      `],"features":[`,
+      feature(`"band":1,"min_depth":0.1,"max_depth":0.5`, 8, "[0,0],[4,0],[0,4],[0,0]") + ",",
+      feature(`"band":2,"min_depth":0.5,"max_depth":2`, 8, "[0,4],[2,2],[4,0],[4,4],[0,4]") + ",",
+      feature(`"band":3,"min_depth":2,"max_depth":null`, 4, "[0,-2],[4,-2],[2,0],[0,-2]"),
+      "]}\n",
+    ]
+    expect run_command("-b 0.1,0.5,2", input: text) == CommandResult { stdout: lines.join("\n") }
+  })
+}
+
+fn feature(band: Str, area: Int, ring: Str) -> Text {
+  "\{\"type\":\"Feature\",\"properties\":\{{band},\"area\":{area},\"outer_area\":{area},"
+    + "\"hole_areas\":[]},\"geometry\":\{\"type\":\"Polygon\",\"coordinates\":[[{ring}]]}}"
+}
+
+fn map_of_one_deep_cell() -> Text {
+  lines = [
+    `{"type":"FeatureCollection","bands":[`,
+    `{"band":1,"min_depth":0.1,"max_depth":0.5,"cells":0,"outlines":0,"area":0},`,
+    `{"band":2,"min_depth":0.5,"max_depth":null,"cells":1,"outlines":1,"area":8}`,
+    `],"features":[`,
+    feature(`"band":2,"min_depth":0.5,"max_depth":null`, 8, "[0,0],[4,0],[0,4],[0,0]"),
+    "]}\n",
+  ]
+  lines.join("\n")
+}
+
+test "ground that's listed as wet and as dry is mapped as wet" with scenarios {
+  with_tool(() => {
+    text = mesh_of("0 0, 4 0, 0 4", "1 2 3 0, 1 2 3 0.05, 1 2 3 0.7")
+    expect run_command("-b 0.1,0.5", input: text)
+      == CommandResult { stdout: map_of_one_deep_cell() }
+  })
+}
+
 test "a mistake in the command exits with 2, and lost output with 3" with scenarios {
   with_tool(() => {
     expect run_command("x") == refusal(2, "\"x\": no such file or folder")

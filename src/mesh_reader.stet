@@ -2,9 +2,9 @@
 import parallel
 import ./bands { Bands }
 import ./dissolver { Dissolver }
-import ./geometry { Point }
 import ./mesh_lines { Line, parse_lines }
 import ./numbering { CornerError }
+import ./sweep { Overlap }
 import ./zones { FloodMap }
 
 pub data InvalidMesh { message: Text }
@@ -77,7 +77,8 @@ fn Mesh.add_lines(edit self, pieces: [List<Line>]) {
 
 fn Mesh.cancel_edges(edit self) {
   @dissolver.cancel_edges() catch repeated {
-    fail InvalidMesh { message: "line {repeated.line_number}: {overlap_message(repeated.near)}" }
+    problem = overlap_message(Overlap { near: repeated.near })
+    fail InvalidMesh { message: "line {repeated.line_number}: {problem}" }
   }
 }
 
@@ -107,7 +108,7 @@ fn Mesh.finish(take self) -> FloodMap {
   }
 
   (take @dissolver).finish() catch overlap {
-    fail InvalidMesh { message: overlap_message(overlap.near) }
+    fail InvalidMesh { message: overlap_message(overlap) }
   }
 }
 
@@ -123,6 +124,7 @@ fn corner_message(error: CornerError) -> Text {
   }
 }
 
-fn overlap_message(near: Point) -> Text {
-  "two cells of one band overlap, near ({near.x}, {near.y})"
+fn overlap_message(overlap: Overlap) -> Text {
+  bands = if overlap.is_between_bands { "different bands" } else { "one band" }
+  "two cells of {bands} overlap, near ({overlap.near.x}, {overlap.near.y})"
 }

@@ -15,8 +15,8 @@ import ./point_list { PointList }
 import ./scale { Scale }
 import ./sweep_line { Span, SweepLine, bottom, top }
 
-// Two cells of one band cover the same ground.
-pub data Overlap { near: Point }
+// Two cells cover the same ground.
+pub data Overlap { near: Point, is_between_bands: Bool = false }
 
 // A *link* is an edge of the finished boundary, which has the band on its left. The points are
 // numbered in the order of the sweep. The links are numbered in the order of their left ends, and

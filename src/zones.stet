@@ -1,8 +1,10 @@
-// Turns each band's finished boundary into a zone, and checks the zone's area.
+// Turns each band's finished boundary into a zone, and checks the zone's area. It also checks that
+// no ground is in two zones.
 import parallel
 import ./edges { Edge }
 import ./outlines { Outlines, Walker }
 import ./point_list { PointList }
+import ./shore { shore_of }
 import ./sweep { Overlap, Sweep }
 
 // What a band's cells add up to.
@@ -24,7 +26,8 @@ pub spec fn weight(turn: Int, measure: Measure) -> Int {
   if measure is :cell_count { Int(turn != 0) } else { turn.abs() }
 }
 
-// A band after its last cell. The edges that survived may be in several lists.
+// A band after its last cell. The edges that survived may be in several lists. If another band has
+// an edge's twin, that should be in its list at the same position.
 pub data DissolvedBand { edges: List<List<Edge>>, cells: Totals }
 
 // All the ground in one band.
@@ -46,7 +49,7 @@ pub data FloodMap { zones: List<Zone>, points: PointList }
 // do. So five bands on four cores finish together.
 const default_turn_size = 32 * 1024
 
-// If cells overlap in several bands, it fails for the first.
+// If cells overlap in several bands, it fails for the first. An overlap between bands comes last.
 pub fn trace_zones(
   take bands: List<DissolvedBand>,
   take points: PointList,
@@ -54,7 +57,11 @@ pub fn trace_zones(
 ) -> FloodMap {
   require turn_size > 0
 
+  // Bands overlap exactly if their cells would as one band. So that's traced too, and then dropped.
   band_count = bands.size
+  if bands.count(band => band.cells.cell_count > 0) > 1 { bands.push(as_one_band(bands)) }
+
+  job_count = bands.size
   var agenda = Agenda {}
   for band, dissolved in take bands {
     edge_count = dissolved.edges.sum(part => part.size)
@@ -68,7 +75,7 @@ pub fn trace_zones(
 
   var finished = parallel.work_through(
     agenda,
-    at_once: max(band_count, 1),
+    at_once: max(job_count, 1),
     next: left => left.waiting.pop(has_more_left),
     run: job => take_turn(job, turn_size, points),
     finish: (left, job) => left.add(job),
@@ -76,14 +83,28 @@ pub fn trace_zones(
   finished.sort_by(((band, _)) => band)
 
   var zones = List<Zone>()
-  for (_, outcome) in take finished {
+  for (band, outcome) in take finished {
     match take outcome {
-      :traced(zone) => zones.push(zone)
-      :refused(overlap) => fail overlap
+      :traced(zone) => if band < band_count { zones.push(zone) }
+      :refused(overlap) => fail Overlap { ..overlap, is_between_bands: band == band_count }
     }
   }
 
   FloodMap { zones, points }
+}
+
+fn as_one_band(bands: [DissolvedBand]) -> DissolvedBand {
+  var cells = Totals {}, list_count = 0
+  for band in bands {
+    cells.add(band.cells)
+    list_count = max(list_count, band.edges.size)
+  }
+
+  edges = parallel.filled_by(list_count, at => {
+    shore_of(bands.filter_map(band => (try band.edges.get(at))[..]))
+  })
+
+  DissolvedBand { edges, cells }
 }
 
 // The relative times for an edge.
