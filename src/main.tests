@@ -150,6 +150,31 @@ test "ground that's listed as wet and as dry is mapped as wet" with scenarios {
   })
 }
 
+const four_corners = "0 0, 4 0, 0 4, 4 4"
+const no_data = `the depth is 1,000,000,000 or more, so it may be a mark for "no data"`
+
+table MarkedMesh    | cells: Str                                      | line: Int {
+  netcdf            | "1 2 3 0.2, 2 4 3 9.96921e36"                   | 6
+  first_has_no_area | "1 2 2 1000000000, 1 2 3 0.2, 2 4 3 2147483647" | 5
+}
+
+test "a depth that can't be real is refused, and the old map stays" with scenarios {
+  with_tool(() => {
+    bad = each(MarkedMesh.all)
+    expect run_command("-b 0.1,0.5 -o map", input: mesh_of(four_corners, bad.cells))
+      == refusal(1, "line {bad.line}: {no_data}")
+    expect read_file("map") == "an old map"
+  })
+}
+
+test "a depth just under the limit is mapped, and a negative mark is dry" with scenarios {
+  with_tool(() => {
+    text = mesh_of(four_corners, "1 2 3 999999999.9, 2 4 3 -9.96921e36")
+    expect run_command("-b 0.1,0.5", input: text)
+      == CommandResult { stdout: map_of_one_deep_cell() }
+  })
+}
+
 test "a mistake in the command exits with 2, and lost output with 3" with scenarios {
   with_tool(() => {
     expect run_command("x") == refusal(2, "\"x\": no such file or folder")
