@@ -2,6 +2,10 @@
 
 pub type Depth = F64 where it.is_finite()
 
+// No water is this deep, in any unit, but models write such numbers where they have no data.
+pub const least_no_data_mark = 1_000_000_000.0
+pub type CellDepth = Depth where it < least_no_data_mark
+
 // Each band runs from its own limit up to the next one's. The last has no upper end.
 pub type Bands { pub readonly limits: List<Depth> }
   claim every i in 0..@limits.size {

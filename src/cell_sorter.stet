@@ -108,7 +108,10 @@ pub fn CellSorter.add(edit self, cell: Cell) {
 
 pub fn CellSorter.add_run(edit self, run: Run) {
   claim @batches[0].is_empty()
-  claim succeeds == every row in run.rows { @corners.turn_of(row[..3]) is not none }
+  claim succeeds == every row in run.rows {
+    @corners.turn_of(row[..3]) is not none and run.depth(row[3]) < 1_000_000_000.0
+  }
+
   claim if succeeds {
     every band in 0..@bands.limits.size {
       every measure: Measure {

@@ -1,7 +1,7 @@
 // Takes a mesh one corner or cell at a time, and merges its cells into a zone for each depth band.
 // It keeps the corners and each band's unfinished boundary, but no cells.
 import parallel
-import ./bands { Bands, Depth }
+import ./bands { Bands, CellDepth, Depth }
 import ./corners { Corners }
 import ./edge_table { EdgeTable, LongTable }
 import ./edges { Edge, an_edge_joins_two_corners, edge_between, is_edge, start_of }
@@ -12,7 +12,7 @@ import ./triangles { Triangle, counterclockwise }
 import ./zones { DissolvedBand, FloodMap, Measure, Totals, trace_zones, weight }
 
 // Its corners may run in either direction.
-pub data Cell { corners: [CornerNumber; 3], depth: Depth }
+pub data Cell { corners: [CornerNumber; 3], depth: CellDepth }
 
 // What a cell should add to a band's totals, which is nothing unless its depth is in that band.
 pub spec fn share(

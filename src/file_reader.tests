@@ -1,7 +1,7 @@
 import random
 import system { FakeDisk }
 import ./mesh_lines { parse_lines }
-import ./meshes { random_mesh_text, three_bands }
+import ./meshes { mesh_with_marks, random_mesh_text, three_bands }
 import ./plain { plain_answer }
 import ./shapes { map_text }
 
@@ -27,6 +27,13 @@ test "a valid mesh with its corners first gets the plain map, and others are dec
   var rng = random.new(seed)
   mesh = random_mesh_text(9, edit rng)
   expect map_of(mesh, 100 + rng.below(2000)) == expected_map(mesh)
+}
+
+test "a mesh is declined exactly if a depth is 10^9 or more, however it's written" (seed: u64) {
+  var rng = random.new(seed)
+  (mesh, first_mark) = mesh_with_marks(edit rng)
+  expect map_of(mesh, 500 + rng.below(5000))
+    == if first_mark is none { expected_map(mesh) } else { none }
 }
 
 test "a mesh is declined if no core reads one of its cells" {

@@ -1,5 +1,5 @@
 import random
-import ./meshes { random_mesh_text, three_bands }
+import ./meshes { mesh_with_marks, random_mesh_text, three_bands }
 import ./plain { Answer, plain_answer }
 import ./shapes { map_text }
 
@@ -14,6 +14,19 @@ test "a mesh gets the plain version's map or message" (seed: u64) {
   var rng = random.new(seed)
   mesh = random_mesh_text(9, edit rng)
   expect answer(mesh, three_bands()) == plain_answer(mesh, three_bands())
+}
+
+test "the first depth of 10^9 or more is reported, however it's written" (seed: u64) {
+  var rng = random.new(seed)
+  (mesh, first_mark) = mesh_with_marks(edit rng)
+  found = answer(mesh, three_bands())
+  if first_mark is some(line) {
+    expect found is :refused(message)
+      and message.starts_with("line {line}: ")
+      and message.contains(`"no data"`)
+  } else {
+    expect found is :mapped(_, _)
+  }
 }
 
 test "cutting text into pieces keeps its lines" {

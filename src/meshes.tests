@@ -73,3 +73,38 @@ pub fn random_mesh_text(max_side: Int, edit rng: Rng) -> Text {
   for _ in 0..one_of([0, 0, 1, 2], edit rng) { disturb(edit lines, edit rng) }
   lines.join("\n") + one_of(["", "\n", "\n\n# done\n"], edit rng)
 }
+
+// Returns a mesh that's valid but for its depths, and the first line that has one of 10^9 or more.
+// They're all written in one form, so that only their digits tell the marks from the others.
+pub fn mesh_with_marks(edit rng: Rng) -> (Text, Int?) {
+  (sign, exponent) = one_of(
+    [("", 0), ("", 0), ("+", 0), ("-", 0), ("", -2), ("", 7), ("-", 36), ("+", 999)],
+    edit rng,
+  )
+  (whole, places) = (8 + rng.below(5), rng.below(4))
+  most_digits = 9 + places - exponent  // Of a depth that's under the limit.
+
+  var lines = random_mesh(9, edit rng), first_mark: Int? = none
+  line_count = lines.size
+  for at, edit line in lines {
+    ["cell", a, b, c, _] = line.words().list() else continue
+    is_long = rng.below(line_count) < 2
+    digit_count = (most_digits + if is_long { 1 + rng.below(2) } else { -rng.below(2) }).clamp(
+      Int(is_long),
+      whole + places,
+    )
+    scale = Int(10).pow(digit_count)
+    number = one_of([scale / 10, scale - 1, rng.below(scale)], edit rng)
+    if sign != "-" and number > 0 and "{number}".size > most_digits {
+      first_mark = first_mark else (at + 1)
+    }
+
+    digits = number.zero_pad(whole + places)
+    fraction = if places > 0 { ".{digits[whole..]}" } else { "" }
+    depth = "{sign}{digits[..whole]}{fraction}{if exponent != 0 { "e{exponent}" } else { "" }}"
+    last = if rng.below(4) == 0 { a } else { c }  // Then it has no area.
+    line = "cell {a} {b} {last} {depth}"
+  }
+
+  (lines.join("\n"), first_mark)
+}

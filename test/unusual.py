@@ -48,6 +48,10 @@ def odd_line(a, b, c, depth):
     return f"cell\t{a} {b}  {c} {spelled}" + rng.choice(["\r\n", " # 1\n\n", "\n" + flat])
 
 
+def padded_line(a, b, c, depth):
+    return f"cell {a} {b} {c} {depth:014.3f}\n"
+
+
 def in_shuffled_runs(cells):
     runs = [cells[start : start + 150] for start in range(0, len(cells), 150)]
     return [cell for run in rng.sample(runs, len(runs)) for cell in run]
@@ -103,3 +107,13 @@ for ground, points in GROUNDS.items():
             write_mesh(points, NUMBERINGS[name], in_shuffled_runs(cells + deep), plain_line)
             near = re.fullmatch(BETWEEN_BANDS, refusal_of_mesh()).groups()
             assert tuple(map(int, near)) in {points[place] for extra in extras for place in extra}
+
+# Where depths are padded, a line with a mark for "no data" differs from the others only in digits.
+numbering = NUMBERINGS["counting up from far above 0"]
+write_mesh(points, numbering, cells, padded_line)
+assert map_of("mesh") == expected
+for marks in [0], [len(cells) - 1], *(sorted(rng.sample(range(len(cells)), 2)) for _ in range(3)):
+    marked = [(corners, 1e9 if at in marks else depth) for at, (corners, depth) in enumerate(cells)]
+    write_mesh(points, numbering, marked, padded_line)
+    message = refusal_of_mesh()
+    assert message.startswith(f"dissolve: line {PLACES + 1 + marks[0]}: ") and "no data" in message
