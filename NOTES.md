@@ -7,9 +7,6 @@
   choice. A depth of 0 or less is dry, even if the first limit is 0.
 - **Is every hole a dry island?** Here a hole is any enclosed ground that isn't in the outline's
   region, so it may hold another band's water. The areas wouldn't add up otherwise.
-- **Does the model write a special depth for "no data"?** A negative one, such as -9999, is dry, and
-  `nan` is refused. But a large one, such as 9999 or NetCDF's 9.96921e36, is mapped in the deepest
-  band with no warning. An option could name that value, or the greatest believable depth.
 - **Should `--out` refuse to replace a file that isn't a map?** It only protects the mesh that it's
   reading, so `cat mesh | dissolve --out mesh` loses the mesh.
 
@@ -23,6 +20,8 @@
 6. The tables hold only the unfinished boundary, and a deleted edge leaves nothing behind.
 7. A mesh that can't be mapped correctly is refused, and no map is written.
 8. No ground is ever in two outlines, whether of one band or of two.
+9. No map is written from a mesh with a depth of 1,000,000,000 or more, whatever its size and
+   however it's read.
 
 ## Other rules
 - Cells merge wherever they share a length of edge, even if one place has two corner numbers, or a
@@ -37,7 +36,9 @@
 - The map doesn't depend on the order of the cells or on the corners' numbers. Outlines are listed by
   band, and then by their least point, in x and then y. Each ring begins at its least point.
 - A corner number that's given twice is refused, and so is an unknown one, even in a dry cell.
-- Depths are compared as 64-bit floats, so two that agree to 16 digits may count as equal.
+- Depths are compared as 64-bit floats, so two that agree to 16 digits may count as equal. So
+  999999999.99999999 is refused, like 1,000,000,000.
+- A depth of `nan`, `inf` or `-1e999` is refused as a bad line, and `1e999` as a mark for "no data".
 - Only blank lines and comments may follow `end`. CR LF and a byte-order mark are accepted.
 - `--out` is refused, with exit code 2, if it's the mesh's own file under any name, whether the mesh
   is named or redirected to standard input. The file behind a pipe can't be known.

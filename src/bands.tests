@@ -19,6 +19,7 @@ test "ground with no water is dry, even if the first limit is 0" {
 test "limits have to be rising depths" {
   expect Bands.read(each("", "1,", "1,1", "2,1", "-1,2", "deep", "nan", "1,inf", "1e999")) is none
   expect "{bands_from("0, 0.50,1e1")}" == "0,0.5,10"
+  expect bands_from("1,1e9,1e300").limits == [1.0, 1e9, 1e300]
 }
 
 test "levels agree with bands" (depth: Depth) {

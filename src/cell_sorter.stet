@@ -2,7 +2,7 @@
 // that survive each batch to the shared tables.
 part proofs/cell_sorter
 
-import ./bands { Bands, Depth }
+import ./bands { Bands, Depth, least_no_data_mark }
 import ./corners { Corners }
 import ./edges { Edge, blank }
 import ./lanes { mask_of }
@@ -125,7 +125,7 @@ pub fn CellSorter.add_run(edit self, run: Run) {
   sorted = if run.rows.size < 8 { 0 } else { sort_by_eights(run, @bands, @corners, edit @batches) }
   @batches[0].clear()
   for at in sorted..run.rows.size {
-    cell = run.cell(at)
+    cell = run.cell(at) else fail Declined {}
     prove every band: Int {
       every measure: Measure {
         row_share(@bands, @corners, run, run.rows[at], band, measure)
@@ -137,7 +137,8 @@ pub fn CellSorter.add_run(edit self, run: Run) {
   }
 }
 
-// Stops at a corner that isn't among those that count up, and returns how many cells it has sorted.
+// Stops at a corner that isn't among those that count up, or a depth that's too large. Returns how
+// many cells it has sorted.
 simd fn sort_by_eights(
   run: Run,
   bands: Bands,
@@ -147,6 +148,7 @@ simd fn sort_by_eights(
   proved require batches.size == bands.limits.size + 1
   claim result <= run.rows.size and have_gained(batches, old batches, bands, corners, run, result)
   claim every row in run.rows[..result] { corners.turn_of(row[..3]) is not none }
+  claim every row in run.rows[..result] { run.depth(row[3]) < least_no_data_mark }
 
   (rows, first_number) = (run.rows, corners.numbering.first_number)
   last_number = Size.of(first_number - 1 + corners.numbering.counted) else return 0
@@ -157,6 +159,8 @@ simd fn sort_by_eights(
 
     var depths = [0.0; 8]
     for k in 0..8 { depths[k] = run.depth(fields[4 * k + 3]) }
+    if mask_of<8>(k => depths[k] >= least_no_data_mark) != 0 { break }
+
     find_indexes(fields, first_number, edit indexes)
     levels = bands.levels_of(depths)
     prove every k in 0..8 {

@@ -1,9 +1,11 @@
 // Reads corners and cells quickly, where many lines differ only in their digits.
 //
 // A line that mesh_lines.stet has accepted gives a layout. Any line with the same bytes in the same
-// places, apart from which digits it has, is then valid too, and a few vector instructions check it
-// and convert all of its fields. Lines that get no layout are left to mesh_lines.stet.
+// places, apart from which digits it has, is then valid too, unless its depth is too large. A few
+// vector instructions check it and convert all of its fields. Lines that get no layout are left to
+// mesh_lines.stet.
 import masks
+import ./bands { CellDepth }
 import ./dissolver { Cell }
 import ./geometry { Point }
 import ./mesh_lines { Line, parse_first_line }
@@ -115,9 +117,10 @@ pub inline fn Run.depth(self, digits: Field) -> F64 {
   F64(digits) / @depth_divisor
 }
 
-pub inline fn Run.cell(self, at: Int) -> Cell {
+// Returns none if the depth is too large.
+pub inline fn Run.cell(self, at: Int) -> Cell? {
   row = @rows[at]
-  Cell { corners: [row[0], row[1], row[2]], depth: @depth(row[3]) }
+  Cell { corners: [row[0], row[1], row[2]], depth: try CellDepth.of(@depth(row[3])) }
 }
 
 pub inline fn Run.point(self, row: Fields) -> Point {

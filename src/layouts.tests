@@ -5,7 +5,9 @@ fn read_lines(text: [u8]) -> List<Line> {
   var reader = LineReader(), lines = List<Line>()
   reader.scan(text, piece => match piece {
     :corners(run) => for row in run.rows { lines.push(:corner(row[0], run.point(row))) }
-    :cells(run) => for at in 0..run.rows.size { lines.push(:cell(run.cell(at))) }
+    :cells(run) => for at in 0..run.rows.size {
+      lines.push(if run.cell(at) is some(cell) { :cell(cell) } else { :malformed(:no_data) })
+    }
     :line(line) => lines.push(line)
   })
 

@@ -1,5 +1,5 @@
 // The lines of a mesh file, which README.md describes.
-import ./bands { parse_depth }
+import ./bands { CellDepth, parse_depth }
 import ./dissolver { Cell }
 import ./geometry { Coordinate, Point }
 import ./numbering { CornerNumber }
@@ -12,6 +12,7 @@ pub table Malformed | message: Str {
   unknown_word      | "expected a line that begins with corner or cell, or just the word end"
   bad_corner        | "expected corner NUMBER X Y, in whole numbers, with X and Y from -10^14 to 10^14"
   bad_cell          | "expected cell A B C DEPTH, with three corner numbers and a finite depth"
+  no_data           | `the depth is 1,000,000,000 or more, so it may be a mark for "no data"`
 }
 
 pub fn parse_lines(text: [u8]) -> List<Line> {
@@ -57,8 +58,19 @@ inline fn Scanner.cell(edit self) -> Line? {
   a = try @corner_number()
   b = try @corner_number()
   c = try @corner_number()
-  depth = try parse_depth(@word())
-  if @is_at_line_end() { :cell(Cell { corners: [a, b, c], depth }) } else { none }
+  word = @word()
+  if not @is_at_line_end() { return none }
+
+  number = parse_depth(word)
+    else return if is_above_all_floats(word) { :malformed(:no_data) } else { none }
+  depth = CellDepth.of(number) else return :malformed(:no_data)
+  :cell(Cell { corners: [a, b, c], depth })
+}
+
+// As 1e999 is.
+fn is_above_all_floats(word: [u8]) -> Bool {
+  _ = word.utf8_lossy().parse_float() catch e { return e is :too_large and word[0] != '-' }
+  false
 }
 
 inline fn Scanner.corner_number(edit self) -> CornerNumber? {

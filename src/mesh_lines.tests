@@ -26,8 +26,28 @@ test "a corner needs a number and two whole coordinates" {
 }
 
 test "a cell needs three numbers and a finite depth" {
-  fields = each("", "1 2 3", "1 2 3 4 5", "1 -2 3 4", "1 2 3 nan", "1 2 3 inf", "1 2 3 1e999")
+  fields = each(
+    "",
+    "1 2 3",
+    "1 2 3 4 5",
+    "1 -2 3 4",
+    "1 2 3 nan",
+    "1 2 3 inf",
+    "1 2 3 -1e999",
+    "1 2 3 1e9 5",
+  )
   expect parse_line("cell {fields}") == :malformed(:bad_cell)
+}
+
+test "a depth of 10^9 or more may be a mark, even if no float can hold it" {
+  depth =
+    each("1000000000", "+01000000000.0", "1E9", ".1e10", "9.96921e36", "1e999", "9".repeat(400))
+  expect parse_line("cell 1 2 3 {depth}") == :malformed(:no_data)
+}
+
+test "smaller and negative marks are taken for depths" {
+  expect parse_line("cell 1 2 3 {each("9999", "999999999.999999", "-2147483648", "0e999")}")
+    is :cell(_)
 }
 
 test "other lines are refused" {
@@ -59,7 +79,12 @@ fn plain_corner(fields: [[u8]]) -> Line? {
 fn plain_cell(fields: [[u8]]) -> Line? {
   [a, b, c, depth] = fields else return none
   numbers = [try plain_number(a), try plain_number(b), try plain_number(c)]
-  :cell(Cell { corners: numbers, depth: try parse_depth(depth) })
+  number = (try depth.utf8()).parse_float() catch e {
+    if e is :malformed or depth.starts_with("-") { return none }
+    F64.infinity()
+  }
+
+  if number >= 1e9 { :malformed(:no_data) } else { :cell(Cell { corners: numbers, depth: number }) }
 }
 
 fn plain_number(word: [u8]) -> CornerNumber? { CornerNumber.of(try word.parse_digits(10)) }
