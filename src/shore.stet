@@ -37,9 +37,7 @@ fn split_by_direction(edges: [Edge], edit rising: List<Edge>, edit turned: List<
         == net(old rising, edge) - net(old turned, edge) + net(edges[..at], edge)
     }
 
-    prove every edge: Edge { flow(twin_of(next), edge) == -flow(next, edge) } by {
-      a_twin_undoes_its_edge(next, edge)
-    }
+    prove every edge: Edge { flow(twin_of(next), edge) == -flow(next, edge) }
 
     if next > twin_of(next) { rising.push(next) } else { turned.push(twin_of(next)) }
   }
