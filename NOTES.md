@@ -1,14 +1,7 @@
 # Notes
 
 ## Open questions
-- **Which files does the consultancy's model write, and which does its GIS read?** SPEC.md names
-  neither. The command reads the plain text that README.md describes, and writes GeoJSON.
-- **Which band has a depth that is exactly on a limit?** The deeper one, which is the cautious
-  choice. A depth of 0 or less is dry, even if the first limit is 0.
-- **Is every hole a dry island?** Here a hole is any enclosed ground that isn't in the outline's
-  region, so it may hold another band's water. The areas wouldn't add up otherwise.
-- **Should `--out` refuse to replace a file that isn't a map?** It only protects the mesh that it's
-  reading, so `cat mesh | dissolve --out mesh` loses the mesh.
+None.
 
 ## Rules that must always hold
 1. Each band's outlines, less their holes, have exactly the area of its triangles.
@@ -24,6 +17,11 @@
    however it's read.
 
 ## Other rules
+- The mesh is in the plain text that README.md describes, and the map is GeoJSON.
+- A depth that's exactly on a limit belongs to the deeper band. A depth of 0 or less is dry, even if
+  the first limit is 0.
+- A hole is any enclosed ground that isn't in the outline's region, so it may hold another band's
+  water.
 - Cells merge wherever they share a length of edge, even if one place has two corner numbers, or a
   long edge faces several short ones.
 - A cell with no area is accepted, changes no outline, and isn't counted among its band's cells.
@@ -41,7 +39,8 @@
 - A depth of `nan`, `inf` or `-1e999` is refused as a bad line, and `1e999` as a mark for "no data".
 - Only blank lines and comments may follow `end`. CR LF and a byte-order mark are accepted.
 - `--out` is refused, with exit code 2, if it's the mesh's own file under any name, whether the mesh
-  is named or redirected to standard input. The file behind a pipe can't be known.
+  is named or redirected to standard input. It may replace any other file. The file behind a pipe
+  can't be known, so `cat mesh | dissolve --out mesh` loses the mesh.
 - If `--bands` is given twice, only the last one counts.
 - A mesh file is refused if its size or modification time changes while it's read and dissolved. One
   that's removed, or replaced by a rename, is still mapped as it was. This isn't checked for a pipe,
