@@ -4,17 +4,28 @@
 None.
 
 ## Rules that must always hold
-1. Each band's outlines, less their holes, have exactly the area of its triangles.
-2. No edge between two cells of the same band survives.
+1. Each band's outlines, less their holes, have exactly the area of its triangles. In a cleaned map,
+   this gives way to rule 11 and to nothing else.
+2. No edge survives inside a band, whether it's between two of its cells or beside cleaned ground.
 3. Regions that touch only at a corner get separate outlines.
 4. Every island is a hole of the outline that directly surrounds it.
 5. A cell is mapped in the band that its depth falls in. Deeper water is never shown as shallower
-   or dry, and dry ground is never shown as flooded.
+   or dry, and dry ground is never shown as flooded. In a cleaned map, this gives way to rule 10 and
+   to nothing else.
 6. The tables hold only the unfinished boundary, and a deleted edge leaves nothing behind.
 7. A mesh that can't be mapped correctly is refused, and no map is written.
 8. No ground is ever in two outlines, whether of one band or of two.
 9. No map is written from a mesh with a depth of 1,000,000,000 or more, whatever its size and
    however it's read.
+10. Cleaning changes the band of ground only where an extent has a hole smaller than
+    `--fill-islands` or an outline smaller than `--drop-puddles`. No such hole or outline is left in
+    any extent. A band's extent is all the ground in it or a deeper band.
+11. In a cleaned map, a band and all deeper ones together have exactly their `cell_area`s, plus that
+    band's `extent_filled`, less its `extent_dropped`.
+12. Filling alone never makes ground shallower, and dropping alone never makes it deeper.
+13. A cleaned map says what was done, even if both sizes are 0.
+14. A bad mesh is refused in the same way with or without cleaning, even if its mistake lies in a
+    puddle that would be dropped.
 
 ## Other rules
 - The mesh is in the plain text that README.md describes, and the map is GeoJSON.
@@ -30,7 +41,9 @@ None.
   is reported before one between bands, and a bad line is too.
 - No ring touches itself. An island that touches the shore or another island at a corner is a hole of
   its own.
-- Outlines aren't simplified: a corner stays even if the outline runs straight through it.
+- Outlines aren't simplified: a corner stays even if the outline runs straight through it. But
+  where a corner lies partway along another cell's edge, as where a long edge faces short ones, a
+  cleaned ring may gain or lose a corner that it runs straight through.
 - The map doesn't depend on the order of the cells or on the corners' numbers. Outlines are listed by
   band, and then by their least point, in x and then y. Each ring begins at its least point.
 - A corner number that's given twice is refused, and so is an unknown one, even in a dry cell.
@@ -41,7 +54,12 @@ None.
 - `--out` is refused, with exit code 2, if it's the mesh's own file under any name, whether the mesh
   is named or redirected to standard input. It may replace any other file. The file behind a pipe
   can't be known, so `cat mesh | dissolve --out mesh` loses the mesh.
-- If `--bands` is given twice, only the last one counts.
+- If `--bands`, `--fill-islands` or `--drop-puddles` is given twice, only the last one counts.
+- An AREA may have leading zeros, which the map leaves out. A sign, a point, an exponent or a space
+  is refused.
+- A pond in a filled hole becomes part of the outline around it, so it isn't judged as a puddle.
+- Only extents are cleaned. A band of a cleaned map may still have a small outline or hole of its
+  own, as a shallow rim on a large pool does.
 - A mesh file is refused if its size or modification time changes while it's read and dissolved. One
   that's removed, or replaced by a rename, is still mapped as it was. This isn't checked for a pipe,
   or for standard input that's partly read or open for writing too.
