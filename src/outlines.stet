@@ -1,4 +1,5 @@
 // Traces a band's boundary into outlines and their holes.
+import ./edges { Edge, edge_between }
 import ./geometry { twice_signed_area }
 import ./point_list { PointList }
 import ./sweep { Boundary }
@@ -22,6 +23,13 @@ pub fn Outlines.ring_count(self) -> Size { @order.size }
 // A ring begins at its least point, and visits no point twice.
 pub inline fn Outlines.corners(self, ring: Int) -> [u32] {
   @rings.corners[@rings.starts[@order[ring]]..@rings.starts[Int(@order[ring]) + 1]]
+}
+
+// Passes on a ring's edges in order. They have the region on their left.
+pub inline fn Outlines.each_edge(self, ring: Int, handle: fn(Edge)) {
+  corners = @corners(ring)
+  for at in 1..corners.size { handle(edge_between(corners[at - 1], corners[at])) }
+  handle(edge_between(corners[corners.size - 1], corners[0]))
 }
 
 pub inline fn Outlines.twice_area(self, ring: Int) -> i128 {
@@ -48,6 +56,15 @@ pub fn Outlines.twice_total_area(self) -> i128 {
   total
 }
 
+// Follows all the walks at once, where a Walker can pause.
+pub fn Outlines.new(take boundary: Boundary, points: PointList) -> Outlines {
+  var walker = Walker(boundary)
+  while walker.advance(links_per_pass, points) {}
+  walker.into_outlines()
+}
+
+// Their rings are measured while they're still in the cache.
+const links_per_pass = 32 * 1024
 const lookahead = 4096
 const long_walk = 64
 

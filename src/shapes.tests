@@ -15,8 +15,8 @@ fn read_point(text: Str) -> Point {
   Point { x: numbers[0], y: numbers[1] }
 }
 
-// Sweeps the edges of these rings. Every corner of every ring gets a number of its own.
-pub fn boundary_of(rings: [Str]) -> (Boundary, PointList) {
+// Every corner of every ring gets a number of its own.
+pub fn edges_of(rings: [Str]) -> (List<Edge>, PointList) {
   var corners = PointList(), edges = List<Edge>()
   for text in rings {
     ring = text.words().map(read_point)
@@ -28,6 +28,12 @@ pub fn boundary_of(rings: [Str]) -> (Boundary, PointList) {
     for point in ring { corners.push(point) }
   }
 
+  (edges, corners)
+}
+
+// Sweeps the edges of these rings.
+pub fn boundary_of(rings: [Str]) -> (Boundary, PointList) {
+  (edges, corners) = edges_of(rings)
   var sweep = Sweep([edges], corners)
   while sweep.advance(1, corners) {}
   (sweep.into_boundary(), corners)

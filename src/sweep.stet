@@ -9,7 +9,7 @@
 part proofs/sweep
 
 import ./columns { Column, Columns }
-import ./edges { Edge, start_of }
+import ./edges { Edge, edge_between, start_of }
 import ./geometry { Point, is_before, side, turn }
 import ./point_list { PointList }
 import ./scale { Scale }
@@ -26,11 +26,20 @@ pub data Boundary {
   starts: List<u32> = [],      // For each link, the point where it starts.
   next_links: List<u32> = [],  // For each link, the one that follows it around the same region.
   tips: List<Tip> = [],        // In the order of their links.
+  gaps: List<Gap> = [],        // The same, but only if they were asked for.
+}
+
+pub fn Boundary.edge_of(self, link: u32) -> Edge {
+  edge_between(@corners[@starts[link]], @corners[@starts[@next_links[link]]])
 }
 
 // The lowest link at a point that has water all around its left side, as an island's tip does, and
 // the earlier link that's across the water below it.
 pub data Tip { link: u32, floor: u32 }
+
+// A floor that could be an outline's first link, and the earlier link that's across the dry ground
+// below it, if there is one.
+pub data Gap { link: u32, ceiling: u32? }
 
 const edges_per_column = 512
 const edges_per_height = 32
@@ -40,6 +49,7 @@ const sample_size = 256
 pub type Sweep {
   columns: Columns,
   line: SweepLine,
+  finds_gaps: Bool,
   boundary: Boundary = Boundary {},
   remainders: Heap<Remainder> = Heap(),
   last_visited: Point? = none,
@@ -48,7 +58,11 @@ pub type Sweep {
   spokes: List<u32> = [],  // The links that meet there, clockwise from straight down.
 }
 
-pub fn Sweep.new(take edges: List<List<Edge>>, corners: PointList) -> Sweep {
+pub fn Sweep.new(
+  take edges: List<List<Edge>>,
+  corners: PointList,
+  finds_gaps: Bool = false,
+) -> Sweep {
   edge_count = edges.sum(part => part.size)
   var sample = List<Point>()
   for part in edges {
@@ -59,7 +73,12 @@ pub fn Sweep.new(take edges: List<List<Edge>>, corners: PointList) -> Sweep {
 
   widths = Scale(sample.map(point => point.x), edge_count / edges_per_column + 1)
   heights = Scale(sample.map(point => point.y), edge_count / edges_per_height + 1)
-  var sweep = Sweep { columns: Columns(edges, corners, widths), line: SweepLine(heights) }
+  var sweep = Sweep {
+    columns: Columns(edges, corners, widths),
+    line: SweepLine(heights),
+    finds_gaps,
+  }
+
   sweep.boundary.starts.reserve(edge_count)
   sweep.boundary.next_links.reserve(edge_count)
   sweep.boundary.corners.reserve(edge_count)
@@ -79,6 +98,13 @@ pub fn Sweep.advance(edit self, edge_count: Size, corners: PointList) -> Bool {
 }
 
 pub fn Sweep.into_boundary(take self) -> Boundary { take @boundary }
+
+// Passes all the edges that are left.
+pub fn Sweep.finish(take self, corners: PointList) -> Boundary {
+  var column = Column()
+  while @columns.load_next(corners, edit column) { @pass(column) }
+  take @boundary
+}
 
 // What's left of an edge after a shorter one has canceled its start.
 data Remainder { left: Point, span: Span }
@@ -123,6 +149,7 @@ inline fn Sweep.visit(edit self, here: Point, corner: u32) {
   if is_on_edge { above = @end_links(here, above) }
   @order_starting_spans(here)
   @start_links(here, below, above)
+  if @finds_gaps { @note_gaps(below) }
   @join_spokes(@line.nodes[below].is_floor)
   @boundary.corners.push(corner)
 }
@@ -245,6 +272,20 @@ inline fn Sweep.start_links(edit self, here: Point, below: u32, above: u32) {
   @line.join(last, above)
   check_crossing(@line, last, above)
   if last != below { check_crossing(@line, below, @line.nodes[below].above) }
+}
+
+// An outline begins with two links from one point, so the highest that starts here is left out.
+fn Sweep.note_gaps(edit self, below: u32) {
+  var lower = below
+  for _ in 1..@starting.size {
+    upper = @line.nodes[lower].above
+    if @line.nodes[upper].is_floor {
+      ceiling = if lower == bottom { none } else { some(@line.nodes[lower].link) }
+      @boundary.gaps.push(Gap { link: @line.nodes[upper].link, ceiling })
+    }
+
+    lower = upper
+  }
 }
 
 // Two neighbors cross if the one that ends first does so on the wrong side of the other.
