@@ -1,0 +1,44 @@
+import ./area { Units }
+import ./shapes { edges_of, ring_text }
+
+// Returns the rings that are left, and twice the ground that was filled and dropped.
+fn cleaned(rings: [Str], fill: Units, drop: Units) -> (List<Text>, i128, i128) {
+  (edges, points) = edges_of(rings)
+  extent = Nesting(edges, points)
+  sizes = Sizes { fill_islands: Area { units: fill }, drop_puddles: Area { units: drop } }
+  CleanedExtent { rings: left, change } = clean_extent(extent, sizes)
+  texts = left.map(ring => ring_text(points.at_each(extent.outlines.corners(ring))))
+  (texts, change.twice_filled, change.twice_dropped)
+}
+
+// Each is inside the one before. They enclose 100, 64, 36, 16 and 4.
+const lake = "0,0 10,0 10,10 0,10"
+const island = "1,1 1,9 9,9 9,1"
+const pond = "2,2 8,2 8,8 2,8"
+const islet = "3,3 3,7 7,7 7,3"
+const puddle = "4,4 6,4 6,6 4,6"
+
+test "a hole or an outline that's exactly the size given stays" {
+  expect cleaned([lake, island], 64, 36) == ([lake, island], 0, 0)
+  expect cleaned([lake, island], 65, 0) == ([lake], 2 * 64, 0)
+  expect cleaned([lake, island], 0, 37) == ([], 0, 2 * 36)
+}
+
+test "a hole's size includes its ponds, but they don't count as filled" {
+  nest = [lake, island, pond, islet, puddle]
+  expect cleaned(nest, 64, 0) == ([lake, island, pond], 2 * 12, 0)
+  expect cleaned(nest, 65, 0) == ([lake], 2 * (28 + 12), 0)
+}
+
+test "an outline is measured after filling, and what was filled is dropped with it" {
+  expect cleaned([lake, island, pond], 65, 100) == ([lake], 2 * 28, 0)
+  expect cleaned([lake, island, pond], 65, 101) == ([], 2 * 28, 2 * 100)
+}
+
+test "a pond is judged apart from the outline around it" {
+  expect cleaned([lake, island, puddle], 0, 5) == ([lake, island], 0, 2 * 4)
+
+  (large_pond, thin_island) = ("2,2 98,2 98,98 2,98", "1,1 1,99 99,99 99,1")
+  expect cleaned(["0,0 100,0 100,100 0,100", thin_island, large_pond], 0, 400)
+    == ([large_pond], 0, 2 * 396)
+}
