@@ -93,7 +93,7 @@ inline fn Piece.each_ring(self, outlines: Outlines, handle: fn(Int, [u32], Size,
 fn zone_total(bands: Bands, band: Size, zone: Zone) -> Text {
   counts = "\"cells\":{zone.cells.cell_count},\"outlines\":{zone.outlines.count()}"
   var area = TextBuffer(expected_size: 0)
-  area.add_area(zone.cells.twice_area)
+  area.add_area(zone.twice_area)
   "\{{band_members(bands, band)},{counts},\"area\":{area.into_bytes().utf8_lossy()}}"
 }
 

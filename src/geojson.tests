@@ -9,7 +9,7 @@ test "a map lists every band, and each outline with its holes, wherever its piec
     Zone(nothing, Totals {}),
     Zone(lake, Totals { cell_count: 11, twice_area: 87 }),
   ]
-  expect map_text(bands, FloodMap { zones, points }, each(1..14)).lines() == [
+  expect map_text(bands, FloodMap(zones, points), each(1..14)).lines() == [
     `{"type":"FeatureCollection","bands":[`,
     `{"band":1,"min_depth":0.1,"max_depth":2,"cells":0,"outlines":0,"area":0},`,
     `{"band":2,"min_depth":2,"max_depth":null,"cells":11,"outlines":1,"area":43.5}`,

@@ -70,3 +70,77 @@ pub fn regions(cells: [List<Spot>]) -> List<Region> {
 
   found.sorted_by(region => region.boundary[0])
 }
+
+// What cleaning makes of cells that cover a patch of ground with no gaps, and whose first cell is
+// on a dry border around it. A level is 0 for dry ground, and otherwise the number of a band.
+pub data Cleaned { levels: List<Int>, twice_filled: List<Int>, twice_dropped: List<Int> }
+
+pub fn cleaned(
+  cells: [List<Spot>],
+  levels: [Int],
+  band_count: Int,
+  fill_islands: Int,
+  drop_puddles: Int,
+) -> Cleaned {
+  neighbors = neighbors_of(cells)
+  areas = cells.map(cell => twice_area(cell).abs())
+  var found = Cleaned { levels: levels.map(_ => 0), twice_filled: [], twice_dropped: [] }
+  for band in 1..=band_count {
+    var extent = levels.map(level => level >= band), filled = 0, dropped = 0
+    for outline in pieces(extent, neighbors) {
+      var others = levels.map(_ => true)
+      for cell in outline { others[cell] = false }
+
+      // The first piece is outside the outline, and the rest are its holes.
+      for hole in pieces(others, neighbors)[1..] {
+        if hole.sum(cell => areas[cell]) >= 2 * fill_islands { continue }
+        for cell in hole {
+          if not extent[cell] { filled += areas[cell] }
+          extent[cell] = true
+        }
+      }
+    }
+
+    for outline in pieces(extent, neighbors) {
+      size = outline.sum(cell => areas[cell])
+      if size < 2 * drop_puddles {
+        dropped += size
+      } else {
+        for cell in outline { found.levels[cell] = band }
+      }
+    }
+
+    found.twice_filled.push(filled)
+    found.twice_dropped.push(dropped)
+  }
+
+  found
+}
+
+fn neighbors_of(cells: [List<Spot>]) -> List<List<Int>> {
+  var owner = Map<Step, Int>()
+  for index, cell in cells {
+    for step in steps(turned_left(cell)) { owner[step] = index }
+  }
+
+  cells.map(cell => steps(turned_left(cell)).filter_map(((from, to)) => owner.get((to, from))))
+}
+
+// Groups the chosen cells that are connected by their edges, in the order of their first cells.
+fn pieces(chosen: [Bool], neighbors: [List<Int>]) -> List<List<Int>> {
+  var is_left = copy chosen, found = List<List<Int>>()
+  for start in 0..chosen.size {
+    if not is_left[start] { continue }
+    var piece = List<Int>(), pending: List<Int> = [start]
+    while pending.pop() is some(cell) {
+      if not is_left[cell] { continue }
+      is_left[cell] = false
+      piece.push(cell)
+      pending.extend(neighbors[cell])
+    }
+
+    found.push(piece)
+  }
+
+  found
+}

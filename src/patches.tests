@@ -1,6 +1,6 @@
 // Makes up cells for the tests that compare a map with the model, and dissolves them.
 import random { Rng }
-import ./bands { Bands }
+import ./bands { Bands, Depth }
 import ./dissolver { Cell, Dissolver }
 import ./geometry { Point }
 import ./model { Region, Spot }
@@ -9,14 +9,20 @@ import ./shapes { Outline, Ring, spell_out }
 import ./sweep { Overlap }
 import ./zones { FloodMap }
 
-// A level is a depth. Level 0 is dry, and levels 1 and 2 are the two bands.
+// A level is a depth. Level 0 is dry, and the bands begin at levels 1, 2 and so on.
 pub data Patch { spots: List<Spot>, level: Int }
 
 // With `shared`, a place has one number. With `mixed`, it has two, and each cell picks either.
 pub type Numbering = shared | mixed
 
-pub fn dissolve(patches: [Patch], numbering: Numbering, edit rng: Rng) -> FloodMap {
-  var dissolver = Dissolver(Bands.of([1.0, 2.0]) else panic("the limits rise"))
+pub fn dissolve(
+  patches: [Patch],
+  numbering: Numbering,
+  edit rng: Rng,
+  band_count: Size = 2,
+) -> FloodMap {
+  limits = List<Depth>.filled_by(band_count, band => F64(band + 1))
+  var dissolver = Dissolver(Bands.of(limits) else panic("the limits rise"))
   var numbers = Map<(Spot, Int), CornerNumber>()
   for patch in patches {
     var cell = Cell { corners: [0; 3], depth: F64(patch.level) }

@@ -1,7 +1,8 @@
-// Turns each band's finished boundary into a zone, and checks the zone's area. It also checks that
-// no ground is in two zones.
+// Turns each band's finished boundary into a zone, and checks that no ground is in two zones. A map
+// can only be made of zones whose areas are right.
 import parallel
 import ./edges { Edge }
+import ./extents { Change, Sizes }
 import ./outlines { Outlines, Walker }
 import ./point_list { PointList }
 import ./shore { shore_of }
@@ -31,19 +32,72 @@ pub spec fn weight(turn: Int, measure: Measure) -> Int {
 pub data DissolvedBand { edges: List<List<Edge>>, cells: Totals }
 
 // All the ground in one band.
-pub type Zone { pub readonly outlines: Outlines, pub readonly cells: Totals }
-  claim @outlines.twice_total_area() == @cells.twice_area
+pub type Zone {
+  pub readonly outlines: Outlines,
+  pub readonly twice_area: i128,
+  pub readonly cells: Totals,
+}
+  claim @outlines.twice_total_area() == @twice_area
 
 pub fn Zone.new(take outlines: Outlines, cells: Totals) -> Zone {
-  if outlines.twice_total_area() != cells.twice_area {
-    panic("a band's outlines have the area of its cells")
-  }
-
-  Zone { outlines, cells }
+  Zone { twice_area: outlines.twice_total_area(), outlines, cells }
 }
 
+// What was done to a map, with a change for each band's extent.
+pub data Cleaning { sizes: Sizes, changes: List<Change> }
+
 // The zones are in the order of their bands, and their outlines' corners are among the points.
-pub data FloodMap { zones: List<Zone>, points: PointList }
+pub type FloodMap {
+  pub readonly zones: List<Zone>,
+  pub readonly points: PointList,
+  pub readonly cleaning: Cleaning?,
+}
+  claim if @cleaning is none {
+    every zone in @zones { zone.twice_area == zone.cells.twice_area }
+  }
+  claim if @cleaning is some(cleaning) {
+    cleaning.changes.size == @zones.size and every band, change in cleaning.changes {
+      @zones[band..].sum(zone => zone.twice_area)
+        == @zones[band..].sum(zone => zone.cells.twice_area)
+          + change.twice_filled
+          - change.twice_dropped
+    }
+  }
+
+pub fn FloodMap.new(
+  take zones: List<Zone>,
+  take points: PointList,
+  take cleaning: Cleaning? = none,
+) -> FloodMap {
+  if cleaning is some(done) {
+    check_balance(zones, done.changes)
+  } else {
+    for zone in zones { check_area(zone) }
+  }
+
+  FloodMap { zones, points, cleaning }
+}
+
+pub fn FloodMap.into_parts(take self) -> (List<Zone>, PointList) { (take @zones, take @points) }
+
+fn check_area(zone: Zone) {
+  if zone.twice_area != zone.cells.twice_area {
+    panic("a band's outlines have the area of its cells")
+  }
+}
+
+fn check_balance(zones: [Zone], changes: [Change]) {
+  require changes.size == zones.size
+
+  var twice_mapped = i128(0), twice_in_cells = i128(0)
+  for band, change in reverse changes {
+    twice_mapped += zones[band].twice_area
+    twice_in_cells += zones[band].cells.twice_area
+    if twice_mapped != twice_in_cells + change.twice_filled - change.twice_dropped {
+      panic("an extent has the area of its cells, and of what was filled and not dropped")
+    }
+  }
+}
 
 // A core works on a band for about this many edges, and then takes whichever has the most left to
 // do. So five bands on four cores finish together.
@@ -85,12 +139,12 @@ pub fn trace_zones(
   var zones = List<Zone>()
   for (band, outcome) in take finished {
     match take outcome {
-      :traced(zone) => if band < band_count { zones.push(zone) }
+      :traced(zone) => if band < band_count { zones.push(zone) } else { check_area(zone) }
       :refused(overlap) => fail Overlap { ..overlap, is_between_bands: band == band_count }
     }
   }
 
-  FloodMap { zones, points }
+  FloodMap(zones, points)
 }
 
 fn as_one_band(bands: [DissolvedBand]) -> DissolvedBand {

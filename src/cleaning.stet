@@ -1,0 +1,56 @@
+// Cleans a finished map of small islands and puddles.
+//
+// Each band's extent is traced and cleaned by itself. A cleaned extent still holds the deeper ones,
+// since their holes and outlines lie within its own. So a band's ground is what's between the rings
+// of its extent and those of the next.
+import ./edges { Edge, twin_of }
+import ./extents { Change, Sizes, clean_extent }
+import ./nesting { Nesting }
+import ./outlines { Outlines }
+import ./point_list { PointList }
+import ./shore { shore_of }
+import ./sweep { Sweep }
+import ./zones { Cleaning, FloodMap, Zone }
+
+pub fn clean(take map: FloodMap, sizes: Sizes) -> FloodMap {
+  require map.cleaning is none
+
+  var (uncleaned, points) = map.into_parts()
+  var zones = List<Zone>(), changes = List<Change>()
+  var deeper = List<Edge>(), deeper_cleaned = List<Edge>()
+  while uncleaned.pop() is some(zone) {
+    extent = Nesting(shore_of([all_edges(zone.outlines)[..], deeper[..]]), points) catch _ {
+      panic("the zones of a map don't overlap")
+    }
+
+    deeper = all_edges(extent.outlines)
+    cleaned = clean_extent(extent, sizes)
+    edges = edges_of(extent.outlines, cleaned.rings)
+    zones.push(Zone(between(edges, deeper_cleaned, points), zone.cells))
+    changes.push(cleaned.change)
+    deeper_cleaned = edges
+  }
+
+  zones.reverse()
+  changes.reverse()
+  FloodMap(zones, points, Cleaning { sizes, changes })
+}
+
+fn between(outer: [Edge], inner: [Edge], points: PointList) -> Outlines {
+  edges = shore_of([outer, inner.map(twin_of)[..]])
+  boundary = Sweep([edges], points).finish(points) catch _ {
+    panic("a cleaned extent holds the deeper ones")
+  }
+
+  Outlines(boundary, points)
+}
+
+fn all_edges(outlines: Outlines) -> List<Edge> {
+  edges_of(outlines, List.filled_by(outlines.ring_count(), ring => ring))
+}
+
+fn edges_of(outlines: Outlines, rings: [Size]) -> List<Edge> {
+  var edges = List<Edge>()
+  for ring in rings { outlines.each_edge(ring, edge => edges.push(edge)) }
+  edges
+}
