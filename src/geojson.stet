@@ -6,7 +6,7 @@ import ./bands { Bands }
 import ./geometry { Point }
 import ./outlines { Outlines }
 import ./text_buffer { TextBuffer }
-import ./zones { FloodMap, Zone }
+import ./zones { FloodMap }
 
 // A piece is some of the points of one band. It may begin or end in the middle of a ring.
 data Piece { band: Size, start: Position, end: Position }
@@ -48,8 +48,13 @@ pub fn save_map(bands: Bands, map: FloodMap, edit file: Writer) {
 }
 
 fn header(bands: Bands, map: FloodMap) -> Text {
-  totals = List.filled_by(map.zones.size, band => zone_total(bands, band, map.zones[band]))
-  `{"type":"FeatureCollection","bands":[` + "\n{totals.join(",\n")}\n" + `],"features":[`
+  totals = List.filled_by(map.zones.size, band => zone_total(bands, band, map))
+  var text = `{"type":"FeatureCollection",`
+  if map.cleaning?.sizes is some(sizes) {
+    text.add("\"fill_islands\":{sizes.fill_islands},\"drop_puddles\":{sizes.drop_puddles},")
+  }
+
+  text + "\"bands\":[\n{totals.join(",\n")}\n],\"features\":["
 }
 
 fn pieces_of(map: FloodMap, piece_points: Size) -> List<Piece> {
@@ -90,11 +95,23 @@ inline fn Piece.each_ring(self, outlines: Outlines, handle: fn(Int, [u32], Size,
   }
 }
 
-fn zone_total(bands: Bands, band: Size, zone: Zone) -> Text {
+fn zone_total(bands: Bands, band: Size, map: FloodMap) -> Text {
+  zone = map.zones[band]
   counts = "\"cells\":{zone.cells.cell_count},\"outlines\":{zone.outlines.count()}"
+  var areas = area_member("area", zone.twice_area)
+  if map.cleaning is some(cleaning) {
+    areas.add(area_member("cell_area", zone.cells.twice_area))
+    areas.add(area_member("extent_filled", cleaning.changes[band].twice_filled))
+    areas.add(area_member("extent_dropped", cleaning.changes[band].twice_dropped))
+  }
+
+  "\{{band_members(bands, band)},{counts}{areas}}"
+}
+
+fn area_member(name: Str, twice_area: i128) -> Text {
   var area = TextBuffer(expected_size: 0)
-  area.add_area(zone.twice_area)
-  "\{{band_members(bands, band)},{counts},\"area\":{area.into_bytes().utf8_lossy()}}"
+  area.add_area(twice_area)
+  ",\"{name}\":{area.into_bytes().utf8_lossy()}"
 }
 
 fn band_members(bands: Bands, band: Size) -> Text {

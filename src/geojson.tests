@@ -1,5 +1,5 @@
 import ./shapes { boundary_of, map_text, trace_outlines }
-import ./zones { Totals }
+import ./zones { Totals, Zone }
 
 test "a map lists every band, and each outline with its holes, wherever its pieces end" {
   bands = Bands.of([0.1, 2.0]) else panic("the limits rise")

@@ -1,10 +1,13 @@
-// The command: reads a mesh, dissolves its cells, and writes the map.
+// The command: reads a mesh, dissolves its cells, and writes the map, cleaned or as it is.
 import cli
 import cores
 import file_changes
 import io
 import system
+import ./area { Area }
 import ./bands { Bands }
+import ./cleaning { clean }
+import ./extents { Sizes }
 import ./file_reader { dissolve_file }
 import ./geojson
 import ./mesh_lines { byte_order_mark }
@@ -16,15 +19,28 @@ const batch_bytes = 1024 * 1024
 // Merges a flood model's triangles into outlines for each depth band, and writes them as GeoJSON.
 //
 // The mesh has the lines "corner NUMBER X Y" and "cell A B C DEPTH", and last the line "end".
+// A band's extent is all the ground in it or a deeper band. Areas are in the mesh's square units.
 data Options {
   mesh: cli.FileOrDash?,               // the mesh file, or standard input if it's left out
   bands: Bands = Bands.whole_flood(),  // the depth at which each band begins, as in 0.1,0.5,2
+  fill_islands: Area? = none,          // fill each extent's holes that are smaller than this
+  drop_puddles: Area? = none,          // then drop its outlines that are smaller than this
   out: cli.File?,                      // save the map here instead of printing it
   stats: Bool,                         // report the most edges that each band's table held
 }
 
 Options is cli.Cli {
-  mesh as "MESH", bands as "-b --bands DEPTHS", out as "-o --out FILE"
+  mesh as "MESH",
+  bands as "-b --bands DEPTHS",
+  fill_islands as "--fill-islands AREA",
+  drop_puddles as "--drop-puddles AREA",
+  out as "-o --out FILE"
+}
+
+// Returns none if the map isn't to be cleaned.
+fn Options.sizes(self) -> Sizes? {
+  if @fill_islands is none and @drop_puddles is none { return none }
+  Sizes { fill_islands: @fill_islands else Area {}, drop_puddles: @drop_puddles else Area {} }
 }
 
 fn main() -> u8 {
@@ -46,13 +62,14 @@ fn run(options: Options) {
 
   (mesh, out) = (options.mesh?.path(), options.out?.path())
   refuse_to_overwrite(mesh, out)
-  (map, findings) = dissolve(mesh, options) catch e {
+  var (map, findings) = dissolve(mesh, options) catch e {
     fail match e {
       InvalidMesh(invalid) => Failure { exit_code: 1, message: invalid.message }
       io.Error(error) => Failure { exit_code: 2, message: "{error}" }
     }
   }
 
+  if options.sizes() is some(sizes) { map = clean(map, sizes) }
   write(options.bands, map, out) catch e {
     fail Failure { exit_code: 3, message: "the map couldn't be written: {e}" }
   }

@@ -300,3 +300,241 @@ test "batches hold all of the input, in whole lines"
 
   expect found == text.bytes
 }
+
+// Each mark is a square of two cells, with sides of 2. A dash has no cells, a dot is dry, and the
+// digits are ever deeper water. The last row is at y = 0.
+fn mesh_of_picture(picture: Str) -> Text {
+  var corners = List<Text>(), cells = List<Text>()
+  for y, row in picture.lines().reversed() {
+    for x, mark in row.bytes {
+      depth = ["0", "0.2", "0.7", "3"][".123".find(mark) else continue]
+      numbers = [(x, y), (x + 1, y), (x + 1, y + 1), (x, y + 1)].map(((u, v)) => {
+        place = "{2 * u} {2 * v}"
+        corners.push_unique(place)
+        1 + (corners.find(place) else panic("it was just added"))
+      })
+
+      cells.push("{numbers[0]} {numbers[1]} {numbers[2]} {depth}")
+      cells.push("{numbers[0]} {numbers[2]} {numbers[3]} {depth}")
+    }
+  }
+
+  mesh_of(corners.join(", "), cells.join(", "))
+}
+
+fn cleaned_map(fill: Str, drop: Str, totals: [Text], features: [Text]) -> CommandResult {
+  sizes = "\"fill_islands\":{fill},\"drop_puddles\":{drop}"
+  stdout = "\{\"type\":\"FeatureCollection\",{sizes},\"bands\":[\n{totals.join(",\n")}\n],"
+    + "\"features\":[{features.map(line => "\n{line}").join(",")}\n]}\n"
+  CommandResult { stdout }
+}
+
+// The areas are `area`, `cell_area`, `extent_filled` and `extent_dropped`.
+fn total(band: Str, cells: Int, outlines: Int, areas: [F64; 4]) -> Text {
+  "\{{band},\"cells\":{cells},\"outlines\":{outlines},\"area\":{areas[0]},\"cell_area\":{areas[1]},"
+    + "\"extent_filled\":{areas[2]},\"extent_dropped\":{areas[3]}}"
+}
+
+// The rings are written as in "0,0 2,0 0,2", and each has its area before it.
+fn outline(band: Str, area: Int, rings: [(Int, Str)]) -> Text {
+  holes = rings[1..].map(ring => "{ring.0}").join(",")
+  paths = rings.map(((_, ring)) => "[[{ring.replace(" ", "],[")}],[{ring.cut(' ').0}]]").join(",")
+  "\{\"type\":\"Feature\",\"properties\":\{{band},\"area\":{area},\"outer_area\":{rings[0].0},"
+    + "\"hole_areas\":[{holes}]},\"geometry\":\{\"type\":\"Polygon\",\"coordinates\":[{paths}]}}"
+}
+
+const only_band = `"band":1,"min_depth":0.1,"max_depth":null`
+const first_band = `"band":1,"min_depth":0.1,"max_depth":0.5`
+const second_of_two = `"band":2,"min_depth":0.5,"max_depth":null`
+const second_of_three = `"band":2,"min_depth":0.5,"max_depth":2`
+const third_band = `"band":3,"min_depth":2,"max_depth":null`
+
+test "an island that's smaller than --fill-islands is filled" with scenarios {
+  with_tool(() => {
+    text = mesh_of(
+      "0 0, 12 0, 5 2, 2 2, 0 12, 2 5",
+      "1 2 3 0.3, 1 3 4 0.25, 2 5 6 0.4, 2 6 3 0.35, 5 1 4 0.2, 5 4 6 0.15, 4 3 6 0",
+    )
+    totals: List<Text> = [
+      total(first_band, 6, 1, [72.0, 67.5, 4.5, 0.0]),
+      total(second_of_two, 0, 0, [0.0, 0.0, 0.0, 0.0]),
+    ]
+    features: List<Text> = [outline(first_band, 72, [(72, "0,0 12,0 0,12")])]
+    expect run_command("--bands 0.1,0.5 --fill-islands 5", input: text)
+      == cleaned_map("5", "0", totals, features)
+  })
+}
+
+test "what's exactly the size given stays, and so does a bay" with scenarios {
+  with_tool(() => {
+    text = mesh_of_picture("""
+      111111-1
+      1-1..1--
+      111111-1
+      1.1111-1
+      """)
+    totals: List<Text> = [total(only_band, 46, 2, [92.0, 92.0, 4.0, 4.0])]
+    features: List<Text> = [
+      outline(only_band, 84, [
+        (
+          92,
+          "0,0 2,0 2,2 4,2 4,0 6,0 8,0 10,0 12,0 12,2 12,4 12,6 12,8 10,8 8,8 6,8 4,8 2,8 0,8 0,6 0,4 0,2",
+        ),
+        (8, "6,4 6,6 8,6 10,6 10,4 8,4"),
+      ]),
+      outline(only_band, 8, [(8, "14,0 16,0 16,2 16,4 14,4 14,2")]),
+    ]
+    expect run_command("--bands 0.1 --fill-islands 8 --drop-puddles 8", input: text)
+      == cleaned_map("8", "8", totals, features)
+  })
+}
+
+test "a deep speck joins the water around it, and a building in deep water becomes deep"
+    with scenarios {
+  with_tool(() => {
+    text = mesh_of_picture("""
+      1111222222
+      131.212.22
+      1111222222
+      """)
+    totals: List<Text> = [
+      total(first_band, 22, 1, [48.0, 44.0, 8.0, 0.0]),
+      total(second_of_three, 32, 1, [72.0, 64.0, 8.0, 4.0]),
+      total(third_band, 2, 0, [0.0, 4.0, 0.0, 4.0]),
+    ]
+    features: List<Text> = [
+      outline(first_band, 48, [(48, "0,0 2,0 4,0 6,0 8,0 8,2 8,4 8,6 6,6 4,6 2,6 0,6 0,4 0,2")]),
+      outline(second_of_three, 72, [
+        (
+          72,
+          "8,0 10,0 12,0 14,0 16,0 18,0 20,0 20,2 20,4 20,6 18,6 16,6 14,6 12,6 10,6 8,6 8,4 8,2",
+        ),
+      ]),
+    ]
+    expect run_command("--bands 0.1,0.5,2 --fill-islands 5 --drop-puddles 5", input: text)
+      == cleaned_map("5", "5", totals, features)
+  })
+}
+
+test "an outline is measured after filling, and a pond is judged by itself" with scenarios {
+  with_tool(() => {
+    text = mesh_of_picture("""
+      111-11111
+      1.1-1...1
+      111-1.2.1
+      ----1...1
+      ----11111
+      """)
+    totals: List<Text> = [
+      total(first_band, 48, 2, [100.0, 96.0, 4.0, 4.0]),
+      total(second_of_two, 2, 0, [0.0, 4.0, 0.0, 4.0]),
+    ]
+    features: List<Text> = [
+      outline(first_band, 36, [(36, "0,4 2,4 4,4 6,4 6,6 6,8 6,10 4,10 2,10 0,10 0,8 0,6")]),
+      outline(first_band, 64, [
+        (
+          100,
+          "8,0 10,0 12,0 14,0 16,0 18,0 18,2 18,4 18,6 18,8 18,10 16,10 14,10 12,10 10,10 8,10 8,8 8,6 8,4 8,2",
+        ),
+        (36, "10,2 10,4 10,6 10,8 12,8 14,8 16,8 16,6 16,4 16,2 14,2 12,2"),
+      ]),
+    ]
+    expect run_command("--bands 0.1,0.5 --drop-puddles 36 --fill-islands 33", input: text)
+      == cleaned_map("33", "36", totals, features)
+  })
+}
+
+test "a small rim on a large pool stays, and puddles that touch at a corner are dropped"
+    with scenarios {
+  with_tool(() => {
+    text = mesh_of_picture("""
+      122-3-.1
+      .22---1.
+      """)
+    totals: List<Text> = [
+      total(first_band, 6, 1, [4.0, 12.0, 0.0, 12.0]),
+      total(second_of_three, 8, 1, [16.0, 16.0, 0.0, 4.0]),
+      total(third_band, 2, 0, [0.0, 4.0, 0.0, 4.0]),
+    ]
+    features: List<Text> = [
+      outline(first_band, 4, [(4, "0,2 2,2 2,4 0,4")]),
+      outline(second_of_three, 16, [(16, "2,0 4,0 6,0 6,2 6,4 4,4 2,4 2,2")]),
+    ]
+    expect run_command("--bands 0.1,0.5,2 --drop-puddles 5", input: text)
+      == cleaned_map("0", "5", totals, features)
+  })
+}
+
+test "a pond doesn't count as filled, and ground between outlines isn't a hole" with scenarios {
+  with_tool(() => {
+    text = mesh_of_picture("""
+      .1.-11111
+      1.1-1...1
+      .1.-1.2.1
+      ----1...1
+      ----1111.
+      """)
+    totals: List<Text> = [
+      total(first_band, 38, 5, [108.0, 76.0, 32.0, 0.0]),
+      total(second_of_two, 2, 1, [4.0, 4.0, 0.0, 0.0]),
+    ]
+    features: List<Text> = [
+      outline(first_band, 4, [(4, "0,6 2,6 2,8 0,8")]),
+      outline(first_band, 4, [(4, "2,4 4,4 4,6 2,6")]),
+      outline(first_band, 4, [(4, "2,8 4,8 4,10 2,10")]),
+      outline(first_band, 4, [(4, "4,6 6,6 6,8 4,8")]),
+      outline(first_band, 92, [
+        (
+          96,
+          "8,0 10,0 12,0 14,0 16,0 16,2 18,2 18,4 18,6 18,8 18,10 16,10 14,10 12,10 10,10 8,10 8,8 8,6 8,4 8,2",
+        ),
+        (4, "12,4 12,6 14,6 14,4"),
+      ]),
+      outline(second_of_two, 4, [(4, "12,4 14,4 14,6 12,6")]),
+    ]
+    expect run_command("--bands 0.1,0.5 --fill-islands 37", input: text)
+      == cleaned_map("37", "0", totals, features)
+  })
+}
+
+test "a cleaned map says what was done, even at 0, and the last of each size counts"
+    with scenarios {
+  with_tool(() => {
+    whole = `"band":1,"min_depth":0,"max_depth":null`
+    kept: List<Text> = [total(whole, 2, 1, [9.0, 9.0, 0.0, 0.0])]
+    features: List<Text> = [outline(whole, 9, [(9, "0,0 3,0 3,3 0,3")])]
+    expect run_command("mesh {each("--fill-islands", "--drop-puddles")} 0")
+      == cleaned_map("0", "0", kept, features)
+    expect run_command(
+      "mesh --drop-puddles 10 --fill-islands 1 --drop-puddles 009 --fill-islands 2"
+    ) == cleaned_map("2", "9", kept, features)
+
+    most = "1" + "0".repeat(30)
+    expect run_command("mesh --fill-islands {most} --drop-puddles {most} -o map")
+      == CommandResult {}
+    expect read_file("map")
+      == cleaned_map(most, most, [total(whole, 2, 0, [0.0, 9.0, 0.0, 9.0])], []).stdout
+  })
+}
+
+test "a size that isn't plain digits up to 10^30 exits with 2" with scenarios {
+  with_tool(() => {
+    option = each("--fill-islands", "--drop-puddles")
+    size = each("4.5", "-1", "+1", "1e3", "1{"0".repeat(29)}1")
+    expect run_command("mesh {option} {size}")
+      == refusal(2, "{option} must be an area in plain digits, from 0 to 10^30 (see --help)")
+  })
+}
+
+test "a mistake is refused even in a puddle that would be dropped" with scenarios {
+  with_tool(() => {
+    expect run_command(
+      "--bands 0.1,0.5 --drop-puddles 100",
+      input: mesh_of("0 0, 4 0, 0 4", "1 2 3 0.2, 1 2 3 0.7"),
+    ) == refusal(1, "two cells of different bands overlap, near (0, 0)")
+    bad = each(BadMesh.all)
+    expect run_command("--drop-puddles 100 -o map", input: square + bad.tail)
+      == refusal(1, bad.message)
+    expect read_file("map") == "an old map"
+  })
+}
