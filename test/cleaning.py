@@ -1,0 +1,116 @@
+#!/usr/bin/env python3
+"""Cleans a rough map of 320,000 cells, and compares it with a model that works on the cells."""
+import json
+import random
+from fractions import Fraction
+from pathlib import Path
+
+from flood import LIMITS, map_of, rolling_cells, sides, turn_at_random, twice_area
+
+SIZE = 400  # Squares along each side, of two cells each.
+STEP = 10**11  # The areas need more than 64 bits, and more digits than a float has.
+FILL, DROP = 40 * STEP**2, 25 * STEP**2
+rng = random.Random(1)
+
+points = [
+    (STEP * x + rng.randrange(STEP // 4), STEP * y + rng.randrange(STEP // 4))
+    for y in range(SIZE + 1)
+    for x in range(SIZE + 1)
+]
+cells, depths = zip(*rolling_cells(SIZE, 0.5, rng))
+levels = [sum(limit <= depth for limit in LIMITS) for depth in depths]
+areas = [twice_area([points[corner] for corner in cell]) for cell in cells]
+
+OUTSIDE = -1
+owners = {side: at for at, cell in enumerate(cells) for side in sides(cell)}
+neighbors = [[owners.get((end, start), OUTSIDE) for start, end in sides(cell)] for cell in cells]
+
+
+def spread(start, may_enter, twice_limit=None):
+    """Returns the cells that are connected to this one, or none if they reach the limit."""
+    found, pending, size = {start}, [start], 0
+    while pending:
+        cell = pending.pop()
+        if cell == OUTSIDE:
+            return set()
+        size += areas[cell]
+        if twice_limit is not None and size >= twice_limit:
+            return set()
+        beside = [other for other in neighbors[cell] if other not in found and may_enter(other)]
+        found.update(beside)
+        pending += beside
+    return found
+
+
+def outlines_of(extent):
+    left = set(extent)
+    while left:
+        outline = spread(left.pop(), extent.__contains__)
+        left -= outline
+        yield outline
+
+
+def twice_area_of(ground):
+    return sum(areas[cell] for cell in ground)
+
+
+cleaned_levels, totals = [0] * len(cells), []
+for band in range(1, len(LIMITS) + 1):
+    extent = {cell for cell, level in enumerate(levels) if level >= band}
+    holes = set()
+    for outline in outlines_of(extent):
+        for beside in {other for cell in outline for other in neighbors[cell]} - outline:
+            if beside not in holes:
+                holes |= spread(beside, lambda cell: cell not in outline, 2 * FILL)
+    assert holes & extent, "some holes should have ponds"
+
+    dropped = 0
+    for outline in outlines_of(extent | holes):
+        if twice_area_of(outline) < 2 * DROP:
+            dropped += twice_area_of(outline)
+        else:
+            for cell in outline:
+                cleaned_levels[cell] = band
+
+    own = [cell for cell in extent if levels[cell] == band]
+    totals.append({
+        "cells": len(own),
+        "cell_area": Fraction(twice_area_of(own), 2),
+        "extent_filled": Fraction(twice_area_of(holes - extent), 2),
+        "extent_dropped": Fraction(dropped, 2),
+    })
+
+
+def save_mesh(name, depths, numbers):
+    """The cells are shuffled and turned."""
+    with open(name, "w") as mesh:
+        for place in sorted(range(len(points)), key=numbers.__getitem__):
+            mesh.write(f"corner {numbers[place]} {points[place][0]} {points[place][1]}\n")
+        for cell in rng.sample(range(len(cells)), len(cells)):
+            a, b, c = turn_at_random(cells[cell], rng)
+            mesh.write(f"cell {numbers[a]} {numbers[b]} {numbers[c]} {depths[cell]}\n")
+        mesh.write("end\n")
+
+
+def parsed(text):
+    return json.loads(text, parse_float=Fraction)
+
+
+in_order = range(len(points))
+save_mesh("rough.mesh", depths, in_order)
+save_mesh("renumbered.mesh", depths, rng.sample(in_order, len(points)))
+save_mesh("cleaned.mesh", [([0] + LIMITS)[level] for level in cleaned_levels], in_order)
+
+options = ["--fill-islands", str(FILL), "--drop-puddles", str(DROP)]
+text = map_of("rough.mesh", *options)
+expected = parsed(map_of("cleaned.mesh"))
+expected.update(fill_islands=FILL, drop_puddles=DROP)
+for band, own in zip(expected["bands"], totals):
+    band.update(own)
+assert parsed(text) == expected
+
+assert map_of("renumbered.mesh", *options) == text
+assert map_of(*options, input=Path("rough.mesh").read_text()) == text
+assert parsed(map_of("rough.mesh", "--drop-puddles", "0"))["features"] == (
+    parsed(map_of("rough.mesh"))["features"]
+)
