@@ -15,6 +15,12 @@ pub Area is FromText {
   misfit = "must be an area in plain digits, from 0 to 10^30"
 
   fn read(text: Str) -> Area? {
+    claim (result is not none)
+      == (text.size > 0
+        and text.bytes.all(byte => byte.is_digit())
+        and value_of_digits(text.bytes, 10) <= max_units)
+    claim if result is some(area) { area.units == value_of_digits(text.bytes, 10) }
+
     if text.is_empty() { return none }
 
     var units: Units = 0

@@ -15,10 +15,19 @@ import ./zones { Cleaning, FloodMap, Zone }
 pub fn clean(take map: FloodMap, sizes: Sizes) -> FloodMap {
   require map.cleaning is none
 
+  spec given = (old map).zones
+  claim result.cleaning?.sizes == sizes
+  claim result.zones.size == given.size
+  claim every band, zone in result.zones { zone.cells == given[band].cells }
+
   var (uncleaned, points) = map.into_parts()
   var zones = List<Zone>(), changes = List<Change>()
   var deeper = List<Edge>(), deeper_cleaned = List<Edge>()
   while uncleaned.pop() is some(zone) {
+    invariant zones.size + uncleaned.size == given.size
+    invariant every band, left in uncleaned { left.cells == given[band].cells }
+    invariant every at, done in zones { done.cells == given[given.size - 1 - at].cells }
+
     extent = Nesting(shore_of([all_edges(zone.outlines)[..], deeper[..]]), points) catch _ {
       panic("the zones of a map don't overlap")
     }

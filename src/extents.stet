@@ -4,7 +4,6 @@
 // the ponds inside and to nothing else, and both steps of cleaning only ever remove whole rings.
 import ./area { Area }
 import ./nesting { Nesting }
-import ./outlines { Outlines }
 
 // Holes and outlines that are smaller than these go.
 pub data Sizes { fill_islands: Area = Area {}, drop_puddles: Area = Area {} }
@@ -19,34 +18,62 @@ pub fn clean_extent(extent: Nesting, sizes: Sizes) -> CleanedExtent {
   var cleaned = CleanedExtent {}
   outlines = extent.outlines
   for outline, around in extent.holes_around {
-    if around is some(hole) and sizes.fill_islands.exceeds(outlines.twice_area(hole)) {
-      // All of that hole was counted as filled, but this pond was in the extent already.
-      cleaned.change.twice_filled -= outlines.twice_net_area(outline)
-    } else {
-      cleaned.add_outline(outlines, outline, sizes)
-    }
+    shell: Size = outlines.first_rings[outline]
+    hole_count = outlines.first_rings[outline + 1] - shell - 1
+    verdict = judge(
+      outlines.twice_area(shell),
+      List.filled_by(hole_count, at => outlines.twice_area(shell + 1 + at)),
+      around.map(hole => outlines.twice_area(hole)),
+      sizes,
+    )
+
+    if verdict.stays { cleaned.rings.push(shell) }
+    for at in verdict.holes { cleaned.rings.push(shell + 1 + at) }
+    cleaned.change.twice_filled += verdict.change.twice_filled
+    cleaned.change.twice_dropped += verdict.change.twice_dropped
   }
 
   cleaned
 }
 
-fn CleanedExtent.add_outline(edit self, outlines: Outlines, outline: Int, sizes: Sizes) {
-  shell: Size = outlines.first_rings[outline]
-  first = @rings.size
-  var twice_size = outlines.twice_area(shell)
-  @rings.push(shell)
-  for hole in shell + 1..outlines.first_rings[outline + 1] {
-    twice_area = outlines.twice_area(hole)
-    if sizes.fill_islands.exceeds(twice_area) {
-      @change.twice_filled += twice_area
+// Whether an outline's shell stays, and the positions of its holes that do.
+data Verdict { stays: Bool = false, holes: List<Size> = [], change: Change }
+
+// Takes twice the areas of an outline's shell, of its holes, and of any hole that it's in.
+fn judge(shell: i128, holes: [i128], around: i128?, sizes: Sizes) -> Verdict {
+  spec fill = 2 * sizes.fill_islands.units
+  spec is_filled_over = around is some(hole) and hole < fill
+  spec size = shell - holes.sum(hole => if hole < fill { 0 } else { hole })
+
+  // Nothing small is left, and nothing else goes, but for the rings of ground that goes.
+  claim result.stays == (not is_filled_over and size >= 2 * sizes.drop_puddles.units)
+  claim every at: Size {
+    result.holes.has(at) == (result.stays and holes.get(at) is some(hole) and hole >= fill)
+  }
+
+  // All of the ground is accounted for, and only a puddle's is dropped.
+  claim shell - holes.sum() + result.change.twice_filled - result.change.twice_dropped
+    == if result.stays { size } else { 0 }
+  claim result.change.twice_dropped == if result.stays or is_filled_over { 0 } else { size }
+
+  if around is some(hole) and sizes.fill_islands.exceeds(hole) {
+    // All of that hole was counted as filled, but this pond was in the extent already.
+    return Verdict { change: Change { twice_filled: holes.sum() - shell } }
+  }
+
+  var kept = List<Size>(), twice_filled = i128(0), twice_size = shell
+  for at, hole in holes {
+    if sizes.fill_islands.exceeds(hole) {
+      twice_filled += hole
     } else {
-      twice_size -= twice_area
-      @rings.push(hole)
+      twice_size -= hole
+      kept.push(at)
     }
   }
 
   if sizes.drop_puddles.exceeds(twice_size) {
-    @change.twice_dropped += twice_size
-    @rings.truncate(first)
+    return Verdict { change: Change { twice_filled, twice_dropped: twice_size } }
   }
+
+  Verdict { stays: true, holes: kept, change: Change { twice_filled } }
 }

@@ -56,13 +56,16 @@ pub type FloodMap {
     every zone in @zones { zone.twice_area == zone.cells.twice_area }
   }
   claim if @cleaning is some(cleaning) {
-    cleaning.changes.size == @zones.size and every band, change in cleaning.changes {
-      @zones[band..].sum(zone => zone.twice_area)
-        == @zones[band..].sum(zone => zone.cells.twice_area)
-          + change.twice_filled
-          - change.twice_dropped
-    }
+    cleaning.changes.size == @zones.size
+      and every band, change in cleaning.changes { balances(@zones[band..], change) }
   }
+
+// Whether an extent's zones have the area of their cells, plus what was filled, less what was
+// dropped.
+spec fn balances(extent: [Zone], change: Change) -> Bool {
+  extent.sum(zone => zone.twice_area)
+    == extent.sum(zone => zone.cells.twice_area) + change.twice_filled - change.twice_dropped
+}
 
 pub fn FloodMap.new(
   take zones: List<Zone>,
@@ -88,9 +91,14 @@ fn check_area(zone: Zone) {
 
 fn check_balance(zones: [Zone], changes: [Change]) {
   require changes.size == zones.size
+  claim every band, change in changes { balances(zones[band..], change) }
 
   var twice_mapped = i128(0), twice_in_cells = i128(0)
   for band, change in reverse changes {
+    invariant twice_mapped == zones[band..].sum(zone => zone.twice_area)
+    invariant twice_in_cells == zones[band..].sum(zone => zone.cells.twice_area)
+    invariant every deeper in band..zones.size { balances(zones[deeper..], changes[deeper]) }
+
     twice_mapped += zones[band].twice_area
     twice_in_cells += zones[band].cells.twice_area
     if twice_mapped != twice_in_cells + change.twice_filled - change.twice_dropped {
