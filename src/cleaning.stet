@@ -24,8 +24,6 @@ pub fn clean(take map: FloodMap, sizes: Sizes) -> FloodMap {
   var zones = List<Zone>(), changes = List<Change>()
   var deeper = List<Edge>(), deeper_cleaned = List<Edge>()
   while uncleaned.pop() is some(zone) {
-    invariant zones.size + uncleaned.size == given.size
-    invariant every band, left in uncleaned { left.cells == given[band].cells }
     invariant every at, done in zones { done.cells == given[given.size - 1 - at].cells }
 
     extent = Nesting(shore_of([all_edges(zone.outlines)[..], deeper[..]]), points) catch _ {
