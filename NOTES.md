@@ -1,7 +1,11 @@
 # Notes
 
 ## Open questions
-None.
+- Should a shallower band's `extent_dropped` count a kept pool that lies in one of its dropped
+  puddles? The ticket for `--keep-pools` has those extents report their puddles "as they do today",
+  which would count it. But the pool is still on the map, so that would break rule 11, which the
+  ticket doesn't name. Rule 11 is kept: a puddle of 36 around a kept pool of 4 reports 32, not 36.
+  To report 36, rule 11 would need another term, for the ground that was kept.
 
 ## Rules that must always hold
 1. Each band's outlines, less their holes, have exactly the area of its triangles. In a cleaned map,
@@ -19,13 +23,16 @@ None.
    however it's read.
 10. Cleaning changes the band of ground only where an extent has a hole smaller than
     `--fill-islands` or an outline smaller than `--drop-puddles`. No such hole or outline is left in
-    any extent. A band's extent is all the ground in it or a deeper band.
+    any extent, except for the outlines that rule 15 keeps. A band's extent is all the ground in it
+    or a deeper band.
 11. In a cleaned map, a band and all deeper ones together have exactly their `cell_area`s, plus that
     band's `extent_filled`, less its `extent_dropped`.
 12. Filling alone never makes ground shallower, and dropping alone never makes it deeper.
 13. A cleaned map says what was done, even if both sizes are 0.
 14. A bad mesh is refused in the same way with or without cleaning, even if its mistake lies in a
     puddle that would be dropped.
+15. With `--keep-pools DEPTH`, water of DEPTH or more is never shown in a shallower band than its
+    own, or as dry. The extents of that band and the deeper ones are filled, but drop nothing.
 
 ## Other rules
 - The mesh is in the plain text that README.md describes, and the map is GeoJSON.
@@ -54,7 +61,10 @@ None.
 - `--out` is refused, with exit code 2, if it's the mesh's own file under any name, whether the mesh
   is named or redirected to standard input. It may replace any other file. The file behind a pipe
   can't be known, so `cat mesh | dissolve --out mesh` loses the mesh.
-- If `--bands`, `--fill-islands` or `--drop-puddles` is given twice, only the last one counts.
+- If `--bands`, `--fill-islands`, `--drop-puddles` or `--keep-pools` is given twice, only the last
+  one counts.
+- `--drop-puddles 0` is enough to allow `--keep-pools`. A wrong `--keep-pools` is refused before the
+  mesh is read.
 - An AREA may have leading zeros, which the map leaves out. A sign, a point, an exponent or a space
   is refused.
 - A pond in a filled hole becomes part of the outline around it, so it isn't judged as a puddle.
