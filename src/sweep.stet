@@ -9,7 +9,7 @@
 part proofs/sweep
 
 import ./columns { Column, Columns }
-import ./edges { Edge, edge_between, start_of }
+import ./edges { Edge, edge_between, end_of, start_of }
 import ./geometry { Point, is_before, side, turn }
 import ./point_list { PointList }
 import ./scale { Scale }
@@ -106,12 +106,33 @@ pub fn Sweep.finish(take self, corners: PointList) -> Boundary {
   take @boundary
 }
 
+// Returns whether the edges have water just above the start of each probe. A probe runs from its
+// left end to its right, and they're in the order of the sweep.
+pub fn are_wet(take edges: List<Edge>, probes: [Edge], corners: PointList) -> List<Bool> {
+  var sweep = Sweep([edges], corners), column = Column(), found = List<Bool>()
+  while found.size < probes.size and sweep.columns.load_next(corners, edit column) {
+    sweep.pass_with(column, (edit line, next) => {
+      while probes.get(found.size) is some(probe) and is_before(corners.at(start_of(probe)), next) {
+        found.push(line.has_water_above(corners.at(start_of(probe)), corners.at(end_of(probe))))
+      }
+    })
+  }
+
+  // The rest are past the last edge.
+  found.grow_to(probes.size, false)
+  found
+}
+
 // What's left of an edge after a shorter one has canceled its start.
 data Remainder { left: Point, span: Span }
 
 fn starts_before(a: Remainder, b: Remainder) -> Bool { is_before(a.left, b.left) }
 
 fn Sweep.pass(edit self, column: Column) {
+  @pass_with(column, (edit _, _) => {})
+}
+
+inline fn Sweep.pass_with(edit self, column: Column, before_visit: fn(edit SweepLine, Point)) {
   ends = column.ends[..]
   var at = 0
   while at < column.stop_count() {
@@ -126,6 +147,7 @@ fn Sweep.pass(edit self, column: Column) {
       at += 1
     }
 
+    before_visit(edit @line, first.point)
     @visit(first.point, first.corner)
   }
 }

@@ -79,6 +79,16 @@ pub inline fn SweepLine.find_below(edit self, point: Point) -> (u32, Bool) {
   (below, @side_of(@nodes[below].above, point) == 0)
 }
 
+// Whether there's water just above the start of an edge whose left end is on the line.
+pub fn SweepLine.has_water_above(edit self, left: Point, right: Point) -> Bool {
+  var below = @find_below(left).0
+  loop {
+    next = @nodes[below].above
+    if @side_of(next, left) != 0 or @side_of(next, right) < 0 { return @nodes[below].is_floor }
+    below = next
+  }
+}
+
 inline fn SweepLine.finger_near(self, point: Point) -> u32 {
   height = @heights.step_of(point.y)
   var word = height / 64, candidates = @has_finger[word] <<% (63 - height % 64)
