@@ -71,9 +71,15 @@ fn regions_of(map: FloodMap) -> List<List<Region>> {
 }
 
 // Returns the ground at its new levels, and the change to each extent.
-fn modeled(ground: [Patch], band_count: Int, fill: Int, drop: Int) -> (List<Patch>, List<Change>) {
+fn modeled(
+  ground: [Patch],
+  band_count: Int,
+  fill: Int,
+  drop: Int,
+  pool_level: Int? = none,
+) -> (List<Patch>, List<Change>) {
   (cells, levels) = (ground.map(patch => patch.spots), ground.map(patch => patch.level))
-  found = model.cleaned(cells, levels, band_count, fill, drop)
+  found = model.cleaned(cells, levels, band_count, fill, drop, pool_level)
   changes = List.filled_by(band_count, band => {
     Change { twice_filled: found.twice_filled[band], twice_dropped: found.twice_dropped[band] }
   })
@@ -184,4 +190,51 @@ test "however cells meet, their order and numbers don't matter, and 0 changes no
   }
 
   expect regions_of(clean(second, Sizes {})) == regions_of(first)
+}
+
+test "a map that keeps its pools is the model's, however its cells are cut" (
+  seed: u64,
+  band_count: BandCount,
+  shear: Shear,
+  numbering: Numbering,
+) {
+  var rng = random.new(seed)
+  ground = random_ground(band_count, shear, edit rng)
+  (fill, drop, pool_band) = (random_size(edit rng), random_size(edit rng), rng.below(band_count))
+  (expected, changes) = modeled(ground, band_count, fill, drop, pool_band + 1)
+  expected_map = dissolve(expected, :shared, edit rng, band_count)
+  sizes = sizes_of(fill, drop)
+
+  map = clean(dissolve(ground, numbering, edit rng, band_count), sizes, pool_band)
+  expect all_outlines(map) == all_outlines(expected_map)
+  expect map.cleaning == Cleaning { sizes, pool_band, changes }
+
+  cells = recut(ground, edit rng)
+  recut_map = clean(dissolve(cells, numbering, edit rng, band_count), sizes, pool_band)
+  expect regions_of(recut_map) == regions_of(expected_map)
+  expect recut_map.cleaning == map.cleaning
+}
+
+test "a kept pool is never shown as shallower or dry, and keeping it changes no other ground" (
+  seed: u64,
+  band_count: BandCount,
+  is_grid: Bool,
+) {
+  var rng = random.new(seed)
+  cells = if is_grid {
+    random_ground(band_count, 0, edit rng)
+  } else {
+    random_packing(150, edit rng).map(patch => Patch { ..patch, level: rng.below(band_count + 1) })
+  }
+
+  (sizes, pool_band) =
+    (sizes_of(random_size(edit rng), random_size(edit rng)), rng.below(band_count))
+  before = dissolve(cells, :mixed, edit rng, band_count)
+  kept = mapped_levels(clean(before, sizes, pool_band), cells)
+  dropped = mapped_levels(clean(before, sizes), cells)
+  filled = mapped_levels(clean(before, Sizes { fill_islands: sizes.fill_islands }), cells)
+  for at, cell in cells {
+    if cell.level > pool_band { expect kept[at] >= cell.level }
+    expect kept[at] == if filled[at] > pool_band { filled[at] } else { dropped[at] }
+  }
 }

@@ -8,6 +8,12 @@ import ./nesting { Nesting }
 // Holes and outlines that are smaller than these go.
 pub data Sizes { fill_islands: Area = Area {}, drop_puddles: Area = Area {} }
 
+// Returns the sizes for one band's extent. Pools are kept in `pool_band` and all deeper bands.
+pub fn Sizes.for_band(self, band: Size, pool_band: Size?) -> Sizes {
+  if pool_band is some(first) and band >= first { return Sizes { ..self, drop_puddles: Area {} } }
+  self
+}
+
 // The ground that filling added to an extent, and that dropping then took from it.
 pub data Change { twice_filled: i128 = 0, twice_dropped: i128 = 0 }
 

@@ -81,12 +81,14 @@ pub fn cleaned(
   band_count: Int,
   fill_islands: Int,
   drop_puddles: Int,
+  pool_level: Int?,
 ) -> Cleaned {
   neighbors = neighbors_of(cells)
   areas = cells.map(cell => twice_area(cell).abs())
   var found = Cleaned { levels: levels.map(_ => 0), twice_filled: [], twice_dropped: [] }
+  var puddles = List<List<Int>>()
   for band in 1..=band_count {
-    var extent = levels.map(level => level >= band), filled = 0, dropped = 0
+    var extent = levels.map(level => level >= band), filled = 0, dropped = List<Int>()
     for outline in pieces(extent, neighbors) {
       var others = levels.map(_ => true)
       for cell in outline { others[cell] = false }
@@ -101,17 +103,24 @@ pub fn cleaned(
       }
     }
 
+    keeps_pools = pool_level is some(level) and band >= level
     for outline in pieces(extent, neighbors) {
       size = outline.sum(cell => areas[cell])
-      if size < 2 * drop_puddles {
-        dropped += size
+      if size < 2 * drop_puddles and not keeps_pools {
+        dropped.extend(outline)
       } else {
         for cell in outline { found.levels[cell] = band }
       }
     }
 
     found.twice_filled.push(filled)
-    found.twice_dropped.push(dropped)
+    puddles.push(dropped)
+  }
+
+  // A kept pool is still on the map, so it wasn't dropped with the puddle around it.
+  for dropped in puddles {
+    gone = dropped.filter(cell => not (pool_level is some(level) and found.levels[cell] >= level))
+    found.twice_dropped.push(gone.sum(cell => areas[cell]))
   }
 
   found

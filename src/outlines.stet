@@ -32,9 +32,12 @@ pub inline fn Outlines.each_edge(self, ring: Int, handle: fn(Edge)) {
   handle(edge_between(corners[corners.size - 1], corners[0]))
 }
 
-pub inline fn Outlines.twice_area(self, ring: Int) -> i128 {
-  @rings.twice_signed_areas[@order[ring]].abs()
+// It's negative for a hole.
+pub inline fn Outlines.twice_signed_area(self, ring: Int) -> i128 {
+  @rings.twice_signed_areas[@order[ring]]
 }
+
+pub inline fn Outlines.twice_area(self, ring: Int) -> i128 { @twice_signed_area(ring).abs() }
 
 // Returns twice the area of an outline's shell, less its holes.
 pub fn Outlines.twice_net_area(self, outline: Int) -> i128 {

@@ -44,7 +44,11 @@ pub fn Zone.new(take outlines: Outlines, cells: Totals) -> Zone {
 }
 
 // What was done to a map, with a change for each band's extent.
-pub data Cleaning { sizes: Sizes, changes: List<Change> }
+pub data Cleaning {
+  sizes: Sizes,
+  pool_band: Size? = none,  // The shallowest band whose pools were kept.
+  changes: List<Change>,
+}
 
 // The zones are in the order of their bands, and their outlines' corners are among the points.
 pub type FloodMap {
