@@ -54,6 +54,8 @@ fn header(bands: Bands, map: FloodMap) -> Text {
     text.add("\"fill_islands\":{sizes.fill_islands},\"drop_puddles\":{sizes.drop_puddles},")
   }
 
+  if map.cleaning?.pool_band is some(band) { text.add("\"keep_pools\":{bands.limits[band]},") }
+
   text + "\"bands\":[\n{totals.join(",\n")}\n],\"features\":["
 }
 

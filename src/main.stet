@@ -5,7 +5,7 @@ import file_changes
 import io
 import system
 import ./area { Area }
-import ./bands { Bands }
+import ./bands { Bands, Depth }
 import ./cleaning { clean }
 import ./extents { Sizes }
 import ./file_reader { dissolve_file }
@@ -20,11 +20,13 @@ const batch_bytes = 1024 * 1024
 //
 // The mesh has the lines "corner NUMBER X Y" and "cell A B C DEPTH", and last the line "end".
 // A band's extent is all the ground in it or a deeper band. Areas are in the mesh's square units.
+// --keep-pools needs --drop-puddles, and its DEPTH has to be one of the bands' limits.
 data Options {
   mesh: cli.FileOrDash?,               // the mesh file, or standard input if it's left out
   bands: Bands = Bands.whole_flood(),  // the depth at which each band begins, as in 0.1,0.5,2
   fill_islands: Area? = none,          // fill each extent's holes that are smaller than this
   drop_puddles: Area? = none,          // then drop its outlines that are smaller than this
+  keep_pools: Depth? = none,           // but keep pools this deep or deeper, however small
   out: cli.File?,                      // save the map here instead of printing it
   stats: Bool,                         // report the most edges that each band's table held
 }
@@ -34,6 +36,7 @@ Options is cli.Cli {
   bands as "-b --bands DEPTHS",
   fill_islands as "--fill-islands AREA",
   drop_puddles as "--drop-puddles AREA",
+  keep_pools as "--keep-pools DEPTH",
   out as "-o --out FILE"
 }
 
@@ -41,6 +44,21 @@ Options is cli.Cli {
 fn Options.sizes(self) -> Sizes? {
   if @fill_islands is none and @drop_puddles is none { return none }
   Sizes { fill_islands: @fill_islands else Area {}, drop_puddles: @drop_puddles else Area {} }
+}
+
+// Returns the band that begins at --keep-pools, or none if that isn't given.
+fn Options.pool_band(self) -> Size? {
+  depth = try @keep_pools
+  if @drop_puddles is none {
+    fail Failure { exit_code: 2, message: "--keep-pools needs --drop-puddles" }
+  }
+
+  band = @bands.limits.find_where(limit => limit == depth) else fail Failure {
+    exit_code: 2,
+    message: "--keep-pools must be one of the bands' limits: {@bands}",
+  }
+
+  band
 }
 
 fn main() -> u8 {
@@ -60,6 +78,7 @@ fn run(options: Options) {
   claim before io.save_or_print(_, _) { dissolve returned _ }
   claim before file_changes.save_by_writer(_, _, _) { dissolve returned _ }
 
+  pool_band = options.pool_band()
   (mesh, out) = (options.mesh?.path(), options.out?.path())
   refuse_to_overwrite(mesh, out)
   var (map, findings) = dissolve(mesh, options) catch e {
@@ -69,7 +88,7 @@ fn run(options: Options) {
     }
   }
 
-  if options.sizes() is some(sizes) { map = clean(map, sizes) }
+  if options.sizes() is some(sizes) { map = clean(map, sizes, pool_band) }
   write(options.bands, map, out) catch e {
     fail Failure { exit_code: 3, message: "the map couldn't be written: {e}" }
   }

@@ -322,8 +322,15 @@ fn mesh_of_picture(picture: Str) -> Text {
   mesh_of(corners.join(", "), cells.join(", "))
 }
 
-fn cleaned_map(fill: Str, drop: Str, totals: [Text], features: [Text]) -> CommandResult {
-  sizes = "\"fill_islands\":{fill},\"drop_puddles\":{drop}"
+fn cleaned_map(
+  fill: Str,
+  drop: Str,
+  totals: [Text],
+  features: [Text],
+  keep: Str? = none,
+) -> CommandResult {
+  var sizes = "\"fill_islands\":{fill},\"drop_puddles\":{drop}"
+  if keep is some(depth) { sizes.add(",\"keep_pools\":{depth}") }
   stdout = "\{\"type\":\"FeatureCollection\",{sizes},\"bands\":[\n{totals.join(",\n")}\n],"
     + "\"features\":[{features.map(line => "\n{line}").join(",")}\n]}\n"
   CommandResult { stdout }
@@ -536,5 +543,152 @@ test "a mistake is refused even in a puddle that would be dropped" with scenario
     expect run_command("--drop-puddles 100 -o map", input: square + bad.tail)
       == refusal(1, bad.message)
     expect read_file("map") == "an old map"
+  })
+}
+
+test "--keep-pools keeps a deep pool, and shallower puddles still go" with scenarios {
+  with_tool(() => {
+    text = mesh_of_picture("""
+      222111..
+      232121..
+      222111.1
+      """)
+    totals: List<Text> = [
+      total(first_band, 18, 1, [36.0, 36.0, 0.0, 4.0]),
+      total(second_of_three, 18, 1, [32.0, 36.0, 0.0, 4.0]),
+      total(third_band, 2, 1, [4.0, 4.0, 0.0, 0.0]),
+    ]
+    features: List<Text> = [
+      outline(first_band, 36, [(36, "6,0 8,0 10,0 12,0 12,2 12,4 12,6 10,6 8,6 6,6 6,4 6,2")]),
+      outline(second_of_three, 32, [
+        (36, "0,0 2,0 4,0 6,0 6,2 6,4 6,6 4,6 2,6 0,6 0,4 0,2"),
+        (4, "2,2 2,4 4,4 4,2"),
+      ]),
+      outline(third_band, 4, [(4, "2,2 4,2 4,4 2,4")]),
+    ]
+    expect run_command("--bands 0.1,0.5,2 --drop-puddles 10 --keep-pools 2", input: text)
+      == cleaned_map("0", "10", totals, features, keep: "2")
+  })
+}
+
+test "the last --keep-pools counts, and covers the deeper bands too" with scenarios {
+  with_tool(() => {
+    text = mesh_of_picture("""
+      11111..
+      13121..
+      11111.1
+      """)
+    totals: List<Text> = [
+      total(first_band, 28, 1, [52.0, 56.0, 0.0, 4.0]),
+      total(second_of_three, 2, 1, [4.0, 4.0, 0.0, 0.0]),
+      total(third_band, 2, 1, [4.0, 4.0, 0.0, 0.0]),
+    ]
+    features: List<Text> = [
+      outline(first_band, 52, [
+        (60, "0,0 2,0 4,0 6,0 8,0 10,0 10,2 10,4 10,6 8,6 6,6 4,6 2,6 0,6 0,4 0,2"),
+        (4, "2,2 2,4 4,4 4,2"),
+        (4, "6,2 6,4 8,4 8,2"),
+      ]),
+      outline(second_of_three, 4, [(4, "6,2 8,2 8,4 6,4")]),
+      outline(third_band, 4, [(4, "2,2 4,2 4,4 2,4")]),
+    ]
+    command = "--bands 0.1,0.5,2 --keep-pools 2 --drop-puddles 10 --keep-pools 0.50"
+    expect run_command(command, input: text)
+      == cleaned_map("0", "10", totals, features, keep: "0.5")
+  })
+}
+
+test "a kept pool's small holes are still filled" with scenarios {
+  with_tool(() => {
+    text = mesh_of_picture("""
+      33322
+      3.323
+      33322
+      """)
+    totals: List<Text> = [
+      total(first_band, 0, 0, [0.0, 0.0, 4.0, 0.0]),
+      total(second_of_three, 10, 1, [20.0, 20.0, 4.0, 0.0]),
+      total(third_band, 18, 2, [40.0, 36.0, 4.0, 0.0]),
+    ]
+    features: List<Text> = [
+      outline(second_of_three, 20, [(20, "6,0 8,0 10,0 10,2 8,2 8,4 10,4 10,6 8,6 6,6 6,4 6,2")]),
+      outline(third_band, 36, [(36, "0,0 2,0 4,0 6,0 6,2 6,4 6,6 4,6 2,6 0,6 0,4 0,2")]),
+      outline(third_band, 4, [(4, "8,2 10,2 10,4 8,4")]),
+    ]
+    command = "--bands 0.1,0.5,2 --fill-islands 5 --drop-puddles 40 --keep-pools 2.0"
+    exactly_on_the_limit = text.replace(" 3\n", " 2\n")
+    expect run_command(command, input: each(text, exactly_on_the_limit))
+      == cleaned_map("5", "40", totals, features, keep: "2")
+  })
+}
+
+test "keeping the first band's pools drops nothing" with scenarios {
+  with_tool(() => {
+    totals: List<Text> = [
+      total(first_band, 2, 1, [4.0, 4.0, 0.0, 0.0]),
+      total(second_of_three, 2, 1, [4.0, 4.0, 0.0, 0.0]),
+      total(third_band, 0, 0, [0.0, 0.0, 0.0, 0.0]),
+    ]
+    features: List<Text> = [
+      outline(first_band, 4, [(4, "0,0 2,0 2,2 0,2")]),
+      outline(second_of_three, 4, [(4, "4,0 6,0 6,2 4,2")]),
+    ]
+    command = "--bands 0.1,0.5,2 --drop-puddles 100 --keep-pools 0.1"
+    expect run_command(command, input: mesh_of_picture("1.2"))
+      == cleaned_map("0", "100", totals, features, keep: "0.1")
+  })
+}
+
+test "a pool outlasts the puddle around it, and doesn't count as dropped" with scenarios {
+  with_tool(() => {
+    text = mesh_of_picture("""
+      111..
+      132.3
+      111..
+      """)
+    totals: List<Text> = [
+      total(first_band, 14, 0, [0.0, 28.0, 0.0, 32.0]),
+      total(second_of_three, 2, 0, [0.0, 4.0, 0.0, 4.0]),
+      total(third_band, 4, 2, [8.0, 8.0, 0.0, 0.0]),
+    ]
+    features: List<Text> = [
+      outline(third_band, 4, [(4, "2,2 4,2 4,4 2,4")]),
+      outline(third_band, 4, [(4, "8,2 10,2 10,4 8,4")]),
+    ]
+    expect run_command("--bands 0.1,0.5,2 --drop-puddles 50 --keep-pools 2", input: text)
+      == cleaned_map("0", "50", totals, features, keep: "2")
+  })
+}
+
+test "without --bands, --keep-pools can only be 0" with scenarios {
+  with_tool(() => {
+    whole = `"band":1,"min_depth":0,"max_depth":null`
+    totals: List<Text> = [total(whole, 2, 1, [9.0, 9.0, 0.0, 0.0])]
+    features: List<Text> = [outline(whole, 9, [(9, "0,0 3,0 3,3 0,3")])]
+    (drop, zero) = (each("0", "10"), each("0", "0.0", ".0", "+0", "-0", "0e3"))
+    expect run_command("mesh --drop-puddles {drop} --keep-pools {zero}")
+      == cleaned_map("0", drop, totals, features, keep: "0")
+    expect run_command("mesh --drop-puddles 10 --keep-pools 2")
+      == refusal(2, "--keep-pools must be one of the bands' limits: 0")
+  })
+}
+
+test "a wrong --keep-pools exits with 2 before the mesh is read, and the old map stays"
+    with scenarios {
+  with_tool(() => {
+    start = "{each("mesh", "mesh -o map", "missing")} --bands 0.1,0.5,2"
+    expect run_command("{start} --drop-puddles 10 --keep-pools {each("1", "0", "-2", "3")}")
+      == refusal(2, "--keep-pools must be one of the bands' limits: 0.1,0.5,2")
+    expect run_command("{start} {each("", "--fill-islands 5 ")}--keep-pools 2")
+      == refusal(2, "--keep-pools needs --drop-puddles")
+    expect read_file("map") == "an old map"
+  })
+}
+
+test "a --keep-pools that isn't a depth exits with 2" with scenarios {
+  with_tool(() => {
+    depth = each("deep", "0,1", "nan", "inf", "1e999")
+    expect run_command("mesh --drop-puddles 10 --keep-pools {depth}")
+      == refusal(2, "--keep-pools has to be a number, such as 0.5 or 1e-8 (see --help)")
   })
 }
