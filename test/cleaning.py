@@ -18,6 +18,7 @@ points = [
     for x in range(SIZE + 1)
 ]
 cells, depths = zip(*rolling_cells(SIZE, 0.5, rng))
+depths = [3 if rng.random() < 0.005 else depth for depth in depths]  # Small, deep pits.
 levels = [sum(limit <= depth for limit in LIMITS) for depth in depths]
 areas = [twice_area([points[corner] for corner in cell]) for cell in cells]
 
@@ -54,7 +55,8 @@ def twice_area_of(ground):
     return sum(areas[cell] for cell in ground)
 
 
-cleaned_levels, totals = [0] * len(cells), []
+filled_levels, cleaned_levels = [0] * len(cells), [0] * len(cells)
+totals, puddles = [], []
 for band in range(1, len(LIMITS) + 1):
     extent = {cell for cell, level in enumerate(levels) if level >= band}
     holes = set()
@@ -64,20 +66,24 @@ for band in range(1, len(LIMITS) + 1):
                 holes |= spread(beside, lambda cell: cell not in outline, 2 * FILL)
     assert holes & extent, "some holes should have ponds"
 
-    dropped = 0
+    for cell in extent | holes:
+        filled_levels[cell] = band
+
+    dropped = set()
     for outline in outlines_of(extent | holes):
         if twice_area_of(outline) < 2 * DROP:
-            dropped += twice_area_of(outline)
+            dropped |= outline
         else:
             for cell in outline:
                 cleaned_levels[cell] = band
 
+    puddles.append(dropped)
     own = [cell for cell in extent if levels[cell] == band]
     totals.append({
         "cells": len(own),
         "cell_area": Fraction(twice_area_of(own), 2),
         "extent_filled": Fraction(twice_area_of(holes - extent), 2),
-        "extent_dropped": Fraction(dropped, 2),
+        "extent_dropped": Fraction(twice_area_of(dropped), 2),
     })
 
 
@@ -96,21 +102,39 @@ def parsed(text):
     return json.loads(text, parse_float=Fraction)
 
 
+def expected_map(new_levels):
+    save_mesh("cleaned.mesh", [([0] + LIMITS)[level] for level in new_levels], in_order)
+    expected = parsed(map_of("cleaned.mesh"))
+    expected.update(fill_islands=FILL, drop_puddles=DROP)
+    for band, own in zip(expected["bands"], totals):
+        band.update(own)
+    return expected
+
+
 in_order = range(len(points))
 save_mesh("rough.mesh", depths, in_order)
 save_mesh("renumbered.mesh", depths, rng.sample(in_order, len(points)))
-save_mesh("cleaned.mesh", [([0] + LIMITS)[level] for level in cleaned_levels], in_order)
 
 options = ["--fill-islands", str(FILL), "--drop-puddles", str(DROP)]
 text = map_of("rough.mesh", *options)
-expected = parsed(map_of("cleaned.mesh"))
-expected.update(fill_islands=FILL, drop_puddles=DROP)
-for band, own in zip(expected["bands"], totals):
-    band.update(own)
-assert parsed(text) == expected
+assert parsed(text) == expected_map(cleaned_levels)
 
 assert map_of("renumbered.mesh", *options) == text
 assert map_of(*options, input=Path("rough.mesh").read_text()) == text
 assert parsed(map_of("rough.mesh", "--drop-puddles", "0"))["features"] == (
     parsed(map_of("rough.mesh"))["features"]
 )
+
+for pool_level in 3, 4:
+    depth = LIMITS[pool_level - 1]
+    pools = {cell for cell, level in enumerate(filled_levels) if level >= pool_level}
+    assert pools & puddles[0], "some pools should be left on dry ground"
+    assert pools & puddles[1] - puddles[0], "and some in shallow water"
+
+    expected = expected_map(
+        (filled_levels if cell in pools else cleaned_levels)[cell] for cell in range(len(cells))
+    )
+    expected["keep_pools"] = depth
+    for band, dropped in zip(expected["bands"], puddles):
+        band["extent_dropped"] = Fraction(twice_area_of(dropped - pools), 2)
+    assert parsed(map_of("rough.mesh", *options, "--keep-pools", str(depth))) == expected
