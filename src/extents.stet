@@ -10,6 +10,9 @@ pub data Sizes { fill_islands: Area = Area {}, drop_puddles: Area = Area {} }
 
 // Returns the sizes for one band's extent. Pools are kept in `pool_band` and all deeper bands.
 pub fn Sizes.for_band(self, band: Size, pool_band: Size?) -> Sizes {
+  claim result.fill_islands == @fill_islands
+  claim if pool_band is none or (pool_band is some(kept) and band < kept) { result == self }
+
   if pool_band is some(first) and band >= first { return Sizes { ..self, drop_puddles: Area {} } }
   self
 }
@@ -82,4 +85,21 @@ fn judge(shell: i128, holes: [i128], around: i128?, sizes: Sizes) -> Verdict {
   }
 
   Verdict { stays: true, holes: kept, change: Change { twice_filled } }
+}
+
+// However small a kept pool is, it stays, or else it becomes part of the outline around it.
+pub proof fn a_kept_pool_is_never_dropped(
+  shell: i128,
+  holes: [i128],
+  around: i128?,
+  sizes: Sizes,
+  band: Size,
+  pool_band: Size,
+) {
+  require band >= pool_band
+  require holes.all(hole => hole >= 0) and holes.sum() <= shell
+
+  spec verdict = judge(shell, holes, around, sizes.for_band(band, pool_band))
+  claim verdict.stays or (around is some(hole) and hole < 2 * sizes.fill_islands.units)
+  claim verdict.change.twice_dropped == 0
 }

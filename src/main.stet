@@ -48,6 +48,20 @@ fn Options.sizes(self) -> Sizes? {
 
 // Returns the band that begins at --keep-pools, or none if that isn't given.
 fn Options.pool_band(self) -> Size? {
+  claim fails
+    == (@keep_pools is some(given)
+      and (@drop_puddles is none or @bands.limits.all(limit => limit != given)))
+  claim if succeeds { (result is none) == (@keep_pools is none) }
+
+  // Water is in that band or a deeper one just if it's at least as deep as was asked.
+  claim if succeeds and result is some(first) and @keep_pools is some(given) {
+    every water: Depth {
+      if water > 0.0 {
+        (@bands.band_of(water) is some(own) and own >= first) == (water >= given)
+      }
+    }
+  }
+
   depth = try @keep_pools
   if @drop_puddles is none {
     fail Failure { exit_code: 2, message: "--keep-pools needs --drop-puddles" }
