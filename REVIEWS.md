@@ -48,3 +48,47 @@ Two kinds of unusual input take minutes, and are items 3 and 4 below.
 - A mesh cut short at every byte, given twice over, or touched during a run, and a map piped back in.
   Each was refused. So was `--out` through a link to the mesh. A full or closed output exits with 3,
   and a kill left the old map or the whole new one.
+
+## 2027-01-08, a second review, of commit 4f3e714
+No bug found: no wrong map, panic, lost data or slow run. It looked where the review above didn't,
+and that review's items for the owner still stand.
+
+### For the owner to decide
+Both follow README.md and exit with 0, but either could show flooded ground as dry.
+
+1. **A long ditch can be dropped as puddles if its cells touch only at corners,** as a narrow diagonal
+   one's do on a square grid. Take 100 squares of 4 by 4, corner to corner and 1.9 deep, with
+   `--bands 0.1,2 --drop-puddles 50 --keep-pools 2`. The map has no outlines, and reports all 1,600
+   as dropped. README.md says that such outlines are judged separately, but its warning is only about
+   small pools. Should it name this case too?
+2. **A negative "no data" mark is mapped as dry without a word,** though a mark of 1,000,000,000 is
+   refused. The mesh below gives just the first triangle, and nothing in the map or on standard error
+   says that the second had no data. -9999 is a common mark. Should such cells be counted or refused?
+
+       corner 1 0 0
+       corner 2 4 0
+       corner 3 0 4
+       corner 4 4 4
+       cell 1 2 3 3
+       cell 2 3 4 -9999
+       end
+
+### What was tried
+- 311 adaptive meshes of 42,000 to 167,000 cells, with long edges facing short ones throughout, turned
+  or sheared, from a file and a pipe. Their rings and areas matched a new model on pixels, both
+  uncleaned and cleaned. One more cell, planted four times in each, was refused just where it overlapped.
+- 1,293 files of over 1 MB in varied layouts, most with a changed byte or line, against a separate
+  parser. Both ways of reading agreed with it, and with each other on every message.
+- A mesh of 7.5 GB, with 141 million cells and 71 million corners. It took 10 s from a file and 25 s
+  through a pipe, with the same map and the right counts of cells, and 25 s with cleaning. Renaming it
+  during a run changed nothing, and cutting it short during one was refused.
+- Nine ways of numbering corners and five of writing cells, which all gave one map. Graded, rotated,
+  winding, spiral and very narrow grids of 2 million cells took under 2 s, or up to 14 s with cleaning.
+  An uncleaned run in 10,000 bands took 3 s.
+- Pipes and named pipes that stalled for 400 s on either side, nonblocking pipes, and valgrind's
+  processor, which has no AVX-512. Each gave the same map.
+- Huge comment blocks, blocks of zero bytes, CR-only lines, UTF-16 and gzip. All but the first were
+  refused. The figures of `--stats` matched a model, and the largest possible area was exact.
+- `--out` to a folder, a dangling link, odd names and a file past its size limit, and four runs saving
+  to one name at once. None left a partial map under that name. An interrupted save leaves the old map
+  and a hidden `.saving~` file, which the next save to that name removes.
