@@ -302,12 +302,12 @@ test "batches hold all of the input, in whole lines"
 }
 
 // Each mark is a square of two cells, with sides of 2. A dash has no cells, a dot is dry, and the
-// digits are ever deeper water. The last row is at y = 0.
+// digits are ever deeper water. A tilde is 1.9 deep. The last row is at y = 0.
 fn mesh_of_picture(picture: Str) -> Text {
   var corners = List<Text>(), cells = List<Text>()
   for y, row in picture.lines().reversed() {
     for x, mark in row.bytes {
-      depth = ["0", "0.2", "0.7", "3"][".123".find(mark) else continue]
+      depth = ["0", "0.2", "0.7", "1.9", "3"][".12~3".find(mark) else continue]
       numbers = [(x, y), (x + 1, y), (x + 1, y + 1), (x, y + 1)].map(((u, v)) => {
         place = "{2 * u} {2 * v}"
         corners.push_unique(place)
@@ -355,6 +355,8 @@ const first_band = `"band":1,"min_depth":0.1,"max_depth":0.5`
 const second_of_two = `"band":2,"min_depth":0.5,"max_depth":null`
 const second_of_three = `"band":2,"min_depth":0.5,"max_depth":2`
 const third_band = `"band":3,"min_depth":2,"max_depth":null`
+const shallow_band = `"band":1,"min_depth":0.1,"max_depth":2`
+const deep_band = `"band":2,"min_depth":2,"max_depth":null`
 
 test "an island that's smaller than --fill-islands is filled" with scenarios {
   with_tool(() => {
@@ -657,6 +659,114 @@ test "a pool outlasts the puddle around it, and doesn't count as dropped" with s
     ]
     expect run_command("--bands 0.1,0.5,2 --drop-puddles 50 --keep-pools 2", input: text)
       == cleaned_map("0", "50", totals, features, keep: "2")
+  })
+}
+
+// These go around the squares of 6 by 6 and 2 by 2 whose center is at 3,3.
+const outer_shell = "0,0 2,0 4,0 6,0 6,2 6,4 6,6 4,6 2,6 0,6 0,4 0,2"
+const middle_hole = "2,2 2,4 4,4 4,2"
+const middle_shell = "2,2 4,2 4,4 2,4"
+
+test "the shallower middle of a kept pool isn't shown as a dry island" with scenarios {
+  with_tool(() => {
+    text = mesh_of_picture("""
+      333
+      3~3
+      333
+      """)
+    totals: List<Text> = [
+      total(shallow_band, 2, 1, [4.0, 4.0, 0.0, 0.0]),
+      total(deep_band, 16, 1, [32.0, 32.0, 0.0, 0.0]),
+    ]
+    features: List<Text> = [
+      outline(shallow_band, 4, [(4, middle_shell)]),
+      outline(deep_band, 32, [(36, outer_shell), (4, middle_hole)]),
+    ]
+    expect run_command("--bands 0.1,2 --drop-puddles 50 --keep-pools 2", input: text)
+      == cleaned_map("0", "50", totals, features, keep: "2")
+  })
+}
+
+test "a puddle that holds a kept pool stays whole, and one at its corner goes" with scenarios {
+  with_tool(() => {
+    text = mesh_of_picture("""
+      ...1.
+      111..
+      131..
+      111.1
+      """)
+    totals: List<Text> = [
+      total(shallow_band, 20, 1, [32.0, 40.0, 0.0, 8.0]),
+      total(deep_band, 2, 1, [4.0, 4.0, 0.0, 0.0]),
+    ]
+    features: List<Text> = [
+      outline(shallow_band, 32, [(36, outer_shell), (4, middle_hole)]),
+      outline(deep_band, 4, [(4, middle_shell)]),
+    ]
+    expect run_command("--bands 0.1,2 --drop-puddles 50 --keep-pools 2", input: text)
+      == cleaned_map("0", "50", totals, features, keep: "2")
+  })
+}
+
+test "each extent is judged separately for the pools that it holds" with scenarios {
+  with_tool(() => {
+    text = mesh_of_picture("""
+      1111111
+      1333111
+      13~31~1
+      1333111
+      1111111
+      """)
+    totals: List<Text> = [
+      total(first_band, 50, 1, [104.0, 100.0, 0.0, 0.0]),
+      total(second_of_three, 4, 1, [4.0, 8.0, 0.0, 4.0]),
+      total(third_band, 16, 1, [32.0, 32.0, 0.0, 0.0]),
+    ]
+    features: List<Text> = [
+      outline(first_band, 104, [
+        (
+          140,
+          "0,0 2,0 4,0 6,0 8,0 10,0 12,0 14,0 14,2 14,4 14,6 14,8 14,10 "
+            + "12,10 10,10 8,10 6,10 4,10 2,10 0,10 0,8 0,6 0,4 0,2",
+        ),
+        (36, "2,2 2,4 2,6 2,8 4,8 6,8 8,8 8,6 8,4 8,2 6,2 4,2"),
+      ]),
+      outline(second_of_three, 4, [(4, "4,4 6,4 6,6 4,6")]),
+      outline(third_band, 32, [
+        (36, "2,2 4,2 6,2 8,2 8,4 8,6 8,8 6,8 4,8 2,8 2,6 2,4"),
+        (4, "4,4 4,6 6,6 6,4"),
+      ]),
+    ]
+    expect run_command("--bands 0.1,0.5,2 --drop-puddles 50 --keep-pools 2", input: text)
+      == cleaned_map("0", "50", totals, features, keep: "2")
+  })
+}
+
+test "a pool in a puddle's hole keeps the puddle only if the hole is filled" with scenarios {
+  with_tool(() => {
+    text = mesh_of_picture("""
+      11111
+      1...1
+      1.3.1
+      1...1
+      11111
+      """)
+    command = "--bands 0.1,2 --drop-puddles 200 --keep-pools 2"
+    pool_total = total(deep_band, 2, 1, [4.0, 4.0, 0.0, 0.0])
+    pool = outline(deep_band, 4, [(4, "4,4 6,4 6,6 4,6")])
+    dropped: List<Text> = [total(shallow_band, 32, 0, [0.0, 64.0, 0.0, 64.0]), pool_total]
+    expect run_command(command, input: text) == cleaned_map("0", "200", dropped, [pool], keep: "2")
+
+    kept: List<Text> = [total(shallow_band, 32, 1, [96.0, 64.0, 32.0, 0.0]), pool_total]
+    puddle = outline(shallow_band, 96, [
+      (
+        100,
+        "0,0 2,0 4,0 6,0 8,0 10,0 10,2 10,4 10,6 10,8 10,10 8,10 6,10 4,10 2,10 0,10 0,8 0,6 0,4 0,2",
+      ),
+      (4, "4,4 4,6 6,6 6,4"),
+    ])
+    expect run_command("{command} --fill-islands 37", input: text)
+      == cleaned_map("37", "200", kept, [puddle, pool], keep: "2")
   })
 }
 
