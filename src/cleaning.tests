@@ -5,7 +5,7 @@ import ./patches {
   Numbering, Patch, Shear, all_outlines, as_region, dissolve, paint_nested, random_packing,
 }
 
-import ./shapes { Ring }
+import ./shapes { Outline, Ring }
 
 type BandCount = Int where 1 <= it <= 4
 
@@ -128,12 +128,10 @@ test "where long edges face short ones, it has the model's regions" (
 fn mapped_levels(map: FloodMap, ground: [Patch]) -> List<Int> {
   outlines = all_outlines(map)
   ground.map(patch => {
-    center = (patch.spots.sum(spot => spot.0), patch.spots.sum(spot => spot.1))
     var level = 0
     for band, own in outlines {
       for outline in own {
-        if encloses(outline.shell, center)
-            and not outline.holes.any(hole => encloses(hole, center)) {
+        if covers(outline, patch) {
           expect level == 0
           level = band + 1
         }
@@ -142,6 +140,11 @@ fn mapped_levels(map: FloodMap, ground: [Patch]) -> List<Int> {
 
     level
   })
+}
+
+fn covers(outline: Outline, cell: Patch) -> Bool {
+  center = (cell.spots.sum(spot => spot.0), cell.spots.sum(spot => spot.1))
+  encloses(outline.shell, center) and not outline.holes.any(hole => encloses(hole, center))
 }
 
 // The spot is given in thirds.
@@ -215,26 +218,51 @@ test "a map that keeps its pools is the model's, however its cells are cut" (
   expect recut_map.cleaning == map.cleaning
 }
 
-test "a kept pool is never shown as shallower or dry, and keeping it changes no other ground" (
+// Returns a grid, or loose cells that have gaps between them and meet along parts of their edges.
+fn random_cells(band_count: Int, is_grid: Bool, edit rng: Rng) -> List<Patch> {
+  if is_grid { return random_ground(band_count, 0, edit rng) }
+  random_packing(150, edit rng).map(patch => Patch { ..patch, level: rng.below(band_count + 1) })
+}
+
+test "a kept pool, and the water beside it, is never shown as shallower or dry" (
   seed: u64,
   band_count: BandCount,
   is_grid: Bool,
 ) {
   var rng = random.new(seed)
-  cells = if is_grid {
-    random_ground(band_count, 0, edit rng)
-  } else {
-    random_packing(150, edit rng).map(patch => Patch { ..patch, level: rng.below(band_count + 1) })
-  }
-
+  cells = random_cells(band_count, is_grid, edit rng)
   (sizes, pool_band) =
     (sizes_of(random_size(edit rng), random_size(edit rng)), rng.below(band_count))
   before = dissolve(cells, :mixed, edit rng, band_count)
-  kept = mapped_levels(clean(before, sizes, pool_band), cells)
-  dropped = mapped_levels(clean(before, sizes), cells)
-  filled = mapped_levels(clean(before, Sizes { fill_islands: sizes.fill_islands }), cells)
-  for at, cell in cells {
-    if cell.level > pool_band { expect kept[at] >= cell.level }
-    expect kept[at] == if filled[at] > pool_band { filled[at] } else { dropped[at] }
+  shown = mapped_levels(clean(before, sizes, pool_band), cells)
+  for pool, neighbors in model.neighbors_of(cells.map(cell => cell.spots)) {
+    if cells[pool].level <= pool_band { continue }
+    for at in neighbors + [pool] { expect shown[at] >= cells[at].level }
   }
+}
+
+test "keeping pools saves just the outlines that hold one after filling" (
+  seed: u64,
+  band_count: BandCount,
+  is_grid: Bool,
+) {
+  var rng = random.new(seed)
+  cells = random_cells(band_count, is_grid, edit rng)
+  (sizes, pool_band) =
+    (sizes_of(random_size(edit rng), random_size(edit rng)), rng.below(band_count))
+  before = dissolve(cells, :mixed, edit rng, band_count)
+  var expected = mapped_levels(clean(before, sizes), cells)
+  for level in 1..=band_count {
+    extent = cells.map(cell => Patch { ..cell, level: Int(cell.level >= level) })
+    filled =
+      clean(dissolve(extent, :shared, edit rng, 1), Sizes { fill_islands: sizes.fill_islands })
+    for outline in all_outlines(filled)[0] {
+      own = List.filled_by(cells.size, at => at).filter(at => covers(outline, cells[at]))
+      if own.any(at => cells[at].level > pool_band) {
+        for at in own { expected[at] = max(expected[at], level) }
+      }
+    }
+  }
+
+  expect mapped_levels(clean(before, sizes, pool_band), cells) == expected
 }

@@ -86,9 +86,8 @@ pub fn cleaned(
   neighbors = neighbors_of(cells)
   areas = cells.map(cell => twice_area(cell).abs())
   var found = Cleaned { levels: levels.map(_ => 0), twice_filled: [], twice_dropped: [] }
-  var puddles = List<List<Int>>()
   for band in 1..=band_count {
-    var extent = levels.map(level => level >= band), filled = 0, dropped = List<Int>()
+    var extent = levels.map(level => level >= band), filled = 0, dropped = 0
     for outline in pieces(extent, neighbors) {
       var others = levels.map(_ => true)
       for cell in outline { others[cell] = false }
@@ -103,30 +102,25 @@ pub fn cleaned(
       }
     }
 
-    keeps_pools = pool_level is some(level) and band >= level
     for outline in pieces(extent, neighbors) {
       size = outline.sum(cell => areas[cell])
-      if size < 2 * drop_puddles and not keeps_pools {
-        dropped.extend(outline)
+      has_pool = pool_level is some(level) and outline.any(cell => levels[cell] >= level)
+      if size < 2 * drop_puddles and not has_pool {
+        dropped += size
       } else {
         for cell in outline { found.levels[cell] = band }
       }
     }
 
     found.twice_filled.push(filled)
-    puddles.push(dropped)
-  }
-
-  // A kept pool is still on the map, so it wasn't dropped with the puddle around it.
-  for dropped in puddles {
-    gone = dropped.filter(cell => not (pool_level is some(level) and found.levels[cell] >= level))
-    found.twice_dropped.push(gone.sum(cell => areas[cell]))
+    found.twice_dropped.push(dropped)
   }
 
   found
 }
 
-fn neighbors_of(cells: [List<Spot>]) -> List<List<Int>> {
+// Returns, for each cell, those that share a length of edge with it.
+pub fn neighbors_of(cells: [List<Spot>]) -> List<List<Int>> {
   var owner = Map<Step, Int>()
   for index, cell in cells {
     for step in steps(turned_left(cell)) { owner[step] = index }

@@ -55,7 +55,7 @@ def twice_area_of(ground):
     return sum(areas[cell] for cell in ground)
 
 
-filled_levels, cleaned_levels = [0] * len(cells), [0] * len(cells)
+cleaned_levels = [0] * len(cells)
 totals, puddles = [], []
 for band in range(1, len(LIMITS) + 1):
     extent = {cell for cell, level in enumerate(levels) if level >= band}
@@ -66,13 +66,10 @@ for band in range(1, len(LIMITS) + 1):
                 holes |= spread(beside, lambda cell: cell not in outline, 2 * FILL)
     assert holes & extent, "some holes should have ponds"
 
-    for cell in extent | holes:
-        filled_levels[cell] = band
-
-    dropped = set()
+    dropped = []
     for outline in outlines_of(extent | holes):
         if twice_area_of(outline) < 2 * DROP:
-            dropped |= outline
+            dropped.append(outline)
         else:
             for cell in outline:
                 cleaned_levels[cell] = band
@@ -83,7 +80,7 @@ for band in range(1, len(LIMITS) + 1):
         "cells": len(own),
         "cell_area": Fraction(twice_area_of(own), 2),
         "extent_filled": Fraction(twice_area_of(holes - extent), 2),
-        "extent_dropped": Fraction(twice_area_of(dropped), 2),
+        "extent_dropped": Fraction(sum(map(twice_area_of, dropped)), 2),
     })
 
 
@@ -127,14 +124,17 @@ assert parsed(map_of("rough.mesh", "--drop-puddles", "0"))["features"] == (
 
 for pool_level in 3, 4:
     depth = LIMITS[pool_level - 1]
-    pools = {cell for cell, level in enumerate(filled_levels) if level >= pool_level}
-    assert pools & puddles[0], "some pools should be left on dry ground"
-    assert pools & puddles[1] - puddles[0], "and some in shallow water"
+    pools = {cell for cell, level in enumerate(levels) if level >= pool_level}
+    kept_levels, kept = list(cleaned_levels), []
+    for band, own in enumerate(puddles, 1):
+        kept.append({cell for puddle in own if puddle & pools for cell in puddle})
+        for cell in kept[-1]:
+            kept_levels[cell] = max(kept_levels[cell], band)
+    assert kept[0] - pools, "some pools should keep a puddle on dry ground"
+    assert kept[1] - kept[0] - pools, "and some a puddle in shallow water"
 
-    expected = expected_map(
-        (filled_levels if cell in pools else cleaned_levels)[cell] for cell in range(len(cells))
-    )
+    expected = expected_map(kept_levels)
     expected["keep_pools"] = depth
-    for band, dropped in zip(expected["bands"], puddles):
-        band["extent_dropped"] = Fraction(twice_area_of(dropped - pools), 2)
+    for band, own in zip(expected["bands"], kept):
+        band["extent_dropped"] -= Fraction(twice_area_of(own), 2)
     assert parsed(map_of("rough.mesh", *options, "--keep-pools", str(depth))) == expected
