@@ -1,11 +1,7 @@
 # Notes
 
 ## Open questions
-- Should a shallower band's `extent_dropped` count a kept pool that lies in one of its dropped
-  puddles? The ticket for `--keep-pools` has those extents report their puddles "as they do today",
-  which would count it. But the pool is still on the map, so that would break rule 11, which the
-  ticket doesn't name. Rule 11 is kept: a puddle of 36 around a kept pool of 4 reports 32, not 36.
-  To report 36, rule 11 would need another term, for the ground that was kept.
+None.
 
 ## Rules that must always hold
 1. Each band's outlines, less their holes, have exactly the area of its triangles. In a cleaned map,
@@ -23,7 +19,7 @@
    however it's read.
 10. Cleaning changes the band of ground only where an extent has a hole smaller than
     `--fill-islands` or an outline smaller than `--drop-puddles`. No such hole or outline is left in
-    any extent, except for the outlines that rule 15 keeps. A band's extent is all the ground in it
+    any extent, except for the outlines that rule 16 keeps. A band's extent is all the ground in it
     or a deeper band.
 11. In a cleaned map, a band and all deeper ones together have exactly their `cell_area`s, plus that
     band's `extent_filled`, less its `extent_dropped`.
@@ -31,8 +27,11 @@
 13. A cleaned map says what was done, even if both sizes are 0.
 14. A bad mesh is refused in the same way with or without cleaning, even if its mistake lies in a
     puddle that would be dropped.
-15. With `--keep-pools DEPTH`, water of DEPTH or more is never shown in a shallower band than its
-    own, or as dry. The extents of that band and the deeper ones are filled, but drop nothing.
+15. With `--keep-pools DEPTH`, water of DEPTH or more, and any water that shares a length of edge
+    with it, is never shown in a shallower band than its own, or as dry.
+16. With `--keep-pools DEPTH`, an outline of any extent isn't dropped if, after filling, its own
+    ground includes water of DEPTH or more. The option keeps no other outline, and changes no
+    filling.
 
 ## Other rules
 - The mesh is in the plain text that README.md describes, and the map is GeoJSON.

@@ -1,15 +1,14 @@
 // Cleans a finished map of small islands and puddles.
 //
 // Each band's extent is traced and cleaned by itself. A cleaned extent still holds the deeper ones,
-// since their holes and outlines lie within its own. So a band's ground is what's between the rings
-// of its extent and those of the next. The exception is a kept pool in a puddle that's dropped, so
-// such a pool is put back in that extent, and doesn't count as dropped from it.
+// since their holes, outlines and pools lie within its own. So a band's ground is what's between
+// the rings of its extent and those of the next.
 import ./edges { Edge, twin_of }
 import ./extents { Change, Sizes, clean_extent }
 import ./nesting { Nesting }
 import ./outlines { Outlines }
 import ./point_list { PointList }
-import ./pools { Pools }
+import ./pools { find_pools, is_all_pools, probes_of }
 import ./shore { shore_of }
 import ./sweep { Sweep }
 import ./zones { Cleaning, FloodMap, Zone }
@@ -26,26 +25,19 @@ pub fn clean(take map: FloodMap, sizes: Sizes, pool_band: Size? = none) -> Flood
 
   var (uncleaned, points) = map.into_parts()
   var zones = List<Zone>(), changes = List<Change>()
-  var deeper = List<Edge>(), deeper_cleaned = List<Edge>(), pools: Pools? = none
+  var deeper = List<Edge>(), deeper_cleaned = List<Edge>(), probes = List<Edge>()
   while uncleaned.pop() is some(zone) {
     invariant every at, done in zones { done.cells == given[given.size - 1 - at].cells }
 
-    extent = Nesting(shore_of([all_edges(zone.outlines)[..], deeper[..]]), points) catch _ {
-      panic("the zones of a map don't overlap")
-    }
-
-    deeper = all_edges(extent.outlines)
     band = uncleaned.size
-    var cleaned = clean_extent(extent, sizes.for_band(band, pool_band))
-    var edges = edges_of(extent.outlines, cleaned.rings)
-    if edit pools is some(stranded) {
-      stranded.retain_stranded(edges, points)
-      edges.append(edges_of(stranded.outlines, stranded.rings))
-      cleaned.change.twice_dropped -= stranded.twice_area()
-    } else if pool_band == band {
-      pools = Pools(extent.outlines, cleaned.rings, points)
-    }
+    if is_all_pools(band, pool_band) { probes.clear() }  // There's nothing to look for.
+    shore = shore_of([all_edges(zone.outlines)[..], deeper[..]])
+    extent = Nesting(shore, points, probes) catch _ { panic("the zones of a map don't overlap") }
+    has_pool = find_pools(extent.outlines.count(), extent.probed, band, pool_band)
+    (deeper, probes) = (all_edges(extent.outlines), probes_of(extent.outlines, has_pool))
 
+    cleaned = clean_extent(extent, sizes, has_pool)
+    edges = edges_of(extent.outlines, cleaned.rings)
     zones.push(Zone(between(edges, deeper_cleaned, points), zone.cells))
     changes.push(cleaned.change)
     deeper_cleaned = edges

@@ -8,24 +8,26 @@ import ./nesting { Nesting }
 // Holes and outlines that are smaller than these go.
 pub data Sizes { fill_islands: Area = Area {}, drop_puddles: Area = Area {} }
 
-// Returns the sizes for one band's extent. Pools are kept in `pool_band` and all deeper bands.
-pub fn Sizes.for_band(self, band: Size, pool_band: Size?) -> Sizes {
-  claim result.fill_islands == @fill_islands
-  claim if pool_band is none or (pool_band is some(kept) and band < kept) { result == self }
-
-  if pool_band is some(first) and band >= first { return Sizes { ..self, drop_puddles: Area {} } }
-  self
-}
-
 // The ground that filling added to an extent, and that dropping then took from it.
 pub data Change { twice_filled: i128 = 0, twice_dropped: i128 = 0 }
 
 // The rings that are left, of the extent's outlines.
 pub data CleanedExtent { rings: List<Size> = [], change: Change = Change {} }
 
-pub fn clean_extent(extent: Nesting, sizes: Sizes) -> CleanedExtent {
+// `has_pool` says which outlines hold a kept pool before filling.
+pub fn clean_extent(extent: Nesting, sizes: Sizes, take has_pool: List<Bool>) -> CleanedExtent {
   var cleaned = CleanedExtent {}
   outlines = extent.outlines
+  hosts = extent.holes_around.map(around => {
+    hole = try around
+    if sizes.fill_islands.exceeds(outlines.twice_area(hole)) {
+      outlines.outline_of(hole)
+    } else {
+      none
+    }
+  })
+
+  pass_pools_to_hosts(edit has_pool, hosts)
   for outline, around in extent.holes_around {
     shell: Size = outlines.first_rings[outline]
     hole_count = outlines.first_rings[outline + 1] - shell - 1
@@ -33,6 +35,7 @@ pub fn clean_extent(extent: Nesting, sizes: Sizes) -> CleanedExtent {
       outlines.twice_area(shell),
       List.filled_by(hole_count, at => outlines.twice_area(shell + 1 + at)),
       around.map(hole => outlines.twice_area(hole)),
+      has_pool[outline],
       sizes,
     )
 
@@ -45,17 +48,43 @@ pub fn clean_extent(extent: Nesting, sizes: Sizes) -> CleanedExtent {
   cleaned
 }
 
+// A pond in a filled hole becomes part of its *host*, the outline around it, and so does its pool.
+fn pass_pools_to_hosts(edit has_pool: [Bool], hosts: [Size?]) {
+  require hosts.size == has_pool.size
+  require every pond, host in hosts { host is none or (host is some(earlier) and earlier < pond) }
+
+  // No pool is lost, however deeply its pond is nested, and none is made up.
+  claim every outline, had_pool in old has_pool {
+    if had_pool { has_pool[outline] }
+  }
+
+  claim every pond, host in hosts {
+    if has_pool[pond] and host is some(outline) { has_pool[outline] }
+  }
+
+  claim every outline, had_pool in old has_pool {
+    if has_pool[outline] and not had_pool {
+      any pond, host in hosts { host == outline and has_pool[pond] }
+    }
+  }
+
+  for pond, host in reverse hosts {
+    if has_pool[pond] and host is some(outline) { has_pool[outline] = true }
+  }
+}
+
 // Whether an outline's shell stays, and the positions of its holes that do.
 data Verdict { stays: Bool = false, holes: List<Size> = [], change: Change }
 
 // Takes twice the areas of an outline's shell, of its holes, and of any hole that it's in.
-fn judge(shell: i128, holes: [i128], around: i128?, sizes: Sizes) -> Verdict {
+fn judge(shell: i128, holes: [i128], around: i128?, has_pool: Bool, sizes: Sizes) -> Verdict {
   spec fill = 2 * sizes.fill_islands.units
   spec is_filled_over = around is some(hole) and hole < fill
   spec size = shell - holes.sum(hole => if hole < fill { 0 } else { hole })
 
-  // Nothing small is left, and nothing else goes, but for the rings of ground that goes.
-  claim result.stays == (not is_filled_over and size >= 2 * sizes.drop_puddles.units)
+  // Nothing small is left without a pool, and nothing else goes, but for the rings of ground that
+  // goes.
+  claim result.stays == (not is_filled_over and (has_pool or size >= 2 * sizes.drop_puddles.units))
   claim every at: Size {
     result.holes.has(at) == (result.stays and holes.get(at) is some(hole) and hole >= fill)
   }
@@ -80,26 +109,18 @@ fn judge(shell: i128, holes: [i128], around: i128?, sizes: Sizes) -> Verdict {
     }
   }
 
-  if sizes.drop_puddles.exceeds(twice_size) {
+  if sizes.drop_puddles.exceeds(twice_size) and not has_pool {
     return Verdict { change: Change { twice_filled, twice_dropped: twice_size } }
   }
 
   Verdict { stays: true, holes: kept, change: Change { twice_filled } }
 }
 
-// However small a kept pool is, it stays, or else it becomes part of the outline around it.
-pub proof fn a_kept_pool_is_never_dropped(
-  shell: i128,
-  holes: [i128],
-  around: i128?,
-  sizes: Sizes,
-  band: Size,
-  pool_band: Size,
-) {
-  require band >= pool_band
+// However small an outline with a pool is, it stays, or else it becomes part of the one around it.
+pub proof fn a_kept_pool_is_never_dropped(shell: i128, holes: [i128], around: i128?, sizes: Sizes) {
   require holes.all(hole => hole >= 0) and holes.sum() <= shell
 
-  spec verdict = judge(shell, holes, around, sizes.for_band(band, pool_band))
+  spec verdict = judge(shell, holes, around, true, sizes)
   claim verdict.stays or (around is some(hole) and hole < 2 * sizes.fill_islands.units)
   claim verdict.change.twice_dropped == 0
 }

@@ -1,12 +1,19 @@
 import ./area { Units }
 import ./shapes { edges_of, ring_text }
 
-// Returns the rings that are left, and twice the ground that was filled and dropped.
-fn cleaned(rings: [Str], fill: Units, drop: Units) -> (List<Text>, i128, i128) {
+// Returns the rings that are left, and twice the ground that was filled and dropped. One outline
+// may hold a pool.
+fn cleaned(
+  rings: [Str],
+  fill: Units,
+  drop: Units,
+  with_pool: Int? = none,
+) -> (List<Text>, i128, i128) {
   (edges, points) = edges_of(rings)
   extent = Nesting(edges, points)
   sizes = Sizes { fill_islands: Area { units: fill }, drop_puddles: Area { units: drop } }
-  CleanedExtent { rings: left, change } = clean_extent(extent, sizes)
+  has_pool = List.filled_by(extent.outlines.count(), outline => with_pool == outline)
+  CleanedExtent { rings: left, change } = clean_extent(extent, sizes, has_pool)
   texts = left.map(ring => ring_text(points.at_each(extent.outlines.corners(ring))))
   (texts, change.twice_filled, change.twice_dropped)
 }
@@ -41,4 +48,12 @@ test "a pond is judged apart from the outline around it" {
   (large_pond, thin_island) = ("2,2 98,2 98,98 2,98", "1,1 1,99 99,99 99,1")
   expect cleaned(["0,0 100,0 100,100 0,100", thin_island, large_pond], 0, 400)
     == ([large_pond], 0, 2 * 396)
+}
+
+test "a pool keeps the outline that it's in after filling, and no other" {
+  nest = [lake, island, pond, islet, puddle]
+  expect cleaned(nest, 0, 101, with_pool: 0) == ([lake, island], 0, 2 * (20 + 4))
+  expect cleaned(nest, 0, 101, with_pool: 2) == ([puddle], 0, 2 * (36 + 20))
+  expect cleaned(nest, 17, 101, with_pool: 2) == ([pond], 2 * 12, 2 * 36)
+  expect cleaned(nest, 65, 101, with_pool: 2) == ([lake], 2 * (28 + 12), 0)
 }

@@ -21,12 +21,13 @@ const batch_bytes = 1024 * 1024
 // The mesh has the lines "corner NUMBER X Y" and "cell A B C DEPTH", and last the line "end".
 // A band's extent is all the ground in it or a deeper band. Areas are in the mesh's square units.
 // --keep-pools needs --drop-puddles, and its DEPTH has to be one of the bands' limits.
+// It keeps a puddle whole if, after filling, any of the puddle's own ground is that deep.
 data Options {
   mesh: cli.FileOrDash?,               // the mesh file, or standard input if it's left out
   bands: Bands = Bands.whole_flood(),  // the depth at which each band begins, as in 0.1,0.5,2
   fill_islands: Area? = none,          // fill each extent's holes that are smaller than this
   drop_puddles: Area? = none,          // then drop its outlines that are smaller than this
-  keep_pools: Depth? = none,           // but keep pools this deep or deeper, however small
+  keep_pools: Depth? = none,           // but keep those that hold water this deep or deeper
   out: cli.File?,                      // save the map here instead of printing it
   stats: Bool,                         // report the most edges that each band's table held
 }

@@ -641,27 +641,6 @@ test "keeping the first band's pools drops nothing" with scenarios {
   })
 }
 
-test "a pool outlasts the puddle around it, and doesn't count as dropped" with scenarios {
-  with_tool(() => {
-    text = mesh_of_picture("""
-      111..
-      132.3
-      111..
-      """)
-    totals: List<Text> = [
-      total(first_band, 14, 0, [0.0, 28.0, 0.0, 32.0]),
-      total(second_of_three, 2, 0, [0.0, 4.0, 0.0, 4.0]),
-      total(third_band, 4, 2, [8.0, 8.0, 0.0, 0.0]),
-    ]
-    features: List<Text> = [
-      outline(third_band, 4, [(4, "2,2 4,2 4,4 2,4")]),
-      outline(third_band, 4, [(4, "8,2 10,2 10,4 8,4")]),
-    ]
-    expect run_command("--bands 0.1,0.5,2 --drop-puddles 50 --keep-pools 2", input: text)
-      == cleaned_map("0", "50", totals, features, keep: "2")
-  })
-}
-
 // These go around the squares of 6 by 6 and 2 by 2 whose center is at 3,3.
 const outer_shell = "0,0 2,0 4,0 6,0 6,2 6,4 6,6 4,6 2,6 0,6 0,4 0,2"
 const middle_hole = "2,2 2,4 4,4 4,2"
@@ -704,6 +683,31 @@ test "a puddle that holds a kept pool stays whole, and one at its corner goes" w
       outline(deep_band, 4, [(4, middle_shell)]),
     ]
     expect run_command("--bands 0.1,2 --drop-puddles 50 --keep-pools 2", input: text)
+      == cleaned_map("0", "50", totals, features, keep: "2")
+  })
+}
+
+test "a pool keeps its puddle in every shallower extent" with scenarios {
+  with_tool(() => {
+    text = mesh_of_picture("""
+      111..
+      132.3
+      111..
+      """)
+    totals: List<Text> = [
+      total(first_band, 14, 1, [28.0, 28.0, 0.0, 0.0]),
+      total(second_of_three, 2, 1, [4.0, 4.0, 0.0, 0.0]),
+      total(third_band, 4, 2, [8.0, 8.0, 0.0, 0.0]),
+    ]
+    features: List<Text> = [
+      outline(first_band, 28, [
+        (28, "0,0 2,0 4,0 6,0 6,2 4,2 2,2 2,4 4,4 6,4 6,6 4,6 2,6 0,6 0,4 0,2"),
+      ]),
+      outline(second_of_three, 4, [(4, "4,2 6,2 6,4 4,4")]),
+      outline(third_band, 4, [(4, middle_shell)]),
+      outline(third_band, 4, [(4, "8,2 10,2 10,4 8,4")]),
+    ]
+    expect run_command("--bands 0.1,0.5,2 --drop-puddles 50 --keep-pools 2", input: text)
       == cleaned_map("0", "50", totals, features, keep: "2")
   })
 }

@@ -2,32 +2,37 @@
 //
 // It looks down from where an outline begins, across the dry ground. If it meets a hole's ring, the
 // outline is in that hole. If it meets a shell, the two outlines lie side by side.
-import ./edges { Edge, edge_between }
-import ./outlines { Outlines }
+import ./edges { Edge }
+import ./outlines { Outlines, Walker }
 import ./point_list { PointList }
 import ./sweep { Sweep }
 
 pub data Nesting {
   outlines: Outlines,
   holes_around: List<Size?>,  // For each outline, the ring of the smallest hole that it's in.
+  probed: List<Size>,         // For each probe, the outline that it's in.
 }
 
-pub fn Nesting.new(take edges: List<Edge>, points: PointList) -> Nesting {
-  boundary = Sweep([edges], points, finds_gaps: true).finish(points)
+// The probes are as `Sweep.finish_with_probes` takes them, and each has water above it.
+pub fn Nesting.new(take edges: List<Edge>, points: PointList, probes: [Edge] = []) -> Nesting {
+  (boundary, floors) = Sweep([edges], points, finds_gaps: true).finish_with_probes(probes, points)
   gaps = boundary.gaps.map(gap => {
     (boundary.edge_of(gap.link), gap.ceiling.map(link => boundary.edge_of(link)))
   })
 
-  outlines = Outlines(boundary, points)
-  Nesting { holes_around: holes_around(outlines, ceilings_below(outlines, gaps)), outlines }
+  var walker = Walker(boundary)
+  walker.follow_all(points)
+  probed = floors.map(floor => walker.outline_beside(floor else panic("a probe is in the water")))
+  outlines = walker.into_outlines()
+  Nesting { holes_around: holes_around(outlines, ceilings_below(outlines, gaps)), outlines, probed }
 }
 
 // Picks the gap below each outline's first edge. Both are in the order of the sweep.
 fn ceilings_below(outlines: Outlines, gaps: [(Edge, Edge?)]) -> List<Edge?> {
   var ceilings = List<Edge?>(), at = 0
   for outline in 0..outlines.count() {
-    shell = outlines.corners(outlines.first_rings[outline])
-    while gaps[at].0 != edge_between(shell[0], shell[1]) { at += 1 }
+    first = outlines.first_edge(outline)
+    while gaps[at].0 != first { at += 1 }
     ceilings.push(gaps[at].1)
   }
 

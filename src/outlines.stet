@@ -25,6 +25,17 @@ pub inline fn Outlines.corners(self, ring: Int) -> [u32] {
   @rings.corners[@rings.starts[@order[ring]]..@rings.starts[Int(@order[ring]) + 1]]
 }
 
+pub fn Outlines.outline_of(self, ring: Int) -> Size {
+  @first_rings.partition_point(first => first <= ring) - 1
+}
+
+// It runs from the outline's least point, and has the outline above it. The outlines are in the
+// order that the sweep meets these edges.
+pub fn Outlines.first_edge(self, outline: Int) -> Edge {
+  shell = @corners(@first_rings[outline])
+  edge_between(shell[0], shell[1])
+}
+
 // Passes on a ring's edges in order. They have the region on their left.
 pub inline fn Outlines.each_edge(self, ring: Int, handle: fn(Edge)) {
   corners = @corners(ring)
@@ -59,10 +70,9 @@ pub fn Outlines.twice_total_area(self) -> i128 {
   total
 }
 
-// Follows all the walks at once, where a Walker can pause.
 pub fn Outlines.new(take boundary: Boundary, points: PointList) -> Outlines {
   var walker = Walker(boundary)
-  while walker.advance(links_per_pass, points) {}
+  walker.follow_all(points)
   walker.into_outlines()
 }
 
@@ -105,6 +115,17 @@ pub fn Walker.advance(edit self, link_count: Size, points: PointList) -> Bool {
   @rings.measure_new(points)
   @first_unseen = end
   end < @boundary.starts.size
+}
+
+// Follows all the walks that are left, without a pause.
+pub fn Walker.follow_all(edit self, points: PointList) {
+  while @advance(links_per_pass, points) {}
+}
+
+pub fn Walker.outline_beside(self, followed_link: u32) -> Size {
+  require @boundary.next_links[followed_link] == followed_link
+
+  @boundary.starts[followed_link]
 }
 
 pub fn Walker.into_outlines(take self) -> Outlines {

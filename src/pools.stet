@@ -1,36 +1,33 @@
-// Follows the pools that --keep-pools keeps through the shallower extents.
+// Finds which outlines of an extent hold a *pool*, which is water that --keep-pools keeps.
 //
-// A pool is *stranded* in an extent that drops the puddle around it. All of a pool lies in one of
-// that extent's outlines, so the ground beside any of its edges tells for the whole pool. An extent
-// holds whatever a deeper one held, so only the pools that are still stranded are looked at again.
-import ./edges { Edge, edge_between }
+// Each outline of a deeper extent lies within one outline of this one. So one probe is enough for
+// each of those that held a pool, however many it held.
+import ./edges { Edge }
 import ./outlines { Outlines }
-import ./point_list { PointList }
-import ./sweep { are_wet }
 
-// The rings are in the order of the sweep.
-pub type Pools { pub readonly outlines: Outlines, pub readonly rings: List<Size> }
-
-pub fn Pools.new(take outlines: Outlines, take rings: List<Size>, points: PointList) -> Pools {
-  rings.sort_by(ring => {
-    least = points.at(outlines.corners(ring)[0])
-    (least.x, least.y)
-  })
-
-  Pools { outlines, rings }
+// Whether all of this band's extent is pools.
+pub fn is_all_pools(band: Size, pool_band: Size?) -> Bool {
+  pool_band is some(first) and band >= first
 }
 
-// Takes the edges of a shallower extent, after cleaning.
-pub fn Pools.retain_stranded(edit self, extent: [Edge], points: PointList) {
-  // A ring begins at its least point, so its first edge has the pool above it, even around a hole.
-  probes = @rings.map(ring => edge_between(@outlines.corners(ring)[0], @outlines.corners(ring)[1]))
-  are_held = are_wet(extent, probes, points) catch _ { panic("an extent's outlines don't overlap") }
-  var stranded = List<Size>()
-  for at, is_held in are_held {
-    if not is_held { stranded.push(@rings[at]) }
+// Returns whether each of an extent's outlines holds a pool, given those that the probes are in.
+pub fn find_pools(outline_count: Size, probed: [Size], band: Size, pool_band: Size?) -> List<Bool> {
+  claim result.size == outline_count
+  claim every outline, has_pool in result {
+    has_pool == (probed.has(outline) or (pool_band is some(first) and band >= first))
   }
 
-  @rings = stranded
+  var has_pool = List.filled(outline_count, is_all_pools(band, pool_band))
+  for outline in probed { has_pool[outline] = true }
+  has_pool
 }
 
-pub fn Pools.twice_area(self) -> i128 { @rings.sum(ring => @outlines.twice_signed_area(ring)) }
+// Returns the probes for the next shallower extent.
+pub fn probes_of(outlines: Outlines, has_pool: [Bool]) -> List<Edge> {
+  var probes = List<Edge>()
+  for outline in 0..outlines.count() {
+    if has_pool[outline] { probes.push(outlines.first_edge(outline)) }
+  }
+
+  probes
+}

@@ -106,21 +106,28 @@ pub fn Sweep.finish(take self, corners: PointList) -> Boundary {
   take @boundary
 }
 
-// Returns whether the edges have water just above the start of each probe. A probe runs from its
-// left end to its right, and they're in the order of the sweep.
-pub fn are_wet(take edges: List<Edge>, probes: [Edge], corners: PointList) -> List<Bool> {
-  var sweep = Sweep([edges], corners), column = Column(), found = List<Bool>()
-  while found.size < probes.size and sweep.columns.load_next(corners, edit column) {
-    sweep.pass_with(column, (edit line, next) => {
-      while probes.get(found.size) is some(probe) and is_before(corners.at(start_of(probe)), next) {
-        found.push(line.has_water_above(corners.at(start_of(probe)), corners.at(end_of(probe))))
+// Also returns the link that's the floor of the water just above the start of each probe, or none
+// if it's dry there. A probe runs from its left end to its right, and they're in the order of the
+// sweep.
+pub fn Sweep.finish_with_probes(
+  take self,
+  probes: [Edge],
+  corners: PointList,
+) -> (Boundary, List<u32?>) {
+  var column = Column(), floors = List<u32?>()
+  while @columns.load_next(corners, edit column) {
+    @pass_with(column, (edit line, next) => {
+      while probes.get(floors.size) is some(probe)
+          and is_before(corners.at(start_of(probe)), next) {
+        below = line.find_below_edge(corners.at(start_of(probe)), corners.at(end_of(probe)))
+        floors.push(if line.nodes[below].is_floor { line.nodes[below].link } else { none })
       }
     })
   }
 
   // The rest are past the last edge.
-  found.grow_to(probes.size, false)
-  found
+  floors.grow_to(probes.size, none)
+  (take @boundary, floors)
 }
 
 // What's left of an edge after a shorter one has canceled its start.

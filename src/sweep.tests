@@ -74,7 +74,9 @@ test "points that differ only in their last bits are visited in order, across th
 fn probed(rings: [Str], probes: [Str]) -> List<Bool> {
   var (edges, points) = shapes.edges_of(copy rings + copy probes)
   both_ways = edges.split_off(edges.size - 2 * probes.size)
-  are_wet(edges, both_ways.chunks(2).map(pair => pair[0]), points)
+  forward = both_ways.chunks(2).map(pair => pair[0])
+  (_, floors) = Sweep([edges], points).finish_with_probes(forward, points)
+  floors.map(floor => floor is not none)
 }
 
 test "a probe is wet in an outline, and dry before it, in its hole or past it" {

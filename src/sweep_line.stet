@@ -79,12 +79,13 @@ pub inline fn SweepLine.find_below(edit self, point: Point) -> (u32, Bool) {
   (below, @side_of(@nodes[below].above, point) == 0)
 }
 
-// Whether there's water just above the start of an edge whose left end is on the line.
-pub fn SweepLine.has_water_above(edit self, left: Point, right: Point) -> Bool {
+// Returns the highest node that's below the start of an edge, or along it. Its left end is on the
+// line.
+pub fn SweepLine.find_below_edge(edit self, left: Point, right: Point) -> u32 {
   var below = @find_below(left).0
   loop {
     next = @nodes[below].above
-    if @side_of(next, left) != 0 or @side_of(next, right) < 0 { return @nodes[below].is_floor }
+    if @side_of(next, left) != 0 or @side_of(next, right) < 0 { return below }
     below = next
   }
 }
