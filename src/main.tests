@@ -774,6 +774,22 @@ test "a pool in a puddle's hole keeps the puddle only if the hole is filled" wit
   })
 }
 
+test "pools that meet at one corner are kept as separate outlines" with scenarios {
+  with_tool(() => {
+    text = mesh_of(
+      "0 0, 10 1, 10 2, 10 3, 10 4, 10 5, 10 6, 10 7",
+      "1 2 3 3, 1 3 4 0, 1 4 5 3, 1 5 6 0, 1 6 7 3, 1 7 8 0",
+    )
+    totals: List<Text> = [
+      total(`"band":1,"min_depth":1,"max_depth":2`, 0, 0, [0.0, 0.0, 0.0, 0.0]),
+      total(deep_band, 3, 3, [15.0, 15.0, 0.0, 0.0]),
+    ]
+    features = [1, 3, 5].map(y => outline(deep_band, 5, [(5, "0,0 10,{y} 10,{y + 1}")]))
+    expect run_command("--bands 1,2 --drop-puddles 1 --keep-pools 2", input: text)
+      == cleaned_map("0", "1", totals, features, keep: "2")
+  })
+}
+
 test "without --bands, --keep-pools can only be 0" with scenarios {
   with_tool(() => {
     whole = `"band":1,"min_depth":0,"max_depth":null`
