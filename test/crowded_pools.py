@@ -1,5 +1,8 @@
 #!/usr/bin/env python3
 """Checks that --keep-pools takes at most a few times as long, however the pools are crowded."""
+import random
+
+from flood import sides
 from timing import check_time, save_mesh
 
 
@@ -18,3 +21,50 @@ kept, plain = check_pools(
     "--bands 1,2 --drop-puddles 1",
 )
 assert kept.replace('"keep_pools":2,', "") == plain
+
+COUNT = 60_000  # Cells in each of the meshes below.
+rng = random.Random(1)
+
+
+def fan():
+    return [((0, 0), (10, y), (10, y + 1)) for y in range(COUNT)]
+
+
+def wheel():
+    """The cells go all the way around their corner."""
+    r = COUNT // 8
+    rim = [(r, t) for t in range(-r, r)] + [(-t, r) for t in range(-r, r)]
+    rim += [(-x, -y) for x, y in rim]
+    return [((0, 0), *side) for side in sides(rim)]
+
+
+def fan_on_a_long_edge():
+    return [((0, -5), (0, 5), (-5, 0))] + fan()
+
+
+def comb():
+    """Long cells begin side by side on one line, and only their neighbors share a corner."""
+    return [
+        cell
+        for y in range(COUNT // 2)
+        for cell in [((0, y), (COUNT, y), (0, y + 1)), ((0, y + 1), (COUNT, y), (COUNT, y + 1))]
+    ]
+
+
+def two_fans():
+    return [((x, 0), (x + 10, y), (x + 10, y + 1)) for x in (0, 20) for y in range(COUNT // 2)]
+
+
+# Each shape faces all four ways, and has pools beside dry ground and beside shallow water.
+for shape in fan, wheel, fan_on_a_long_edge, comb, two_fans:
+    cells = shape()
+    for turns in range(4):
+        cells = [[(-y, x) for x, y in cell] for cell in cells]
+        numbers = {point: at for at, point in enumerate({p for cell in cells for p in cell})}
+        depths = [0, 1, 3] + [rng.choice([0, 1, 3])]
+        check_pools(
+            f"{shape.__name__}_{turns}.mesh",
+            numbers,
+            [(*map(numbers.get, cell), rng.choice(depths)) for cell in cells],
+            f"--bands 1,2 --fill-islands {rng.choice([0, 50])} --drop-puddles 1",
+        )
