@@ -108,7 +108,7 @@ pub fn Sweep.finish(take self, corners: PointList) -> Boundary {
 
 // Also returns the link that's the floor of the water just above the start of each probe, or none
 // if it's dry there. A probe runs from its left end to its right, and they're in the order of the
-// sweep.
+// sweep, so those from one point go from bottom to top.
 pub fn Sweep.finish_with_probes(
   take self,
   probes: [Edge],
@@ -117,9 +117,14 @@ pub fn Sweep.finish_with_probes(
   var column = Column(), floors = List<u32?>()
   while @columns.load_next(corners, edit column) {
     @pass_with(column, (edit line, next) => {
+      var last_left: Point? = none, below = bottom
       while probes.get(floors.size) is some(probe)
           and is_before(corners.at(start_of(probe)), next) {
-        below = line.find_below_edge(corners.at(start_of(probe)), corners.at(end_of(probe)))
+        (left, right) = (corners.at(start_of(probe)), corners.at(end_of(probe)))
+
+        // Probes from one point share one climb, since any number of links may start there.
+        if last_left != left { (last_left, below) = (left, line.find_below(left).0) }
+        below = line.climb_to_edge(below, left, right)
         floors.push(if line.nodes[below].is_floor { line.nodes[below].link } else { none })
       }
     })

@@ -80,9 +80,11 @@ pub inline fn SweepLine.find_below(edit self, point: Point) -> (u32, Bool) {
 }
 
 // Returns the highest node that's below the start of an edge, or along it. Its left end is on the
-// line.
-pub fn SweepLine.find_below_edge(edit self, left: Point, right: Point) -> u32 {
-  var below = @find_below(left).0
+// line. It climbs from the highest node below that end, or from one that passes through it.
+pub fn SweepLine.climb_to_edge(self, start: u32, left: Point, right: Point) -> u32 {
+  require @side_of(start, left) > 0 or @side_of(start, right) >= 0
+
+  var below = start
   loop {
     next = @nodes[below].above
     if @side_of(next, left) != 0 or @side_of(next, right) < 0 { return below }
