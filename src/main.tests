@@ -506,6 +506,36 @@ test "a pond doesn't count as filled, and ground between outlines isn't a hole" 
   })
 }
 
+test "a band with no cells reports what was done to its extent" with scenarios {
+  with_tool(() => {
+    text = mesh_of_picture("""
+      ~~~111..
+      ~.~131..
+      ~~~111.1
+      """)
+    limits = ["0.05", "0.1", "0.5", "1", "2", "2.5", "5", "null"]
+    bands = List.filled_by(7, at => {
+      "\"band\":{at + 1},\"min_depth\":{limits[at]},\"max_depth\":{limits[at + 1]}"
+    })
+
+    totals: List<Text> = [
+      total(bands[0], 0, 0, [0.0, 0.0, 4.0, 4.0]),
+      total(bands[1], 18, 1, [36.0, 36.0, 4.0, 4.0]),
+      total(bands[2], 0, 0, [0.0, 0.0, 4.0, 4.0]),
+      total(bands[3], 16, 1, [36.0, 32.0, 4.0, 4.0]),
+      total(bands[4], 0, 0, [0.0, 0.0, 0.0, 4.0]),
+      total(bands[5], 2, 0, [0.0, 4.0, 0.0, 4.0]),
+      total(bands[6], 0, 0, [0.0, 0.0, 0.0, 0.0]),
+    ]
+    features: List<Text> = [
+      outline(bands[1], 36, [(36, "6,0 8,0 10,0 12,0 12,2 12,4 12,6 10,6 8,6 6,6 6,4 6,2")]),
+      outline(bands[3], 36, [(36, outer_shell)]),
+    ]
+    command = "--bands 0.05,0.1,0.5,1,2,2.5,5 --fill-islands 5 --drop-puddles 5"
+    expect run_command(command, input: text) == cleaned_map("5", "5", totals, features)
+  })
+}
+
 test "a cleaned map says what was done, even at 0, and the last of each size counts"
     with scenarios {
   with_tool(() => {

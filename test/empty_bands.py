@@ -1,0 +1,31 @@
+#!/usr/bin/env python3
+"""Checks that a band with no cells adds almost nothing to the time that cleaning takes."""
+import random
+
+from timing import check_time, save_mesh
+
+rng = random.Random(1)
+
+
+def random_squares(size, depths):
+    """Returns the points and cells of this many squares each way."""
+    points = [(2 * x, 2 * y) for y in range(size + 1) for x in range(size + 1)]
+    cells = []
+    for y in range(size):
+        for x in range(size):
+            a, depth = y * (size + 1) + x, rng.choice(depths)
+            cells += [(a, a + 1, a + size + 2, depth), (a, a + size + 2, a + size + 1, depth)]
+    return points, cells
+
+
+def check_bands(many, few, options):
+    """Returns the maps with many limits and with few."""
+    slow, quick = (f"{options} --bands {','.join(map(str, own))}" for own in (many, few))
+    return check_time(slow, at_most=2, times_as_long_as=quick)
+
+
+LIMITS = [step / 100 for step in range(1, 501)]
+
+save_mesh("squares.mesh", *random_squares(550, [0, 0.2, 1, 3]))
+for pools in "", "--keep-pools 2":
+    check_bands(LIMITS, [0.1, 0.5, 2], f"squares.mesh --fill-islands 50 --drop-puddles 50 {pools}")
