@@ -266,3 +266,31 @@ test "keeping pools saves just the outlines that hold one after filling" (
 
   expect mapped_levels(clean(before, sizes, pool_band), cells) == expected
 }
+
+test "bands with no cells change no outline, and report the next deeper extent's change" (
+  seed: u64,
+  band_count: BandCount,
+  is_grid: Bool,
+  keeps_pools: Bool,
+) {
+  var rng = random.new(seed)
+  cells = random_cells(band_count, is_grid, edit rng)
+  sizes = sizes_of(random_size(edit rng), random_size(edit rng))
+
+  // Each band gets two empty ones before it, and there are two more at the end.
+  spread_count = 3 * band_count + 2
+  spread_cells = cells.map(cell => Patch { ..cell, level: 3 * cell.level })
+  pool_band: Size? = if keeps_pools { rng.below(spread_count) } else { none }
+  spread = clean(dissolve(spread_cells, :mixed, edit rng, spread_count), sizes, pool_band)
+  map = clean(
+    dissolve(cells, :mixed, edit rng, band_count + 1),
+    sizes,
+    pool_band.map(band => band / 3),
+  )
+
+  outlines = all_outlines(map)
+  for band, own in all_outlines(spread) {
+    expect own == if band % 3 == 2 { outlines[band / 3] } else { [] }
+    expect spread.cleaning?.changes.get(band) == map.cleaning?.changes.get(band / 3)
+  }
+}

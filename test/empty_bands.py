@@ -29,3 +29,12 @@ LIMITS = [step / 100 for step in range(1, 501)]
 save_mesh("squares.mesh", *random_squares(550, [0, 0.2, 1, 3]))
 for pools in "", "--keep-pools 2":
     check_bands(LIMITS, [0.1, 0.5, 2], f"squares.mesh --fill-islands 50 --drop-puddles 50 {pools}")
+
+# The empty bands are all above the water, all below it, between its depths, or wherever they fall.
+# The pools begin in a band that has cells, or in any band.
+for depths in [0.01, 0.02, 0.03], [4.98, 4.99, 5], [0.01, 5], sorted(rng.sample(LIMITS, 4)):
+    save_mesh("drawn.mesh", *random_squares(300, [0] + depths))
+    for pool_depths in [], [rng.choice(depths)], [rng.choice(LIMITS)]:
+        sizes = f"--fill-islands {rng.choice([0, 50])} --drop-puddles {rng.choice([0, 50])}"
+        pools = "".join(f" --keep-pools {depth}" for depth in pool_depths)
+        check_bands(LIMITS, sorted({*depths, *pool_depths}), f"drawn.mesh {sizes}{pools}")
