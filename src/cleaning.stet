@@ -29,6 +29,13 @@ pub fn clean(take map: FloodMap, sizes: Sizes, pool_band: Size? = none) -> Flood
   while uncleaned.pop() is some(zone) {
     invariant every at, done in zones { done.cells == given[given.size - 1 - at].cells }
 
+    // With no cells, it has the same extent and pools as the next deeper band, and no ground.
+    if zone.cells.cell_count == 0 {
+      zones.push(zone)
+      changes.push(changes.last() else Change {})
+      continue
+    }
+
     band = uncleaned.size
     if is_all_pools(band, pool_band) { probes.clear() }  // There's nothing to look for.
     shore = shore_of([all_edges(zone.outlines)[..], deeper[..]])
