@@ -20,6 +20,7 @@ const batch_bytes = 1024 * 1024
 //
 // The mesh has the lines "corner NUMBER X Y" and "cell A B C DEPTH", and last the line "end".
 // A band's extent is all the ground in it or a deeper band. Areas are in the mesh's square units.
+// --drop-puddles can drop a small deep pool, or a long ditch whose cells touch only at corners.
 // --keep-pools needs --drop-puddles, and its DEPTH has to be one of the bands' limits.
 // It keeps a puddle whole if, after filling, any of the puddle's own ground is that deep.
 data Options {

@@ -820,6 +820,34 @@ test "pools that meet at one corner are kept as separate outlines" with scenario
   })
 }
 
+test "a diagonal ditch is dropped cell by cell, unless it's as deep as --keep-pools"
+    with scenarios {
+  with_tool(() => {
+    text = mesh_of(
+      "0 0, 4 0, 4 4, 0 4, 8 4, 8 8, 4 8, 12 8, 12 12, 8 12, 16 12, 16 16, 12 16",
+      "1 2 3 1.9, 1 3 4 1.9, 3 5 6 1.9, 3 6 7 1.9, 6 8 9 1.9, 6 9 10 1.9, 9 11 12 1.9, 9 12 13 1.9",
+    )
+    command = "--bands 0.1,2 --drop-puddles 50 --keep-pools 2"
+    dropped: List<Text> = [
+      total(shallow_band, 8, 0, [0.0, 64.0, 0.0, 64.0]),
+      total(deep_band, 0, 0, [0.0, 0.0, 0.0, 0.0]),
+    ]
+    expect run_command(command, input: text) == cleaned_map("0", "50", dropped, [], keep: "2")
+
+    kept: List<Text> = [
+      total(shallow_band, 0, 0, [0.0, 0.0, 0.0, 0.0]),
+      total(deep_band, 8, 4, [64.0, 64.0, 0.0, 0.0]),
+    ]
+    squares = [0, 4, 8, 12].map(low => {
+      high = low + 4
+      outline(deep_band, 16, [(16, "{low},{low} {high},{low} {high},{high} {low},{high}")])
+    })
+
+    expect run_command(command, input: text.replace(" 1.9\n", " 2\n"))
+      == cleaned_map("0", "50", kept, squares, keep: "2")
+  })
+}
+
 test "without --bands, --keep-pools can only be 0" with scenarios {
   with_tool(() => {
     whole = `"band":1,"min_depth":0,"max_depth":null`
