@@ -1,20 +1,19 @@
 // These tests run the real main on a simulated machine.
 import sim
 import server/scenarios { CommandResult, check_all_or_nothing, read_file, run_command, write_file }
+import ./expected_maps {
+  Band, Feature, Header, middle_hole, middle_shell, outer_shell, printed, solid,
+}
 
 const square = "corner 1 0 0\ncorner 2 3 0\ncorner 3 3 3\ncorner 4 0 3\n"
 const mesh = square + "cell 1 2 3 0.2\ncell 1 4 3 0.7\nend\n"
 
-const whole_flood_map = `{"type":"FeatureCollection","bands":[`
-  + "\n"
-  + `{"band":1,"min_depth":0,"max_depth":null,"cells":2,"outlines":1,"area":9}`
-  + "\n"
-  + `],"features":[`
-  + "\n"
-  + `{"type":"Feature","properties":{"band":1,"min_depth":0,"max_depth":null,"area":9,`
-  + `"outer_area":9,"hole_areas":[]},"geometry":{"type":"Polygon","coordinates":`
-  + `[[[0,0],[3,0],[3,3],[0,3],[0,0]]]}}`
-  + "\n]}\n"
+// That mesh's only band without --bands.
+fn square_band() -> Band {
+  Band { from: "0", cells: 2, area: "9", cell_area: "9", features: [solid("9", "0,0 3,0 3,3 0,3")] }
+}
+
+fn square_map() -> CommandResult { printed([square_band()]) }
 
 fn with_tool(scene: fn()) {
   scenarios.run(main, autostart: false, files: [("mesh", mesh), ("map", "an old map")], scene)
@@ -26,7 +25,7 @@ fn refusal(exit_code: u8, message: Str) -> CommandResult {
 
 test "a mesh comes from a file or standard input" with scenarios {
   with_tool(() => {
-    mapped = CommandResult { stdout: whole_flood_map }
+    mapped = square_map()
     expect run_command("mesh") == mapped
     expect run_command("", input: mesh) == mapped
     expect run_command("-", input: mesh.trim_end()) == mapped
@@ -48,7 +47,7 @@ test "the bands decide which cells merge, and which are dry" with scenarios {
 test "--stats goes to standard error" with scenarios {
   with_tool(() => {
     expect run_command("mesh --stats") == CommandResult {
-      stdout: whole_flood_map,
+      stdout: square_map().stdout,
       stderr: "band 1: 2 cells, at most 4 edges held\n",
     }
   })
@@ -110,43 +109,26 @@ test "cells of different bands may touch, even along part of an edge" with scena
       "0 0, 4 0, 0 4, 4 4, 2 2, 2 0, 0 -2, 4 -2",
       "1 2 3 0.2, 2 4 5 0.7, 5 4 3 0.7, 6 7 8 3",
     )
-    lines = [
-      `{"type":"FeatureCollection","bands":[`,
-      `{"band":1,"min_depth":0.1,"max_depth":0.5,"cells":1,"outlines":1,"area":8},`,
-      `{"band":2,"min_depth":0.5,"max_depth":2,"cells":2,"outlines":1,"area":8},`,
-      `{"band":3,"min_depth":2,"max_depth":null,"cells":1,"outlines":1,"area":4}`,
-      `],"features":[`,
-      feature(`"band":1,"min_depth":0.1,"max_depth":0.5`, 8, "[0,0],[4,0],[0,4],[0,0]") + ",",
-      feature(`"band":2,"min_depth":0.5,"max_depth":2`, 8, "[0,4],[2,2],[4,0],[4,4],[0,4]") + ",",
-      feature(`"band":3,"min_depth":2,"max_depth":null`, 4, "[0,-2],[4,-2],[2,0],[0,-2]"),
-      "]}\n",
+    bands: List<Band> = [
+      Band { from: "0.1", cells: 1, area: "8", features: [solid("8", "0,0 4,0 0,4")] },
+      Band { from: "0.5", cells: 2, area: "8", features: [solid("8", "0,4 2,2 4,0 4,4")] },
+      Band { from: "2", cells: 1, area: "4", features: [solid("4", "0,-2 4,-2 2,0")] },
     ]
-    expect run_command("-b 0.1,0.5,2", input: text) == CommandResult { stdout: lines.join("\n") }
+    expect run_command("-b 0.1,0.5,2", input: text) == printed(bands)
   })
 }
 
-fn feature(band: Str, area: Int, ring: Str) -> Text {
-  "\{\"type\":\"Feature\",\"properties\":\{{band},\"area\":{area},\"outer_area\":{area},"
-    + "\"hole_areas\":[]},\"geometry\":\{\"type\":\"Polygon\",\"coordinates\":[[{ring}]]}}"
-}
-
-fn map_of_one_deep_cell() -> Text {
-  lines = [
-    `{"type":"FeatureCollection","bands":[`,
-    `{"band":1,"min_depth":0.1,"max_depth":0.5,"cells":0,"outlines":0,"area":0},`,
-    `{"band":2,"min_depth":0.5,"max_depth":null,"cells":1,"outlines":1,"area":8}`,
-    `],"features":[`,
-    feature(`"band":2,"min_depth":0.5,"max_depth":null`, 8, "[0,0],[4,0],[0,4],[0,0]"),
-    "]}\n",
-  ]
-  lines.join("\n")
+fn map_of_one_deep_cell() -> CommandResult {
+  printed([
+    Band { from: "0.1" },
+    Band { from: "0.5", cells: 1, area: "8", features: [solid("8", "0,0 4,0 0,4")] },
+  ])
 }
 
 test "ground that's listed as wet and as dry is mapped as wet" with scenarios {
   with_tool(() => {
     text = mesh_of("0 0, 4 0, 0 4", "1 2 3 0, 1 2 3 0.05, 1 2 3 0.7")
-    expect run_command("-b 0.1,0.5", input: text)
-      == CommandResult { stdout: map_of_one_deep_cell() }
+    expect run_command("-b 0.1,0.5", input: text) == map_of_one_deep_cell()
   })
 }
 
@@ -170,8 +152,7 @@ test "a depth that can't be real is refused, and the old map stays" with scenari
 test "a depth just under the limit is mapped, and a negative mark is dry" with scenarios {
   with_tool(() => {
     text = mesh_of(four_corners, "1 2 3 999999999.9, 2 4 3 -9.96921e36")
-    expect run_command("-b 0.1,0.5", input: text)
-      == CommandResult { stdout: map_of_one_deep_cell() }
+    expect run_command("-b 0.1,0.5", input: text) == map_of_one_deep_cell()
   })
 }
 
@@ -189,7 +170,7 @@ test "a mistake in the command exits with 2, and lost output with 3" with scenar
 test "--out saves the map" with scenarios {
   with_tool(() => {
     expect run_command("mesh --out map") == CommandResult {}
-    expect read_file("map") == whole_flood_map
+    expect read_file("map") == square_map().stdout
   })
 }
 
@@ -218,12 +199,12 @@ test "a large file is read on all cores, unless --stats needs its order"
 test "a second reading is reported, unless a late corner called for it" with scenarios {
   with_tool(() => {
     write_file("late", large(mesh.replace("end", "corner 5 9 9\nend")))
-    expect run_command("late") == CommandResult { stdout: whole_flood_map }
+    expect run_command("late") == square_map()
 
     write_file("large", large(mesh))
     Disk.read_at.answer_next(:failed(:busy))
     expect run_command("large") == CommandResult {
-      stdout: whole_flood_map,
+      stdout: square_map().stdout,
       stderr: "dissolve: the mesh couldn't be read on all cores, so it was read again in order\n",
     }
   })
@@ -322,55 +303,25 @@ fn mesh_of_picture(picture: Str) -> Text {
   mesh_of(corners.join(", "), cells.join(", "))
 }
 
-fn cleaned_map(
-  fill: Str,
-  drop: Str,
-  totals: [Text],
-  features: [Text],
-  keep: Str? = none,
-) -> CommandResult {
-  var sizes = "\"fill_islands\":{fill},\"drop_puddles\":{drop}"
-  if keep is some(depth) { sizes.add(",\"keep_pools\":{depth}") }
-  stdout = "\{\"type\":\"FeatureCollection\",{sizes},\"bands\":[\n{totals.join(",\n")}\n],"
-    + "\"features\":[{features.map(line => "\n{line}").join(",")}\n]}\n"
-  CommandResult { stdout }
-}
-
-// The areas are `area`, `cell_area`, `extent_filled` and `extent_dropped`.
-fn total(band: Str, cells: Int, outlines: Int, areas: [F64; 4]) -> Text {
-  "\{{band},\"cells\":{cells},\"outlines\":{outlines},\"area\":{areas[0]},\"cell_area\":{areas[1]},"
-    + "\"extent_filled\":{areas[2]},\"extent_dropped\":{areas[3]}}"
-}
-
-// The rings are written as in "0,0 2,0 0,2", and each has its area before it.
-fn outline(band: Str, area: Int, rings: [(Int, Str)]) -> Text {
-  holes = rings[1..].map(ring => "{ring.0}").join(",")
-  paths = rings.map(((_, ring)) => "[[{ring.replace(" ", "],[")}],[{ring.cut(' ').0}]]").join(",")
-  "\{\"type\":\"Feature\",\"properties\":\{{band},\"area\":{area},\"outer_area\":{rings[0].0},"
-    + "\"hole_areas\":[{holes}]},\"geometry\":\{\"type\":\"Polygon\",\"coordinates\":[{paths}]}}"
-}
-
-const only_band = `"band":1,"min_depth":0.1,"max_depth":null`
-const first_band = `"band":1,"min_depth":0.1,"max_depth":0.5`
-const second_of_two = `"band":2,"min_depth":0.5,"max_depth":null`
-const second_of_three = `"band":2,"min_depth":0.5,"max_depth":2`
-const third_band = `"band":3,"min_depth":2,"max_depth":null`
-const shallow_band = `"band":1,"min_depth":0.1,"max_depth":2`
-const deep_band = `"band":2,"min_depth":2,"max_depth":null`
-
 test "an island that's smaller than --fill-islands is filled" with scenarios {
   with_tool(() => {
     text = mesh_of(
       "0 0, 12 0, 5 2, 2 2, 0 12, 2 5",
       "1 2 3 0.3, 1 3 4 0.25, 2 5 6 0.4, 2 6 3 0.35, 5 1 4 0.2, 5 4 6 0.15, 4 3 6 0",
     )
-    totals: List<Text> = [
-      total(first_band, 6, 1, [72.0, 67.5, 4.5, 0.0]),
-      total(second_of_two, 0, 0, [0.0, 0.0, 0.0, 0.0]),
+    bands: List<Band> = [
+      Band {
+        from: "0.1",
+        cells: 6,
+        area: "72",
+        cell_area: "67.5",
+        filled: "4.5",
+        features: [solid("72", "0,0 12,0 0,12")],
+      },
+      Band { from: "0.5" },
     ]
-    features: List<Text> = [outline(first_band, 72, [(72, "0,0 12,0 0,12")])]
     expect run_command("--bands 0.1,0.5 --fill-islands 5", input: text)
-      == cleaned_map("5", "0", totals, features)
+      == printed(bands, Header { fill: "5" })
   })
 }
 
@@ -382,19 +333,29 @@ test "what's exactly the size given stays, and so does a bay" with scenarios {
       111111-1
       1.1111-1
       """)
-    totals: List<Text> = [total(only_band, 46, 2, [92.0, 92.0, 4.0, 4.0])]
-    features: List<Text> = [
-      outline(only_band, 84, [
-        (
-          92,
-          "0,0 2,0 2,2 4,2 4,0 6,0 8,0 10,0 12,0 12,2 12,4 12,6 12,8 10,8 8,8 6,8 4,8 2,8 0,8 0,6 0,4 0,2",
-        ),
-        (8, "6,4 6,6 8,6 10,6 10,4 8,4"),
-      ]),
-      outline(only_band, 8, [(8, "14,0 16,0 16,2 16,4 14,4 14,2")]),
+    bands: List<Band> = [
+      Band {
+        from: "0.1",
+        cells: 46,
+        area: "92",
+        cell_area: "92",
+        filled: "4",
+        dropped: "4",
+        features: [
+          Feature {
+            area: "84",
+            shell: (
+              "92",
+              "0,0 2,0 2,2 4,2 4,0 6,0 8,0 10,0 12,0 12,2 12,4 12,6 12,8 10,8 8,8 6,8 4,8 2,8 0,8 0,6 0,4 0,2",
+            ),
+            holes: [("8", "6,4 6,6 8,6 10,6 10,4 8,4")],
+          },
+          solid("8", "14,0 16,0 16,2 16,4 14,4 14,2"),
+        ],
+      },
     ]
     expect run_command("--bands 0.1 --fill-islands 8 --drop-puddles 8", input: text)
-      == cleaned_map("8", "8", totals, features)
+      == printed(bands, Header { fill: "8", drop: "8" })
   })
 }
 
@@ -406,22 +367,33 @@ test "a deep speck joins the water around it, and a building in deep water becom
       131.212.22
       1111222222
       """)
-    totals: List<Text> = [
-      total(first_band, 22, 1, [48.0, 44.0, 8.0, 0.0]),
-      total(second_of_three, 32, 1, [72.0, 64.0, 8.0, 4.0]),
-      total(third_band, 2, 0, [0.0, 4.0, 0.0, 4.0]),
-    ]
-    features: List<Text> = [
-      outline(first_band, 48, [(48, "0,0 2,0 4,0 6,0 8,0 8,2 8,4 8,6 6,6 4,6 2,6 0,6 0,4 0,2")]),
-      outline(second_of_three, 72, [
-        (
-          72,
-          "8,0 10,0 12,0 14,0 16,0 18,0 20,0 20,2 20,4 20,6 18,6 16,6 14,6 12,6 10,6 8,6 8,4 8,2",
-        ),
-      ]),
+    bands: List<Band> = [
+      Band {
+        from: "0.1",
+        cells: 22,
+        area: "48",
+        cell_area: "44",
+        filled: "8",
+        features: [solid("48", "0,0 2,0 4,0 6,0 8,0 8,2 8,4 8,6 6,6 4,6 2,6 0,6 0,4 0,2")],
+      },
+      Band {
+        from: "0.5",
+        cells: 32,
+        area: "72",
+        cell_area: "64",
+        filled: "8",
+        dropped: "4",
+        features: [
+          solid(
+            "72",
+            "8,0 10,0 12,0 14,0 16,0 18,0 20,0 20,2 20,4 20,6 18,6 16,6 14,6 12,6 10,6 8,6 8,4 8,2",
+          ),
+        ],
+      },
+      Band { from: "2", cells: 2, cell_area: "4", dropped: "4" },
     ]
     expect run_command("--bands 0.1,0.5,2 --fill-islands 5 --drop-puddles 5", input: text)
-      == cleaned_map("5", "5", totals, features)
+      == printed(bands, Header { fill: "5", drop: "5" })
   })
 }
 
@@ -434,22 +406,30 @@ test "an outline is measured after filling, and a pond is judged by itself" with
       ----1...1
       ----11111
       """)
-    totals: List<Text> = [
-      total(first_band, 48, 2, [100.0, 96.0, 4.0, 4.0]),
-      total(second_of_two, 2, 0, [0.0, 4.0, 0.0, 4.0]),
-    ]
-    features: List<Text> = [
-      outline(first_band, 36, [(36, "0,4 2,4 4,4 6,4 6,6 6,8 6,10 4,10 2,10 0,10 0,8 0,6")]),
-      outline(first_band, 64, [
-        (
-          100,
-          "8,0 10,0 12,0 14,0 16,0 18,0 18,2 18,4 18,6 18,8 18,10 16,10 14,10 12,10 10,10 8,10 8,8 8,6 8,4 8,2",
-        ),
-        (36, "10,2 10,4 10,6 10,8 12,8 14,8 16,8 16,6 16,4 16,2 14,2 12,2"),
-      ]),
+    bands: List<Band> = [
+      Band {
+        from: "0.1",
+        cells: 48,
+        area: "100",
+        cell_area: "96",
+        filled: "4",
+        dropped: "4",
+        features: [
+          solid("36", "0,4 2,4 4,4 6,4 6,6 6,8 6,10 4,10 2,10 0,10 0,8 0,6"),
+          Feature {
+            area: "64",
+            shell: (
+              "100",
+              "8,0 10,0 12,0 14,0 16,0 18,0 18,2 18,4 18,6 18,8 18,10 16,10 14,10 12,10 10,10 8,10 8,8 8,6 8,4 8,2",
+            ),
+            holes: [("36", "10,2 10,4 10,6 10,8 12,8 14,8 16,8 16,6 16,4 16,2 14,2 12,2")],
+          },
+        ],
+      },
+      Band { from: "0.5", cells: 2, cell_area: "4", dropped: "4" },
     ]
     expect run_command("--bands 0.1,0.5 --drop-puddles 36 --fill-islands 33", input: text)
-      == cleaned_map("33", "36", totals, features)
+      == printed(bands, Header { fill: "33", drop: "36" })
   })
 }
 
@@ -460,17 +440,27 @@ test "a small rim on a large pool stays, and puddles that touch at a corner are 
       122-3-.1
       .22---1.
       """)
-    totals: List<Text> = [
-      total(first_band, 6, 1, [4.0, 12.0, 0.0, 12.0]),
-      total(second_of_three, 8, 1, [16.0, 16.0, 0.0, 4.0]),
-      total(third_band, 2, 0, [0.0, 4.0, 0.0, 4.0]),
-    ]
-    features: List<Text> = [
-      outline(first_band, 4, [(4, "0,2 2,2 2,4 0,4")]),
-      outline(second_of_three, 16, [(16, "2,0 4,0 6,0 6,2 6,4 4,4 2,4 2,2")]),
+    bands: List<Band> = [
+      Band {
+        from: "0.1",
+        cells: 6,
+        area: "4",
+        cell_area: "12",
+        dropped: "12",
+        features: [solid("4", "0,2 2,2 2,4 0,4")],
+      },
+      Band {
+        from: "0.5",
+        cells: 8,
+        area: "16",
+        cell_area: "16",
+        dropped: "4",
+        features: [solid("16", "2,0 4,0 6,0 6,2 6,4 4,4 2,4 2,2")],
+      },
+      Band { from: "2", cells: 2, cell_area: "4", dropped: "4" },
     ]
     expect run_command("--bands 0.1,0.5,2 --drop-puddles 5", input: text)
-      == cleaned_map("0", "5", totals, features)
+      == printed(bands, Header { drop: "5" })
   })
 }
 
@@ -483,26 +473,38 @@ test "a pond doesn't count as filled, and ground between outlines isn't a hole" 
       ----1...1
       ----1111.
       """)
-    totals: List<Text> = [
-      total(first_band, 38, 5, [108.0, 76.0, 32.0, 0.0]),
-      total(second_of_two, 2, 1, [4.0, 4.0, 0.0, 0.0]),
-    ]
-    features: List<Text> = [
-      outline(first_band, 4, [(4, "0,6 2,6 2,8 0,8")]),
-      outline(first_band, 4, [(4, "2,4 4,4 4,6 2,6")]),
-      outline(first_band, 4, [(4, "2,8 4,8 4,10 2,10")]),
-      outline(first_band, 4, [(4, "4,6 6,6 6,8 4,8")]),
-      outline(first_band, 92, [
-        (
-          96,
-          "8,0 10,0 12,0 14,0 16,0 16,2 18,2 18,4 18,6 18,8 18,10 16,10 14,10 12,10 10,10 8,10 8,8 8,6 8,4 8,2",
-        ),
-        (4, "12,4 12,6 14,6 14,4"),
-      ]),
-      outline(second_of_two, 4, [(4, "12,4 14,4 14,6 12,6")]),
+    bands: List<Band> = [
+      Band {
+        from: "0.1",
+        cells: 38,
+        area: "108",
+        cell_area: "76",
+        filled: "32",
+        features: [
+          solid("4", "0,6 2,6 2,8 0,8"),
+          solid("4", "2,4 4,4 4,6 2,6"),
+          solid("4", "2,8 4,8 4,10 2,10"),
+          solid("4", "4,6 6,6 6,8 4,8"),
+          Feature {
+            area: "92",
+            shell: (
+              "96",
+              "8,0 10,0 12,0 14,0 16,0 16,2 18,2 18,4 18,6 18,8 18,10 16,10 14,10 12,10 10,10 8,10 8,8 8,6 8,4 8,2",
+            ),
+            holes: [("4", "12,4 12,6 14,6 14,4")],
+          },
+        ],
+      },
+      Band {
+        from: "0.5",
+        cells: 2,
+        area: "4",
+        cell_area: "4",
+        features: [solid("4", "12,4 14,4 14,6 12,6")],
+      },
     ]
     expect run_command("--bands 0.1,0.5 --fill-islands 37", input: text)
-      == cleaned_map("37", "0", totals, features)
+      == printed(bands, Header { fill: "37" })
   })
 }
 
@@ -513,46 +515,50 @@ test "a band with no cells reports what was done to its extent" with scenarios {
       ~.~131..
       ~~~111.1
       """)
-    limits = ["0.05", "0.1", "0.5", "1", "2", "2.5", "5", "null"]
-    bands = List.filled_by(7, at => {
-      "\"band\":{at + 1},\"min_depth\":{limits[at]},\"max_depth\":{limits[at + 1]}"
-    })
-
-    totals: List<Text> = [
-      total(bands[0], 0, 0, [0.0, 0.0, 4.0, 4.0]),
-      total(bands[1], 18, 1, [36.0, 36.0, 4.0, 4.0]),
-      total(bands[2], 0, 0, [0.0, 0.0, 4.0, 4.0]),
-      total(bands[3], 16, 1, [36.0, 32.0, 4.0, 4.0]),
-      total(bands[4], 0, 0, [0.0, 0.0, 0.0, 4.0]),
-      total(bands[5], 2, 0, [0.0, 4.0, 0.0, 4.0]),
-      total(bands[6], 0, 0, [0.0, 0.0, 0.0, 0.0]),
-    ]
-    features: List<Text> = [
-      outline(bands[1], 36, [(36, "6,0 8,0 10,0 12,0 12,2 12,4 12,6 10,6 8,6 6,6 6,4 6,2")]),
-      outline(bands[3], 36, [(36, outer_shell)]),
+    bands: List<Band> = [
+      Band { from: "0.05", filled: "4", dropped: "4" },
+      Band {
+        from: "0.1",
+        cells: 18,
+        area: "36",
+        cell_area: "36",
+        filled: "4",
+        dropped: "4",
+        features: [solid("36", "6,0 8,0 10,0 12,0 12,2 12,4 12,6 10,6 8,6 6,6 6,4 6,2")],
+      },
+      Band { from: "0.5", filled: "4", dropped: "4" },
+      Band {
+        from: "1",
+        cells: 16,
+        area: "36",
+        cell_area: "32",
+        filled: "4",
+        dropped: "4",
+        features: [solid("36", outer_shell)],
+      },
+      Band { from: "2", dropped: "4" },
+      Band { from: "2.5", cells: 2, cell_area: "4", dropped: "4" },
+      Band { from: "5" },
     ]
     command = "--bands 0.05,0.1,0.5,1,2,2.5,5 --fill-islands 5 --drop-puddles 5"
-    expect run_command(command, input: text) == cleaned_map("5", "5", totals, features)
+    expect run_command(command, input: text) == printed(bands, Header { fill: "5", drop: "5" })
   })
 }
 
 test "a cleaned map says what was done, even at 0, and the last of each size counts"
     with scenarios {
   with_tool(() => {
-    whole = `"band":1,"min_depth":0,"max_depth":null`
-    kept: List<Text> = [total(whole, 2, 1, [9.0, 9.0, 0.0, 0.0])]
-    features: List<Text> = [outline(whole, 9, [(9, "0,0 3,0 3,3 0,3")])]
     expect run_command("mesh {each("--fill-islands", "--drop-puddles")} 0")
-      == cleaned_map("0", "0", kept, features)
+      == printed([square_band()], Header {})
     expect run_command(
       "mesh --drop-puddles 10 --fill-islands 1 --drop-puddles 009 --fill-islands 2"
-    ) == cleaned_map("2", "9", kept, features)
+    ) == printed([square_band()], Header { fill: "2", drop: "9" })
 
     most = "1" + "0".repeat(30)
     expect run_command("mesh --fill-islands {most} --drop-puddles {most} -o map")
       == CommandResult {}
-    expect read_file("map")
-      == cleaned_map(most, most, [total(whole, 2, 0, [0.0, 9.0, 0.0, 9.0])], []).stdout
+    dropped = Band { from: "0", cells: 2, cell_area: "9", dropped: "9" }
+    expect read_file("map") == printed([dropped], Header { fill: most, drop: most }).stdout
   })
 }
 
@@ -585,21 +591,27 @@ test "--keep-pools keeps a deep pool, and shallower puddles still go" with scena
       232121..
       222111.1
       """)
-    totals: List<Text> = [
-      total(first_band, 18, 1, [36.0, 36.0, 0.0, 4.0]),
-      total(second_of_three, 18, 1, [32.0, 36.0, 0.0, 4.0]),
-      total(third_band, 2, 1, [4.0, 4.0, 0.0, 0.0]),
-    ]
-    features: List<Text> = [
-      outline(first_band, 36, [(36, "6,0 8,0 10,0 12,0 12,2 12,4 12,6 10,6 8,6 6,6 6,4 6,2")]),
-      outline(second_of_three, 32, [
-        (36, "0,0 2,0 4,0 6,0 6,2 6,4 6,6 4,6 2,6 0,6 0,4 0,2"),
-        (4, "2,2 2,4 4,4 4,2"),
-      ]),
-      outline(third_band, 4, [(4, "2,2 4,2 4,4 2,4")]),
+    bands: List<Band> = [
+      Band {
+        from: "0.1",
+        cells: 18,
+        area: "36",
+        cell_area: "36",
+        dropped: "4",
+        features: [solid("36", "6,0 8,0 10,0 12,0 12,2 12,4 12,6 10,6 8,6 6,6 6,4 6,2")],
+      },
+      Band {
+        from: "0.5",
+        cells: 18,
+        area: "32",
+        cell_area: "36",
+        dropped: "4",
+        features: [Feature { area: "32", shell: ("36", outer_shell), holes: [("4", middle_hole)] }],
+      },
+      Band { from: "2", cells: 2, area: "4", cell_area: "4", features: [solid("4", middle_shell)] },
     ]
     expect run_command("--bands 0.1,0.5,2 --drop-puddles 10 --keep-pools 2", input: text)
-      == cleaned_map("0", "10", totals, features, keep: "2")
+      == printed(bands, Header { drop: "10", keep: "2" })
   })
 }
 
@@ -610,23 +622,32 @@ test "the last --keep-pools counts, and covers the deeper bands too" with scenar
       13121..
       11111.1
       """)
-    totals: List<Text> = [
-      total(first_band, 28, 1, [52.0, 56.0, 0.0, 4.0]),
-      total(second_of_three, 2, 1, [4.0, 4.0, 0.0, 0.0]),
-      total(third_band, 2, 1, [4.0, 4.0, 0.0, 0.0]),
-    ]
-    features: List<Text> = [
-      outline(first_band, 52, [
-        (60, "0,0 2,0 4,0 6,0 8,0 10,0 10,2 10,4 10,6 8,6 6,6 4,6 2,6 0,6 0,4 0,2"),
-        (4, "2,2 2,4 4,4 4,2"),
-        (4, "6,2 6,4 8,4 8,2"),
-      ]),
-      outline(second_of_three, 4, [(4, "6,2 8,2 8,4 6,4")]),
-      outline(third_band, 4, [(4, "2,2 4,2 4,4 2,4")]),
+    bands: List<Band> = [
+      Band {
+        from: "0.1",
+        cells: 28,
+        area: "52",
+        cell_area: "56",
+        dropped: "4",
+        features: [
+          Feature {
+            area: "52",
+            shell: ("60", "0,0 2,0 4,0 6,0 8,0 10,0 10,2 10,4 10,6 8,6 6,6 4,6 2,6 0,6 0,4 0,2"),
+            holes: [("4", middle_hole), ("4", "6,2 6,4 8,4 8,2")],
+          },
+        ],
+      },
+      Band {
+        from: "0.5",
+        cells: 2,
+        area: "4",
+        cell_area: "4",
+        features: [solid("4", "6,2 8,2 8,4 6,4")],
+      },
+      Band { from: "2", cells: 2, area: "4", cell_area: "4", features: [solid("4", middle_shell)] },
     ]
     command = "--bands 0.1,0.5,2 --keep-pools 2 --drop-puddles 10 --keep-pools 0.50"
-    expect run_command(command, input: text)
-      == cleaned_map("0", "10", totals, features, keep: "0.5")
+    expect run_command(command, input: text) == printed(bands, Header { drop: "10", keep: "0.5" })
   })
 }
 
@@ -637,44 +658,56 @@ test "a kept pool's small holes are still filled" with scenarios {
       3.323
       33322
       """)
-    totals: List<Text> = [
-      total(first_band, 0, 0, [0.0, 0.0, 4.0, 0.0]),
-      total(second_of_three, 10, 1, [20.0, 20.0, 4.0, 0.0]),
-      total(third_band, 18, 2, [40.0, 36.0, 4.0, 0.0]),
-    ]
-    features: List<Text> = [
-      outline(second_of_three, 20, [(20, "6,0 8,0 10,0 10,2 8,2 8,4 10,4 10,6 8,6 6,6 6,4 6,2")]),
-      outline(third_band, 36, [(36, "0,0 2,0 4,0 6,0 6,2 6,4 6,6 4,6 2,6 0,6 0,4 0,2")]),
-      outline(third_band, 4, [(4, "8,2 10,2 10,4 8,4")]),
+    bands: List<Band> = [
+      Band { from: "0.1", filled: "4" },
+      Band {
+        from: "0.5",
+        cells: 10,
+        area: "20",
+        cell_area: "20",
+        filled: "4",
+        features: [solid("20", "6,0 8,0 10,0 10,2 8,2 8,4 10,4 10,6 8,6 6,6 6,4 6,2")],
+      },
+      Band {
+        from: "2",
+        cells: 18,
+        area: "40",
+        cell_area: "36",
+        filled: "4",
+        features: [solid("36", outer_shell), solid("4", "8,2 10,2 10,4 8,4")],
+      },
     ]
     command = "--bands 0.1,0.5,2 --fill-islands 5 --drop-puddles 40 --keep-pools 2.0"
     exactly_on_the_limit = text.replace(" 3\n", " 2\n")
     expect run_command(command, input: each(text, exactly_on_the_limit))
-      == cleaned_map("5", "40", totals, features, keep: "2")
+      == printed(bands, Header { fill: "5", drop: "40", keep: "2" })
   })
 }
 
 test "keeping the first band's pools drops nothing" with scenarios {
   with_tool(() => {
-    totals: List<Text> = [
-      total(first_band, 2, 1, [4.0, 4.0, 0.0, 0.0]),
-      total(second_of_three, 2, 1, [4.0, 4.0, 0.0, 0.0]),
-      total(third_band, 0, 0, [0.0, 0.0, 0.0, 0.0]),
-    ]
-    features: List<Text> = [
-      outline(first_band, 4, [(4, "0,0 2,0 2,2 0,2")]),
-      outline(second_of_three, 4, [(4, "4,0 6,0 6,2 4,2")]),
+    bands: List<Band> = [
+      Band {
+        from: "0.1",
+        cells: 2,
+        area: "4",
+        cell_area: "4",
+        features: [solid("4", "0,0 2,0 2,2 0,2")],
+      },
+      Band {
+        from: "0.5",
+        cells: 2,
+        area: "4",
+        cell_area: "4",
+        features: [solid("4", "4,0 6,0 6,2 4,2")],
+      },
+      Band { from: "2" },
     ]
     command = "--bands 0.1,0.5,2 --drop-puddles 100 --keep-pools 0.1"
     expect run_command(command, input: mesh_of_picture("1.2"))
-      == cleaned_map("0", "100", totals, features, keep: "0.1")
+      == printed(bands, Header { drop: "100", keep: "0.1" })
   })
 }
-
-// These go around the squares of 6 by 6 and 2 by 2 whose center is at 3,3.
-const outer_shell = "0,0 2,0 4,0 6,0 6,2 6,4 6,6 4,6 2,6 0,6 0,4 0,2"
-const middle_hole = "2,2 2,4 4,4 4,2"
-const middle_shell = "2,2 4,2 4,4 2,4"
 
 test "the shallower middle of a kept pool isn't shown as a dry island" with scenarios {
   with_tool(() => {
@@ -683,16 +716,24 @@ test "the shallower middle of a kept pool isn't shown as a dry island" with scen
       3~3
       333
       """)
-    totals: List<Text> = [
-      total(shallow_band, 2, 1, [4.0, 4.0, 0.0, 0.0]),
-      total(deep_band, 16, 1, [32.0, 32.0, 0.0, 0.0]),
-    ]
-    features: List<Text> = [
-      outline(shallow_band, 4, [(4, middle_shell)]),
-      outline(deep_band, 32, [(36, outer_shell), (4, middle_hole)]),
+    bands: List<Band> = [
+      Band {
+        from: "0.1",
+        cells: 2,
+        area: "4",
+        cell_area: "4",
+        features: [solid("4", middle_shell)],
+      },
+      Band {
+        from: "2",
+        cells: 16,
+        area: "32",
+        cell_area: "32",
+        features: [Feature { area: "32", shell: ("36", outer_shell), holes: [("4", middle_hole)] }],
+      },
     ]
     expect run_command("--bands 0.1,2 --drop-puddles 50 --keep-pools 2", input: text)
-      == cleaned_map("0", "50", totals, features, keep: "2")
+      == printed(bands, Header { drop: "50", keep: "2" })
   })
 }
 
@@ -704,16 +745,19 @@ test "a puddle that holds a kept pool stays whole, and one at its corner goes" w
       131..
       111.1
       """)
-    totals: List<Text> = [
-      total(shallow_band, 20, 1, [32.0, 40.0, 0.0, 8.0]),
-      total(deep_band, 2, 1, [4.0, 4.0, 0.0, 0.0]),
-    ]
-    features: List<Text> = [
-      outline(shallow_band, 32, [(36, outer_shell), (4, middle_hole)]),
-      outline(deep_band, 4, [(4, middle_shell)]),
+    bands: List<Band> = [
+      Band {
+        from: "0.1",
+        cells: 20,
+        area: "32",
+        cell_area: "40",
+        dropped: "8",
+        features: [Feature { area: "32", shell: ("36", outer_shell), holes: [("4", middle_hole)] }],
+      },
+      Band { from: "2", cells: 2, area: "4", cell_area: "4", features: [solid("4", middle_shell)] },
     ]
     expect run_command("--bands 0.1,2 --drop-puddles 50 --keep-pools 2", input: text)
-      == cleaned_map("0", "50", totals, features, keep: "2")
+      == printed(bands, Header { drop: "50", keep: "2" })
   })
 }
 
@@ -724,21 +768,31 @@ test "a pool keeps its puddle in every shallower extent" with scenarios {
       132.3
       111..
       """)
-    totals: List<Text> = [
-      total(first_band, 14, 1, [28.0, 28.0, 0.0, 0.0]),
-      total(second_of_three, 2, 1, [4.0, 4.0, 0.0, 0.0]),
-      total(third_band, 4, 2, [8.0, 8.0, 0.0, 0.0]),
-    ]
-    features: List<Text> = [
-      outline(first_band, 28, [
-        (28, "0,0 2,0 4,0 6,0 6,2 4,2 2,2 2,4 4,4 6,4 6,6 4,6 2,6 0,6 0,4 0,2"),
-      ]),
-      outline(second_of_three, 4, [(4, "4,2 6,2 6,4 4,4")]),
-      outline(third_band, 4, [(4, middle_shell)]),
-      outline(third_band, 4, [(4, "8,2 10,2 10,4 8,4")]),
+    bands: List<Band> = [
+      Band {
+        from: "0.1",
+        cells: 14,
+        area: "28",
+        cell_area: "28",
+        features: [solid("28", "0,0 2,0 4,0 6,0 6,2 4,2 2,2 2,4 4,4 6,4 6,6 4,6 2,6 0,6 0,4 0,2")],
+      },
+      Band {
+        from: "0.5",
+        cells: 2,
+        area: "4",
+        cell_area: "4",
+        features: [solid("4", "4,2 6,2 6,4 4,4")],
+      },
+      Band {
+        from: "2",
+        cells: 4,
+        area: "8",
+        cell_area: "8",
+        features: [solid("4", middle_shell), solid("4", "8,2 10,2 10,4 8,4")],
+      },
     ]
     expect run_command("--bands 0.1,0.5,2 --drop-puddles 50 --keep-pools 2", input: text)
-      == cleaned_map("0", "50", totals, features, keep: "2")
+      == printed(bands, Header { drop: "50", keep: "2" })
   })
 }
 
@@ -751,28 +805,48 @@ test "each extent is judged separately for the pools that it holds" with scenari
       1333111
       1111111
       """)
-    totals: List<Text> = [
-      total(first_band, 50, 1, [104.0, 100.0, 0.0, 0.0]),
-      total(second_of_three, 4, 1, [4.0, 8.0, 0.0, 4.0]),
-      total(third_band, 16, 1, [32.0, 32.0, 0.0, 0.0]),
-    ]
-    features: List<Text> = [
-      outline(first_band, 104, [
-        (
-          140,
-          "0,0 2,0 4,0 6,0 8,0 10,0 12,0 14,0 14,2 14,4 14,6 14,8 14,10 "
-            + "12,10 10,10 8,10 6,10 4,10 2,10 0,10 0,8 0,6 0,4 0,2",
-        ),
-        (36, "2,2 2,4 2,6 2,8 4,8 6,8 8,8 8,6 8,4 8,2 6,2 4,2"),
-      ]),
-      outline(second_of_three, 4, [(4, "4,4 6,4 6,6 4,6")]),
-      outline(third_band, 32, [
-        (36, "2,2 4,2 6,2 8,2 8,4 8,6 8,8 6,8 4,8 2,8 2,6 2,4"),
-        (4, "4,4 4,6 6,6 6,4"),
-      ]),
+    bands: List<Band> = [
+      Band {
+        from: "0.1",
+        cells: 50,
+        area: "104",
+        cell_area: "100",
+        features: [
+          Feature {
+            area: "104",
+            shell: (
+              "140",
+              "0,0 2,0 4,0 6,0 8,0 10,0 12,0 14,0 14,2 14,4 14,6 14,8 14,10 "
+                + "12,10 10,10 8,10 6,10 4,10 2,10 0,10 0,8 0,6 0,4 0,2",
+            ),
+            holes: [("36", "2,2 2,4 2,6 2,8 4,8 6,8 8,8 8,6 8,4 8,2 6,2 4,2")],
+          },
+        ],
+      },
+      Band {
+        from: "0.5",
+        cells: 4,
+        area: "4",
+        cell_area: "8",
+        dropped: "4",
+        features: [solid("4", "4,4 6,4 6,6 4,6")],
+      },
+      Band {
+        from: "2",
+        cells: 16,
+        area: "32",
+        cell_area: "32",
+        features: [
+          Feature {
+            area: "32",
+            shell: ("36", "2,2 4,2 6,2 8,2 8,4 8,6 8,8 6,8 4,8 2,8 2,6 2,4"),
+            holes: [("4", "4,4 4,6 6,6 6,4")],
+          },
+        ],
+      },
     ]
     expect run_command("--bands 0.1,0.5,2 --drop-puddles 50 --keep-pools 2", input: text)
-      == cleaned_map("0", "50", totals, features, keep: "2")
+      == printed(bands, Header { drop: "50", keep: "2" })
   })
 }
 
@@ -786,21 +860,32 @@ test "a pool in a puddle's hole keeps the puddle only if the hole is filled" wit
       11111
       """)
     command = "--bands 0.1,2 --drop-puddles 200 --keep-pools 2"
-    pool_total = total(deep_band, 2, 1, [4.0, 4.0, 0.0, 0.0])
-    pool = outline(deep_band, 4, [(4, "4,4 6,4 6,6 4,6")])
-    dropped: List<Text> = [total(shallow_band, 32, 0, [0.0, 64.0, 0.0, 64.0]), pool_total]
-    expect run_command(command, input: text) == cleaned_map("0", "200", dropped, [pool], keep: "2")
+    header = Header { drop: "200", keep: "2" }
+    pool = Band {
+      from: "2",
+      cells: 2,
+      area: "4",
+      cell_area: "4",
+      features: [solid("4", "4,4 6,4 6,6 4,6")],
+    }
 
-    kept: List<Text> = [total(shallow_band, 32, 1, [96.0, 64.0, 32.0, 0.0]), pool_total]
-    puddle = outline(shallow_band, 96, [
-      (
-        100,
-        "0,0 2,0 4,0 6,0 8,0 10,0 10,2 10,4 10,6 10,8 10,10 8,10 6,10 4,10 2,10 0,10 0,8 0,6 0,4 0,2",
-      ),
-      (4, "4,4 4,6 6,6 6,4"),
-    ])
+    dropped = Band { from: "0.1", cells: 32, cell_area: "64", dropped: "64" }
+    expect run_command(command, input: text) == printed([dropped, pool], header)
+
+    shell =
+      "0,0 2,0 4,0 6,0 8,0 10,0 10,2 10,4 10,6 10,8 10,10 8,10 6,10 4,10 2,10 0,10 0,8 0,6 0,4 0,2"
+    puddle = Feature { area: "96", shell: ("100", shell), holes: [("4", "4,4 4,6 6,6 6,4")] }
+    kept = Band {
+      from: "0.1",
+      cells: 32,
+      area: "96",
+      cell_area: "64",
+      filled: "32",
+      features: [puddle],
+    }
+
     expect run_command("{command} --fill-islands 37", input: text)
-      == cleaned_map("37", "200", kept, [puddle, pool], keep: "2")
+      == printed([kept, pool], Header { ..header, fill: "37" })
   })
 }
 
@@ -810,13 +895,13 @@ test "pools that meet at one corner are kept as separate outlines" with scenario
       "0 0, 10 1, 10 2, 10 3, 10 4, 10 5, 10 6, 10 7",
       "1 2 3 3, 1 3 4 0, 1 4 5 3, 1 5 6 0, 1 6 7 3, 1 7 8 0",
     )
-    totals: List<Text> = [
-      total(`"band":1,"min_depth":1,"max_depth":2`, 0, 0, [0.0, 0.0, 0.0, 0.0]),
-      total(deep_band, 3, 3, [15.0, 15.0, 0.0, 0.0]),
+    features = [1, 3, 5].map(y => solid("5", "0,0 10,{y} 10,{y + 1}"))
+    bands: List<Band> = [
+      Band { from: "1" },
+      Band { from: "2", cells: 3, area: "15", cell_area: "15", features },
     ]
-    features = [1, 3, 5].map(y => outline(deep_band, 5, [(5, "0,0 10,{y} 10,{y + 1}")]))
     expect run_command("--bands 1,2 --drop-puddles 1 --keep-pools 2", input: text)
-      == cleaned_map("0", "1", totals, features, keep: "2")
+      == printed(bands, Header { drop: "1", keep: "2" })
   })
 }
 
@@ -828,34 +913,26 @@ test "a diagonal ditch is dropped cell by cell, unless it's as deep as --keep-po
       "1 2 3 1.9, 1 3 4 1.9, 3 5 6 1.9, 3 6 7 1.9, 6 8 9 1.9, 6 9 10 1.9, 9 11 12 1.9, 9 12 13 1.9",
     )
     command = "--bands 0.1,2 --drop-puddles 50 --keep-pools 2"
-    dropped: List<Text> = [
-      total(shallow_band, 8, 0, [0.0, 64.0, 0.0, 64.0]),
-      total(deep_band, 0, 0, [0.0, 0.0, 0.0, 0.0]),
-    ]
-    expect run_command(command, input: text) == cleaned_map("0", "50", dropped, [], keep: "2")
+    header = Header { drop: "50", keep: "2" }
+    dropped = Band { from: "0.1", cells: 8, cell_area: "64", dropped: "64" }
+    expect run_command(command, input: text) == printed([dropped, Band { from: "2" }], header)
 
-    kept: List<Text> = [
-      total(shallow_band, 0, 0, [0.0, 0.0, 0.0, 0.0]),
-      total(deep_band, 8, 4, [64.0, 64.0, 0.0, 0.0]),
-    ]
     squares = [0, 4, 8, 12].map(low => {
       high = low + 4
-      outline(deep_band, 16, [(16, "{low},{low} {high},{low} {high},{high} {low},{high}")])
+      solid("16", "{low},{low} {high},{low} {high},{high} {low},{high}")
     })
 
+    kept = Band { from: "2", cells: 8, area: "64", cell_area: "64", features: squares }
     expect run_command(command, input: text.replace(" 1.9\n", " 2\n"))
-      == cleaned_map("0", "50", kept, squares, keep: "2")
+      == printed([Band { from: "0.1" }, kept], header)
   })
 }
 
 test "without --bands, --keep-pools can only be 0" with scenarios {
   with_tool(() => {
-    whole = `"band":1,"min_depth":0,"max_depth":null`
-    totals: List<Text> = [total(whole, 2, 1, [9.0, 9.0, 0.0, 0.0])]
-    features: List<Text> = [outline(whole, 9, [(9, "0,0 3,0 3,3 0,3")])]
     (drop, zero) = (each("0", "10"), each("0", "0.0", ".0", "+0", "-0", "0e3"))
     expect run_command("mesh --drop-puddles {drop} --keep-pools {zero}")
-      == cleaned_map("0", drop, totals, features, keep: "0")
+      == printed([square_band()], Header { drop, keep: "0" })
     expect run_command("mesh --drop-puddles 10 --keep-pools 2")
       == refusal(2, "--keep-pools must be one of the bands' limits: 0")
   })
