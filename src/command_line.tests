@@ -2,6 +2,7 @@
 import server/scenarios { CommandResult }
 import ./expected_maps { Band, printed, solid }
 import ./main
+import ./mesh_input { max_small_file_bytes }
 
 pub const square = "corner 1 0 0\ncorner 2 3 0\ncorner 3 3 3\ncorner 4 0 3\n"
 pub const mesh = square + "cell 1 2 3 0.2\ncell 1 4 3 0.7\nend\n"
@@ -20,6 +21,9 @@ pub fn with_tool(scene: fn()) {
 pub fn refusal(exit_code: u8, message: Str) -> CommandResult {
   CommandResult { exit_code, stderr: "dissolve: {message}\n" }
 }
+
+// Pads a mesh with a comment, so that all cores read it.
+pub fn large(text: Str) -> Text { "#" + " ".repeat(max_small_file_bytes) + "\n" + text }
 
 pub table BadMesh | tail: Str                    | message: Str {
   repeated_corner | "corner 2 5 5\nend"          | "line 5: corner 2 was already given"

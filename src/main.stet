@@ -8,13 +8,11 @@ import ./area { Area }
 import ./bands { Bands, Depth }
 import ./cleaning { clean }
 import ./extents { Sizes }
-import ./file_reader { dissolve_file }
+import ./file_guards { is_mesh_file }
 import ./geojson
-import ./mesh_lines { byte_order_mark }
-import ./mesh_reader { Findings, InvalidMesh, MeshReader }
+import ./mesh_input { dissolve }
+import ./mesh_reader { InvalidMesh }
 import ./zones { FloodMap, Zone }
-
-const batch_bytes = 1024 * 1024
 
 // Merges a flood model's triangles into outlines for each depth band, and writes them as GeoJSON.
 //
@@ -97,7 +95,7 @@ fn run(options: Options) {
   pool_band = options.pool_band()
   (mesh, out) = (options.mesh?.path(), options.out?.path())
   refuse_to_overwrite(mesh, out)
-  var (map, findings) = dissolve(mesh, options) catch e {
+  var (map, findings) = dissolve(mesh, options.bands, needs_findings: options.stats) catch e {
     fail match e {
       InvalidMesh(invalid) => Failure { exit_code: 1, message: invalid.message }
       io.Error(error) => Failure { exit_code: 2, message: "{error}" }
@@ -132,79 +130,6 @@ fn refuse_to_overwrite(mesh: Path?, out: Path?) {
   if is_same {
     fail Failure { exit_code: 2, message: "--out would overwrite the mesh" }
   }
-}
-
-fn is_mesh_file(path: Path, mesh: Path?) -> Bool {
-  if mesh is some(named) { return io.is_same_file(named, path) }
-
-  // `io.open_stdin` would miss a file that's partly read, or open for writing too.
-  input: Path = "/dev/stdin"
-  io.stat(input)?.kind is some(:file) and io.is_same_file(input, path)
-}
-
-// There are findings if the mesh was read in order, which --stats needs.
-fn dissolve(mesh: Path?, options: Options) -> (FloodMap, Findings?) {
-  opened = if mesh is some(path) { io.open(path) } else { io.open_stdin() }
-  file = take opened else return dissolve_in_order(io.stdin(), options.bands)
-  stat = file.stat()
-  if stat.kind is not :file { return dissolve_in_order(file.into_reader(), options.bands) }
-
-  tries_all_cores = stat.size > batch_bytes and not options.stats
-  (map, findings) = unless_changed(file, () => {
-    if tries_all_cores and take dissolve_file(file, options.bands) is some(whole) {
-      return (whole, none)
-    }
-
-    dissolve_in_order(file.reader(), options.bands)
-  })
-
-  // Nothing in such a mesh is a reason to decline it, and otherwise only the time would show it.
-  if tries_all_cores and findings is some(found) and not found.has_corner_after_cell {
-    io.print_error(
-      "dissolve: the mesh couldn't be read on all cores, so it was read again in order"
-    )
-  }
-
-  (map, findings)
-}
-
-// Parts of two meshes may pass for one, or seem to have a mistake that neither has. So unlike
-// `File.fail_if_changed`, this reports a change even if the work fails.
-fn unless_changed<T: Owned, E>(file: io.File, work: fn() -> T fails E) -> T {
-  before = file.stat()
-  outcome = work() catch e {
-    if file.stat() != before { fail file.error(:changed) }
-    fail e
-  }
-
-  if file.stat() != before { fail file.error(:changed) }
-  outcome
-}
-
-fn dissolve_in_order(take input: io.Reader, bands: Bands) -> (FloodMap, Findings?) {
-  var mesh = MeshReader(bands)
-  each_batch(input, batch_bytes, text => mesh.add_batch(text))
-  (map, findings) = mesh.finish()
-  (map, findings)
-}
-
-// Passes the input on in whole lines, about `size` bytes at a time.
-fn each_batch<E>(take input: io.Reader, size: Size, handle: fn([u8]) fails E) {
-  _ = input.fill(byte_order_mark.size)
-  if input.buffered().starts_with(byte_order_mark) { input.skip(byte_order_mark.size) }
-
-  var wanted: Int = size
-  while input.fill(wanted) >= wanted {
-    if input.buffered().find_last('\n') is some(newline) {
-      handle(input.buffered()[..newline + 1])
-      input.skip(newline + 1)
-      wanted = size
-    } else {
-      wanted *= 2
-    }
-  }
-
-  handle(input.buffered())
 }
 
 fn report_stats(zones: [Zone], peak_edges: [Size]) {

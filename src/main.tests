@@ -1,8 +1,7 @@
 // These tests run the real main on a simulated machine.
-import sim
 import server/scenarios { CommandResult, check_all_or_nothing, read_file, run_command, write_file }
 import ./command_line {
-  BadMesh, mesh, mesh_of, mesh_of_picture, refusal, square, square_map, with_tool,
+  BadMesh, large, mesh, mesh_of, mesh_of_picture, refusal, square, square_map, with_tool,
 }
 import ./expected_maps { Band, Feature, printed, solid }
 
@@ -113,6 +112,7 @@ test "the bands decide which cells merge, and which are dry" with scenarios {
 test "--stats goes to standard error" with scenarios {
   with_tool(() => {
     reported = CommandResult { ..square_map(), stderr: "band 1: 2 cells, at most 4 edges held\n" }
+    write_file("mesh", each(mesh, large(mesh)))
     expect run_command("mesh --stats") == reported
     expect run_command("--stats", input: square + "cell 1 2 3 0.2\ncell 1 3 4 0.2\nend\n")
       == reported
@@ -238,108 +238,4 @@ test "--out saves the map" with scenarios {
 
 test "whatever fails, the saved map is the old one or the new one" with scenarios {
   with_tool(() => check_all_or_nothing("mesh --out map"))
-}
-
-test "a damaged mesh is mapped or refused, without a crash" (position: u16, new_byte: u8) {
-  var damaged = copy mesh.bytes
-  damaged[Int(position) % mesh.size] = new_byte
-  var reader = MeshReader(Bands.whole_flood())
-  reader.add_batch(damaged)
-  _ = reader.finish() catch _ { return }
-}
-
-fn large(text: Str) -> Text { "#" + " ".repeat(batch_bytes) + "\n" + text }
-
-test "a large file is read on all cores, unless --stats needs its order"
-    with Fs, Disk, FileInfo, FileControl = system.FakeDisk.new() {
-  (is_large, stats) = (each(false, true), each(false, true))
-  io.save("mesh", if is_large { large(mesh) } else { mesh })
-  (_, findings) = dissolve("mesh", Options { mesh: none, out: none, stats })
-  expect (findings is none) == (is_large and not stats)
-}
-
-test "a second reading is reported, unless a late corner called for it" with scenarios {
-  with_tool(() => {
-    write_file("late", large(mesh.replace("end", "corner 5 9 9\nend")))
-    expect run_command("late") == square_map()
-
-    write_file("large", large(mesh))
-    Disk.read_at.answer_next(:failed(:busy))
-    expect run_command("large") == CommandResult {
-      stdout: square_map().stdout,
-      stderr: "dissolve: the mesh couldn't be read on all cores, so it was read again in order\n",
-    }
-  })
-}
-
-// Returns the square, with this many bytes of cells that have no area between its two halves.
-fn spread_out(first_depth: Str, last_depth: Str, gap_bytes: Size) -> Text {
-  gap = ("cell 1 1 1 0".pad_end(499) + "\n").repeat(gap_bytes / 500)
-  "{square}cell 1 2 3 {first_depth}\n{gap}cell 1 4 3 {last_depth}\nend\n"
-}
-
-// Two cores take turns, and the second comes to the last cell several reads after the first cell.
-const long_gap = 2 * batch_bytes
-const changed = "\"mesh\": it has changed since it was read"
-
-// Also returns whether the command got as far as that file operation.
-fn run_with_rewrite(command: Str, operation: Int, new_mesh: Str) -> (CommandResult, Bool) {
-  scenarios.wait(1s)  // The mesh wasn't saved in the same instant as it's rewritten.
-  (outcome, rewrite) = sim.pause_at_file_operation(
-    operation,
-    1m,
-    () => run_command(command),
-    _ => write_file("mesh", new_mesh),
-  )
-  (outcome, rewrite is not none)
-}
-
-test "a mesh that's rewritten between its two cells is refused" with scenarios {
-  with_tool(() => {
-    write_file("mesh", spread_out("0", "1", long_gap))
-    expect run_with_rewrite("mesh --stats", 7, spread_out("1", "0", long_gap))
-      == (refusal(2, changed), true)
-  })
-}
-
-// It makes fewer file operations than this.
-table Reading | command: Str   | gap_bytes: Size | operations: Int {
-  small       | "mesh"         | 0               | 12
-  in_order    | "mesh --stats" | long_gap        | 50
-  all_cores   | "mesh"         | long_gap        | 160
-}
-
-test "whenever a mesh is rewritten, it's refused or one whole version is mapped" with scenarios {
-  set_time_limit(120s)
-  with_tool(() => {
-    reading = each(Reading.all)
-    new_mesh = spread_out(each("1.5", "1.25", "1"), "0", reading.gap_bytes)
-    write_file("mesh", new_mesh)
-    new_map = run_command(reading.command)
-    write_file("mesh", spread_out("0.0", "1", reading.gap_bytes))
-    old_map = run_command(reading.command)
-    expect old_map.exit_code == 0 and new_map.exit_code == 0
-
-    operation = each(1..=reading.operations)
-    (outcome, was_rewritten) = run_with_rewrite(reading.command, operation, new_mesh)
-    if was_rewritten {
-      expect operation < reading.operations
-      if outcome != new_map { expect outcome == refusal(2, changed) }
-    } else {
-      expect outcome == old_map
-    }
-  })
-}
-
-test "batches hold all of the input, in whole lines"
-    with Fs, Disk, FileInfo, FileControl = system.FakeDisk.new() {
-  text = "one\n\n\n{"long ".repeat(20_000)}\ntwo\r\n\nlast" + each("", "\n")
-  io.save("mesh", each("", byte_order_mark) + text)
-  var found = List<u8>()
-  each_batch(io.open("mesh").into_reader(), each(1, 4, 1000), batch => {
-    expect found.is_empty() or found.ends_with("\n")
-    found.extend(batch)
-  })
-
-  expect found == text.bytes
 }

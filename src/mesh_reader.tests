@@ -1,4 +1,5 @@
 import random
+import ./command_line
 import ./meshes { mesh_with_marks, random_mesh_text, three_bands }
 import ./plain { Answer, plain_answer }
 import ./shapes { map_text }
@@ -49,4 +50,12 @@ test "a repeated cell in a later batch is reported at its own line" {
   expect reader.finish() fails InvalidMesh {
     message: "line 6: two cells of one band overlap, near (0, 0)",
   }
+}
+
+test "a damaged mesh is mapped or refused, without a crash" (position: u16, new_byte: u8) {
+  var damaged = copy command_line.mesh.bytes
+  damaged[Int(position) % damaged.size] = new_byte
+  var reader = MeshReader(Bands.whole_flood())
+  reader.add_batch(damaged)
+  _ = reader.finish() catch _ { return }
 }
