@@ -8,8 +8,9 @@ import ./edges { Edge, an_edge_joins_two_corners, edge_between, is_edge, start_o
 import ./geometry { Point }
 import ./numbering { CornerError, CornerNumber }
 import ./point_list { PointList }
+import ./tracing { DissolvedBand, trace_zones }
 import ./triangles { Triangle, counterclockwise }
-import ./zones { DissolvedBand, FloodMap, Measure, Totals, trace_zones, weight }
+import ./zones { FloodMap, Measure, Totals, weight }
 
 // Its corners may run in either direction.
 pub data Cell { corners: [CornerNumber; 3], depth: CellDepth }

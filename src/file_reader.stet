@@ -11,7 +11,8 @@ import ./corners { CornerBatch, Corners }
 import ./layouts { LineReader }
 import ./mesh_file { Declined, MeshFile, Sections, Stretch }
 import ./stripes { Boundaries, gap_bits_for, new_stripes, stripe_count }
-import ./zones { DissolvedBand, FloodMap, Totals, trace_zones }
+import ./tracing { DissolvedBand, trace_zones }
+import ./zones { FloodMap, Totals }
 
 // A read fits in a core's cache, and a stretch is a few reads.
 const read_bytes = 256 * 1024
