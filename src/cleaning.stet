@@ -3,23 +3,22 @@
 // Each band's extent is traced and cleaned by itself. A cleaned extent still holds the deeper ones,
 // since their holes, outlines and pools lie within its own. So a band's ground is what's between
 // the rings of its extent and those of the next.
+import ./cleaning_record { Change, CleaningRecord, CleaningRequest }
 import ./edges { Edge, twin_of }
-import ./extents { Change, Sizes, clean_extent }
+import ./extents { clean_extent }
 import ./nesting { Nesting }
 import ./outlines { Outlines }
 import ./point_list { PointList }
 import ./pools { find_pools, is_all_pools, probes_of }
 import ./shore { shore_of }
 import ./sweep { Sweep }
-import ./zones { Cleaning, FloodMap, Zone }
+import ./zones { FloodMap, Zone }
 
-// Pools are kept in `pool_band` and all deeper bands.
-pub fn clean(take map: FloodMap, sizes: Sizes, pool_band: Size? = none) -> FloodMap {
+pub fn clean(take map: FloodMap, request: CleaningRequest) -> FloodMap {
   require map.cleaning is none
 
   spec given = (old map).zones
-  claim result.cleaning?.sizes == sizes
-  claim result.cleaning is some(cleaning) and cleaning.pool_band == pool_band
+  claim result.cleaning?.request == request
   claim result.zones.size == given.size
   claim every band, zone in result.zones { zone.cells == given[band].cells }
 
@@ -37,13 +36,13 @@ pub fn clean(take map: FloodMap, sizes: Sizes, pool_band: Size? = none) -> Flood
     }
 
     band = uncleaned.size
-    if is_all_pools(band, pool_band) { probes.clear() }  // There's nothing to look for.
+    if is_all_pools(band, request.pool_band) { probes.clear() }  // There's nothing to look for.
     shore = shore_of([all_edges(zone.outlines)[..], deeper[..]])
     extent = Nesting(shore, points, probes) catch _ { panic("the zones of a map don't overlap") }
-    has_pool = find_pools(extent.outlines.count(), extent.probed, band, pool_band)
+    has_pool = find_pools(extent.outlines.count(), extent.probed, band, request.pool_band)
     (deeper, probes) = (all_edges(extent.outlines), probes_of(extent.outlines, has_pool))
 
-    cleaned = clean_extent(extent, sizes, has_pool)
+    cleaned = clean_extent(extent, request, has_pool)
     edges = edges_of(extent.outlines, cleaned.rings)
     zones.push(Zone(between(edges, deeper_cleaned, points), zone.cells))
     changes.push(cleaned.change)
@@ -52,7 +51,7 @@ pub fn clean(take map: FloodMap, sizes: Sizes, pool_band: Size? = none) -> Flood
 
   zones.reverse()
   changes.reverse()
-  FloodMap(zones, points, Cleaning { sizes, pool_band, changes })
+  FloodMap(zones, points, CleaningRecord { request, changes })
 }
 
 fn between(outer: [Edge], inner: [Edge], points: PointList) -> Outlines {

@@ -9,8 +9,12 @@ import ./shapes { Outline, Ring }
 
 type BandCount = Int where 1 <= it <= 4
 
-fn sizes_of(fill: Int, drop: Int) -> Sizes {
-  Sizes { fill_islands: Area { units: fill }, drop_puddles: Area { units: drop } }
+fn request_of(fill: Int, drop: Int, pool_band: Size? = none) -> CleaningRequest {
+  CleaningRequest {
+    fill_islands: Area { units: fill },
+    drop_puddles: Area { units: drop },
+    pool_band,
+  }
 }
 
 // A quarter of a square has an area of 1, so these are often exactly the size of a ring.
@@ -98,9 +102,9 @@ test "a cleaned map is the map of the model's cleaned cells, corner for corner" 
   (fill, drop) = (random_size(edit rng), random_size(edit rng))
   (expected, changes) = modeled(ground, band_count, fill, drop)
   before = dissolve(ground, numbering, edit rng, band_count)
-  map = clean(before, sizes_of(fill, drop))
+  map = clean(before, request_of(fill, drop))
   expect all_outlines(map) == all_outlines(dissolve(expected, :shared, edit rng, band_count))
-  expect map.cleaning == Cleaning { sizes: sizes_of(fill, drop), changes }
+  expect map.cleaning == CleaningRecord { request: request_of(fill, drop), changes }
   expect map.zones.map(zone => zone.cells) == before.zones.map(zone => zone.cells)
 }
 
@@ -115,7 +119,7 @@ test "where long edges face short ones, it has the model's regions" (
   (fill, drop) = (random_size(edit rng), random_size(edit rng))
   (expected, changes) = modeled(ground, band_count, fill, drop)
   cells = recut(ground, edit rng)
-  map = clean(dissolve(cells, numbering, edit rng, band_count), sizes_of(fill, drop))
+  map = clean(dissolve(cells, numbering, edit rng, band_count), request_of(fill, drop))
   for band, regions in regions_of(map) {
     own = expected.filter(patch => patch.level == band + 1)
     expect regions == model.regions(own.map(patch => patch.spots))
@@ -166,15 +170,17 @@ test "filling never makes ground shallower, dropping never deeper, and nothing i
 ) {
   var rng = random.new(seed)
   ground = random_ground(band_count, 0, edit rng)
-  sizes = sizes_of(random_size(edit rng), random_size(edit rng))
+  request = request_of(random_size(edit rng), random_size(edit rng))
   before = dissolve(recut(ground, edit rng), :mixed, edit rng, band_count)
-  filled = mapped_levels(clean(before, Sizes { fill_islands: sizes.fill_islands }), ground)
-  dropped = mapped_levels(clean(before, Sizes { drop_puddles: sizes.drop_puddles }), ground)
+  filled =
+    mapped_levels(clean(before, CleaningRequest { fill_islands: request.fill_islands }), ground)
+  dropped =
+    mapped_levels(clean(before, CleaningRequest { drop_puddles: request.drop_puddles }), ground)
   for at, patch in ground { expect dropped[at] <= patch.level <= filled[at] }
 
-  levels = mapped_levels(clean(before, sizes), ground)
+  levels = mapped_levels(clean(before, request), ground)
   after = List.filled_by(ground.size, at => Patch { ..ground[at], level: levels[at] })
-  again = clean(dissolve(after, :shared, edit rng, band_count), sizes)
+  again = clean(dissolve(after, :shared, edit rng, band_count), request)
   expect again.cleaning?.changes == List.filled(band_count, Change {})
 }
 
@@ -188,11 +194,11 @@ test "however cells meet, their order and numbers don't matter, and 0 changes no
   first = dissolve(cells, :shared, edit rng, band_count)
   rng.shuffle(edit cells)
   second = dissolve(cells, :mixed, edit rng, band_count)
-  for sizes in [Sizes {}, sizes_of(rng.below(6), rng.below(6))] {
-    expect all_outlines(clean(first, sizes)) == all_outlines(clean(second, sizes))
+  for request in [CleaningRequest {}, request_of(rng.below(6), rng.below(6))] {
+    expect all_outlines(clean(first, request)) == all_outlines(clean(second, request))
   }
 
-  expect regions_of(clean(second, Sizes {})) == regions_of(first)
+  expect regions_of(clean(second, CleaningRequest {})) == regions_of(first)
 }
 
 test "a map that keeps its pools is the model's, however its cells are cut" (
@@ -206,14 +212,14 @@ test "a map that keeps its pools is the model's, however its cells are cut" (
   (fill, drop, pool_band) = (random_size(edit rng), random_size(edit rng), rng.below(band_count))
   (expected, changes) = modeled(ground, band_count, fill, drop, pool_band + 1)
   expected_map = dissolve(expected, :shared, edit rng, band_count)
-  sizes = sizes_of(fill, drop)
+  request = request_of(fill, drop, pool_band)
 
-  map = clean(dissolve(ground, numbering, edit rng, band_count), sizes, pool_band)
+  map = clean(dissolve(ground, numbering, edit rng, band_count), request)
   expect all_outlines(map) == all_outlines(expected_map)
-  expect map.cleaning == Cleaning { sizes, pool_band, changes }
+  expect map.cleaning == CleaningRecord { request, changes }
 
   cells = recut(ground, edit rng)
-  recut_map = clean(dissolve(cells, numbering, edit rng, band_count), sizes, pool_band)
+  recut_map = clean(dissolve(cells, numbering, edit rng, band_count), request)
   expect regions_of(recut_map) == regions_of(expected_map)
   expect recut_map.cleaning == map.cleaning
 }
@@ -231,10 +237,10 @@ test "a kept pool, and the water beside it, is never shown as shallower or dry" 
 ) {
   var rng = random.new(seed)
   cells = random_cells(band_count, is_grid, edit rng)
-  (sizes, pool_band) =
-    (sizes_of(random_size(edit rng), random_size(edit rng)), rng.below(band_count))
+  (request, pool_band) =
+    (request_of(random_size(edit rng), random_size(edit rng)), rng.below(band_count))
   before = dissolve(cells, :mixed, edit rng, band_count)
-  shown = mapped_levels(clean(before, sizes, pool_band), cells)
+  shown = mapped_levels(clean(before, CleaningRequest { ..request, pool_band }), cells)
   for pool, neighbors in model.neighbors_of(cells.map(cell => cell.spots)) {
     if cells[pool].level <= pool_band { continue }
     for at in neighbors + [pool] { expect shown[at] >= cells[at].level }
@@ -248,14 +254,16 @@ test "keeping pools saves just the outlines that hold one after filling" (
 ) {
   var rng = random.new(seed)
   cells = random_cells(band_count, is_grid, edit rng)
-  (sizes, pool_band) =
-    (sizes_of(random_size(edit rng), random_size(edit rng)), rng.below(band_count))
+  (request, pool_band) =
+    (request_of(random_size(edit rng), random_size(edit rng)), rng.below(band_count))
   before = dissolve(cells, :mixed, edit rng, band_count)
-  var expected = mapped_levels(clean(before, sizes), cells)
+  var expected = mapped_levels(clean(before, request), cells)
   for level in 1..=band_count {
     extent = cells.map(cell => Patch { ..cell, level: Int(cell.level >= level) })
-    filled =
-      clean(dissolve(extent, :shared, edit rng, 1), Sizes { fill_islands: sizes.fill_islands })
+    filled = clean(dissolve(extent, :shared, edit rng, 1), CleaningRequest {
+      fill_islands: request.fill_islands,
+    })
+
     for outline in all_outlines(filled)[0] {
       own = List.filled_by(cells.size, at => at).filter(at => covers(outline, cells[at]))
       if own.any(at => cells[at].level > pool_band) {
@@ -264,7 +272,7 @@ test "keeping pools saves just the outlines that hold one after filling" (
     }
   }
 
-  expect mapped_levels(clean(before, sizes, pool_band), cells) == expected
+  expect mapped_levels(clean(before, CleaningRequest { ..request, pool_band }), cells) == expected
 }
 
 test "bands with no cells change no outline, and report the next deeper extent's change" (
@@ -275,18 +283,21 @@ test "bands with no cells change no outline, and report the next deeper extent's
 ) {
   var rng = random.new(seed)
   cells = random_cells(band_count, is_grid, edit rng)
-  sizes = sizes_of(random_size(edit rng), random_size(edit rng))
+  request = request_of(random_size(edit rng), random_size(edit rng))
 
   // Each band gets two empty ones before it, and there are two more at the end.
   spread_count = 3 * band_count + 2
   spread_cells = cells.map(cell => Patch { ..cell, level: 3 * cell.level })
   pool_band: Size? = if keeps_pools { rng.below(spread_count) } else { none }
-  spread = clean(dissolve(spread_cells, :mixed, edit rng, spread_count), sizes, pool_band)
-  map = clean(
-    dissolve(cells, :mixed, edit rng, band_count + 1),
-    sizes,
-    pool_band.map(band => band / 3),
-  )
+  spread = clean(dissolve(spread_cells, :mixed, edit rng, spread_count), CleaningRequest {
+    ..request,
+    pool_band,
+  })
+
+  map = clean(dissolve(cells, :mixed, edit rng, band_count + 1), CleaningRequest {
+    ..request,
+    pool_band: pool_band.map(band => band / 3),
+  })
 
   outlines = all_outlines(map)
   for band, own in all_outlines(spread) {

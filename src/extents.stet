@@ -2,25 +2,23 @@
 //
 // The ring of a hole has only its own outline outside it. So filling the hole joins that outline to
 // the ponds inside and to nothing else, and both steps of cleaning only ever remove whole rings.
-import ./area { Area }
+import ./cleaning_record { Change, CleaningRequest }
 import ./nesting { Nesting }
-
-// Holes and outlines that are smaller than these go.
-pub data Sizes { fill_islands: Area = Area {}, drop_puddles: Area = Area {} }
-
-// The ground that filling added to an extent, and that dropping then took from it.
-pub data Change { twice_filled: i128 = 0, twice_dropped: i128 = 0 }
 
 // The rings that are left, of the extent's outlines.
 pub data CleanedExtent { rings: List<Size> = [], change: Change = Change {} }
 
 // `has_pool` says which outlines hold a kept pool before filling.
-pub fn clean_extent(extent: Nesting, sizes: Sizes, take has_pool: List<Bool>) -> CleanedExtent {
+pub fn clean_extent(
+  extent: Nesting,
+  request: CleaningRequest,
+  take has_pool: List<Bool>,
+) -> CleanedExtent {
   var cleaned = CleanedExtent {}
   outlines = extent.outlines
   hosts = extent.holes_around.map(around => {
     hole = try around
-    if sizes.fill_islands.exceeds(outlines.twice_area(hole)) {
+    if request.fill_islands.exceeds(outlines.twice_area(hole)) {
       outlines.outline_of(hole)
     } else {
       none
@@ -36,7 +34,7 @@ pub fn clean_extent(extent: Nesting, sizes: Sizes, take has_pool: List<Bool>) ->
       List.filled_by(hole_count, at => outlines.twice_area(shell + 1 + at)),
       around.map(hole => outlines.twice_area(hole)),
       has_pool[outline],
-      sizes,
+      request,
     )
 
     if verdict.stays { cleaned.rings.push(shell) }
@@ -77,14 +75,21 @@ fn pass_pools_to_hosts(edit has_pool: [Bool], hosts: [Size?]) {
 data Verdict { stays: Bool = false, holes: List<Size> = [], change: Change }
 
 // Takes twice the areas of an outline's shell, of its holes, and of any hole that it's in.
-fn judge(shell: i128, holes: [i128], around: i128?, has_pool: Bool, sizes: Sizes) -> Verdict {
-  spec fill = 2 * sizes.fill_islands.units
+fn judge(
+  shell: i128,
+  holes: [i128],
+  around: i128?,
+  has_pool: Bool,
+  request: CleaningRequest,
+) -> Verdict {
+  spec fill = 2 * request.fill_islands.units
   spec is_filled_over = around is some(hole) and hole < fill
   spec size = shell - holes.sum(hole => if hole < fill { 0 } else { hole })
 
   // Nothing small is left without a pool, and nothing else goes, but for the rings of ground that
   // goes.
-  claim result.stays == (not is_filled_over and (has_pool or size >= 2 * sizes.drop_puddles.units))
+  claim result.stays
+    == (not is_filled_over and (has_pool or size >= 2 * request.drop_puddles.units))
   claim every at: Size {
     result.holes.has(at) == (result.stays and holes.get(at) is some(hole) and hole >= fill)
   }
@@ -94,14 +99,14 @@ fn judge(shell: i128, holes: [i128], around: i128?, has_pool: Bool, sizes: Sizes
     == if result.stays { size } else { 0 }
   claim result.change.twice_dropped == if result.stays or is_filled_over { 0 } else { size }
 
-  if around is some(hole) and sizes.fill_islands.exceeds(hole) {
+  if around is some(hole) and request.fill_islands.exceeds(hole) {
     // All of that hole was counted as filled, but this pond was in the extent already.
     return Verdict { change: Change { twice_filled: holes.sum() - shell } }
   }
 
   var kept = List<Size>(), twice_filled = i128(0), twice_size = shell
   for at, hole in holes {
-    if sizes.fill_islands.exceeds(hole) {
+    if request.fill_islands.exceeds(hole) {
       twice_filled += hole
     } else {
       twice_size -= hole
@@ -109,7 +114,7 @@ fn judge(shell: i128, holes: [i128], around: i128?, has_pool: Bool, sizes: Sizes
     }
   }
 
-  if sizes.drop_puddles.exceeds(twice_size) and not has_pool {
+  if request.drop_puddles.exceeds(twice_size) and not has_pool {
     return Verdict { change: Change { twice_filled, twice_dropped: twice_size } }
   }
 
@@ -117,10 +122,15 @@ fn judge(shell: i128, holes: [i128], around: i128?, has_pool: Bool, sizes: Sizes
 }
 
 // However small an outline with a pool is, it stays, or else it becomes part of the one around it.
-pub proof fn a_kept_pool_is_never_dropped(shell: i128, holes: [i128], around: i128?, sizes: Sizes) {
+pub proof fn a_kept_pool_is_never_dropped(
+  shell: i128,
+  holes: [i128],
+  around: i128?,
+  request: CleaningRequest,
+) {
   require holes.all(hole => hole >= 0) and holes.sum() <= shell
 
-  spec verdict = judge(shell, holes, around, true, sizes)
-  claim verdict.stays or (around is some(hole) and hole < 2 * sizes.fill_islands.units)
+  spec verdict = judge(shell, holes, around, true, request)
+  claim verdict.stays or (around is some(hole) and hole < 2 * request.fill_islands.units)
   claim verdict.change.twice_dropped == 0
 }

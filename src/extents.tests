@@ -1,4 +1,4 @@
-import ./area { Units }
+import ./area { Area, Units }
 import ./shapes { edges_of, ring_text }
 
 // Returns the rings that are left, and twice the ground that was filled and dropped. One outline
@@ -11,9 +11,13 @@ fn cleaned(
 ) -> (List<Text>, i128, i128) {
   (edges, points) = edges_of(rings)
   extent = Nesting(edges, points)
-  sizes = Sizes { fill_islands: Area { units: fill }, drop_puddles: Area { units: drop } }
+  request = CleaningRequest {
+    fill_islands: Area { units: fill },
+    drop_puddles: Area { units: drop },
+  }
+
   has_pool = List.filled_by(extent.outlines.count(), outline => with_pool == outline)
-  CleanedExtent { rings: left, change } = clean_extent(extent, sizes, has_pool)
+  CleanedExtent { rings: left, change } = clean_extent(extent, request, has_pool)
   texts = left.map(ring => ring_text(points.at_each(extent.outlines.corners(ring))))
   (texts, change.twice_filled, change.twice_dropped)
 }

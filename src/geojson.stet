@@ -50,11 +50,10 @@ pub fn save_map(bands: Bands, map: FloodMap, edit file: Writer) {
 fn header(bands: Bands, map: FloodMap) -> Text {
   totals = List.filled_by(map.zones.size, band => zone_total(bands, band, map))
   var text = `{"type":"FeatureCollection",`
-  if map.cleaning?.sizes is some(sizes) {
-    text.add("\"fill_islands\":{sizes.fill_islands},\"drop_puddles\":{sizes.drop_puddles},")
+  if map.cleaning?.request is some(request) {
+    text.add("\"fill_islands\":{request.fill_islands},\"drop_puddles\":{request.drop_puddles},")
+    if request.pool_band is some(band) { text.add("\"keep_pools\":{bands.limits[band]},") }
   }
-
-  if map.cleaning?.pool_band is some(band) { text.add("\"keep_pools\":{bands.limits[band]},") }
 
   text + "\"bands\":[\n{totals.join(",\n")}\n],\"features\":["
 }

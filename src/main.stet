@@ -7,7 +7,7 @@ import system
 import ./area { Area }
 import ./bands { Bands, Depth }
 import ./cleaning { clean }
-import ./extents { Sizes }
+import ./cleaning_record { CleaningRequest }
 import ./file_guards { is_mesh_file }
 import ./geojson
 import ./mesh_input { dissolve }
@@ -41,9 +41,14 @@ Options is cli.Cli {
 }
 
 // Returns none if the map isn't to be cleaned.
-fn Options.sizes(self) -> Sizes? {
+fn Options.cleaning_request(self) -> CleaningRequest? {
+  pool_band = @pool_band()  // This comes first, to refuse a --keep-pools that's given alone.
   if @fill_islands is none and @drop_puddles is none { return none }
-  Sizes { fill_islands: @fill_islands else Area {}, drop_puddles: @drop_puddles else Area {} }
+  CleaningRequest {
+    fill_islands: @fill_islands else Area {},
+    drop_puddles: @drop_puddles else Area {},
+    pool_band,
+  }
 }
 
 // Returns the band that begins at --keep-pools, or none if that isn't given.
@@ -92,7 +97,7 @@ fn run(options: Options) {
   claim before io.save_or_print(_, _) { dissolve returned _ }
   claim before file_changes.save_by_writer(_, _, _) { dissolve returned _ }
 
-  pool_band = options.pool_band()
+  cleaning_request = options.cleaning_request()
   (mesh, out) = (options.mesh?.path(), options.out?.path())
   refuse_to_overwrite(mesh, out)
   var (map, findings) = dissolve(mesh, options.bands, needs_findings: options.stats) catch e {
@@ -102,7 +107,7 @@ fn run(options: Options) {
     }
   }
 
-  if options.sizes() is some(sizes) { map = clean(map, sizes, pool_band) }
+  if cleaning_request is some(request) { map = clean(map, request) }
   write(options.bands, map, out) catch e {
     fail Failure { exit_code: 3, message: "the map couldn't be written: {e}" }
   }

@@ -1,6 +1,6 @@
 // The finished map, which has a zone for each band. It can only be made of zones whose areas are
 // right.
-import ./extents { Change, Sizes }
+import ./cleaning_record { Change, CleaningRecord }
 import ./outlines { Outlines }
 import ./point_list { PointList }
 
@@ -35,18 +35,11 @@ pub fn Zone.new(take outlines: Outlines, cells: Totals) -> Zone {
   Zone { twice_area: outlines.twice_total_area(), outlines, cells }
 }
 
-// What was done to a map, with a change for each band's extent.
-pub data Cleaning {
-  sizes: Sizes,
-  pool_band: Size? = none,  // The shallowest band whose pools were kept.
-  changes: List<Change>,
-}
-
 // The zones are in the order of their bands, and their outlines' corners are among the points.
 pub type FloodMap {
   pub readonly zones: List<Zone>,
   pub readonly points: PointList,
-  pub readonly cleaning: Cleaning?,
+  pub readonly cleaning: CleaningRecord?,
 }
   claim if @cleaning is none {
     every zone in @zones { zone.twice_area == zone.cells.twice_area }
@@ -66,7 +59,7 @@ spec fn balances(extent: [Zone], change: Change) -> Bool {
 pub fn FloodMap.new(
   take zones: List<Zone>,
   take points: PointList,
-  take cleaning: Cleaning? = none,
+  take cleaning: CleaningRecord? = none,
 ) -> FloodMap {
   if cleaning is some(done) {
     check_balance(zones, done.changes)
