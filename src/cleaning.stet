@@ -6,10 +6,9 @@
 import ./cleaning_record { Change, CleaningRecord, CleaningRequest }
 import ./edges { Edge, twin_of }
 import ./extents { clean_extent }
-import ./nesting { Nesting }
 import ./outlines { Outlines }
 import ./point_list { PointList }
-import ./pools { find_pools, is_all_pools, probes_of }
+import ./pools { probes_of, trace_with_pools }
 import ./shore { shore_of }
 import ./sweep { Sweep }
 import ./zones { FloodMap, Zone }
@@ -23,35 +22,51 @@ pub fn clean(take map: FloodMap, request: CleaningRequest) -> FloodMap {
   claim every band, zone in result.zones { zone.cells == given[band].cells }
 
   var (uncleaned, points) = map.into_parts()
-  var zones = List<Zone>(), changes = List<Change>()
-  var deeper = List<Edge>(), deeper_cleaned = List<Edge>(), probes = List<Edge>()
+  var zones = List<Zone>(), changes = List<Change>(), extent = Extent {}
   while uncleaned.pop() is some(zone) {
     invariant every at, done in zones { done.cells == given[given.size - 1 - at].cells }
 
-    // With no cells, it has the same extent and pools as the next deeper band, and no ground.
     if zone.cells.cell_count == 0 {
-      zones.push(zone)
-      changes.push(changes.last() else Change {})
-      continue
+      zones.push(zone)  // It has no ground, and the same extent as the next deeper band.
+    } else {
+      outlines = extent.add_band(uncleaned.size, zone.outlines, request, points)
+      zones.push(Zone(outlines, zone.cells))
     }
 
-    band = uncleaned.size
-    if is_all_pools(band, request.pool_band) { probes.clear() }  // There's nothing to look for.
-    shore = shore_of([all_edges(zone.outlines)[..], deeper[..]])
-    extent = Nesting(shore, points, probes) catch _ { panic("the zones of a map don't overlap") }
-    has_pool = find_pools(extent.outlines.count(), extent.probed, band, request.pool_band)
-    (deeper, probes) = (all_edges(extent.outlines), probes_of(extent.outlines, has_pool))
-
-    cleaned = clean_extent(extent, request, has_pool)
-    edges = edges_of(extent.outlines, cleaned.rings)
-    zones.push(Zone(between(edges, deeper_cleaned, points), zone.cells))
-    changes.push(cleaned.change)
-    deeper_cleaned = edges
+    changes.push(extent.change)
   }
 
   zones.reverse()
   changes.reverse()
   FloodMap(zones, points, CleaningRecord { request, changes })
+}
+
+// The extent of the bands that have been cleaned so far, from the deepest up.
+data Extent {
+  edges: List<Edge> = [],          // Its rings before cleaning.
+  cleaned_edges: List<Edge> = [],  // The rings that cleaning left.
+  probes: List<Edge> = [],         // An edge of each outline that held a pool before cleaning.
+  change: Change = Change {},
+}
+
+// Grows the extent by the next shallower band that has cells, and returns that band's outlines in
+// the cleaned map.
+fn Extent.add_band(
+  edit self,
+  band: Size,
+  outlines: Outlines,
+  request: CleaningRequest,
+  points: PointList,
+) -> Outlines {
+  shore = shore_of([all_edges(outlines)[..], @edges[..]])
+  (traced, has_pool) = trace_with_pools(shore, points, @probes, band, request.pool_band)
+  @edges = all_edges(traced.outlines)
+  @probes = probes_of(traced.outlines, has_pool)
+
+  cleaned = clean_extent(traced, request, has_pool)
+  @change = cleaned.change
+  deeper_edges = replace(edit @cleaned_edges, edges_of(traced.outlines, cleaned.rings))
+  between(@cleaned_edges, deeper_edges, points)
 }
 
 fn between(outer: [Edge], inner: [Edge], points: PointList) -> Outlines {

@@ -3,23 +3,33 @@
 // Each outline of a deeper extent lies within one outline of this one. So one probe is enough for
 // each of those that held a pool, however many it held.
 import ./edges { Edge }
+import ./nesting { Nesting }
 import ./outlines { Outlines }
+import ./point_list { PointList }
 
-// Whether all of this band's extent is pools.
-pub fn is_all_pools(band: Size, pool_band: Size?) -> Bool {
-  pool_band is some(first) and band >= first
-}
-
-// Returns whether each of an extent's outlines holds a pool, given those that the probes are in.
-pub fn find_pools(outline_count: Size, probed: [Size], band: Size, pool_band: Size?) -> List<Bool> {
-  claim result.size == outline_count
-  claim every outline, has_pool in result {
-    has_pool == (probed.has(outline) or (pool_band is some(first) and band >= first))
+// Traces a band's extent, and returns whether each of its outlines holds a pool. The probes are
+// those of the next deeper extent.
+pub fn trace_with_pools(
+  take shore: List<Edge>,
+  points: PointList,
+  probes: [Edge],
+  band: Size,
+  pool_band: Size?,
+) -> (Nesting, List<Bool>) {
+  claim result.1.size == result.0.outlines.count()
+  claim every outline, has_pool in result.1 {
+    has_pool == (result.0.probed.has(outline) or (pool_band is some(first) and band >= first))
   }
 
-  var has_pool = List.filled(outline_count, is_all_pools(band, pool_band))
-  for outline in probed { has_pool[outline] = true }
-  has_pool
+  // If the whole extent is pools, there's nothing to look for.
+  is_all_pools = pool_band is some(first) and band >= first
+  extent = Nesting(shore, points, if is_all_pools { probes[..0] } else { probes }) catch _ {
+    panic("the zones of a map don't overlap")
+  }
+
+  var has_pool = List.filled(extent.outlines.count(), is_all_pools)
+  for outline in extent.probed { has_pool[outline] = true }
+  (extent, has_pool)
 }
 
 // Returns the probes for the next shallower extent.
