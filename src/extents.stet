@@ -27,18 +27,20 @@ pub fn clean_extent(
 
   pass_pools_to_hosts(edit has_pool, hosts)
   for outline, around in extent.holes_around {
-    shell: Size = outlines.first_rings[outline]
-    hole_count = outlines.first_rings[outline + 1] - shell - 1
+    shell = outlines.shell_of(outline)
     verdict = judge(
       outlines.twice_area(shell),
-      List.filled_by(hole_count, at => outlines.twice_area(shell + 1 + at)),
+      List.filled_by(
+        outlines.hole_count(outline),
+        at => outlines.twice_area(outlines.hole_of(outline, at)),
+      ),
       around.map(hole => outlines.twice_area(hole)),
       has_pool[outline],
       request,
     )
 
     if verdict.stays { cleaned.rings.push(shell) }
-    for at in verdict.holes { cleaned.rings.push(shell + 1 + at) }
+    for at in verdict.holes { cleaned.rings.push(outlines.hole_of(outline, at)) }
     cleaned.change.twice_filled += verdict.change.twice_filled
     cleaned.change.twice_dropped += verdict.change.twice_dropped
   }

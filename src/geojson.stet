@@ -130,15 +130,17 @@ fn points_of(piece: Piece, map: FloodMap) -> List<Point> {
   map.points.at_each(corners)
 }
 
-fn piece_text(bands: Bands, map: FloodMap, piece: Piece, is_first: Bool) -> List<u8> {
+fn piece_text(bands: Bands, map: FloodMap, piece: Piece, is_first_piece: Bool) -> List<u8> {
   outlines = map.zones[piece.band].outlines
   points = points_of(piece, map)
-  opening = ",\n" + `{"type":"Feature","properties":{` + band_members(bands, piece.band)
-  var outline = outlines.first_rings.partition_point(first => first <= piece.start.ring) - 1
+  opening = "\n" + `{"type":"Feature","properties":{` + band_members(bands, piece.band)
+  var outline = outlines.outline_of(piece.start.ring)
   var out = TextBuffer(expected_size: 32 * points.size), done: Size = 0
   piece.each_ring(outlines, (ring, corners, from, to) => {
-    if from == 0 and ring == outlines.first_rings[outline] {
-      out.add(opening.bytes[Int(is_first and ring == 0)..])
+    if from == 0 and ring == outlines.shell_of(outline) {
+      is_first_feature = is_first_piece and outline == 0
+      if not is_first_feature { out.add(",") }
+      out.add(opening)
       write_areas(outlines, outline, edit out)
     }
 
@@ -147,7 +149,7 @@ fn piece_text(bands: Bands, map: FloodMap, piece: Piece, is_first: Bool) -> List
     done += to - from
     if to > corners.size {
       out.replace_last(']')
-      is_last = ring + 1 == outlines.first_rings[outline + 1]
+      is_last = ring == outlines.last_ring_of(outline)
       if is_last { out.add("]}}") } else { out.add(",") }
       outline += Int(is_last)
     }
@@ -158,15 +160,14 @@ fn piece_text(bands: Bands, map: FloodMap, piece: Piece, is_first: Bool) -> List
 
 // Writes the rest of a feature's properties, and the start of its geometry.
 fn write_areas(outlines: Outlines, outline: Int, edit out: TextBuffer) {
-  (shell, end) = (Int(outlines.first_rings[outline]), Int(outlines.first_rings[outline + 1]))
   out.add(`,"area":`)
   out.add_area(outlines.twice_net_area(outline))
   out.add(`,"outer_area":`)
-  out.add_area(outlines.twice_area(shell))
+  out.add_area(outlines.twice_area(outlines.shell_of(outline)))
   out.add(`,"hole_areas":[`)
-  for hole in shell + 1..end {
-    if hole > shell + 1 { out.add(",") }
-    out.add_area(outlines.twice_area(hole))
+  for at in 0..outlines.hole_count(outline) {
+    if at > 0 { out.add(",") }
+    out.add_area(outlines.twice_area(outlines.hole_of(outline, at)))
   }
 
   out.add(`]},"geometry":{"type":"Polygon","coordinates":[`)

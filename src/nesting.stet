@@ -51,8 +51,8 @@ fn holes_around(outlines: Outlines, ceilings: [Edge?]) -> List<Size?> {
     }
 
     around.push(own)
-    shell: Size = outlines.first_rings[outline]
-    for ring in shell..outlines.first_rings[outline + 1] {
+    shell = outlines.shell_of(outline)
+    for ring in shell..=outlines.last_ring_of(outline) {
       outlines.each_edge(ring, edge => {
         if wanted.has(edge) {
           hole_above[edge] = if ring == shell { own } else { ring }

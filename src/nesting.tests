@@ -9,7 +9,7 @@ fn ponds(rings: [Str]) -> List<(Text, Text)> {
     hole = around else continue
     found.push(
       (
-        ring_text(points.at_each(outlines.corners(outlines.first_rings[outline]))),
+        ring_text(points.at_each(outlines.corners(outlines.shell_of(outline)))),
         ring_text(points.at_each(outlines.corners(hole))),
       )
     )

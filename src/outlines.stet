@@ -11,7 +11,7 @@ pub type Outlines {
   rings: Rings,
   order: List<u32>,  // The rings, outline by outline.
   // Where each outline's rings begin in that order, and then where the last one's end.
-  pub readonly first_rings: List<u32>,
+  first_rings: List<u32>,
 }
 
 // These are in the order that they were traced.
@@ -20,19 +20,33 @@ type Rings { corners: List<u32> = [], starts: List<u32> = [0], twice_signed_area
 pub fn Outlines.count(self) -> Size { @first_rings.size - 1 }
 pub fn Outlines.ring_count(self) -> Size { @order.size }
 
-// A ring begins at its least point, and visits no point twice.
-pub inline fn Outlines.corners(self, ring: Int) -> [u32] {
-  @rings.corners[@rings.starts[@order[ring]]..@rings.starts[Int(@order[ring]) + 1]]
+// Rings are numbered outline by outline, so an outline's run from its shell to its last ring.
+pub inline fn Outlines.shell_of(self, outline: Int) -> Size { @first_rings[outline] }
+
+pub inline fn Outlines.last_ring_of(self, outline: Int) -> Size {
+  Int(@first_rings[outline + 1]) - 1
 }
+
+pub inline fn Outlines.hole_count(self, outline: Int) -> Size {
+  @last_ring_of(outline) - @shell_of(outline)
+}
+
+// Returns the ring of the hole that's at this position among the outline's holes.
+pub inline fn Outlines.hole_of(self, outline: Int, at: Size) -> Size { @shell_of(outline) + 1 + at }
 
 pub fn Outlines.outline_of(self, ring: Int) -> Size {
   @first_rings.partition_point(first => first <= ring) - 1
 }
 
+// A ring begins at its least point, and visits no point twice.
+pub inline fn Outlines.corners(self, ring: Int) -> [u32] {
+  @rings.corners[@rings.starts[@order[ring]]..@rings.starts[Int(@order[ring]) + 1]]
+}
+
 // It runs from the outline's least point, and has the outline above it. The outlines are in the
 // order that the sweep meets these edges.
 pub fn Outlines.first_edge(self, outline: Int) -> Edge {
-  shell = @corners(@first_rings[outline])
+  shell = @corners(@shell_of(outline))
   edge_between(shell[0], shell[1])
 }
 
@@ -52,9 +66,8 @@ pub inline fn Outlines.twice_area(self, ring: Int) -> i128 { @twice_signed_area(
 
 // Returns twice the area of an outline's shell, less its holes.
 pub fn Outlines.twice_net_area(self, outline: Int) -> i128 {
-  shell: Int = @first_rings[outline]
-  var area = @twice_area(shell)
-  for hole in shell + 1..@first_rings[outline + 1] { area -= @twice_area(hole) }
+  var area = @twice_area(@shell_of(outline))
+  for at in 0..@hole_count(outline) { area -= @twice_area(@hole_of(outline, at)) }
   area
 }
 

@@ -55,10 +55,12 @@ pub fn spell_out(outlines: Outlines, points: PointList) -> List<Outline> {
   })
 
   List.filled_by(outlines.count(), outline => {
-    own = rings[outlines.first_rings[outline]..outlines.first_rings[outline + 1]]
     Outline {
-      shell: own[0],
-      holes: copy own[1..],
+      shell: rings[outlines.shell_of(outline)],
+      holes: List.filled_by(
+        outlines.hole_count(outline),
+        at => rings[outlines.hole_of(outline, at)],
+      ),
       twice_net_area: outlines.twice_net_area(outline),
     }
   })
