@@ -10,20 +10,20 @@ import ./scale { Scale }
 
 pub type Columns { scale: Scale, edges: List<List<Edge>>, loaded: Size = 0 }
 
-pub fn Columns.new(take parts: List<List<Edge>>, corners: PointList, scale: Scale) -> Columns {
+pub fn Columns.new(take parts: List<List<Edge>>, points: PointList, scale: Scale) -> Columns {
   var edges = List.filled(scale.size, List<Edge>())
-  for part in take parts { deal(part, corners, scale, edit edges) }
+  for part in take parts { deal(part, points, scale, edit edges) }
   Columns { scale, edges }
 }
 
-fn deal(edges: [Edge], corners: PointList, scale: Scale, edit columns: [List<Edge>]) {
+fn deal(edges: [Edge], points: PointList, scale: Scale, edit columns: [List<Edge>]) {
   for at, edge in edges {
     if edges.get(at + 16) is some(later) {
-      corners.prefetch(start_of(later))
-      corners.prefetch(end_of(later))
+      points.prefetch(start_of(later))
+      points.prefetch(end_of(later))
     }
 
-    left_x = min(corners.at(start_of(edge)).x, corners.at(end_of(edge)).x)
+    left_x = min(points.at(start_of(edge)).x, points.at(end_of(edge)).x)
     columns[scale.step_of(left_x)].push(edge)
   }
 }
@@ -43,7 +43,7 @@ pub inline fn Column.stop_count(self) -> Size { @order.size }
 pub inline fn Column.stop(self, at: Int) -> Int { Int(@order[at] & @index_mask) }
 
 // Returns false if there are no more.
-pub fn Columns.load_next(edit self, corners: PointList, edit column: Column) -> Bool {
+pub fn Columns.load_next(edit self, points: PointList, edit column: Column) -> Bool {
   number = @loaded
   if number == @edges.size { return false }
 
@@ -57,19 +57,19 @@ pub fn Columns.load_next(edit self, corners: PointList, edit column: Column) -> 
 
   column.order.grow_to(2 * edges.size, 0)
   edit ends = column.ends[..2 * edges.size]
-  fetch_ends(edges, corners, edit ends)
+  fetch_ends(edges, points, edit ends)
   count = @list_stops(number, ends, edit column.order)
   column.order.truncate(count)
   column.index_mask = sort_stops(ends, edit column.order)
   true
 }
 
-fn fetch_ends(edges: [Edge], corners: PointList, edit ends: [End]) {
+fn fetch_ends(edges: [Edge], points: PointList, edit ends: [End]) {
   require ends.size == 2 * edges.size
 
   for at, edge in edges {
-    if edges.get(at + 32) is some(later) { corners.prefetch(start_of(later)) }
-    (from, to) = (corners.at(start_of(edge)), corners.at(end_of(edge)))
+    if edges.get(at + 32) is some(later) { points.prefetch(start_of(later)) }
+    (from, to) = (points.at(start_of(edge)), points.at(end_of(edge)))
     runs_right = Int(is_before(from, to))
     ends[2 * at + 1 - runs_right] = End { point: from, corner: start_of(edge), is_start: true }
     ends[2 * at + runs_right] = End { point: to, corner: end_of(edge), is_start: false }

@@ -17,31 +17,31 @@ fn read_point(text: Str) -> Point {
 
 // Every corner of every ring gets a number of its own.
 pub fn edges_of(rings: [Str]) -> (List<Edge>, PointList) {
-  var corners = PointList(), edges = List<Edge>()
+  var points = PointList(), edges = List<Edge>()
   for text in rings {
     ring = text.words().map(read_point)
-    first = corners.size
+    first = points.size
     for at in 0..ring.size {
       edges.push(edge_between(u32(first + at), u32(first + (at + 1) % ring.size)))
     }
 
-    for point in ring { corners.push(point) }
+    for point in ring { points.push(point) }
   }
 
-  (edges, corners)
+  (edges, points)
 }
 
 // Sweeps the edges of these rings.
 pub fn boundary_of(rings: [Str]) -> (Boundary, PointList) {
-  (edges, corners) = edges_of(rings)
-  var sweep = Sweep([edges], corners)
-  while sweep.advance(1, corners) {}
-  (sweep.into_boundary(), corners)
+  (edges, points) = edges_of(rings)
+  var sweep = Sweep([edges], points)
+  while sweep.advance(1, points) {}
+  (sweep.into_boundary(), points)
 }
 
-pub fn trace_outlines(take boundary: Boundary, corners: PointList) -> Outlines {
+pub fn trace_outlines(take boundary: Boundary, points: PointList) -> Outlines {
   var walker = Walker(boundary)
-  while walker.advance(3, corners) {}
+  while walker.advance(3, points) {}
   walker.into_outlines()
 }
 
@@ -67,8 +67,8 @@ pub fn spell_out(outlines: Outlines, points: PointList) -> List<Outline> {
 }
 
 pub fn outlines_of(rings: [Str]) -> List<Outline> {
-  (boundary, corners) = boundary_of(rings)
-  spell_out(trace_outlines(boundary, corners), corners)
+  (boundary, points) = boundary_of(rings)
+  spell_out(trace_outlines(boundary, points), points)
 }
 
 pub fn map_text(bands: Bands, map: FloodMap, piece_points: Size = 1000) -> Text {

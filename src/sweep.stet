@@ -22,7 +22,7 @@ pub data Overlap { near: Point, is_between_bands: Bool = false }
 // numbered in the order of the sweep. The links are numbered in the order of their left ends, and
 // from bottom to top where they share one.
 pub data Boundary {
-  corners: List<u32> = [],     // One for each point.
+  corners: List<u32> = [],     // For each point, its corner's index in the PointList.
   starts: List<u32> = [],      // For each link, the point where it starts.
   next_links: List<u32> = [],  // For each link, the one that follows it around the same region.
   tips: List<Tip> = [],        // In the order of their links.
@@ -60,21 +60,21 @@ pub type Sweep {
 
 pub fn Sweep.new(
   take edges: List<List<Edge>>,
-  corners: PointList,
+  points: PointList,
   finds_gaps: Bool = false,
 ) -> Sweep {
   edge_count = edges.sum(part => part.size)
   var sample = List<Point>()
   for part in edges {
     for at in 0..part.size by edge_count / sample_size + 1 {
-      sample.push(corners.at(start_of(part[at])))
+      sample.push(points.at(start_of(part[at])))
     }
   }
 
   widths = Scale(sample.map(point => point.x), edge_count / edges_per_column + 1)
   heights = Scale(sample.map(point => point.y), edge_count / edges_per_height + 1)
   var sweep = Sweep {
-    columns: Columns(edges, corners, widths),
+    columns: Columns(edges, points, widths),
     line: SweepLine(heights),
     finds_gaps,
   }
@@ -86,11 +86,11 @@ pub fn Sweep.new(
 }
 
 // Passes at least this many edges, and returns false if there weren't enough.
-pub fn Sweep.advance(edit self, edge_count: Size, corners: PointList) -> Bool {
+pub fn Sweep.advance(edit self, edge_count: Size, points: PointList) -> Bool {
   goal = @boundary.starts.size + edge_count
   var column = Column()
   while @boundary.starts.size < goal {
-    if not @columns.load_next(corners, edit column) { return false }
+    if not @columns.load_next(points, edit column) { return false }
     @pass(column)
   }
 
@@ -100,9 +100,9 @@ pub fn Sweep.advance(edit self, edge_count: Size, corners: PointList) -> Bool {
 pub fn Sweep.into_boundary(take self) -> Boundary { take @boundary }
 
 // Passes all the edges that are left.
-pub fn Sweep.finish(take self, corners: PointList) -> Boundary {
+pub fn Sweep.finish(take self, points: PointList) -> Boundary {
   var column = Column()
-  while @columns.load_next(corners, edit column) { @pass(column) }
+  while @columns.load_next(points, edit column) { @pass(column) }
   take @boundary
 }
 
@@ -112,15 +112,14 @@ pub fn Sweep.finish(take self, corners: PointList) -> Boundary {
 pub fn Sweep.finish_with_probes(
   take self,
   probes: [Edge],
-  corners: PointList,
+  points: PointList,
 ) -> (Boundary, List<u32?>) {
   var column = Column(), floors = List<u32?>()
-  while @columns.load_next(corners, edit column) {
+  while @columns.load_next(points, edit column) {
     @pass_with(column, (edit line, next) => {
       var last_left: Point? = none, below = bottom
-      while probes.get(floors.size) is some(probe)
-          and is_before(corners.at(start_of(probe)), next) {
-        (left, right) = (corners.at(start_of(probe)), corners.at(end_of(probe)))
+      while probes.get(floors.size) is some(probe) and is_before(points.at(start_of(probe)), next) {
+        (left, right) = (points.at(start_of(probe)), points.at(end_of(probe)))
 
         // Probes from one point share one climb, since any number of links may start there.
         if last_left != left { (last_left, below) = (left, line.find_below(left).0) }

@@ -2,13 +2,13 @@ import ./shapes { boundary_of, ring_text }
 
 // Returns the closed walks that the links form.
 fn walks(rings: [Str]) -> List<Text> {
-  (boundary, corners) = boundary_of(rings)
+  (boundary, points) = boundary_of(rings)
   var seen = Set<u32>(), found = List<Text>()
   for first in 0..boundary.starts.size {
     var link = u32(first), walk = List<Point>()
     while not seen.has(link) {
       seen.add(link)
-      walk.push(corners.at(boundary.corners[boundary.starts[link]]))
+      walk.push(points.at(boundary.corners[boundary.starts[link]]))
       link = boundary.next_links[link]
     }
 
