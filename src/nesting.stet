@@ -5,6 +5,7 @@
 import ./edges { Edge }
 import ./outlines { Outlines, Walker }
 import ./point_list { PointList }
+import ./survey { Survey }
 import ./sweep { Sweep }
 
 pub data Nesting {
@@ -13,13 +14,15 @@ pub data Nesting {
   probed: List<Size>,         // For each probe, the outline that it's in.
 }
 
-// The probes are as `Sweep.finish_with_probes` takes them, and each has water above it.
+// The probes are as `Survey.new` takes them, and each has water above it.
 pub fn Nesting.new(take edges: List<Edge>, points: PointList, probes: [Edge] = []) -> Nesting {
-  (boundary, floors) = Sweep([edges], points, finds_gaps: true).finish_with_probes(probes, points)
-  gaps = boundary.gaps.map(gap => {
+  var survey = Survey(probes, points)
+  boundary = Sweep([edges], points).finish_watched(points, edit survey)
+  gaps = survey.gaps.map(gap => {
     (boundary.edge_of(gap.link), gap.ceiling.map(link => boundary.edge_of(link)))
   })
 
+  floors = survey.into_floors()
   var walker = Walker(boundary)
   walker.follow_all(points)
   probed = floors.map(floor => walker.outline_beside(floor else panic("a probe is in the water")))

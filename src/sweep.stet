@@ -26,7 +26,6 @@ pub data Boundary {
   starts: List<u32> = [],      // For each link, the point where it starts.
   next_links: List<u32> = [],  // For each link, the one that follows it around the same region.
   tips: List<Tip> = [],        // In the order of their links.
-  gaps: List<Gap> = [],        // The same, but only if they were asked for.
 }
 
 pub fn Boundary.edge_of(self, link: u32) -> Edge {
@@ -37,9 +36,21 @@ pub fn Boundary.edge_of(self, link: u32) -> Edge {
 // the earlier link that's across the water below it.
 pub data Tip { link: u32, floor: u32 }
 
-// A floor that could be an outline's first link, and the earlier link that's across the dry ground
-// below it, if there is one.
-pub data Gap { link: u32, ceiling: u32? }
+// Whoever wants to know more than the boundary can look at the line as the sweep goes by.
+pub trait Watcher {
+  // The line has passed every point before this one. It's edited only by searching it.
+  before_point(edit self, edit line: SweepLine, next: Point)
+
+  // This many links have just started at a point. They're the next nodes above `below`.
+  after_point(edit self, line: SweepLine, below: u32, link_count: Size)
+}
+
+data Unwatched {}
+
+Unwatched is Watcher {
+  fn before_point(edit self, edit _line: SweepLine, _next: Point) {}
+  fn after_point(edit self, _line: SweepLine, _below: u32, _link_count: Size) {}
+}
 
 const edges_per_column = 512
 const edges_per_height = 32
@@ -49,7 +60,6 @@ const sample_size = 256
 pub type Sweep {
   columns: Columns,
   line: SweepLine,
-  finds_gaps: Bool,
   boundary: Boundary = Boundary {},
   remainders: Heap<Remainder> = Heap(),
   last_visited: Point? = none,
@@ -58,11 +68,7 @@ pub type Sweep {
   spokes: List<u32> = [],  // The links that meet there, clockwise from straight down.
 }
 
-pub fn Sweep.new(
-  take edges: List<List<Edge>>,
-  points: PointList,
-  finds_gaps: Bool = false,
-) -> Sweep {
+pub fn Sweep.new(take edges: List<List<Edge>>, points: PointList) -> Sweep {
   edge_count = edges.sum(part => part.size)
   var sample = List<Point>()
   for part in edges {
@@ -73,12 +79,7 @@ pub fn Sweep.new(
 
   widths = Scale(sample.map(point => point.x), edge_count / edges_per_column + 1)
   heights = Scale(sample.map(point => point.y), edge_count / edges_per_height + 1)
-  var sweep = Sweep {
-    columns: Columns(edges, points, widths),
-    line: SweepLine(heights),
-    finds_gaps,
-  }
-
+  var sweep = Sweep { columns: Columns(edges, points, widths), line: SweepLine(heights) }
   sweep.boundary.starts.reserve(edge_count)
   sweep.boundary.next_links.reserve(edge_count)
   sweep.boundary.corners.reserve(edge_count)
@@ -87,51 +88,39 @@ pub fn Sweep.new(
 
 // Passes at least this many edges, and returns false if there weren't enough.
 pub fn Sweep.advance(edit self, edge_count: Size, points: PointList) -> Bool {
-  goal = @boundary.starts.size + edge_count
-  var column = Column()
-  while @boundary.starts.size < goal {
-    if not @columns.load_next(points, edit column) { return false }
-    @pass(column)
-  }
-
-  true
+  var nobody = Unwatched {}
+  @pass_columns(edge_count, points, edit nobody)
 }
 
 pub fn Sweep.into_boundary(take self) -> Boundary { take @boundary }
 
+const all_edges = u32.max_value()  // Links are numbered by a u32.
+
 // Passes all the edges that are left.
 pub fn Sweep.finish(take self, points: PointList) -> Boundary {
-  var column = Column()
-  while @columns.load_next(points, edit column) { @pass(column) }
+  while @advance(all_edges, points) {}
   take @boundary
 }
 
-// Also returns the link that's the floor of the water just above the start of each probe, or none
-// if it's dry there. A probe runs from its left end to its right, and they're in the order of the
-// sweep, so those from one point go from bottom to top.
-pub fn Sweep.finish_with_probes(
-  take self,
-  probes: [Edge],
-  points: PointList,
-) -> (Boundary, List<u32?>) {
-  var column = Column(), floors = List<u32?>()
-  while @columns.load_next(points, edit column) {
-    @pass_with(column, (edit line, next) => {
-      var last_left: Point? = none, below = bottom
-      while probes.get(floors.size) is some(probe) and is_before(points.at(start_of(probe)), next) {
-        (left, right) = (points.at(start_of(probe)), points.at(end_of(probe)))
+pub fn Sweep.finish_watched(take self, points: PointList, edit watcher: any Watcher) -> Boundary {
+  while @pass_columns(all_edges, points, edit watcher) {}
+  take @boundary
+}
 
-        // Probes from one point share one climb, since any number of links may start there.
-        if last_left != left { (last_left, below) = (left, line.find_below(left).0) }
-        below = line.climb_to_edge(below, left, right)
-        floors.push(if line.nodes[below].is_floor { line.nodes[below].link } else { none })
-      }
-    })
+fn Sweep.pass_columns(
+  edit self,
+  edge_count: Size,
+  points: PointList,
+  edit watcher: any Watcher,
+) -> Bool {
+  goal = @boundary.starts.size + edge_count
+  var column = Column()
+  while @boundary.starts.size < goal {
+    if not @columns.load_next(points, edit column) { return false }
+    @pass(column, edit watcher)
   }
 
-  // The rest are past the last edge.
-  floors.grow_to(probes.size, none)
-  (take @boundary, floors)
+  true
 }
 
 // What's left of an edge after a shorter one has canceled its start.
@@ -139,11 +128,7 @@ data Remainder { left: Point, span: Span }
 
 fn starts_before(a: Remainder, b: Remainder) -> Bool { is_before(a.left, b.left) }
 
-fn Sweep.pass(edit self, column: Column) {
-  @pass_with(column, (edit _, _) => {})
-}
-
-inline fn Sweep.pass_with(edit self, column: Column, before_visit: fn(edit SweepLine, Point)) {
+fn Sweep.pass(edit self, column: Column, edit watcher: any Watcher) {
   ends = column.ends[..]
   var at = 0
   while at < column.stop_count() {
@@ -152,24 +137,27 @@ inline fn Sweep.pass_with(edit self, column: Column, before_visit: fn(edit Sweep
     while at < column.stop_count() and ends[column.stop(at)].point == first.point {
       stop = column.stop(at)
       right = ends[stop | 1]
-      size = @starting.size
+
+      // Only a left end starts a span. Left and right ends come in no pattern, so it's quicker to
+      // push a span for each, and take a right end's back, than to branch.
+      kept = @starting.size + Int(stop % 2 == 0)
       @starting.push(Span { right: right.point, is_floor: not right.is_start })
-      @starting.truncate(size + 1 - stop % 2)
+      @starting.truncate(kept)
       at += 1
     }
 
-    before_visit(edit @line, first.point)
-    @visit(first.point, first.corner)
+    @visit(first.point, first.corner, edit watcher)
   }
 }
 
-inline fn Sweep.visit(edit self, here: Point, corner: u32) {
+inline fn Sweep.visit(edit self, here: Point, corner: u32, edit watcher: any Watcher) {
   // A place that was visited twice would count as two points, so a ring could touch itself there.
   if @last_visited is some(last) and not is_before(last, here) {
     panic("the sweep visits each point once, in order")
   }
 
   @last_visited = here
+  watcher.before_point(edit @line, here)
 
   while @remainders.peek() is some(remainder) and remainder.left == here {
     @starting.push(remainder.span)
@@ -182,7 +170,7 @@ inline fn Sweep.visit(edit self, here: Point, corner: u32) {
   if is_on_edge { above = @end_links(here, above) }
   @order_starting_spans(here)
   @start_links(here, below, above)
-  if @finds_gaps { @note_gaps(below) }
+  watcher.after_point(@line, below, @starting.size)
   @join_spokes(@line.nodes[below].is_floor)
   @boundary.corners.push(corner)
 }
@@ -305,20 +293,6 @@ inline fn Sweep.start_links(edit self, here: Point, below: u32, above: u32) {
   @line.join(last, above)
   check_crossing(@line, last, above)
   if last != below { check_crossing(@line, below, @line.nodes[below].above) }
-}
-
-// An outline begins with two links from one point, so the highest that starts here is left out.
-fn Sweep.note_gaps(edit self, below: u32) {
-  var lower = below
-  for _ in 1..@starting.size {
-    upper = @line.nodes[lower].above
-    if @line.nodes[upper].is_floor {
-      ceiling = if lower == bottom { none } else { some(@line.nodes[lower].link) }
-      @boundary.gaps.push(Gap { link: @line.nodes[upper].link, ceiling })
-    }
-
-    lower = upper
-  }
 }
 
 // Two neighbors cross if the one that ends first does so on the wrong side of the other.
