@@ -65,7 +65,7 @@ fn Extent.add_band(
 
   cleaned = clean_extent(traced, request, has_pool)
   @change = cleaned.change
-  deeper_edges = replace(edit @cleaned_edges, edges_of(traced.outlines, cleaned.rings))
+  deeper_edges = replace(edit @cleaned_edges, edges_of_rings(traced.outlines, cleaned.rings))
   between(@cleaned_edges, deeper_edges, points)
 }
 
@@ -79,10 +79,10 @@ fn between(outer: [Edge], inner: [Edge], points: PointList) -> Outlines {
 }
 
 fn all_edges(outlines: Outlines) -> List<Edge> {
-  edges_of(outlines, List.filled_by(outlines.ring_count(), ring => ring))
+  edges_of_rings(outlines, List.filled_by(outlines.ring_count(), ring => ring))
 }
 
-fn edges_of(outlines: Outlines, rings: [Size]) -> List<Edge> {
+fn edges_of_rings(outlines: Outlines, rings: [Size]) -> List<Edge> {
   var edges = List<Edge>()
   for ring in rings { outlines.each_edge(ring, edge => edges.push(edge)) }
   edges

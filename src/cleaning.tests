@@ -2,7 +2,7 @@ import random { Rng }
 import ./area { Area }
 import ./model { Region, Spot }
 import ./patches {
-  Numbering, Patch, Shear, all_outlines, as_region, dissolve, paint_nested, random_packing,
+  NumberScheme, Patch, Shear, all_outlines, as_region, dissolve, paint_nested, random_packing,
 }
 
 import ./shapes { Outline, Ring }
@@ -95,13 +95,13 @@ test "a cleaned map is the map of the model's cleaned cells, corner for corner" 
   seed: u64,
   band_count: BandCount,
   shear: Shear,
-  numbering: Numbering,
+  scheme: NumberScheme,
 ) {
   var rng = random.new(seed)
   ground = random_ground(band_count, shear, edit rng)
   (fill, drop) = (random_size(edit rng), random_size(edit rng))
   (expected, changes) = modeled(ground, band_count, fill, drop)
-  before = dissolve(ground, numbering, edit rng, band_count)
+  before = dissolve(ground, scheme, edit rng, band_count)
   map = clean(before, request_of(fill, drop))
   expect all_outlines(map) == all_outlines(dissolve(expected, :shared, edit rng, band_count))
   expect map.cleaning == CleaningRecord { request: request_of(fill, drop), changes }
@@ -112,14 +112,14 @@ test "where long edges face short ones, it has the model's regions" (
   seed: u64,
   band_count: BandCount,
   shear: Shear,
-  numbering: Numbering,
+  scheme: NumberScheme,
 ) {
   var rng = random.new(seed)
   ground = random_ground(band_count, shear, edit rng)
   (fill, drop) = (random_size(edit rng), random_size(edit rng))
   (expected, changes) = modeled(ground, band_count, fill, drop)
   cells = recut(ground, edit rng)
-  map = clean(dissolve(cells, numbering, edit rng, band_count), request_of(fill, drop))
+  map = clean(dissolve(cells, scheme, edit rng, band_count), request_of(fill, drop))
   for band, regions in regions_of(map) {
     own = expected.filter(patch => patch.level == band + 1)
     expect regions == model.regions(own.map(patch => patch.spots))
@@ -205,7 +205,7 @@ test "a map that keeps its pools is the model's, however its cells are cut" (
   seed: u64,
   band_count: BandCount,
   shear: Shear,
-  numbering: Numbering,
+  scheme: NumberScheme,
 ) {
   var rng = random.new(seed)
   ground = random_ground(band_count, shear, edit rng)
@@ -214,12 +214,12 @@ test "a map that keeps its pools is the model's, however its cells are cut" (
   expected_map = dissolve(expected, :shared, edit rng, band_count)
   request = request_of(fill, drop, pool_band)
 
-  map = clean(dissolve(ground, numbering, edit rng, band_count), request)
+  map = clean(dissolve(ground, scheme, edit rng, band_count), request)
   expect all_outlines(map) == all_outlines(expected_map)
   expect map.cleaning == CleaningRecord { request, changes }
 
   cells = recut(ground, edit rng)
-  recut_map = clean(dissolve(cells, numbering, edit rng, band_count), request)
+  recut_map = clean(dissolve(cells, scheme, edit rng, band_count), request)
   expect regions_of(recut_map) == regions_of(expected_map)
   expect recut_map.cleaning == map.cleaning
 }

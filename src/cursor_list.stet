@@ -26,8 +26,6 @@ pub fn CursorList.before_cursor<T: Plain>(self) -> T? {
   if @block > 0 { @blocks[@block - 1].last() } else { none }
 }
 
-pub fn CursorList.after_cursor<T: Plain>(self) -> T? { @blocks[@block].get(@at) }
-
 pub fn CursorList.insert_before_cursor<T: Plain>(edit self, item: T) {
   edit items = @blocks[@block]
   items.insert(@at, item)

@@ -2,6 +2,8 @@ import random
 
 type BlockSize = Int where 1 <= it <= 5
 
+fn CursorList.after_cursor<T: Plain>(self) -> T? { @blocks[@block].get(@at) }
+
 test "a CursorList agrees with a plain list" (seed: u64, max_block_size: BlockSize) {
   var rng = random.new(seed), list = CursorList<Int>(max_block_size)
   var model = List<Int>(), cursor = 0

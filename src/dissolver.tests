@@ -1,8 +1,8 @@
 import random { Rng }
 import ./model { Spot }
 import ./patches {
-  GridSize, Numbering, Patch, Shear, all_outlines, as_region, dissolve, overlaps_any, paint_nested,
-  random_grid, random_packing, random_patch,
+  GridSize, NumberScheme, Patch, Shear, all_outlines, as_region, dissolve, overlaps_any,
+  paint_nested, random_grid, random_packing, random_patch,
 }
 import ./shapes { spell_out }
 import ./sweep { Overlap }
@@ -23,20 +23,20 @@ test "a grid's zones match the model" (
   seed: u64,
   size: GridSize,
   shear: Shear,
-  numbering: Numbering,
+  scheme: NumberScheme,
 ) {
   var rng = random.new(seed)
   patches = random_grid(size, shear, edit rng)
-  expect_model(patches, dissolve(patches, numbering, edit rng))
+  expect_model(patches, dissolve(patches, scheme, edit rng))
 }
 
-test "cells that meet in any way match the model" (seed: u64, numbering: Numbering) {
+test "cells that meet in any way match the model" (seed: u64, scheme: NumberScheme) {
   var rng = random.new(seed)
   patches = random_packing(150, edit rng)
-  expect_model(patches, dissolve(patches, numbering, edit rng))
+  expect_model(patches, dissolve(patches, scheme, edit rng))
 }
 
-test "one more cell is refused exactly if it overlaps another" (seed: u64, numbering: Numbering) {
+test "one more cell is refused exactly if it overlaps another" (seed: u64, scheme: NumberScheme) {
   var rng = random.new(seed)
   tries = rng.below(30)
   packing = random_packing(tries, edit rng)
@@ -44,15 +44,15 @@ test "one more cell is refused exactly if it overlaps another" (seed: u64, numbe
     extra = random_patch(edit rng)
     patches = packing + [extra]
     if overlaps_any(extra, packing) {
-      expect dissolve(patches, numbering, edit rng) fails Overlap { .. }
+      expect dissolve(patches, scheme, edit rng) fails Overlap { .. }
     } else {
-      expect_model(patches, dissolve(patches, numbering, edit rng))
+      expect_model(patches, dissolve(patches, scheme, edit rng))
     }
   }
 }
 
 // A mesh is refused exactly if two wet cells share ground, and then at a point of such a cell.
-fn expect_no_ground_twice(patches: [Patch], numbering: Numbering, edit rng: Rng) {
+fn expect_no_ground_twice(patches: [Patch], scheme: NumberScheme, edit rng: Rng) {
   wet = patches.filter(patch => patch.level > 0)
   var at_fault = List<Patch>()
   for at, patch in wet {
@@ -61,7 +61,7 @@ fn expect_no_ground_twice(patches: [Patch], numbering: Numbering, edit rng: Rng)
     }
   }
 
-  map = dissolve(patches, numbering, edit rng) catch Overlap(overlap) {
+  map = dissolve(patches, scheme, edit rng) catch Overlap(overlap) {
     expect at_fault.any(patch => model.covers(patch.spots, (overlap.near.x, overlap.near.y)))
     return
   }
@@ -72,7 +72,7 @@ fn expect_no_ground_twice(patches: [Patch], numbering: Numbering, edit rng: Rng)
 
 test "no ground is mapped twice, whatever the depths of the cells on it" (
   seed: u64,
-  numbering: Numbering,
+  scheme: NumberScheme,
 ) {
   var rng = random.new(seed)
   (size, tries) = (1 + rng.below(5), rng.below(60))
@@ -90,7 +90,7 @@ test "no ground is mapped twice, whatever the depths of the cells on it" (
     }
 
     rng.shuffle(edit patches)
-    expect_no_ground_twice(patches, numbering, edit rng)
+    expect_no_ground_twice(patches, scheme, edit rng)
   }
 }
 
@@ -153,8 +153,8 @@ test "any two small cells at different depths are refused just if both are wet a
   patches = all_small_patches()
   (first, level) = (patches[each(0..patches.size)], each(0, 2))
   for second in patches {
-    for numbering in Numbering.all {
-      expect_no_ground_twice([first, Patch { ..second, level }], numbering, edit rng)
+    for scheme in NumberScheme.all {
+      expect_no_ground_twice([first, Patch { ..second, level }], scheme, edit rng)
     }
   }
 }

@@ -1,5 +1,5 @@
 import ./area { Area, Units }
-import ./shapes { edges_of, ring_text }
+import ./shapes { read_rings, ring_text }
 
 // Returns the rings that are left, and twice the ground that was filled and dropped. One outline
 // may hold a pool.
@@ -9,7 +9,7 @@ fn cleaned(
   drop: Units,
   with_pool: Int? = none,
 ) -> (List<Text>, i128, i128) {
-  (edges, points) = edges_of(rings)
+  (edges, points) = read_rings(rings)
   extent = Nesting(edges, points)
   request = CleaningRequest {
     fill_islands: Area { units: fill },

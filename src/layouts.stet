@@ -8,7 +8,7 @@ import masks
 import ./bands { CellDepth }
 import ./dissolver { Cell }
 import ./geometry { Point }
-import ./mesh_lines { Line, parse_first_line }
+import ./mesh_lines { Line, blanks, parse_first_line }
 
 const width = 64  // The most bytes that a layout covers.
 const field_width = 16
@@ -193,7 +193,6 @@ fn layout_of(text: [u8]) -> Layout? {
   layout
 }
 
-const blanks = ascii_set(" \t\r")
 const letters = ascii_set_where(byte => byte is 'a'..='z')
 const number_bytes = ascii_set("+-.0123456789")
 

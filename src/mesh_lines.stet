@@ -36,8 +36,8 @@ pub fn parse_first_line(text: [u8]) -> (Line, Size) {
 // Reads the fields where they lie, in one pass. It only passes a newline in `skip_rest_of_line`.
 type Scanner { text: [u8], at: Size = 0 }
 
-const blanks = ascii_set(" \t\r")
-const word_ends = ascii_set(" \t\r\n#")
+pub const blanks = ascii_set(" \t\r")
+const word_ends = ascii_set_where(byte => blanks.has(byte) or byte is '\n' | '#')
 
 fn Scanner.line(edit self) -> Line {
   keyword = @word()

@@ -224,7 +224,7 @@ simd fn measure_small_cells(places: Places, edit turns: Turns) -> Totals? {
 
     var areas = [0; 8]
     for k in 0..8 {
-      areas[k] = small_turn(
+      areas[k] = cross_product(
         xs[1][k] - xs[0][k],
         ys[1][k] - ys[0][k],
         xs[2][k] - xs[0][k],
@@ -253,7 +253,7 @@ inline fn add_areas(areas: [Int; 8], edit sums: [Int; 8]) -> Int {
   mask_of<8>(k => areas[k] != 0).count_ones()
 }
 
-inline fn small_turn(bx: SmallLength, by: SmallLength, cx: SmallLength, cy: SmallLength) -> Int {
+inline fn cross_product(bx: SmallLength, by: SmallLength, cx: SmallLength, cy: SmallLength) -> Int {
   bx * cy - by * cx
 }
 

@@ -1,8 +1,8 @@
-import ./shapes { edges_of, ring_text }
+import ./shapes { read_rings, read_rings_and_probes, ring_text }
 
 // Returns the shell of each outline that's in a hole, and that hole.
 fn ponds(rings: [Str]) -> List<(Text, Text)> {
-  (edges, points) = edges_of(rings)
+  (edges, points) = read_rings(rings)
   Nesting { outlines, holes_around, .. } = Nesting(edges, points)
   var found = List<(Text, Text)>()
   for outline, around in holes_around {
@@ -56,7 +56,6 @@ test "ground that's closed in by outlines that touch at corners isn't a hole" {
 test "a probe is in the outline around it, above a hole, in a pond or at a shared corner" {
   rings = [lake, island, "4,4 9,4 4,6", "20,20 30,21 30,22", "20,20 30,25 30,26"]
   probes = ["0,0 5,0", "5,5 6,4", "5,19 6,19", "20,20 30,21", "20,20 22,21"]
-  var (edges, points) = edges_of(rings[..] + probes)
-  forward = edges.split_off(edges.size - 2 * probes.size).chunks(2).map(pair => pair[0])
-  expect Nesting(edges, points, forward).probed == [0, 1, 0, 2, 3]
+  (edges, probe_edges, points) = read_rings_and_probes(rings, probes)
+  expect Nesting(edges, points, probe_edges).probed == [0, 1, 0, 2, 3]
 }

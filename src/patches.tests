@@ -13,11 +13,11 @@ import ./zones { FloodMap }
 pub data Patch { spots: List<Spot>, level: Int }
 
 // With `shared`, a place has one number. With `mixed`, it has two, and each cell picks either.
-pub type Numbering = shared | mixed
+pub type NumberScheme = shared | mixed
 
 pub fn dissolve(
   patches: [Patch],
-  numbering: Numbering,
+  scheme: NumberScheme,
   edit rng: Rng,
   band_count: Size = 2,
 ) -> FloodMap {
@@ -27,7 +27,7 @@ pub fn dissolve(
   for patch in patches {
     var cell = Cell { corners: [0; 3], depth: F64(patch.level) }
     for at, spot in patch.spots {
-      key = (spot, if numbering is :mixed { rng.below(2) } else { 0 })
+      key = (spot, if scheme is :mixed { rng.below(2) } else { 0 })
       if not numbers.has(key) {
         dissolver.add_corner(numbers.size, Point { x: spot.0, y: spot.1 })
         numbers[key] = numbers.size

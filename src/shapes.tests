@@ -16,7 +16,7 @@ fn read_point(text: Str) -> Point {
 }
 
 // Every corner of every ring gets a number of its own.
-pub fn edges_of(rings: [Str]) -> (List<Edge>, PointList) {
+pub fn read_rings(rings: [Str]) -> (List<Edge>, PointList) {
   var points = PointList(), edges = List<Edge>()
   for text in rings {
     ring = text.words().map(read_point)
@@ -31,9 +31,16 @@ pub fn edges_of(rings: [Str]) -> (List<Edge>, PointList) {
   (edges, points)
 }
 
+// Returns the rings' edges and the probes, each of which is written as its two ends.
+pub fn read_rings_and_probes(rings: [Str], probes: [Str]) -> (List<Edge>, List<Edge>, PointList) {
+  var (edges, points) = read_rings(copy rings + copy probes)
+  both_ways = edges.split_off(edges.size - 2 * probes.size)
+  (edges, both_ways.chunks(2).map(pair => pair[0]), points)
+}
+
 // Sweeps the edges of these rings.
 pub fn boundary_of(rings: [Str]) -> (Boundary, PointList) {
-  (edges, points) = edges_of(rings)
+  (edges, points) = read_rings(rings)
   var sweep = Sweep([edges], points)
   while sweep.advance(1, points) {}
   (sweep.into_boundary(), points)

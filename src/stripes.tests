@@ -22,7 +22,7 @@ test "a short edge stands for exactly its edge, in a mesh of any size" (a: u32, 
 const corner_count: u32 = 16_000_000
 
 // Returns edges of both lengths, in a few stripes.
-fn edges_of(group: Int) -> List<Edge> {
+fn edge_group(group: Int) -> List<Edge> {
   List.filled_by(30, at => {
     from = u32(group * 524_288 + at % 3 * 4096 + at)
     edge_between(from, from + if at % 2 == 0 { 6000 } else { 1_000_000 })
@@ -43,12 +43,12 @@ test "cores that send twins at the same time cancel each other's edges" {
   simulate(() => {
     with Boundaries = new_stripes(gap_bits_for(corner_count)) {
       accepted =
-        cores.map([0, 1, 2], core => send(edges_of(core) + edges_of(core + 1).map(twin_of)))
+        cores.map([0, 1, 2], core => send(edge_group(core) + edge_group(core + 1).map(twin_of)))
       expect accepted == [true, true, true]
-      expect not send(edges_of(0)[..1]) and not send(edges_of(0)[1..2])
+      expect not send(edge_group(0)[..1]) and not send(edge_group(0)[1..2])
 
       survivors = [0, 1, 2].flat_map(stripe => Boundaries.take_edges(stripe)[0].1)
-      expect survivors.sorted() == (edges_of(0) + edges_of(3).map(twin_of)).sorted()
+      expect survivors.sorted() == (edge_group(0) + edge_group(3).map(twin_of)).sorted()
     }
   })
 }

@@ -1,12 +1,10 @@
-import ./shapes
+import ./shapes { read_rings_and_probes }
 import ./sweep { Sweep }
 
-// Each probe is written as its two ends.
+// Returns whether each probe is wet.
 fn probed(rings: [Str], probes: [Str]) -> List<Bool> {
-  var (edges, points) = shapes.edges_of(copy rings + copy probes)
-  both_ways = edges.split_off(edges.size - 2 * probes.size)
-  forward = both_ways.chunks(2).map(pair => pair[0])
-  var survey = Survey(forward, points)
+  (edges, probe_edges, points) = read_rings_and_probes(rings, probes)
+  var survey = Survey(probe_edges, points)
   _ = Sweep([edges], points).finish_watched(points, edit survey)
   survey.into_floors().map(floor => floor is not none)
 }
