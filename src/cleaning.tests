@@ -1,21 +1,13 @@
 import random { Rng }
 import ./area { Area }
-import ./model { Region, Spot }
+import ./model { Spot }
 import ./patches {
-  NumberScheme, Patch, Shear, all_outlines, as_region, dissolve, paint_nested, random_packing,
+  NumberScheme, Patch, Shear, all_outlines, dissolve, paint_nested, random_packing, regions_of,
 }
 
 import ./shapes { Outline, Ring }
 
 type BandCount = Int where 1 <= it <= 4
-
-fn request_of(fill: Int, drop: Int, pool_band: Size? = none) -> CleaningRequest {
-  CleaningRequest {
-    fill_islands: Area { units: fill },
-    drop_puddles: Area { units: drop },
-    pool_band,
-  }
-}
 
 // A quarter of a square has an area of 1, so these are often exactly the size of a ring.
 fn random_size(edit rng: Rng) -> Int { rng.below([1, 3, 10, 40, 400][rng.below(5)]) }
@@ -70,62 +62,69 @@ fn recut(ground: [Patch], edit rng: Rng) -> List<Patch> {
   cells
 }
 
-fn regions_of(map: FloodMap) -> List<List<Region>> {
-  all_outlines(map).map(outlines => outlines.map(as_region).sorted_by(region => region.boundary[0]))
+// Returns a grid, or loose cells that have gaps between them and meet along parts of their edges.
+fn random_cells(band_count: Int, is_grid: Bool, shear: Shear, edit rng: Rng) -> List<Patch> {
+  if is_grid { return random_ground(band_count, shear, edit rng) }
+  random_packing(150, edit rng).map(patch => Patch { ..patch, level: rng.below(band_count + 1) })
 }
 
-// Returns the ground at its new levels, and the change to each extent.
-fn modeled(
-  ground: [Patch],
-  band_count: Int,
-  fill: Int,
-  drop: Int,
-  pool_level: Int? = none,
-) -> (List<Patch>, List<Change>) {
-  (cells, levels) = (ground.map(patch => patch.spots), ground.map(patch => patch.level))
-  found = model.cleaned(cells, levels, band_count, fill, drop, pool_level)
-  changes = List.filled_by(band_count, band => {
+// Drawn cells, a drawn request to clean them, and the source of whatever else a test draws.
+data Trial { band_count: BandCount, cells: List<Patch>, request: CleaningRequest, rng: Rng }
+
+fn draw_trial(
+  seed: u64,
+  band_count: BandCount,
+  is_grid: Bool = true,
+  shear: Shear = 0,
+  keeps_pools: Bool = false,
+) -> Trial {
+  var rng = random.new(seed)
+  cells = random_cells(band_count, is_grid, shear, edit rng)
+  request = CleaningRequest {
+    fill_islands: Area { units: random_size(edit rng) },
+    drop_puddles: Area { units: random_size(edit rng) },
+    pool_band: if keeps_pools { rng.below(band_count) } else { none },
+  }
+
+  Trial { band_count, cells, request, rng }
+}
+
+// Returns the map of these cells in the trial's bands, before any cleaning.
+fn Trial.map_of(edit self, cells: [Patch], scheme: NumberScheme) -> FloodMap {
+  dissolve(cells, scheme, edit @rng, @band_count)
+}
+
+// Returns the map of the same ground in other cells. The trial has to be on a grid.
+fn Trial.recut_map(edit self, scheme: NumberScheme) -> FloodMap {
+  cells = recut(@cells, edit @rng)
+  @map_of(cells, scheme)
+}
+
+// Returns the cells at the levels that the model gives them, and what it did to each extent. The
+// trial has to be on a grid.
+fn Trial.modeled(self) -> (List<Patch>, CleaningRecord) {
+  found = model.cleaned(
+    @cells.map(cell => cell.spots),
+    @cells.map(cell => cell.level),
+    @band_count,
+    Int(@request.fill_islands.units),
+    Int(@request.drop_puddles.units),
+    @request.pool_band.map(band => band + 1),
+  )
+  changes = List.filled_by(@band_count, band => {
     Change { twice_filled: found.twice_filled[band], twice_dropped: found.twice_dropped[band] }
   })
 
-  (List.filled_by(cells.size, at => Patch { spots: cells[at], level: found.levels[at] }), changes)
+  (at_levels(@cells, found.levels), CleaningRecord { request: @request, changes })
 }
 
-test "a cleaned map is the map of the model's cleaned cells, corner for corner" (
-  seed: u64,
-  band_count: BandCount,
-  shear: Shear,
-  scheme: NumberScheme,
-) {
-  var rng = random.new(seed)
-  ground = random_ground(band_count, shear, edit rng)
-  (fill, drop) = (random_size(edit rng), random_size(edit rng))
-  (expected, changes) = modeled(ground, band_count, fill, drop)
-  before = dissolve(ground, scheme, edit rng, band_count)
-  map = clean(before, request_of(fill, drop))
-  expect all_outlines(map) == all_outlines(dissolve(expected, :shared, edit rng, band_count))
-  expect map.cleaning == CleaningRecord { request: request_of(fill, drop), changes }
-  expect map.zones.map(zone => zone.cells) == before.zones.map(zone => zone.cells)
+// Whether the cell is water that the request keeps.
+fn Trial.is_pool(self, cell: Int) -> Bool {
+  @request.pool_band is some(band) and @cells[cell].level > band
 }
 
-test "where long edges face short ones, it has the model's regions" (
-  seed: u64,
-  band_count: BandCount,
-  shear: Shear,
-  scheme: NumberScheme,
-) {
-  var rng = random.new(seed)
-  ground = random_ground(band_count, shear, edit rng)
-  (fill, drop) = (random_size(edit rng), random_size(edit rng))
-  (expected, changes) = modeled(ground, band_count, fill, drop)
-  cells = recut(ground, edit rng)
-  map = clean(dissolve(cells, scheme, edit rng, band_count), request_of(fill, drop))
-  for band, regions in regions_of(map) {
-    own = expected.filter(patch => patch.level == band + 1)
-    expect regions == model.regions(own.map(patch => patch.spots))
-  }
-
-  expect map.cleaning?.changes == changes
+fn at_levels(cells: [Patch], levels: [Int]) -> List<Patch> {
+  List.filled_by(cells.size, at => Patch { ..cells[at], level: levels[at] })
 }
 
 // Returns the level at which the map has each cell. None may be in two outlines.
@@ -164,23 +163,52 @@ fn encloses(ring: Ring, spot: Spot) -> Bool {
   is_inside
 }
 
+test "a cleaned map is the map of the model's cleaned cells, corner for corner" (
+  seed: u64,
+  band_count: BandCount,
+  shear: Shear,
+  scheme: NumberScheme,
+) {
+  var trial = draw_trial(seed, band_count, shear: shear)
+  (expected, record) = trial.modeled()
+  before = trial.map_of(trial.cells, scheme)
+  map = clean(before, trial.request)
+  expect all_outlines(map) == all_outlines(trial.map_of(expected, :shared))
+  expect map.cleaning == record
+  expect map.zones.map(zone => zone.cells) == before.zones.map(zone => zone.cells)
+}
+
+test "where long edges face short ones, it has the model's regions" (
+  seed: u64,
+  band_count: BandCount,
+  shear: Shear,
+  scheme: NumberScheme,
+) {
+  var trial = draw_trial(seed, band_count, shear: shear)
+  (expected, record) = trial.modeled()
+  map = clean(trial.recut_map(scheme), trial.request)
+  for band, regions in regions_of(map) {
+    own = expected.filter(patch => patch.level == band + 1)
+    expect regions == model.regions(own.map(patch => patch.spots))
+  }
+
+  expect map.cleaning == record
+}
+
 test "filling never makes ground shallower, dropping never deeper, and nothing is left to clean" (
   seed: u64,
   band_count: BandCount,
 ) {
-  var rng = random.new(seed)
-  ground = random_ground(band_count, 0, edit rng)
-  request = request_of(random_size(edit rng), random_size(edit rng))
-  before = dissolve(recut(ground, edit rng), :mixed, edit rng, band_count)
-  filled =
-    mapped_levels(clean(before, CleaningRequest { fill_islands: request.fill_islands }), ground)
+  var trial = draw_trial(seed, band_count)
+  (cells, request) = (copy trial.cells, trial.request)
+  before = trial.recut_map(:mixed)
+  filled = mapped_levels(clean(before, CleaningRequest { ..request, drop_puddles: Area {} }), cells)
   dropped =
-    mapped_levels(clean(before, CleaningRequest { drop_puddles: request.drop_puddles }), ground)
-  for at, patch in ground { expect dropped[at] <= patch.level <= filled[at] }
+    mapped_levels(clean(before, CleaningRequest { ..request, fill_islands: Area {} }), cells)
+  for at, cell in cells { expect dropped[at] <= cell.level <= filled[at] }
 
-  levels = mapped_levels(clean(before, request), ground)
-  after = List.filled_by(ground.size, at => Patch { ..ground[at], level: levels[at] })
-  again = clean(dissolve(after, :shared, edit rng, band_count), request)
+  after = at_levels(cells, mapped_levels(clean(before, request), cells))
+  again = clean(trial.map_of(after, :shared), request)
   expect again.cleaning?.changes == List.filled(band_count, Change {})
 }
 
@@ -188,13 +216,16 @@ test "however cells meet, their order and numbers don't matter, and 0 changes no
   seed: u64,
   band_count: BandCount,
 ) {
-  var rng = random.new(seed)
-  var cells =
-    random_packing(150, edit rng).map(patch => Patch { ..patch, level: rng.below(band_count + 1) })
-  first = dissolve(cells, :shared, edit rng, band_count)
-  rng.shuffle(edit cells)
-  second = dissolve(cells, :mixed, edit rng, band_count)
-  for request in [CleaningRequest {}, request_of(rng.below(6), rng.below(6))] {
+  var trial = draw_trial(seed, band_count, is_grid: false)
+  first = trial.map_of(trial.cells, :shared)
+  trial.rng.shuffle(edit trial.cells)
+  second = trial.map_of(trial.cells, :mixed)
+  small_sizes = CleaningRequest {
+    fill_islands: Area { units: trial.rng.below(6) },
+    drop_puddles: Area { units: trial.rng.below(6) },
+  }
+
+  for request in [CleaningRequest {}, small_sizes] {
     expect all_outlines(clean(first, request)) == all_outlines(clean(second, request))
   }
 
@@ -207,27 +238,17 @@ test "a map that keeps its pools is the model's, however its cells are cut" (
   shear: Shear,
   scheme: NumberScheme,
 ) {
-  var rng = random.new(seed)
-  ground = random_ground(band_count, shear, edit rng)
-  (fill, drop, pool_band) = (random_size(edit rng), random_size(edit rng), rng.below(band_count))
-  (expected, changes) = modeled(ground, band_count, fill, drop, pool_band + 1)
-  expected_map = dissolve(expected, :shared, edit rng, band_count)
-  request = request_of(fill, drop, pool_band)
+  var trial = draw_trial(seed, band_count, shear: shear, keeps_pools: true)
+  (expected, record) = trial.modeled()
+  expected_map = trial.map_of(expected, :shared)
 
-  map = clean(dissolve(ground, scheme, edit rng, band_count), request)
+  map = clean(trial.map_of(trial.cells, scheme), trial.request)
   expect all_outlines(map) == all_outlines(expected_map)
-  expect map.cleaning == CleaningRecord { request, changes }
+  expect map.cleaning == record
 
-  cells = recut(ground, edit rng)
-  recut_map = clean(dissolve(cells, scheme, edit rng, band_count), request)
+  recut_map = clean(trial.recut_map(scheme), trial.request)
   expect regions_of(recut_map) == regions_of(expected_map)
-  expect recut_map.cleaning == map.cleaning
-}
-
-// Returns a grid, or loose cells that have gaps between them and meet along parts of their edges.
-fn random_cells(band_count: Int, is_grid: Bool, edit rng: Rng) -> List<Patch> {
-  if is_grid { return random_ground(band_count, 0, edit rng) }
-  random_packing(150, edit rng).map(patch => Patch { ..patch, level: rng.below(band_count + 1) })
+  expect recut_map.cleaning == record
 }
 
 test "a kept pool, and the water beside it, is never shown as shallower or dry" (
@@ -235,14 +256,11 @@ test "a kept pool, and the water beside it, is never shown as shallower or dry" 
   band_count: BandCount,
   is_grid: Bool,
 ) {
-  var rng = random.new(seed)
-  cells = random_cells(band_count, is_grid, edit rng)
-  (request, pool_band) =
-    (request_of(random_size(edit rng), random_size(edit rng)), rng.below(band_count))
-  before = dissolve(cells, :mixed, edit rng, band_count)
-  shown = mapped_levels(clean(before, CleaningRequest { ..request, pool_band }), cells)
+  var trial = draw_trial(seed, band_count, is_grid, keeps_pools: true)
+  (cells, request) = (copy trial.cells, trial.request)
+  shown = mapped_levels(clean(trial.map_of(cells, :mixed), request), cells)
   for pool, neighbors in model.neighbors_of(cells.map(cell => cell.spots)) {
-    if cells[pool].level <= pool_band { continue }
+    if not trial.is_pool(pool) { continue }
     for at in neighbors + [pool] { expect shown[at] >= cells[at].level }
   }
 }
@@ -252,27 +270,23 @@ test "keeping pools saves just the outlines that hold one after filling" (
   band_count: BandCount,
   is_grid: Bool,
 ) {
-  var rng = random.new(seed)
-  cells = random_cells(band_count, is_grid, edit rng)
-  (request, pool_band) =
-    (request_of(random_size(edit rng), random_size(edit rng)), rng.below(band_count))
-  before = dissolve(cells, :mixed, edit rng, band_count)
-  var expected = mapped_levels(clean(before, request), cells)
+  var trial = draw_trial(seed, band_count, is_grid, keeps_pools: true)
+  (cells, request) = (copy trial.cells, trial.request)
+  before = trial.map_of(cells, :mixed)
+  var expected = mapped_levels(clean(before, CleaningRequest { ..request, pool_band: none }), cells)
   for level in 1..=band_count {
     extent = cells.map(cell => Patch { ..cell, level: Int(cell.level >= level) })
-    filled = clean(dissolve(extent, :shared, edit rng, 1), CleaningRequest {
-      fill_islands: request.fill_islands,
-    })
-
+    only_filling = CleaningRequest { fill_islands: request.fill_islands }
+    filled = clean(dissolve(extent, :shared, edit trial.rng, 1), only_filling)
     for outline in all_outlines(filled)[0] {
       own = List.filled_by(cells.size, at => at).filter(at => covers(outline, cells[at]))
-      if own.any(at => cells[at].level > pool_band) {
+      if own.any(at => trial.is_pool(at)) {
         for at in own { expected[at] = max(expected[at], level) }
       }
     }
   }
 
-  expect mapped_levels(clean(before, CleaningRequest { ..request, pool_band }), cells) == expected
+  expect mapped_levels(clean(before, request), cells) == expected
 }
 
 test "bands with no cells change no outline, and report the next deeper extent's change" (
@@ -281,23 +295,16 @@ test "bands with no cells change no outline, and report the next deeper extent's
   is_grid: Bool,
   keeps_pools: Bool,
 ) {
-  var rng = random.new(seed)
-  cells = random_cells(band_count, is_grid, edit rng)
-  request = request_of(random_size(edit rng), random_size(edit rng))
+  var Trial { cells, request, rng, .. } = draw_trial(seed, band_count, is_grid)
 
   // Each band gets two empty ones before it, and there are two more at the end.
   spread_count = 3 * band_count + 2
   spread_cells = cells.map(cell => Patch { ..cell, level: 3 * cell.level })
-  pool_band: Size? = if keeps_pools { rng.below(spread_count) } else { none }
-  spread = clean(dissolve(spread_cells, :mixed, edit rng, spread_count), CleaningRequest {
-    ..request,
-    pool_band,
-  })
+  request.pool_band = if keeps_pools { rng.below(spread_count) } else { none }
+  spread = clean(dissolve(spread_cells, :mixed, edit rng, spread_count), request)
 
-  map = clean(dissolve(cells, :mixed, edit rng, band_count + 1), CleaningRequest {
-    ..request,
-    pool_band: pool_band.map(band => band / 3),
-  })
+  request.pool_band = request.pool_band.map(band => band / 3)
+  map = clean(dissolve(cells, :mixed, edit rng, band_count + 1), request)
 
   outlines = all_outlines(map)
   for band, own in all_outlines(spread) {

@@ -1,19 +1,17 @@
 import random { Rng }
 import ./model { Spot }
 import ./patches {
-  GridSize, NumberScheme, Patch, Shear, all_outlines, as_region, dissolve, overlaps_any,
-  paint_nested, random_grid, random_packing, random_patch,
+  GridSize, NumberScheme, Patch, Shear, all_outlines, dissolve, overlaps_any, paint_nested,
+  random_grid, random_packing, random_patch, regions_of,
 }
-import ./shapes { spell_out }
 import ./sweep { Overlap }
 
 fn expect_model(patches: [Patch], map: FloodMap) {
   expect map.zones.size == 2
+  regions = regions_of(map)
   for band, zone in map.zones {
     cells = patches.filter(patch => patch.level == band + 1).map(patch => patch.spots)
-    regions =
-      spell_out(zone.outlines, map.points).map(as_region).sorted_by(region => region.boundary[0])
-    expect regions == model.regions(cells)
+    expect regions[band] == model.regions(cells)
     expect zone.cells.twice_area == cells.sum(cell => model.twice_area(cell).abs())
     expect zone.cells.cell_count == cells.size
   }

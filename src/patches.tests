@@ -52,13 +52,18 @@ fn checked_steps(ring: Ring, direction: Int) -> List<model.Step> {
   steps
 }
 
-pub fn as_region(outline: Outline) -> Region {
+fn as_region(outline: Outline) -> Region {
   steps = checked_steps(outline.shell, 1) + outline.holes.flat_map(hole => checked_steps(hole, -1))
   Region { boundary: steps.sorted(), twice_area: Int(outline.twice_net_area) }
 }
 
 pub fn all_outlines(map: FloodMap) -> List<List<Outline>> {
   map.zones.map(zone => spell_out(zone.outlines, map.points))
+}
+
+// Each band's regions come in the order that the model gives them.
+pub fn regions_of(map: FloodMap) -> List<List<Region>> {
+  all_outlines(map).map(outlines => outlines.map(as_region).sorted_by(region => region.boundary[0]))
 }
 
 pub type GridSize = Int where 1 <= it <= 8
