@@ -32,6 +32,8 @@ pub type Zone {
   claim @outlines.twice_total_area() == @twice_area
 
 pub fn Zone.new(take outlines: Outlines, cells: Totals) -> Zone {
+  claim result.cells == cells
+
   Zone { twice_area: outlines.twice_total_area(), outlines, cells }
 }
 
