@@ -5,7 +5,8 @@ import random
 from fractions import Fraction
 from pathlib import Path
 
-from flood import LIMITS, map_of, rolling_cells, sides, turn_at_random, twice_area
+from meshes import LIMITS, renumbered, rolling_cells, save_mesh, sides, twice_area
+from program import map_of
 
 SIZE = 400  # Squares along each side, of two cells each.
 STEP = 10**11  # The areas need more than 64 bits, and more digits than a float has.
@@ -84,15 +85,10 @@ for band in range(1, len(LIMITS) + 1):
     })
 
 
-def save_mesh(name, depths, numbers):
-    """The cells are shuffled and turned."""
-    with open(name, "w") as mesh:
-        for place in sorted(range(len(points)), key=numbers.__getitem__):
-            mesh.write(f"corner {numbers[place]} {points[place][0]} {points[place][1]}\n")
-        for cell in rng.sample(range(len(cells)), len(cells)):
-            a, b, c = turn_at_random(cells[cell], rng)
-            mesh.write(f"cell {numbers[a]} {numbers[b]} {numbers[c]} {depths[cell]}\n")
-        mesh.write("end\n")
+def save_shuffled(name, depths, numbers):
+    numbering = sorted((number, place) for place, number in enumerate(numbers))
+    shuffled = rng.sample(list(zip(cells, depths)), len(cells))
+    save_mesh(name, *renumbered(points, shuffled, numbering, rng))
 
 
 def parsed(text):
@@ -100,7 +96,7 @@ def parsed(text):
 
 
 def expected_map(new_levels):
-    save_mesh("cleaned.mesh", [([0] + LIMITS)[level] for level in new_levels], in_order)
+    save_shuffled("cleaned.mesh", [([0] + LIMITS)[level] for level in new_levels], in_order)
     expected = parsed(map_of("cleaned.mesh"))
     expected.update(fill_islands=FILL, drop_puddles=DROP)
     for band, own in zip(expected["bands"], totals):
@@ -109,8 +105,8 @@ def expected_map(new_levels):
 
 
 in_order = range(len(points))
-save_mesh("rough.mesh", depths, in_order)
-save_mesh("renumbered.mesh", depths, rng.sample(in_order, len(points)))
+save_shuffled("rough.mesh", depths, in_order)
+save_shuffled("renumbered.mesh", depths, rng.sample(in_order, len(points)))
 
 options = ["--fill-islands", str(FILL), "--drop-puddles", str(DROP)]
 text = map_of("rough.mesh", *options)

@@ -2,23 +2,23 @@
 """Checks that --keep-pools takes at most a few times as long, however the pools are crowded."""
 import random
 
-from flood import sides
-from timing import check_time, save_mesh
+from meshes import save_mesh, sides
+from program import check_time
 
 
 def check_pools(name, points, cells, options):
     """Returns the maps with and without the option."""
-    save_mesh(name, points, cells)
-    command = f"{name} {options}"
-    return check_time(f"{command} --keep-pools 2", at_most=4, times_as_long_as=command)
+    save_mesh(name, enumerate(points), cells)
+    plain, kept = f"{name} {options}", f"{name} {options} --keep-pools 2"
+    return check_time((kept, [1, 2]), at_most=4, times_as_long_as=(plain, [1, 2]))
 
 
 # 100,000 pools meet at one corner.
 kept, plain = check_pools(
     "fan.mesh",
     [(0, 0)] + [(10, y) for y in range(1, 200_002)],
-    [(0, at, at + 1, 3 * (at % 2)) for at in range(1, 200_001)],
-    "--bands 1,2 --drop-puddles 1",
+    [((0, at, at + 1), 3 * (at % 2)) for at in range(1, 200_001)],
+    "--drop-puddles 1",
 )
 assert kept.replace('"keep_pools":2,', "") == plain
 
@@ -65,6 +65,6 @@ for shape in fan, wheel, fan_on_a_long_edge, comb, two_fans:
         check_pools(
             f"{shape.__name__}_{turns}.mesh",
             numbers,
-            [(*map(numbers.get, cell), rng.choice(depths)) for cell in cells],
-            f"--bands 1,2 --fill-islands {rng.choice([0, 50])} --drop-puddles 1",
+            [([numbers[point] for point in cell], rng.choice(depths)) for cell in cells],
+            f"--fill-islands {rng.choice([0, 50])} --drop-puddles 1",
         )

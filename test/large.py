@@ -3,7 +3,9 @@
 import random
 from pathlib import Path
 
-from flood import check_map, map_of, model_bands, rolling_cells, run_program, turn_at_random
+from map_model import check_map, model_bands
+from meshes import renumbered, rolling_cells, save_mesh
+from program import map_of, run_program
 
 SIZE = 1000  # Squares along each side, of two cells each.
 rng = random.Random(1)
@@ -17,11 +19,8 @@ points = [
 cells = list(rolling_cells(SIZE, 0.06, rng))
 bands = model_bands(points, cells)
 
-with open("large.mesh", "w") as mesh:
-    mesh.write("#" + "a line that's longer than a batch " * 100_000 + "\n")
-    mesh.writelines(f"corner {number} {x} {y}\n" for number, (x, y) in enumerate(points))
-    mesh.writelines(f"cell {a} {b} {c} {depth}\n" for (a, b, c), depth in cells)
-    mesh.write("end\n")
+long_comment = "#" + "a line that's longer than a batch " * 100_000 + "\n"
+save_mesh("large.mesh", enumerate(points), cells, heading=long_comment)
 
 run = run_program("large.mesh", "--stats", check=True)
 check_map(run.stdout, bands)
@@ -39,16 +38,9 @@ with open("large.mesh") as mesh:
 assert Path("large.geojson").read_text() == run.stdout
 
 # With this many corners in no order, most edges span too many of them to be held as short ones.
-places = rng.sample(range(len(points)), len(points))
-numbers = {place: 7 + at for at, place in enumerate(places)}
+numbering = list(enumerate(rng.sample(range(len(points)), len(points)), start=7))
 rng.shuffle(cells)
-with open("shuffled.mesh", "w") as mesh:
-    for place in places:
-        mesh.write(f"corner {numbers[place]} {points[place][0]} {points[place][1]}\n")
-    for corners, depth in cells:
-        a, b, c = turn_at_random(corners, rng)
-        mesh.write(f"cell {numbers[a]} {numbers[b]} {numbers[c]} {depth}\n")
-    mesh.write("end\n")
+save_mesh("shuffled.mesh", *renumbered(points, cells, numbering, rng))
 assert map_of("shuffled.mesh") == run.stdout
 
 # A corner may come after other cells.

@@ -7,6 +7,8 @@ import subprocess
 import tempfile
 from pathlib import Path
 
+from program import PROGRAM
+
 MESH = "# A pond.\ncorner 1 0 0\ncorner 2 3 0\ncorner 3 3 3\ncell 1 2 3 1\nend\n"
 MESHES = {"small": MESH, "large": MESH + "#" * 2_000_000}
 COMMANDS = [
@@ -23,8 +25,7 @@ OWN_NAMES = ["mesh", "./mesh", "mesh.link", "mesh.hard"]
 OTHER_NAMES = ["other", "other.link", "new"]
 REFUSAL = "dissolve: --out would overwrite the mesh\n"
 
-program = os.environ["PROGRAM"]
-flood_map = subprocess.check_output([program], input=MESH, text=True, timeout=60)
+flood_map = subprocess.check_output([PROGRAM], input=MESH, text=True, timeout=60)
 
 
 def is_right(size, command, out):
@@ -53,5 +54,5 @@ ours, theirs = socket.socketpair()
 ours.sendall(MESH.encode())
 ours.shutdown(socket.SHUT_WR)
 with theirs:
-    subprocess.check_call([program, "-o", "/dev/stdout"], stdin=theirs, stdout=theirs, timeout=60)
+    subprocess.check_call([PROGRAM, "-o", "/dev/stdout"], stdin=theirs, stdout=theirs, timeout=60)
 assert ours.makefile().read() == flood_map

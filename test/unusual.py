@@ -4,7 +4,9 @@ import random
 import re
 from pathlib import Path
 
-from flood import LIMITS, check_map, map_of, model_bands, rolling_cells, run_program, turn_at_random
+from map_model import check_map, model_bands
+from meshes import LIMITS, renumbered, rolling_cells, save_mesh
+from program import map_of, run_program
 
 SIZE = 200
 PLACES = (SIZE + 1) ** 2
@@ -57,16 +59,9 @@ def in_shuffled_runs(cells):
     return [cell for run in rng.sample(runs, len(runs)) for cell in run]
 
 
-def write_mesh(points, numbering, cells, line):
-    numbers = [[] for _ in points]
-    lines = []
-    for number, place in numbering:
-        numbers[place].append(number)
-        lines.append(f"corner {number} {points[place][0]} {points[place][1]}\n")
-    for corners, depth in cells:
-        turned = turn_at_random(corners, rng)
-        lines.append(line(*(rng.choice(numbers[place]) for place in turned), depth))
-    Path("mesh").write_bytes(("".join(lines) + "end\n").encode())
+def save_large(points, numbering, cells, cell_line):
+    """The file has to be large enough for all cores to read it."""
+    save_mesh("mesh", *renumbered(points, cells, numbering, rng), cell_line)
     assert Path("mesh").stat().st_size > 2_000_000
 
 
@@ -86,7 +81,7 @@ for ground, points in GROUNDS.items():
     for name, numbering in NUMBERINGS.items():
         print(f"corners {ground}, {name}", flush=True)
         for order, line in [(in_shuffled_runs(cells), plain_line), (cells[::-1], odd_line)]:
-            write_mesh(points, numbering, order, line)
+            save_large(points, numbering, order, line)
             if expected is None:
                 expected = map_of("mesh")
                 check_map(expected, model_bands(points, cells))
@@ -96,7 +91,7 @@ for ground, points in GROUNDS.items():
     (a, b, c), depth = next(cell for cell in cells[len(cells) // 2 :] if cell[1] > 0.1)
     for extra in (a, b, c), (a, a + 2, a + 2 * SIZE + 3):
         numbering = NUMBERINGS["counting up from far above 0"]
-        write_mesh(points, numbering, [(extra, depth)] + cells, plain_line)
+        save_large(points, numbering, [(extra, depth)] + cells, plain_line)
         assert "two cells of one band overlap" in refusal_of_mesh()
 
     # Deep water over one shallow cell, or over many, is only wrong when the bands are taken together.
@@ -104,16 +99,16 @@ for ground, points in GROUNDS.items():
     for extras in rng.sample(shallow, 1), shallow[::50]:
         for name in "counting down", "with two numbers for each place":
             deep = [(corners, 2.5) for corners in extras]
-            write_mesh(points, NUMBERINGS[name], in_shuffled_runs(cells + deep), plain_line)
+            save_large(points, NUMBERINGS[name], in_shuffled_runs(cells + deep), plain_line)
             near = re.fullmatch(BETWEEN_BANDS, refusal_of_mesh()).groups()
             assert tuple(map(int, near)) in {points[place] for extra in extras for place in extra}
 
 # Where depths are padded, a line with a mark for "no data" differs from the others only in digits.
 numbering = NUMBERINGS["counting up from far above 0"]
-write_mesh(points, numbering, cells, padded_line)
+save_large(points, numbering, cells, padded_line)
 assert map_of("mesh") == expected
 for marks in [0], [len(cells) - 1], *(sorted(rng.sample(range(len(cells)), 2)) for _ in range(3)):
     marked = [(corners, 1e9 if at in marks else depth) for at, (corners, depth) in enumerate(cells)]
-    write_mesh(points, numbering, marked, padded_line)
+    save_large(points, numbering, marked, padded_line)
     message = refusal_of_mesh()
     assert message.startswith(f"dissolve: line {PLACES + 1 + marks[0]}: ") and "no data" in message

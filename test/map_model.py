@@ -1,47 +1,8 @@
-"""What the scripts share: a made-up flood, a plain model of its map, and the built program."""
+"""A plain model of a map that isn't cleaned, and a check of the program's map against it."""
 import json
-import math
-import os
-import subprocess
 from fractions import Fraction
 
-LIMITS = [0.1, 0.5, 1, 2]
-
-
-def run_program(*arguments, **options):
-    command = [os.environ["PROGRAM"], "--bands", ",".join(map(str, LIMITS)), *arguments]
-    return subprocess.run(command, capture_output=True, text=True, timeout=60, **options)
-
-
-def map_of(*arguments, **options):
-    """It mustn't write to standard error, as it does if the reader on all cores gives up."""
-    run = run_program(*arguments, **options)
-    assert (run.returncode, run.stderr) == (0, ""), run.stderr
-    return run.stdout
-
-
-def rolling_cells(size, noise, rng):
-    """A grid of this many squares each way, with islands and regions that touch at a corner."""
-    for y in range(size):
-        for x in range(size):
-            a = y * (size + 1) + x
-            u, v = 1000 * x / size, 1000 * y / size
-            level = 0.8 + math.sin(u / 90 + math.sin(v / 70)) + 0.7 * math.cos(v / 130)
-            for corners in (a, a + 1, a + size + 2), (a, a + size + 2, a + size + 1):
-                yield corners, round(level + noise * rng.random(), 3)
-
-
-def turn_at_random(corners, rng):
-    a, b, c = corners
-    return rng.choice([(a, b, c), (b, c, a), (c, a, b), (a, c, b), (c, b, a), (b, a, c)])
-
-
-def sides(ring):
-    return zip(ring, ring[1:] + ring[:1])
-
-
-def twice_area(ring):
-    return sum(x * v - u * y for (x, y), (u, v) in sides(ring))
+from meshes import LIMITS, sides, twice_area
 
 
 class Band:
