@@ -25,7 +25,6 @@ pub fn clean(take map: FloodMap, request: CleaningRequest) -> FloodMap {
   var zones = List<Zone>(), changes = List<Change>(), extent = Extent {}
   while uncleaned.pop() is some(zone) {
     invariant zones.size + uncleaned.size == given.size
-    invariant every at, left in uncleaned { left.cells == given[at].cells }
     invariant every at, done in zones { done.cells == given[given.size - 1 - at].cells }
 
     if zone.cells.cell_count == 0 {

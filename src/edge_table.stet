@@ -351,6 +351,8 @@ inline fn probe<K: EdgeKey + Plain + Equal, n>(rows: [[K; n]], edge: K) -> (Int,
     row = rows[at]
     stops = mask_of<n>(k => (row[k] == K.blank()) | (row[k] == twin) | (row[k] == edge))
     if stops != 0 { return (at, masks.first_set_bit(stops)) }
+
+    // A probe only passes a row that's full, and has neither the edge nor its twin.
     prove row.count_of(K.blank()) == 0 and row.count_of(edge) == 0 and row.count_of(twin) == 0
     at = next_row(at, rows.size)
   }

@@ -273,9 +273,7 @@ inline fn join_digits(digits: [u8; width]) -> Fields {
     fields[k] = Int(u32(eights[2 * k])) * 100_000_000 + Int(eights[2 * k + 1])
   }
 
-  prove every field in 0..4 { fields[field] == spelled(digits, field, field_width) } by {
-    cases field
-  }
+  prove every field in 0..4 { fields[field] == spelled(digits, field, field_width) }
 
   fields
 }

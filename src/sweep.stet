@@ -277,6 +277,7 @@ inline fn Sweep.start_links(edit self, here: Point, below: u32, above: u32) {
   }
 
   for count, span in @starting {
+    // Each span that starts here has changed water to dry ground, or back.
     invariant is_over_water == is_wet(starts_wet, count)
 
     if span.is_floor == is_over_water { fail Overlap { near: here } }
