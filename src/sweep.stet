@@ -9,7 +9,7 @@
 part proofs/sweep
 
 import ./columns { Column, Columns }
-import ./edges { Edge, edge_between, end_of, start_of }
+import ./edges { Edge, edge_between, start_of }
 import ./geometry { Point, is_before, side, turn }
 import ./point_list { PointList }
 import ./scale { Scale }
@@ -94,16 +94,16 @@ pub fn Sweep.advance(edit self, edge_count: Size, points: PointList) -> Bool {
 
 pub fn Sweep.into_boundary(take self) -> Boundary { take @boundary }
 
-const all_edges = u32.max_value()  // Links are numbered by a u32.
+const max_links = u32.max_value()
 
 // Passes all the edges that are left.
 pub fn Sweep.finish(take self, points: PointList) -> Boundary {
-  while @advance(all_edges, points) {}
+  while @advance(max_links, points) {}
   take @boundary
 }
 
 pub fn Sweep.finish_watched(take self, points: PointList, edit watcher: any Watcher) -> Boundary {
-  while @pass_columns(all_edges, points, edit watcher) {}
+  while @pass_columns(max_links, points, edit watcher) {}
   take @boundary
 }
 
